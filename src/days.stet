@@ -1,0 +1,43 @@
+// Days, runs of days, and how they're written for people.
+import time
+
+// Days are counted from 1 January 1970, so that the rules need only arithmetic.
+pub type Day = time.DayNumber
+
+// A run of days, which includes both of its ends.
+pub data Span { first: Day, last: Day } where first <= last
+
+pub const weekday_names: [Str; 7] = [
+  "Monday", "Tuesday", "Wednesday", "Thursday", "Friday", "Saturday", "Sunday",
+]
+
+pub fn Span.has(self, day: Int) -> Bool { @first <= day <= @last }
+
+// Monday is 0. Day 0 was a Thursday.
+pub fn weekday(day: Int) -> Size {
+  claim result < 7
+
+  (day.floor_mod(7) + 3) % 7
+}
+
+pub fn date(day: Day) -> time.Date { time.Date.from_day_number(day) }
+
+// As in "5 Jul".
+pub fn short_text(day: Day) -> Text {
+  "{date(day).day} {time.month_names[date(day).month - 1].first_bytes(3)}"
+}
+
+// As in "Mon 5 Jul".
+pub fn text(day: Day) -> Text {
+  "{weekday_names[weekday(day)].first_bytes(3)} {short_text(day)}"
+}
+
+// As in "Mon 5 Jul 2027".
+pub fn long_text(day: Day) -> Text { "{text(day)} {date(day).year}" }
+
+// As in "Mon 5 Jul to Fri 9 Jul 2027".
+pub fn Span.long_text(self) -> Text {
+  if @first == @last { return long_text(@first) }
+  start = if date(@first).year == date(@last).year { text(@first) } else { long_text(@first) }
+  "{start} to {long_text(@last)}"
+}

@@ -1,0 +1,48 @@
+// Reads the rows of a CSV file that a person keeps, and says where a mistake is.
+import csv
+import time
+import unicode
+import ./days { Span }
+
+// What's wrong with one row.
+pub data BadRow { message: Text }
+
+// What's wrong with a file, in words for the supervisor.
+pub data Problem { message: Text }
+
+// Calls `handle` with each row that isn't blank. Headings may be in any case and any order, and
+// columns that T doesn't have are ignored.
+pub fn each_row<T: csv.Csv + Owned>(file: Str, text: Str, handle: fn(T) fails BadRow)
+    fails Problem {
+  read_rows<T>(file, text, handle) catch csv.ParseError(e) {
+    fail Problem { message: "{file}: {e}" }
+  }
+}
+
+fn read_rows<T: csv.Csv + Owned>(file: Str, text: Str, handle: fn(T) fails BadRow) {
+  var reader = csv.named_reader(text, ',')
+  reader.rename_columns(name => unicode.name_key(name))
+
+  // Otherwise a file of one row with no headings would pass for an empty one.
+  for column in csv.column_names<T>() {
+    if not reader.names.has(column) {
+      fail Problem { message: "{file}: the first line has no column called {column}" }
+    }
+  }
+
+  while reader.next() {
+    if reader.row.all(cell => cell.is_blank()) { continue }
+    row = reader.decode<T>(csv.RecordOptions { trim_cells: true }) catch e {
+      fail Problem { message: "{file}: {e}" }
+    }
+
+    handle(row) catch e {
+      fail Problem { message: "{file}: line {reader.line}: {e.message}" }
+    }
+  }
+}
+
+pub fn span(first: time.Date, last: time.Date) -> Span {
+  if last.day_number() < first.day_number() { fail BadRow { message: "{last} is before {first}" } }
+  Span { first: first.day_number(), last: last.day_number() }
+}

@@ -1,0 +1,13 @@
+// What the screen shows, and what each key does.
+import extra/term_ui as ui
+import ./app { App }
+
+// This runs several times for each key, so the state may change only inside a handler.
+pub fn show(edit app: App) {
+  app.selected = ui.list("requests", app.requests.size, app.selected, at => {
+    ui.label("{app.requests[at].name}: {app.requests[at].span.long_text()}")
+  })
+
+  if ui.is_pressed(:char('q'), help: "quit") { ui.quit() }
+  ui.key_help()
+}
