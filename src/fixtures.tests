@@ -1,6 +1,8 @@
 // Helpers that several test files share.
 import time
 import ./days { Day, Span }
+import ./team { Team }
+import ./team_files
 
 pub fn day(text: Str) -> Day {
   (time.Date.parse(text) else panic("that's a date")).day_number()
@@ -10,3 +12,25 @@ pub fn day(text: Str) -> Day {
 pub fn july(number: Int) -> Day { day("2027-07-01") + number - 1 }
 
 pub fn in_july(first: Int, last: Int) -> Span { Span { first: july(first), last: july(last) } }
+
+// Bo is the link: the bakery can do without Ana only if Bo moves from the till to the ovens.
+pub const people_csv = """
+  name,skills,works,allowance
+  Ana,Baker,Mon-Fri,10
+  Bo,Baker; Till,Mon-Sat,10
+  Cy,Till,Mon-Sat,3
+  """
+
+pub const roles_csv = """
+  role,needed,days,first,last
+  Baker,1,Mon-Fri,,
+  Till,1,Mon-Sat,,
+  """
+
+pub const holidays_csv = """
+  date,name,workplace
+  2027-07-14,Fair day,closed
+  2027-07-21,Founders day,open
+  """
+
+pub fn bakery() -> Team { team_files.parse(people_csv, roles_csv, holidays_csv) }

@@ -1,0 +1,50 @@
+// The people, the roles that each day needs, and the holidays.
+import ./days { Day, Span, weekday }
+
+// A position in `Team.roles`.
+pub type Role = Size
+
+// A flag for each day of the week, from Monday.
+pub type Weekdays = [Bool; 7]
+
+pub data Person { name: Text, skills: List<Role>, pattern: Weekdays, allowance: Size }
+
+// So many people are needed in a role on some weekdays, either always or during one period.
+pub data Need { role: Role, count: u32, weekdays: Weekdays, period: Span? = none }
+
+pub data Holiday { name: Text, is_open: Bool }
+
+pub data Team {
+  people: List<Person>,
+  roles: List<Text>,
+  needs: List<Need>,
+  holidays: Map<Day, Holiday>,
+}
+
+pub fn Team.is_closed(self, day: Day) -> Bool {
+  @holidays.get(day) is some(holiday) and not holiday.is_open
+}
+
+// Whether someone would be at work on this day if they had no leave.
+pub fn Team.is_due_in(self, person: Person, day: Day) -> Bool {
+  person.pattern[weekday(day)] and not @is_closed(day)
+}
+
+// Whether leave on this day comes out of the person's allowance.
+pub fn Team.uses_allowance(self, person: Person, day: Day) -> Bool {
+  claim if @holidays.has(day) or not person.pattern[weekday(day)] { not result }
+
+  @is_due_in(person, day) and not @holidays.has(day)
+}
+
+pub fn Need.applies_on(self, day: Day) -> Bool {
+  @weekdays[weekday(day)] and if @period is some(period) { period.has(day) } else { true }
+}
+
+// How many people a role needs on this day. Needs that overlap add up.
+pub fn Team.needed(self, role: Role, day: Day) -> Int {
+  claim result >= 0
+
+  if @is_closed(day) { return 0 }
+  @needs.sum(need => if need.role == role and need.applies_on(day) { Int(need.count) } else { 0 })
+}

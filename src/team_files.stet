@@ -1,0 +1,119 @@
+// Reads people.csv, roles.csv and holidays.csv.
+import csv
+import time
+import unicode
+import ./days { Day }
+import ./sheet { BadRow }
+import ./team { Holiday, Need, Person, Team, Weekdays }
+
+data PersonRow is csv.Csv { name: Text, skills: Text, works: Text, allowance: Size }
+data RoleRow is csv.Csv { role: Text, needed: u32, days: Text, first: time.Date?, last: time.Date? }
+data HolidayRow is csv.Csv { date: time.Date, name: Text, workplace: Text }
+
+pub fn parse(people: Str, roles: Str, holidays: Str) -> Team {
+  (names, needs) = parse_roles(roles)
+  Team {
+    people: parse_people(people, names),
+    roles: names,
+    needs,
+    holidays: parse_holidays(holidays),
+  }
+}
+
+// Names are the same if they differ only in case.
+pub fn find_person(people: [Person], name: Str) -> Size? {
+  claim if result is some(at) { at < people.size }
+
+  key = unicode.name_key(name)
+  people.find_where(person => unicode.name_key(person.name) == key)
+}
+
+fn find_role(roles: [Text], name: Str) -> Size? {
+  key = unicode.name_key(name)
+  roles.find_where(role => unicode.name_key(role) == key)
+}
+
+fn parse_roles(text: Str) -> (List<Text>, List<Need>) {
+  var names = List<Text>(), needs = List<Need>()
+  sheet.each_row<RoleRow>("roles.csv", text, row => {
+    check_name(row.role)
+    role = find_role(names, row.role) else names.size
+    if role == names.size { names.push(row.role) }
+
+    period: days.Span? = match (row.first, row.last) {
+      (none, none) => none
+      (some(first), some(last)) => sheet.span(first, last)
+      else => fail BadRow { message: "give both first and last, or neither" }
+    }
+
+    needs.push(Need { role, count: row.needed, weekdays: parse_weekdays(row.days), period })
+  })
+
+  (names, needs)
+}
+
+fn parse_people(text: Str, roles: [Text]) -> List<Person> {
+  var people = List<Person>()
+  sheet.each_row<PersonRow>("people.csv", text, row => {
+    check_name(row.name)
+    if find_person(people, row.name) is not none {
+      fail BadRow { message: "{row.name} is listed twice" }
+    }
+
+    // People may have skills that no role needs at present.
+    skills = row.skills.replace(",", ";").split(';').filter_map(skill => find_role(roles, skill))
+    pattern = parse_weekdays(row.works)
+    people.push(Person { name: row.name, skills, pattern, allowance: row.allowance })
+  })
+
+  people
+}
+
+fn parse_holidays(text: Str) -> Map<Day, Holiday> {
+  var holidays = Map<Day, Holiday>()
+  sheet.each_row<HolidayRow>("holidays.csv", text, row => {
+    check_name(row.name)
+    is_open = match row.workplace.lower_ascii() {
+      "open" => true
+      "closed" => false
+      else => fail BadRow { message: "workplace has to be open or closed" }
+    }
+
+    day = row.date.day_number()
+    if holidays.has(day) { fail BadRow { message: "{row.date} is listed twice" } }
+    holidays[day] = Holiday { name: row.name, is_open }
+  })
+
+  holidays
+}
+
+// A name goes into replies and tables, where a line break or an escape code would spoil them.
+fn check_name(name: Str) {
+  if unicode.trim(name).is_empty() { fail BadRow { message: "the name is blank" } }
+  if name.chars.any(char => char.is_unsafe_to_print()) {
+    fail BadRow { message: "the name has a line break or another control character" }
+  }
+}
+
+// Reads days and runs of days, as in "Mon-Wed Sat". A run may wrap around, as "Fri-Mon" does.
+fn parse_weekdays(text: Str) -> Weekdays {
+  var weekdays = [false; 7]
+  for word in text.replace(",", " ").replace(";", " ").words() {
+    (from, to) = word.cut('-')
+    (some(first), some(last)) = (find_weekday(from), find_weekday(to else from))
+      else fail BadRow { message: "can't read \"{word}\" as days of the week, such as Mon-Wed Sat" }
+    for step in 0..=(last - first).floor_mod(7) { weekdays[(first + step) % 7] = true }
+  }
+
+  if not weekdays.has(true) {
+    fail BadRow { message: "give days of the week, as in Mon-Wed Sat" }
+  }
+
+  weekdays
+}
+
+// Accepts a day's whole name, or three or more of its first letters.
+fn find_weekday(word: Str) -> Size? {
+  if word.size < 3 { return none }
+  days.weekday_names.find_where(name => name.lower_ascii().starts_with(word.lower_ascii()))
+}

@@ -1,0 +1,45 @@
+import ./fixtures { holidays_csv, in_july, people_csv, roles_csv }
+
+// Returns what's wrong once these lines are added to the bakery's files.
+fn problem(person: Str = "", role: Str = "", holiday: Str = "") -> Text {
+  _ = parse("{people_csv}\n{person}", "{roles_csv}\n{role}", "{holidays_csv}\n{holiday}") catch e {
+    return e.message
+  }
+
+  "none"
+}
+
+fn letters(text: Str) -> Text {
+  parse_weekdays(text).map(is_on => if is_on { "x" } else { "." }).join("")
+}
+
+test "days of the week are read singly and in runs" {
+  expect letters("Mon-Fri") == "xxxxx.."
+  expect letters("monday, THURS; Sat") == "x..x.x."
+  expect letters("Fri-Mon Wed") == "x.x.xxx"
+  expect parse_weekdays(each("", ",", "T", "Mon-", "Mon - Fri", "Mon-Wed-Fri")) fails BadRow { .. }
+}
+
+test "skills and roles are matched whatever their case" {
+  shop = parse(
+    "{people_csv}\nDi,\"juggling, TILL\",Sat,0",
+    "{roles_csv}\nbaker,2,Sat,2027-07-01,2027-07-31",
+    holidays_csv,
+  )
+  expect shop.roles == ["Baker", "Till"]
+  expect shop.people[1].skills == [0, 1] and shop.people[3].skills == [1]
+  expect shop.needs[2].role == 0 and shop.needs[2].period == in_july(1, 31)
+}
+
+test "a mistake is named with its file and line" {
+  expect problem(person: "ANA,Till,Mon,1") == "people.csv: line 5: ANA is listed twice"
+  expect problem(person: ",Till,Mon,1") == "people.csv: line 5: the name is blank"
+  expect problem(person: "D\x1bi,Till,Mon,1").contains("control character")
+  expect problem(person: "Di,Till,Mon,{each("-1", "2.5", "")}").starts_with("people.csv: allowance")
+  expect problem(role: "Till,1,Sun,2027-07-01,")
+    == "roles.csv: line 4: give both first and last, or neither"
+  expect problem(holiday: "2027-07-14,Again,open")
+    == "holidays.csv: line 4: 2027-07-14 is listed twice"
+  expect problem(holiday: "2027-07-15,Fete,")
+    == "holidays.csv: line 4: workplace has to be open or closed"
+}
