@@ -4,6 +4,10 @@ import time
 // Days are counted from 1 January 1970, so that the rules need only arithmetic.
 pub type Day = time.DayNumber
 
+// The first day of the year 0, and the last of 9999.
+pub const earliest: Day = -719_528
+pub const latest: Day = 2_932_896
+
 // A run of days, which includes both of its ends.
 pub data Span { first: Day, last: Day } where first <= last
 

@@ -1,6 +1,7 @@
 // Helpers that several test files share.
 import time
 import ./days { Day, Span }
+import ./leave { Leave }
 import ./team { Team }
 import ./team_files
 
@@ -34,3 +35,7 @@ pub const holidays_csv = """
   """
 
 pub fn bakery() -> Team { team_files.parse(people_csv, roles_csv, holidays_csv) }
+
+pub fn ana(first: Int, last: Int) -> Leave { Leave { person: 0, span: in_july(first, last) } }
+pub fn bo(first: Int, last: Int) -> Leave { Leave { person: 1, span: in_july(first, last) } }
+pub fn cy(first: Int, last: Int) -> Leave { Leave { person: 2, span: in_july(first, last) } }

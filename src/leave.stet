@@ -1,0 +1,170 @@
+// The rules for leave: whom it leaves to do the work, what it costs, and when it's safe.
+part proofs/leave
+
+import ./days { Day, Span, weekday }
+import ./matching { Roster, Shift, Staffing, head_count }
+import ./team { Role, Team }
+
+// `person` is a position in `Team.people`.
+pub data Leave { person: Size, span: Span }
+
+// A day that would fall short. If `was_short`, it does so even without this leave.
+pub data Gap { day: Day, missing: Int, scarce: List<Role>, was_short: Bool }
+
+// `left` is the allowance before this leave. It's negative if more than that has been granted.
+pub data Assessment { gaps: List<Gap>, cost: Int, left: Int }
+
+pub fn Assessment.is_affordable(self) -> Bool { @cost <= max(@left, 0) }
+
+pub fn Assessment.is_safe(self) -> Bool { @gaps.is_empty() and @is_affordable() }
+
+pub spec fn is_away(booked: [Leave], person: Int, day: Int) -> Bool {
+  any leave in booked {
+    leave.person == person and leave.span.first <= day <= leave.span.last
+  }
+}
+
+// Everyone who has a role has the skill for it, is due in that day and isn't on leave.
+pub spec fn is_fair_roster(team: Team, booked: [Leave], day: Day, roster: [Role?]) -> Bool {
+  roster.size == team.people.size and every at, person in team.people {
+    if roster[at] is some(role) {
+      role < team.roles.size
+        and person.skills.has(role)
+        and team.is_due_in(person, day)
+        and not is_away(booked, at, day)
+    }
+  }
+}
+
+pub spec fn is_full_roster(team: Team, booked: [Leave], day: Day, roster: [Role?]) -> Bool {
+  is_fair_roster(team, booked, day, roster)
+    and every role in 0..team.roles.size { head_count(roster, role) >= team.needed(role, day) }
+}
+
+pub spec fn can_be_staffed(team: Team, booked: [Leave], day: Day) -> Bool {
+  any roster: Roster { is_full_roster(team, booked, day, roster) }
+}
+
+// The leave takes its person away from work on this day, and the others can't fill the roles.
+pub spec fn falls_short(team: Team, booked: [Leave], leave: Leave, day: Day) -> Bool {
+  leave.person < team.people.size
+    and leave.span.has(day)
+    and team.is_due_in(team.people[leave.person], day)
+    and not can_be_staffed(team, booked + [leave], day)
+}
+
+// Counts the days in the whole calendar on which someone is away, but for holidays and their usual
+// days off. So no day can count twice.
+pub spec fn days_used(team: Team, booked: [Leave], person: Int) -> Int {
+  days_used_before(team, booked, person, days.latest + 1)
+}
+
+pub spec fn days_used_before(team: Team, booked: [Leave], person: Int, end: Int) -> Int {
+  range_list(days.earliest, end)
+    .count(day => is_away(booked, person, day) and is_ordinary_workday(team, person, day))
+}
+
+pub spec fn is_ordinary_workday(team: Team, person: Int, day: Int) -> Bool {
+  0 <= person < team.people.size
+    and days.earliest <= day <= days.latest
+    and team.people[person].pattern[weekday(day)]
+    and not team.holidays.has(day)
+}
+
+// The leave uses no allowance, or its person stays within theirs.
+pub spec fn is_affordable(team: Team, booked: [Leave], leave: Leave) -> Bool {
+  leave.person < team.people.size
+    and days_used(team, booked + [leave], leave.person)
+      <= max(team.people[leave.person].allowance, days_used(team, booked, leave.person))
+}
+
+pub spec fn is_safe(team: Team, booked: [Leave], leave: Leave) -> Bool {
+  is_affordable(team, booked, leave)
+    and every day: Day { not falls_short(team, booked, leave, day) }
+}
+
+pub fn is_on_leave(booked: [Leave], person: Size, day: Day) -> Bool {
+  claim result == is_away(booked, person, day)
+
+  booked.any(leave => leave.person == person and leave.span.has(day))
+}
+
+// Returns the best roster for a day, given everyone's leave.
+pub fn staffing_on(team: Team, booked: [Leave], day: Day) -> Staffing {
+  claim is_fair_roster(team, booked, day, result.roster)
+  claim if result.missing == 0 { is_full_roster(team, booked, day, result.roster) }
+  claim (result.missing == 0) == can_be_staffed(team, booked, day)
+
+  var is_in = team.people.map(person => team.is_due_in(person, day))
+  for done, leave in booked {
+    invariant is_in.size == team.people.size and every at, person in team.people {
+      is_in[at] == (team.is_due_in(person, day) and not is_away(booked[..done], at, day))
+    }
+
+    if leave.span.has(day) { is_in[leave.person] = false }
+  }
+
+  needs = List.filled_by(team.roles.size, role => Size(team.needed(role, day)))
+  shift = Shift { needs, is_in }
+  proof same_rosters(team, booked, day, shift)
+  matching.staff(team.people, shift)
+}
+
+// How many more days of its person's allowance this leave would use.
+pub fn cost(team: Team, booked: [Leave], leave: Leave) -> Int {
+  require leave.person < team.people.size
+  claim result >= 0
+  claim days_used(team, booked + [leave], leave.person)
+    == days_used(team, booked, leave.person) + result
+
+  var total = 0
+  for day in leave.span.first..leave.span.last + 1 {
+    invariant total == days_added(team, booked, leave, leave.span.first, day)
+
+    is_charged = team.uses_allowance(team.people[leave.person], day)
+    if is_charged and not is_on_leave(booked, leave.person, day) { total += 1 }
+  }
+
+  proof used_grows_by_added(team, booked, leave, days.latest + 1)
+  total
+}
+
+pub fn allowance_left(team: Team, booked: [Leave], person: Size) -> Int {
+  require person < team.people.size
+  claim result == team.people[person].allowance - days_used(team, booked, person)
+
+  var left: Int = team.people[person].allowance
+  for at, leave in booked {
+    if leave.person == person { left -= cost(team, booked[..at], leave) }
+  }
+
+  left
+}
+
+// Works out what would happen if this leave were booked too.
+pub fn assess(team: Team, booked: [Leave], leave: Leave) -> Assessment {
+  require leave.person < team.people.size
+  claim result.is_safe() == is_safe(team, booked, leave)
+  claim every day: Day {
+    falls_short(team, booked, leave, day) == any gap in result.gaps { gap.day == day }
+  }
+
+  claim result.left == team.people[leave.person].allowance - days_used(team, booked, leave.person)
+  claim result.cost
+    == days_used(team, booked + [leave], leave.person) - days_used(team, booked, leave.person)
+
+  after = booked + [leave]
+  var gaps = List<Gap>()
+  for day in leave.span.first..leave.span.last + 1 {
+    if not team.is_due_in(team.people[leave.person], day) { continue }
+    Staffing { missing, scarce, .. } = staffing_on(team, after, day)
+    if missing == 0 { continue }
+    gaps.push(Gap { day, missing, scarce, was_short: staffing_on(team, booked, day).missing != 0 })
+  }
+
+  Assessment {
+    gaps,
+    cost: cost(team, booked, leave),
+    left: allowance_left(team, booked, leave.person),
+  }
+}

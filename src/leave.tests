@@ -1,0 +1,40 @@
+import ./fixtures { ana, bakery, bo, cy, july }
+
+fn short_days(booked: [Leave], leave: Leave) -> List<Int> {
+  assess(bakery(), booked, leave).gaps.map(gap => gap.day - july(1) + 1)
+}
+
+test "leave is safe if the others can be moved around to cover" {
+  expect assess(bakery(), [], ana(5, 9)) == Assessment { gaps: [], cost: 5, left: 10 }
+  expect staffing_on(bakery(), [ana(5, 9)], july(5)).roster == [none, 0, 1]
+}
+
+test "it names the days on which one person would have to cover two roles" {
+  expect assess(bakery(), [ana(5, 9)], cy(9, 10)).gaps
+    == [Gap { day: july(9), missing: 1, scarce: [0, 1], was_short: false }]
+}
+
+test "an open holiday needs staff, and a closed one doesn't" {
+  expect short_days([ana(12, 23)], bo(14, 14)) == []
+  expect short_days([ana(12, 23)], bo(21, 21)) == [21]
+}
+
+test "a day that's already short counts only if the person would have worked it" {
+  booked = [bo(9, 10), cy(9, 10)]
+  expect assess(bakery(), booked, ana(9, 11)).gaps
+    == [Gap { day: july(9), missing: 2, scarce: [0, 1], was_short: true }]
+}
+
+test "weekends, holidays and days that are already booked cost nothing" {
+  expect cost(bakery(), [], ana(10, 25)) == 8
+  expect cost(bakery(), [ana(12, 13), bo(15, 16)], ana(10, 25)) == 6
+  expect allowance_left(bakery(), [ana(5, 9), bo(5, 9), ana(8, 14)], 0) == 3
+}
+
+test "the allowance may be used up, but not exceeded" {
+  expect assess(bakery(), [], cy(5, 7)).is_safe()
+  expect not assess(bakery(), [], cy(5, 8)).is_safe()
+
+  // Someone who was granted too much may still take a holiday off.
+  expect assess(bakery(), [cy(5, 9)], cy(21, 21)).is_safe()
+}

@@ -1,0 +1,40 @@
+part of leave
+
+// A shift that describes a day has the same rosters as that day.
+proof fn same_rosters(team: Team, booked: [Leave], day: Day, shift: Shift) {
+  require shift.needs.size == team.roles.size and shift.is_in.size == team.people.size
+  require every role in 0..team.roles.size { shift.needs[role] == team.needed(role, day) }
+  require every at, person in team.people {
+    shift.is_in[at] == (team.is_due_in(person, day) and not is_away(booked, at, day))
+  }
+
+  claim every roster: Roster {
+    matching.is_allowed(team.people, shift, roster) == is_fair_roster(team, booked, day, roster)
+  }
+
+  claim every roster: Roster {
+    matching.covers(team.people, shift, roster) == is_full_roster(team, booked, day, roster)
+  }
+
+  claim matching.can_be_covered(team.people, shift) == can_be_staffed(team, booked, day)
+}
+
+// The ordinary workdays in `from..end` that the leave's person doesn't have off yet.
+spec fn days_added(team: Team, booked: [Leave], leave: Leave, from: Int, end: Int) -> Int {
+  decreases end - from
+
+  if end <= from { return 0 }
+  day = end - 1
+  is_added = is_ordinary_workday(team, leave.person, day) and not is_away(booked, leave.person, day)
+  days_added(team, booked, leave, from, day) + Int(is_added)
+}
+
+proof fn used_grows_by_added(team: Team, booked: [Leave], leave: Leave, end: Int) {
+  require end >= days.earliest
+  decreases end - days.earliest
+  claim days_used_before(team, booked + [leave], leave.person, end)
+    == days_used_before(team, booked, leave.person, end)
+      + days_added(team, booked, leave, leave.span.first, min(end, leave.span.last + 1))
+
+  if end > days.earliest { used_grows_by_added(team, booked, leave, end - 1) }
+}
