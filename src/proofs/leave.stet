@@ -20,7 +20,7 @@ proof fn same_rosters(team: Team, booked: [Leave], day: Day, shift: Shift) {
 }
 
 // The ordinary workdays in `from..end` that the leave's person doesn't have off yet.
-spec fn days_added(team: Team, booked: [Leave], leave: Leave, from: Int, end: Int) -> Int {
+pub spec fn days_added(team: Team, booked: [Leave], leave: Leave, from: Int, end: Int) -> Int {
   decreases end - from
 
   if end <= from { return 0 }
@@ -29,7 +29,7 @@ spec fn days_added(team: Team, booked: [Leave], leave: Leave, from: Int, end: In
   days_added(team, booked, leave, from, day) + Int(is_added)
 }
 
-proof fn used_grows_by_added(team: Team, booked: [Leave], leave: Leave, end: Int) {
+pub proof fn used_grows_by_added(team: Team, booked: [Leave], leave: Leave, end: Int) {
   require end >= days.earliest
   decreases end - days.earliest
   claim days_used_before(team, booked + [leave], leave.person, end)
@@ -37,4 +37,17 @@ proof fn used_grows_by_added(team: Team, booked: [Leave], leave: Leave, end: Int
       + days_added(team, booked, leave, leave.span.first, min(end, leave.span.last + 1))
 
   if end > days.earliest { used_grows_by_added(team, booked, leave, end - 1) }
+}
+
+// Whether a day can be staffed depends only on who is away from work that day.
+pub proof fn only_absences_matter(team: Team, one: [Leave], other: [Leave], day: Day) {
+  require every at, person in team.people {
+    if team.is_due_in(person, day) { is_away(one, at, day) == is_away(other, at, day) }
+  }
+
+  claim can_be_staffed(team, one, day) == can_be_staffed(team, other, day)
+
+  prove every roster: Roster {
+    is_full_roster(team, one, day, roster) == is_full_roster(team, other, day, roster)
+  }
 }

@@ -1,0 +1,122 @@
+// Why the best run in a list of kinds is the longest safe part of the request that it describes.
+part of offer
+
+spec fn gained_before(kinds: [Kind], end: Int) -> Int {
+  if 0 <= end <= kinds.size { kinds[..end].count(kind => kind is :free | :charged) } else { 0 }
+}
+
+spec fn charged_before(kinds: [Kind], end: Int) -> Int {
+  if 0 <= end <= kinds.size { kinds[..end].count(kind => kind is :charged) } else { 0 }
+}
+
+spec fn gained(kinds: [Kind], from: Int, end: Int) -> Int {
+  gained_before(kinds, end) - gained_before(kinds, from)
+}
+
+spec fn charged(kinds: [Kind], from: Int, end: Int) -> Int {
+  charged_before(kinds, end) - charged_before(kinds, from)
+}
+
+spec fn is_workable(kinds: [Kind], budget: Int, from: Int, end: Int) -> Bool {
+  0 <= from <= end <= kinds.size
+    and charged(kinds, from, end) <= budget
+    and every at in from..end { kinds[at] is not :short }
+}
+
+// Starting the window earlier would gain nothing.
+spec fn is_widest(kinds: [Kind], budget: Int, from: Int, end: Int) -> Bool {
+  every start in 0..from {
+    if is_workable(kinds, budget, start, end) { gained(kinds, start, from) == 0 }
+  }
+}
+
+spec fn describes(team: Team, booked: [Leave], asked: Leave, day: Int, kind: Kind) -> Bool {
+  days.earliest <= day <= days.latest
+    and (kind is :short) == leave.falls_short(team, booked, asked, day)
+    and if kind is not :short {
+      (kind is not :idle) == is_at_work(team, booked, asked.person, day)
+        and (kind is :charged)
+          == (leave.is_ordinary_workday(team, asked.person, day)
+            and not leave.is_away(booked, asked.person, day))
+    }
+}
+
+// A part of the request is safe just when its run is workable, and then they're equally long.
+spec fn is_mirrored(
+  team: Team,
+  booked: [Leave],
+  asked: Leave,
+  kinds: [Kind],
+  budget: Int,
+  part: Span,
+) -> Bool {
+  from = part.first - asked.span.first
+  end = part.last + 1 - asked.span.first
+  is_safe_part(team, booked, asked, part) == is_workable(kinds, budget, from, end)
+    and if is_workable(kinds, budget, from, end) {
+      length(team, booked, asked, part) == gained(kinds, from, end)
+    }
+}
+
+proof fn counts_agree(
+  team: Team,
+  booked: [Leave],
+  asked: Leave,
+  kinds: [Kind],
+  part: Leave,
+  from: Int,
+  end: Int,
+) {
+  require 0 <= from <= end <= kinds.size and part.person == asked.person
+  require every at in from..end {
+    kinds[at] is not :short and describes(team, booked, asked, asked.span.first + at, kinds[at])
+  }
+
+  decreases end - from
+  claim gained(kinds, from, end)
+    == days_gained(team, booked, asked.person, asked.span.first + from, asked.span.first + end)
+  claim charged(kinds, from, end)
+    == leave.days_added(team, booked, part, asked.span.first + from, asked.span.first + end)
+
+  if end > from {
+    counts_agree(team, booked, asked, kinds, part, from, end - 1)
+  }
+}
+
+proof fn parts_are_runs(
+  team: Team,
+  booked: [Leave],
+  asked: Leave,
+  kinds: [Kind],
+  budget: Int,
+  part: Span,
+) {
+  require asked.person < team.people.size and kinds.size == asked.span.last - asked.span.first + 1
+  require every at, kind in kinds { describes(team, booked, asked, asked.span.first + at, kind) }
+  require budget
+    == max(team.people[asked.person].allowance - leave.days_used(team, booked, asked.person), 0)
+  claim is_mirrored(team, booked, asked, kinds, budget, part)
+
+  from = part.first - asked.span.first
+  end = part.last + 1 - asked.span.first
+  shorter = Leave { person: asked.person, span: part }
+  if 0 <= from and end <= kinds.size {
+    prove every day: Day {
+      leave.falls_short(team, booked, shorter, day)
+        == (part.has(day) and kinds[day - asked.span.first] is :short)
+    } by {
+      if part.has(day) {
+        leave.only_absences_matter(team, booked + [shorter], booked + [asked], day)
+      }
+    }
+
+    prove every at in from..end {
+      (kinds[at] is :short) == leave.falls_short(team, booked, shorter, asked.span.first + at)
+    }
+
+    if every at in from..end { kinds[at] is not :short } {
+      counts_agree(team, booked, asked, kinds, shorter, from, end)
+      leave.used_grows_by_added(team, booked, shorter, days.latest + 1)
+    }
+  }
+}
