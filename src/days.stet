@@ -17,6 +17,8 @@ pub const weekday_names: [Str; 7] = [
 
 pub fn Span.has(self, day: Int) -> Bool { @first <= day <= @last }
 
+pub fn Span.overlaps(self, other: Span) -> Bool { @first <= other.last and other.first <= @last }
+
 // Monday is 0. Day 0 was a Thursday.
 pub fn weekday(day: Int) -> Size {
   claim result < 7

@@ -2,6 +2,7 @@
 import time
 import ./days { Day, Span }
 import ./leave { Leave }
+import ./queue { Entry, Queue, Request }
 import ./team { Team }
 import ./team_files
 
@@ -39,3 +40,11 @@ pub fn bakery() -> Team { team_files.parse(people_csv, roles_csv, holidays_csv) 
 pub fn ana(first: Int, last: Int) -> Leave { Leave { person: 0, span: in_july(first, last) } }
 pub fn bo(first: Int, last: Int) -> Leave { Leave { person: 1, span: in_july(first, last) } }
 pub fn cy(first: Int, last: Int) -> Leave { Leave { person: 2, span: in_july(first, last) } }
+
+// The bakery's queue, in which these requests are waiting.
+pub fn waiting(asked: [Leave]) -> Queue {
+  Queue(
+    bakery(),
+    asked.map(one => Entry { request: Request { leave: one, received: day("2027-05-01") } }),
+  )
+}

@@ -168,3 +168,17 @@ pub fn assess(team: Team, booked: [Leave], leave: Leave) -> Assessment {
     left: allowance_left(team, booked, leave.person),
   }
 }
+
+// Whether booking `leave` would make `other` unsafe.
+pub fn would_block(team: Team, booked: [Leave], leave: Leave, other: Leave) -> Bool {
+  require other.person < team.people.size
+  claim result == (is_safe(team, booked, other) and not is_safe(team, booked + [leave], other))
+
+  // Most pairs of requests have nothing to do with each other, and need no matching.
+  if leave.person != other.person and not leave.span.overlaps(other.span) {
+    proof unrelated_leave_changes_nothing(team, booked, leave, other)
+    return false
+  }
+
+  assess(team, booked, other).is_safe() and not assess(team, booked + [leave], other).is_safe()
+}

@@ -51,3 +51,26 @@ pub proof fn only_absences_matter(team: Team, one: [Leave], other: [Leave], day:
     is_full_roster(team, one, day, roster) == is_full_roster(team, other, day, roster)
   }
 }
+
+proof fn only_own_leave_is_charged(team: Team, one: [Leave], other: [Leave], person: Int) {
+  require every day in days.earliest..=days.latest {
+    is_away(one, person, day) == is_away(other, person, day)
+  }
+
+  claim days_used(team, one, person) == days_used(team, other, person)
+}
+
+proof fn unrelated_leave_changes_nothing(team: Team, booked: [Leave], leave: Leave, other: Leave) {
+  require leave.person != other.person and not leave.span.overlaps(other.span)
+  claim is_safe(team, booked, other) == is_safe(team, booked + [leave], other)
+
+  only_own_leave_is_charged(team, booked, booked + [leave], other.person)
+  only_own_leave_is_charged(team, booked + [other], booked + [leave] + [other], other.person)
+  prove every day: Day {
+    falls_short(team, booked, other, day) == falls_short(team, booked + [leave], other, day)
+  } by {
+    if other.span.has(day) {
+      only_absences_matter(team, booked + [other], booked + [leave] + [other], day)
+    }
+  }
+}

@@ -1,0 +1,106 @@
+// The requests, and what the supervisor has decided about each.
+import ./days { Day, Span }
+import ./leave { Leave }
+import ./offer
+import ./team { Team }
+
+pub data Request { leave: Leave, received: Day }
+
+// An offer holds its days until it's answered, so that nobody else is promised them.
+pub type Status = waiting | approved | declined | offered(Span) | accepted(Span)
+
+pub data Entry { request: Request, status: Status = :waiting }
+
+// Of an offer, `approve` and `decline` record the answer. `overrule` approves even if it's unsafe.
+pub type Action = approve | overrule | decline | offer_part | reopen
+
+pub type Refusal = not_safe | already_safe | no_workable_part | already_decided | not_decided
+
+pub type Queue { pub readonly team: Team, pub readonly entries: List<Entry> }
+  claim every entry in @entries { entry.request.leave.person < @team.people.size }
+  // The oldest request is first.
+  claim every at in 1..@entries.size {
+    @entries[at - 1].request.received <= @entries[at].request.received
+  }
+
+// Requests that came on the same day keep their order.
+pub fn Queue.new(take team: Team, take entries: List<Entry>) -> Queue {
+  require every entry in entries { entry.request.leave.person < team.people.size }
+
+  entries.sort_by(entry => entry.request.received)
+  Queue { team, entries }
+}
+
+// The leave that this entry has been granted or offered.
+pub fn Entry.booking(self) -> Leave? {
+  match @status {
+    :waiting | :declined => none
+    :approved => @request.leave
+    :offered(span) | :accepted(span) => Leave { person: @request.leave.person, span }
+  }
+}
+
+pub fn Queue.booked(self) -> List<Leave> { @entries.filter_map(entry => entry.booking()) }
+
+// The positions of the waiting requests that are safe now, and wouldn't be once `leave` was booked.
+pub fn Queue.blocked_by(self, granted: Leave) -> List<Size> {
+  claim every at, entry in @entries {
+    result.has(at)
+      == (entry.status is :waiting
+        and leave.is_safe(@team, @booked(), entry.request.leave)
+        and not leave.is_safe(@team, @booked() + [granted], entry.request.leave))
+  }
+
+  booked = @booked()
+  var blocked = List<Size>()
+  for at, entry in @entries {
+    if entry.status is :waiting and leave.would_block(@team, booked, granted, entry.request.leave) {
+      blocked.push(at)
+    }
+  }
+
+  blocked
+}
+
+pub fn Queue.decide(edit self, at: Size, action: Action) fails Refusal {
+  require at < @entries.size
+  claim if fails { identical(self, old self) }
+  claim identical(@team, old @team) and @entries.size == (old @entries).size
+  claim every other, entry in @entries {
+    if other == at {
+      entry.request == (old @entries)[at].request
+    } else {
+      entry == (old @entries)[other]
+    }
+  }
+
+  // Unless it's overruled, whatever is newly booked was safe.
+  claim if action is not :overrule and @entries[at].booking() is some(granted) {
+    (old @entries)[at].booking() == granted or leave.is_safe(@team, (old self).booked(), granted)
+  }
+
+  // A safe request can always be approved.
+  claim if action is :approve and (old @entries)[at].status is :waiting {
+    (succeeds and @entries[at].status is :approved)
+      == leave.is_safe(@team, (old self).booked(), @entries[at].request.leave)
+  }
+
+  asked = @entries[at].request.leave
+  booked = @booked()
+  is_safe = leave.assess(@team, booked, asked).is_safe()
+  status: Status = match (@entries[at].status, action) {
+    (:waiting, :approve) => if is_safe { :approved } else { fail Refusal.not_safe }
+    (:waiting, :overrule) => :approved
+    (:waiting, :offer_part) => {
+      if is_safe { fail Refusal.already_safe }
+      :offered(offer.longest_part(@team, booked, asked) else fail Refusal.no_workable_part)
+    }
+    (:waiting, :reopen) => fail Refusal.not_decided
+    (:offered(span), :approve) => :accepted(span)
+    (:waiting | :offered(_), :decline) => :declined
+    (_, :reopen) => :waiting
+    else => fail Refusal.already_decided
+  }
+
+  @entries[at].status = status
+}
