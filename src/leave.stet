@@ -83,6 +83,15 @@ pub spec fn is_safe(team: Team, booked: [Leave], leave: Leave) -> Bool {
     and every day: Day { not falls_short(team, booked, leave, day) }
 }
 
+pub spec fn does_no_harm(team: Team, before: [Leave], after: [Leave]) -> Bool {
+  (every day: Day {
+    if can_be_staffed(team, before, day) { can_be_staffed(team, after, day) }
+  })
+    and every at, person in team.people {
+      days_used(team, after, at) <= max(person.allowance, days_used(team, before, at))
+    }
+}
+
 pub fn is_on_leave(booked: [Leave], person: Size, day: Day) -> Bool {
   claim result == is_away(booked, person, day)
 

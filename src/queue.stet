@@ -40,7 +40,17 @@ pub fn Entry.booking(self) -> Leave? {
   }
 }
 
-pub fn Queue.booked(self) -> List<Leave> { @entries.filter_map(entry => entry.booking()) }
+pub fn Queue.booked(self) -> List<Leave> {
+  claim every granted in result {
+    any entry in @entries { entry.booking() == granted }
+  }
+
+  claim every entry in @entries {
+    if entry.booking() is some(granted) { result.has(granted) }
+  }
+
+  @entries.filter_map(entry => entry.booking())
+}
 
 // The positions of the waiting requests that are safe now, and wouldn't be once `leave` was booked.
 pub fn Queue.blocked_by(self, granted: Leave) -> List<Size> {
@@ -79,6 +89,10 @@ pub fn Queue.decide(edit self, at: Size, action: Action) fails Refusal {
     (old @entries)[at].booking() == granted or leave.is_safe(@team, (old self).booked(), granted)
   }
 
+  // The harm: no day that could be staffed is left short, and nobody goes further over their
+  // allowance.
+  claim if action is not :overrule { leave.does_no_harm(@team, (old self).booked(), @booked()) }
+
   // A safe request can always be approved.
   claim if action is :approve and (old @entries)[at].status is :waiting {
     (succeeds and @entries[at].status is :approved)
@@ -103,4 +117,12 @@ pub fn Queue.decide(edit self, at: Size, action: Action) fails Refusal {
   }
 
   @entries[at].status = status
+  proof if action is not :overrule {
+    added = if status is :accepted(_) { none } else { @entries[at].booking() }
+    if added is some(granted) {
+      leave.safe_leave_does_no_harm(@team, booked, granted, @booked())
+    } else {
+      leave.less_leave_does_no_harm(@team, booked, @booked())
+    }
+  }
 }

@@ -74,3 +74,58 @@ proof fn unrelated_leave_changes_nothing(team: Team, booked: [Leave], leave: Lea
     }
   }
 }
+
+proof fn less_leave_is_easier_to_staff(team: Team, more: [Leave], less: [Leave], day: Day) {
+  require every one in less { more.has(one) }
+  claim if can_be_staffed(team, more, day) { can_be_staffed(team, less, day) }
+
+  prove every roster: Roster {
+    if is_full_roster(team, more, day, roster) { is_full_roster(team, less, day, roster) }
+  }
+}
+
+proof fn less_leave_uses_less(team: Team, more: [Leave], less: [Leave], person: Int) {
+  require every one in less { more.has(one) }
+  claim days_used(team, less, person) <= days_used(team, more, person)
+}
+
+pub proof fn less_leave_does_no_harm(team: Team, before: [Leave], after: [Leave]) {
+  require every one in after { before.has(one) }
+  claim does_no_harm(team, before, after)
+
+  prove every day: Day {
+    if can_be_staffed(team, before, day) { can_be_staffed(team, after, day) }
+  } by {
+    less_leave_is_easier_to_staff(team, before, after, day)
+  }
+
+  prove every at in 0..team.people.size {
+    days_used(team, after, at) <= days_used(team, before, at)
+  } by {
+    less_leave_uses_less(team, before, after, at)
+  }
+}
+
+pub proof fn safe_leave_does_no_harm(team: Team, before: [Leave], leave: Leave, after: [Leave]) {
+  require is_safe(team, before, leave)
+  require every one in after { one == leave or before.has(one) }
+  claim does_no_harm(team, before, after)
+
+  less_leave_does_no_harm(team, before + [leave], after)
+  prove every day: Day {
+    if can_be_staffed(team, before, day) { can_be_staffed(team, before + [leave], day) }
+  } by {
+    prove not falls_short(team, before, leave, day)
+    if not (leave.span.has(day) and team.is_due_in(team.people[leave.person], day)) {
+      only_absences_matter(team, before, before + [leave], day)
+    }
+  }
+
+  prove every at, person in team.people {
+    days_used(team, before + [leave], at) <= max(person.allowance, days_used(team, before, at))
+  } by {
+    if at != leave.person {
+      only_own_leave_is_charged(team, before, before + [leave], at)
+    }
+  }
+}
