@@ -3,13 +3,15 @@ import ./days { Day, Span }
 import ./leave { Leave }
 import ./offer
 import ./team { Team }
+import ./wording
 
 pub data Request { leave: Leave, received: Day }
 
 // An offer holds its days until it's answered, so that nobody else is promised them.
 pub type Status = waiting | approved | declined | offered(Span) | accepted(Span)
 
-pub data Entry { request: Request, status: Status = :waiting }
+// The reply is worded when the decision is made, so that later decisions don't change its reasons.
+pub data Entry { request: Request, status: Status = :waiting, reply: Text = "" }
 
 // Of an offer, `approve` and `decline` record the answer. `overrule` approves even if it's unsafe.
 pub type Action = approve | overrule | decline | offer_part | reopen
@@ -116,6 +118,7 @@ pub fn Queue.decide(edit self, at: Size, action: Action) fails Refusal {
     else => fail Refusal.already_decided
   }
 
+  @entries[at].reply = reply(@team, booked, @entries[at], status)
   @entries[at].status = status
   proof if action is not :overrule {
     added = if status is :accepted(_) { none } else { @entries[at].booking() }
@@ -124,5 +127,18 @@ pub fn Queue.decide(edit self, at: Size, action: Action) fails Refusal {
     } else {
       leave.less_leave_does_no_harm(@team, booked, @booked())
     }
+  }
+}
+
+// The reply that tells someone of a change to their entry.
+fn reply(team: Team, booked: [Leave], entry: Entry, status: Status) -> Text {
+  asked = entry.request.leave
+  match status {
+    :waiting => ""
+    :approved => wording.approval(team, booked, asked)
+    :declined if entry.status is :offered(part) => wording.offer_dropped(part)
+    :declined => wording.refusal(team, asked, leave.assess(team, booked, asked))
+    :offered(part) => wording.offer(team, booked, asked, leave.assess(team, booked, asked), part)
+    :accepted(part) => wording.offer_accepted(part)
   }
 }

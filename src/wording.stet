@@ -1,0 +1,87 @@
+// The words for what the rules find, and the replies to the people who asked.
+import ./days { Span }
+import ./leave { Assessment, Gap, Leave }
+import ./team { Role, Team }
+
+// Days in a row that fall short in the same way as `gap`.
+pub data GapRun { span: Span, gap: Gap }
+
+pub fn gap_runs(gaps: [Gap]) -> List<GapRun> {
+  var runs = List<GapRun>()
+  for gap in gaps {
+    if edit runs.last() is some(run)
+        and run.span.last + 1 == gap.day
+        and Gap { ..run.gap, day: gap.day } == gap {
+      run.span = Span { first: run.span.first, last: gap.day }
+    } else {
+      runs.push(GapRun { span: Span { first: gap.day, last: gap.day }, gap })
+    }
+  }
+
+  runs
+}
+
+// As in "1 short of Baker or Till".
+pub fn shortage(team: Team, missing: Int, scarce: [Role]) -> Text {
+  "{missing} short of {scarce.map(role => team.roles[role]).join(" or ")}"
+}
+
+pub fn day_count(count: Int) -> Text { count.with_noun("day", "days") }
+
+// As in "6 days left" or "1 day over".
+pub fn balance(left: Int) -> Text {
+  if left < 0 { "{day_count(-left)} over" } else { "{day_count(left)} left" }
+}
+
+pub fn approval(team: Team, booked: [Leave], asked: Leave) -> Text {
+  "Your leave for {asked.span.long_text()} is approved.\n{charge(team, booked, asked)}"
+}
+
+pub fn refusal(team: Team, asked: Leave, assessment: Assessment) -> Text {
+  "I'm sorry that I can't approve your leave for {asked.span.long_text()}.{reasons(team, assessment)}"
+}
+
+pub fn offer(
+  team: Team,
+  booked: [Leave],
+  asked: Leave,
+  assessment: Assessment,
+  part: Span,
+) -> Text {
+  """
+    I can't approve all of your leave for {asked.span.long_text()}.{reasons(team, assessment)}
+    I can offer you {part.long_text()}.
+    {charge(team, booked, Leave { person: asked.person, span: part })}
+    I'm holding those days for you, so please tell me whether you want them.
+    """
+}
+
+pub fn offer_accepted(part: Span) -> Text {
+  "As we agreed, your leave for {part.long_text()} is approved.\nThe rest of your request isn't."
+}
+
+pub fn offer_dropped(part: Span) -> Text {
+  "I'm no longer holding {part.long_text()} for you.\nThis request uses none of your allowance."
+}
+
+fn charge(team: Team, booked: [Leave], granted: Leave) -> Text {
+  cost = leave.cost(team, booked, granted)
+  left = leave.allowance_left(team, booked, granted.person) - cost
+  rest = if left < 0 { "puts you {day_count(-left)} over" } else { "leaves {day_count(left)}" }
+  "That uses {day_count(cost)} of your allowance, and {rest}."
+}
+
+// Each reason starts a new line. They name no colleague, whose leave is their own business.
+fn reasons(team: Team, assessment: Assessment) -> Text {
+  var text = ""
+  if not assessment.gaps.is_empty() { text += "\nWe couldn't fill every role on these days:" }
+  for run in gap_runs(assessment.gaps) {
+    text += "\n  {run.span.long_text()} ({shortage(team, run.gap.missing, run.gap.scarce)})"
+  }
+
+  if not assessment.is_affordable() {
+    text += "\nIt needs {day_count(assessment.cost)} of allowance, and you have {max(assessment.left, 0)} left."
+  }
+
+  text
+}

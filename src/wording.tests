@@ -1,0 +1,55 @@
+import ./fixtures { ana, bo, cy, waiting }
+import ./queue { Action }
+
+// The reply to `asked` after these actions, once Ana has 5 to 9 July off.
+fn reply_after(asked: Leave, actions: [Action]) -> Text {
+  var requests = waiting([ana(5, 9), asked])
+  requests.decide(0, :approve)
+  for action in actions { requests.decide(1, action) }
+  requests.entries[1].reply
+}
+
+test "an approval gives the cost, without the weekend and the holiday" {
+  expect reply_after(ana(10, 15), [:approve]) == """
+    Your leave for Sat 10 Jul to Thu 15 Jul 2027 is approved.
+    That uses 3 days of your allowance, and leaves 2 days.
+    """
+  expect reply_after(cy(26, 29), [:overrule]).ends_with("and puts you 1 day over.")
+}
+
+test "a refusal gives the reasons that there are, and makes none up" {
+  expect reply_after(cy(8, 12), [:decline]) == """
+    I'm sorry that I can't approve your leave for Thu 8 Jul to Mon 12 Jul 2027.
+    We couldn't fill every role on these days:
+      Thu 8 Jul to Fri 9 Jul 2027 (1 short of Baker or Till)
+    It needs 4 days of allowance, and you have 3 left.
+    """
+  expect reply_after(cy(12, 12), [:decline])
+    == "I'm sorry that I can't approve your leave for Mon 12 Jul 2027."
+}
+
+test "an offer is followed by a reply to its answer" {
+  expect reply_after(bo(9, 13), [:offer_part]) == """
+    I can't approve all of your leave for Fri 9 Jul to Tue 13 Jul 2027.
+    We couldn't fill every role on these days:
+      Fri 9 Jul 2027 (1 short of Baker)
+    I can offer you Sat 10 Jul to Tue 13 Jul 2027.
+    That uses 3 days of your allowance, and leaves 7 days.
+    I'm holding those days for you, so please tell me whether you want them.
+    """
+  expect reply_after(bo(9, 13), [:offer_part, :approve])
+    .starts_with("As we agreed, your leave for Sat 10 Jul to Tue 13 Jul 2027 is approved.")
+  expect reply_after(bo(9, 13), [:offer_part, :decline]).starts_with("I'm no longer holding Sat 10")
+  expect reply_after(bo(9, 13), [:offer_part, :reopen]) == ""
+}
+
+test "short days are joined only if they're next to each other and alike" {
+  gaps = [(1, 1), (2, 1), (3, 2), (5, 2)].map(((day, missing)) => Gap {
+    day,
+    missing,
+    scarce: [0],
+    was_short: false,
+  })
+
+  expect gap_runs(gaps).map(run => (run.span.first, run.span.last)) == [(1, 2), (3, 3), (5, 5)]
+}
