@@ -35,6 +35,20 @@ pub const holidays_csv = """
   2027-07-21,Founders day,open
   """
 
+pub const requests_csv = """
+  name,first,last,received
+  Bo,2027-07-09,2027-07-13,2027-05-02
+  Ana,2027-07-05,2027-07-09,2027-05-01
+  Cy,2027-07-19,2027-07-24,2027-05-03
+  """
+
+pub const bakery_files: [(Str, [u8])] = [
+  ("shop/people.csv", people_csv),
+  ("shop/roles.csv", roles_csv),
+  ("shop/holidays.csv", holidays_csv),
+  ("shop/requests.csv", requests_csv),
+]
+
 pub fn bakery() -> Team { team_files.parse(people_csv, roles_csv, holidays_csv) }
 
 pub fn ana(first: Int, last: Int) -> Leave { Leave { person: 0, span: in_july(first, last) } }

@@ -1,12 +1,11 @@
 // These tests run the real main on a simulated machine.
 import extra/tui
 import server/scenarios { CommandResult, HostProcess, becomes_true, run_command, start_command }
+import ./fixtures { bakery_files }
 
-const files: [(Str, [u8])] = [
-  ("shop/requests.csv", "name,first,last,received\nAna,2027-07-05,2027-07-09,2027-05-01\n"),
-]
-
-fn in_shop(scene: fn()) { scenarios.run(main, autostart: false, files: files, scene) }
+fn in_shop(scene: fn()) {
+  scenarios.run(main, autostart: false, files: bakery_files, scene)
+}
 
 fn screen(process: HostProcess) -> Text {
   var pane = tui.Pane.new(80, 24, 0)

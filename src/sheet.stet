@@ -30,11 +30,10 @@ fn read_rows<T: csv.Csv + Owned>(file: Str, text: Str, handle: fn(T) fails BadRo
     }
   }
 
+  options = csv.RecordOptions { trim_cells: true, unescape_formulas: true }
   while reader.next() {
     if reader.row.all(cell => cell.is_blank()) { continue }
-    row = reader.decode<T>(csv.RecordOptions { trim_cells: true }) catch e {
-      fail Problem { message: "{file}: {e}" }
-    }
+    row = reader.decode<T>(options) catch e { fail Problem { message: "{file}: {e}" } }
 
     handle(row) catch e {
       fail Problem { message: "{file}: line {reader.line}: {e.message}" }

@@ -9,9 +9,7 @@ pub data GapRun { span: Span, gap: Gap }
 pub fn gap_runs(gaps: [Gap]) -> List<GapRun> {
   var runs = List<GapRun>()
   for gap in gaps {
-    if edit runs.last() is some(run)
-        and run.span.last + 1 == gap.day
-        and Gap { ..run.gap, day: gap.day } == gap {
+    if edit runs.last() is some(run) and continues(run, gap) {
       run.span = Span { first: run.span.first, last: gap.day }
     } else {
       runs.push(GapRun { span: Span { first: gap.day, last: gap.day }, gap })
@@ -19,6 +17,13 @@ pub fn gap_runs(gaps: [Gap]) -> List<GapRun> {
   }
 
   runs
+}
+
+fn continues(run: GapRun, gap: Gap) -> Bool {
+  gap.day == run.span.last + 1
+    and gap.missing == run.gap.missing
+    and gap.scarce == run.gap.scarce
+    and gap.was_short == run.gap.was_short
 }
 
 // As in "1 short of Baker or Till".

@@ -1,10 +1,12 @@
 #!/usr/bin/env python3
-"""Types into the built program on a pseudo-terminal."""
+"""Types into the built program on a pseudo-terminal, with a copy of the README's example."""
+import pathlib
+import shutil
+
 from terminal import Terminal
 
-with open("requests.csv", "w") as file:
-    file.write("name,first,last,received\nAna,2027-07-05,2027-07-09,2027-05-01\n")
+shutil.copytree(pathlib.Path(__file__).parent.parent / "example", "bakery")
 
-program = Terminal(".")
-program.wait_for("Ana")
+program = Terminal("bakery")
+program.wait_for("Amara")
 assert program.quit() == 0

@@ -1,0 +1,110 @@
+// Reads requests.csv, which the supervisor keeps, and decisions.csv, which the program keeps.
+import csv
+import time
+import ./days { Span }
+import ./leave { Leave }
+import ./queue { Entry, Queue, Request, Status }
+import ./sheet { BadRow }
+import ./team { Team }
+import ./team_files
+
+data RequestRow is csv.Csv { name: Text, first: time.Date, last: time.Date, received: time.Date }
+
+type Outcome = approved | declined | offered | accepted
+
+// A decision repeats its request, so it doesn't depend on the order of the rows in requests.csv.
+data DecisionRow {
+  name: Text,
+  first: time.Date,
+  last: time.Date,
+  received: time.Date,
+  outcome: Outcome,
+  offer_first: time.Date?,
+  offer_last: time.Date?,
+  reply: Text,
+}
+
+DecisionRow is csv.Csv { is_saved = true }
+
+// A decision stays in the queue even if its request has left requests.csv, since its leave is
+// still booked. `decisions` is none until something has been decided.
+pub fn parse(take team: Team, requests: Str, decisions: Str?) -> Queue {
+  var entries = Map<Request, Entry>()
+  sheet.each_row<RequestRow>("requests.csv", requests, row => {
+    request = read_request(team, row)
+    if entries.has(request) { fail BadRow { message: "this request is listed twice" } }
+    entries[request] = Entry { request }
+  })
+
+  if decisions is some(text) {
+    sheet.each_row<DecisionRow>("decisions.csv", text, row => {
+      DecisionRow { name, first, last, received, .. } = row
+      request = read_request(team, RequestRow { name, first, last, received })
+      if entries.get(request) is some(known) and known.status is not :waiting {
+        fail BadRow { message: "this request is decided twice" }
+      }
+
+      entries[request] = Entry { request, status: read_status(row, request), reply: row.reply }
+    })
+  }
+
+  Queue(team, entries.values())
+}
+
+fn read_request(team: Team, row: RequestRow) -> Request {
+  person = team_files.find_person(team.people, row.name)
+    else fail BadRow { message: "there's nobody called \"{row.name}\" in people.csv" }
+  Request {
+    leave: Leave { person, span: sheet.span(row.first, row.last) },
+    received: row.received.day_number(),
+  }
+}
+
+fn read_status(row: DecisionRow, request: Request) -> Status {
+  match (row.outcome, row.offer_first, row.offer_last) {
+    (:approved, none, none) => :approved
+    (:declined, none, none) => :declined
+    (:offered, some(first), some(last)) => :offered(read_part(first, last, request))
+    (:accepted, some(first), some(last)) => :accepted(read_part(first, last, request))
+    else => fail BadRow { message: "the offer's dates don't go with the outcome" }
+  }
+}
+
+fn read_part(first: time.Date, last: time.Date, request: Request) -> Span {
+  part = sheet.span(first, last)
+  if not (request.leave.span.has(part.first) and request.leave.span.has(part.last)) {
+    fail BadRow { message: "the offer isn't a part of the request" }
+  }
+
+  part
+}
+
+pub fn decisions_text(requests: Queue) -> Text {
+  var writer = csv.Writer.for_people(',')
+  writer.write_header<DecisionRow>()
+  for entry in requests.entries {
+    (outcome, part): (Outcome, Span?) = match entry.status {
+      :waiting => continue
+      :approved => (:approved, none)
+      :declined => (:declined, none)
+      :offered(span) => (:offered, span)
+      :accepted(span) => (:accepted, span)
+    }
+
+    asked = entry.request.leave
+    row = DecisionRow {
+      name: requests.team.people[asked.person].name,
+      first: days.date(asked.span.first),
+      last: days.date(asked.span.last),
+      received: days.date(entry.request.received),
+      outcome,
+      offer_first: part.map(span => days.date(span.first)),
+      offer_last: part.map(span => days.date(span.last)),
+      reply: entry.reply,
+    }
+
+    writer.write_record(row) catch _ { panic("every field of a DecisionRow fits in a cell") }
+  }
+
+  writer.take_text()
+}

@@ -1,0 +1,83 @@
+import ./fixtures { ana, bakery, holidays_csv, roles_csv }
+import ./queue { Action }
+
+const heading = "name,first,last,received\n"
+const decisions_heading = "name,first,last,received,outcome,offer_first,offer_last,reply\n"
+
+fn people_in(text: Str) -> List<Size> {
+  parse(bakery(), text, none).entries.map(entry => entry.request.leave.person)
+}
+
+fn problem(text: Str, decisions: Str? = none) -> Text {
+  _ = parse(bakery(), text, decisions) catch e { return e.message }
+  "none"
+}
+
+test "requests come oldest first, and a tie keeps the file's order" {
+  text = heading + """
+    Cy,2027-07-05,2027-07-09,2027-05-02
+    Bo,2027-07-05,2027-07-09,2027-05-01
+    ana,2027-07-01,2027-07-01,2027-05-02
+    """
+  expect people_in(text) == [1, 2, 0]
+}
+
+test "what a spreadsheet adds is ignored" {
+  text = "\u{feff}Received, Name ,Note,First,Last\r\n2027-05-01, Bo ,hi,2027-07-05,2027-07-09\r\n,,,,\r\n"
+  expect people_in(text) == [1]
+}
+
+test "a mistake is named with its line" {
+  expect problem(heading + "Bo,2027-07-09,2027-07-05,2027-05-01")
+    == "requests.csv: line 2: 2027-07-05 is before 2027-07-09"
+  expect problem(heading + "Bo,2027-02-30,2027-07-05,2027-05-01")
+    == "requests.csv: first: must be a date, such as 2026-01-02, on line 2"
+  expect problem(heading + "Bo,2027-07-05")
+    == "requests.csv: a row has a different number of cells than the header, on line 2"
+  expect problem("Bo,2027-07-05,2027-07-09,2027-05-01")
+    == "requests.csv: the first line has no column called name"
+  expect problem(heading + "Al,2027-07-05,2027-07-09,2027-05-01")
+    == "requests.csv: line 2: there's nobody called \"Al\" in people.csv"
+  expect problem(heading + "Bo,2027-07-05,2027-07-09,2027-05-01\n".repeat(2))
+    == "requests.csv: line 3: this request is listed twice"
+}
+
+test "damaged decisions are refused, and not taken for none" {
+  start = decisions_heading + "Bo,2027-07-05,2027-07-09,2027-05-01"
+  expect problem(heading, "") == "decisions.csv: the first line has no column called name"
+  expect problem(heading, "{start},maybe,,,").starts_with("decisions.csv: outcome")
+  expect problem(heading, "{start},offered,,,").ends_with("don't go with the outcome")
+  expect problem(heading, "{start},offered,2027-07-09,2027-07-10,").ends_with("part of the request")
+  expect problem(heading, "{start},approved,,,\nBo,2027-07-05,2027-07-09,2027-05-01,declined,,,")
+    == "decisions.csv: line 3: this request is decided twice"
+}
+
+test "leave stays booked when its request is taken out of the file" {
+  var requests = parse(bakery(), heading + "Ana,2027-07-05,2027-07-09,2027-05-01", none)
+  requests.decide(0, :approve)
+  expect parse(bakery(), heading, decisions_text(requests)).booked() == [ana(5, 9)]
+}
+
+type Position = Int where 0 <= it <= 2
+
+test "decisions read back as they were made, whatever the names" (steps: List<(Position, Action)>) {
+  names = ["=Ana", "\"Bo \"\"B\"\", Jr\"", "007"]
+  people = """
+    name,skills,works,allowance
+    {names[0]},Baker,Mon-Fri,10
+    {names[1]},Baker;Till,Mon-Sat,10
+    {names[2]},Till,Mon-Sat,3
+    """
+  text = heading + """
+    {names[0]},2027-07-05,2027-07-09,2027-05-01
+    {names[1]},2027-07-09,2027-07-13,2027-05-01
+    {names[2]},2027-07-08,2027-07-16,2027-05-01
+    """
+  shop = team_files.parse(people, roles_csv, holidays_csv)
+  var requests = parse(shop, text, none)
+  for (at, action) in steps {
+    requests.decide(at, action) catch _ {}
+  }
+
+  expect parse(shop, text, decisions_text(requests)).entries == requests.entries
+}
