@@ -26,6 +26,9 @@ pub fn weekday(day: Int) -> Size {
   (day.floor_mod(7) + 3) % 7
 }
 
+// The Monday of this day's week.
+pub fn monday(day: Day) -> Int { day - weekday(day) }
+
 pub fn date(day: Day) -> time.Date { time.Date.from_day_number(day) }
 
 // As in "5 Jul".
@@ -46,4 +49,12 @@ pub fn Span.long_text(self) -> Text {
   if @first == @last { return long_text(@first) }
   start = if date(@first).year == date(@last).year { text(@first) } else { long_text(@first) }
   "{start} to {long_text(@last)}"
+}
+
+// As in "5–9 Jul" or "29 Jul–14 Aug".
+pub fn Span.short_text(self) -> Text {
+  if @first == @last { return short_text(@first) }
+  is_one_month = date(@first).year_month() == date(@last).year_month()
+  start = if is_one_month { "{date(@first).day}" } else { short_text(@first) }
+  "{start}–{short_text(@last)}"
 }

@@ -1,6 +1,6 @@
 // The requests, and what the supervisor has decided about each.
 import ./days { Day, Span }
-import ./leave { Leave }
+import ./leave { Assessment, Leave }
 import ./offer
 import ./team { Team }
 import ./wording
@@ -52,6 +52,19 @@ pub fn Queue.booked(self) -> List<Leave> {
   }
 
   @entries.filter_map(entry => entry.booking())
+}
+
+// Assesses each entry. For one that's booked, that shows which of its days fall short now.
+pub fn Queue.assess_all(self) -> List<Assessment> {
+  claim result.size == @entries.size
+  claim every at, entry in @entries {
+    if entry.status is :waiting {
+      result[at].is_safe() == leave.is_safe(@team, @booked(), entry.request.leave)
+    }
+  }
+
+  booked = @booked()
+  @entries.map(entry => leave.assess(@team, booked, entry.booking() else entry.request.leave))
 }
 
 // The positions of the waiting requests that are safe now, and wouldn't be once `leave` was booked.
