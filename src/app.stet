@@ -14,11 +14,14 @@ pub data Review {
   blocked_by_part: List<Size>,
 }
 
+pub type Dialog = details
+
 // The state is copied for each key, so its large parts are frozen.
 pub type App {
   pub readonly queue: Frozen<Queue>,
   pub readonly assessments: Frozen<List<Assessment>>,
-  pub readonly review: Review?,                      // none if the queue is empty
+  pub readonly review: Review?,  // none if the queue is empty
+  pub dialog: Dialog? = none,
   pub window_start: Int = days.monday(days.latest),  // the Monday at the left of the calendar
 }
 

@@ -1,7 +1,9 @@
 // What the screen shows, and what each key does.
 import extra/term_ui as ui
 import extra/tui { Style }
-import ./app { App }
+import ./app { App, Review }
+import ./days
+import ./details
 import ./strip
 
 // The calendar's rows have colors of their own, which reversing them would muddle.
@@ -19,8 +21,9 @@ pub fn show(edit app: App) {
 
   if copy app.review is some(review) {
     ui.with_size((columns, _) => strip.show(edit app, review, columns))
-    if ui.is_pressed(:left) { app.move_day(-1) }
-    if ui.is_pressed(:right) { app.move_day(1) }
+    summary(app, review)
+    review_keys(edit app)
+    if app.dialog is some(:details) { details_dialog(edit app, review) }
   } else {
     ui.text("There are no requests in requests.csv.")
     ui.spacer()
@@ -28,4 +31,40 @@ pub fn show(edit app: App) {
 
   if ui.is_pressed(:char('q'), help: "quit") { ui.quit() }
   ui.key_help()
+}
+
+fn summary(app: App, review: Review) {
+  ui.row(height: :percent(42), () => {
+    ui.panel(details.title(app, review), width: :weighted(2), () => details.verdict(app, review))
+    ui.panel("← {days.text(review.day)} →", width: :fill, () => details.roster(app, review))
+  })
+}
+
+fn review_keys(edit app: App) {
+  if ui.is_pressed(:left) { app.move_day(-1) }
+  if ui.is_pressed(:right) { app.move_day(1) }
+  if ui.is_pressed(:enter, help: "details") { app.dialog = :details }
+}
+
+// Has room for all that the summary may have cut off.
+fn details_dialog(edit app: App, review: Review) {
+  ui.dialog(
+    "details",
+    details.title(app, review),
+    width: :percent(90),
+    height: :percent(90),
+    () => {
+      ui.scroll("details", () => {
+        details.verdict(app, review)
+        ui.separator()
+        ui.label("← {days.long_text(review.day)} →", style: Style { bold: true })
+        details.roster(app, review)
+      })
+
+      if ui.is_pressed(:left) { app.move_day(-1) }
+      if ui.is_pressed(:right) { app.move_day(1) }
+      if ui.is_pressed(:escape, help: "close") or ui.is_pressed(:enter) { app.dialog = none }
+      ui.key_help()
+    },
+  )
 }

@@ -47,3 +47,58 @@ test "an empty queue says so" {
   var app = App.new(waiting([]))
   expect screen_after(edit app, down + right).contains("There are no requests")
 }
+
+fn has_all(screen: Str, texts: [Str]) -> Bool { texts.all(text => screen.contains(text)) }
+
+test "a safe request shows its cost, whom it would block and who would cover" {
+  var app = App.new(waiting([ana(5, 9), bo(9, 13)]))
+  expect has_all(screen_after(edit app, ""), [
+    "Ana, Mon 5 Jul to Fri 9 Jul 2027",
+    "Safe: every day can still be staffed.",
+    "Uses 5 days of allowance (10 days left).",
+    "Approving it would block 1: Bo (9–13 Jul).",
+    "Baker: Bo",
+    "Till: Cy",
+    "Away: Ana",
+  ])
+}
+
+test "an unsafe request opens at its first short day, and shows the offer" {
+  var requests = waiting([ana(8, 9), bo(7, 13), cy(13, 13), cy(19, 23)])
+  requests.decide(0, :approve)
+  var app = App.new(requests)
+  expect has_all(screen_after(edit app, ""), [
+    "Not safe: 2 days would fall short.",
+    "! 8–9 Jul: 1 short of Baker",
+    "You can offer Sat 10 Jul to Tue 13 Jul 2027.",
+    "That offer would block 1: Cy (13 Jul).",
+    "← Thu 8 Jul →",
+    "Baker: 1 missing",
+  ])
+  expect screen_after(edit app, right.repeat(3)).contains("No roles are needed.")
+  expect has_all(screen_after(edit app, down + down), [
+    "over limit",
+    "Not safe: it's over the allowance.",
+  ])
+}
+
+test "booked leave that falls short is flagged" {
+  var requests = waiting([ana(8, 9), bo(9, 13)])
+  requests.decide(0, :approve)
+  requests.decide(1, :overrule)
+  var app = App.new(requests)
+  expect has_all(screen_after(edit app, ""), [
+    "approved!",
+    "some days fall short",
+    "! 9 Jul: 1 short",
+  ])
+}
+
+test "Enter shows what the summary has no room for" {
+  var requests = waiting([ana(1, 31), bo(1, 31)])
+  requests.decide(0, :overrule)
+  var app = App.new(requests)
+  expect not screen_after(edit app, "").contains("! 26–30 Jul")
+  expect screen_after(edit app, "\r").contains("! 26–30 Jul")
+  expect not screen_after(edit app, "\x1b").contains("! 26–30 Jul")
+}
