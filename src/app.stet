@@ -1,9 +1,9 @@
 // The state of the interface, and what the supervisor can do to it.
 import ./days { Day, Span }
-import ./folder
+import ./folder { Folder }
 import ./leave { Assessment }
 import ./offer
-import ./queue { Queue }
+import ./queue { Action, Queue, Refusal }
 
 // The selected request, and what its choices would lead to.
 pub data Review {
@@ -14,26 +14,40 @@ pub data Review {
   blocked_by_part: List<Size>,
 }
 
-pub type Dialog = details
+pub type Dialog = details | overrule
+
+// What came of the last action.
+pub data Notice { text: Text, is_problem: Bool = false }
 
 // The state is copied for each key, so its large parts are frozen.
 pub type App {
+  folder: Folder,
   pub readonly queue: Frozen<Queue>,
   pub readonly assessments: Frozen<List<Assessment>>,
   pub readonly review: Review?,  // none if the queue is empty
+  pub readonly notice: Notice? = none,
   pub dialog: Dialog? = none,
   pub window_start: Int = days.monday(days.latest),  // the Monday at the left of the calendar
 }
 
-pub fn App.open(path: Path) -> App { App.new(folder.load(path).1) }
+pub fn App.open(path: Path) -> App {
+  (opened, requests) = folder.load(path)
+  App.new(opened, requests)
+}
 
 // Starts at the oldest request that's waiting.
-pub fn App.new(take requests: Queue) -> App {
+fn App.new(take opened: Folder, take requests: Queue) -> App {
   oldest = requests.entries.find_where(entry => entry.status is :waiting) else 0
   assessments = Frozen.of(requests.assess_all())
-  var app = App { queue: Frozen.of(requests), assessments, review: none }
+  var app = App { folder: opened, queue: Frozen.of(requests), assessments, review: none }
   app.select(oldest)
   app
+}
+
+pub fn App.reload(edit self) {
+  (opened, requests) = @folder.reload() catch e { return @warn("Couldn't reload: {e.message}") }
+  self = App.new(opened, requests)
+  @notice = Notice { text: "Reloaded." }
 }
 
 // Selects a request, on its first short day if it has one. Does nothing if there's no such request.
@@ -53,10 +67,56 @@ pub fn App.select(edit self, at: Int) {
   }
 
   @review = review
+  @notice = none
 }
 
 // Moves to another day of the selected request.
 pub fn App.move_day(edit self, step: Int) {
   edit review = @review else return
   if @queue.entries[review.at].request.leave.span.has(review.day + step) { review.day += step }
+}
+
+// Goes to the next request that's waiting, and round to the oldest after the last.
+pub fn App.select_next_waiting(edit self) {
+  after = (@review else return).at + 1
+  count = @queue.entries.size
+  for step in 0..count {
+    at = (after + step) % count
+    if @queue.entries[at].status is :waiting { return @select(at) }
+  }
+
+  @notice = Notice { text: "Nothing is waiting." }
+}
+
+// The selection stays where it is, so that a key pressed twice can't decide a request unseen.
+pub fn App.decide(edit self, action: Action) {
+  at = (@review else return).at
+  var next: Queue = copy @queue
+  next.decide(at, action) catch refusal { return @refuse(refusal) }
+  @folder.save(next) catch e { return @warn("Couldn't save: {e.message}") }
+
+  @assessments = Frozen.of(next.assess_all())
+  @queue = Frozen.of(next)
+  @select(at)
+  @notice = Notice { text: confirmation(@queue.entries[at].status) }
+}
+
+fn App.refuse(edit self, refusal: Refusal) {
+  match refusal {
+    :not_safe => @dialog = :overrule
+    :already_safe => @warn("All of it is safe, so there's no need to offer a part.")
+    :no_workable_part => @warn("There's no workable part to offer.")
+    :already_decided => @warn("That's been decided. Press u to undo the decision.")
+    :not_decided => @warn("There's no decision to undo.")
+  }
+}
+
+fn App.warn(edit self, take text: Text) { @notice = Notice { text, is_problem: true } }
+
+table confirmation(status: queue.Status) -> Str {
+  :waiting     => "It's waiting again. If you've sent its reply, let them know."
+  :approved    => "Approved. Press n for the next request."
+  :declined    => "Declined. Press n for the next request."
+  :offered(_)  => "Offered. When they answer, press a if they accept, or d if they don't."
+  :accepted(_) => "The offer is accepted. Press n for the next request."
 }

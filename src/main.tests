@@ -39,3 +39,22 @@ test "it says why it can't start" with scenarios {
     expect run_command("").exit_code == 2
   })
 }
+
+test "two copies at once can't both grant leave that's safe only alone" with scenarios {
+  in_shop(() => {
+    first = open_shop()
+    second = open_shop()
+    second.type_text("n")
+    expect shows(second, "Bo, Fri 9 Jul")
+    first.type_text("a")
+    second.type_text("a")
+
+    expect becomes_true(2s, () => [first, second].any(one => screen(one).contains("press r")))
+    expect becomes_true(2s, () => [first, second].any(one => screen(one).contains("Approved.")))
+    expect scenarios.read_file("shop/decisions.csv")?.count(`,"approved",`) == 1
+    for process in [first, second] {
+      process.type_text("q")
+      expect process.wait_for_exit(1s) == 0
+    }
+  })
+}

@@ -78,7 +78,7 @@ fn row(app: App, review: Review, at: Size, window: [Day?], name_width: Int) -> L
   name = unicode.fit(app.queue.team.people[entry.request.leave.person].name, name_width)
   pointer = if at == review.at { ">" } else { " " }
   received = days.short_text(entry.request.received).pad_start(6)
-  (status, style) = if at != review.at and review.blocked.has(at) {
+  (status, style) = if review.blocked.has(at) {
     ("at risk", Style { color: :yellow, bold: true })
   } else {
     status_label(entry, app.assessments[at])

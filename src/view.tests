@@ -1,10 +1,31 @@
 // A Session runs the view with no terminal.
+import io
+import system { FakeDisk }
 import ./fixtures { ana, bo, cy, waiting }
 import ./days
 import ./leave { Leave }
+import ./queue { Queue }
+import ./queue_files
+
+with Fs, Disk, FileInfo, FileControl = FakeDisk.new()
 
 const down = "\x1b[B"
 const right = "\x1b[C"
+
+// Opens the bakery's folder with this queue in it.
+fn open_with(requests: Queue) -> App {
+  io.make_folders("shop")
+  for (name, contents) in fixtures.bakery_files { Fs.files[name] = copy contents }
+  var text = "name,first,last,received\n"
+  for entry in requests.entries {
+    Leave { person, span } = entry.request.leave
+    text += "{requests.team.people[person].name},{days.date(span.first)},{days.date(span.last)},2027-05-01\n"
+  }
+
+  io.save("shop/requests.csv", text)
+  io.save("shop/decisions.csv", queue_files.decisions_text(requests))
+  App.open("shop")
+}
 
 fn screen_after(edit app: App, keys: Str, size: (Int, Int) = (80, 24)) -> Text {
   var session = ui.Session.new(size)
@@ -16,7 +37,7 @@ test "the calendar shows each request, and marks those that the selected one wou
   var requests = waiting([ana(5, 9), bo(9, 13), bo(19, 22), cy(19, 24), ana(20, 26), cy(1, 2)])
   requests.decide(2, :approve)
   requests.decide(5, :decline)
-  var app = App.new(requests)
+  var app = open_with(requests)
   expect screen_after(edit app, "").lines()[..9].map(line => line.trim_end()).join("\n") == """
      Time off requests: 4 of 6 waiting
                                           5 Jul  12 Jul 19 Jul 26 Jul 2 Aug
@@ -36,7 +57,7 @@ test "the calendar follows the selection, and the day in a request too long to f
     span: days.Span { first: fixtures.day("2027-10-04"), last: fixtures.day("2027-12-31") },
   }
 
-  var app = App.new(waiting([ana(5, 9), far]))
+  var app = open_with(waiting([ana(5, 9), far]))
   expect screen_after(edit app, "").contains("5 Jul  12 Jul")
   expect screen_after(edit app, down).contains("27 Sep 4 Oct")
   expect screen_after(edit app, right.repeat(100)).contains("20 Dec 27 Dec")
@@ -44,14 +65,14 @@ test "the calendar follows the selection, and the day in a request too long to f
 }
 
 test "an empty queue says so" {
-  var app = App.new(waiting([]))
+  var app = open_with(waiting([]))
   expect screen_after(edit app, down + right).contains("There are no requests")
 }
 
 fn has_all(screen: Str, texts: [Str]) -> Bool { texts.all(text => screen.contains(text)) }
 
 test "a safe request shows its cost, whom it would block and who would cover" {
-  var app = App.new(waiting([ana(5, 9), bo(9, 13)]))
+  var app = open_with(waiting([ana(5, 9), bo(9, 13)]))
   expect has_all(screen_after(edit app, ""), [
     "Ana, Mon 5 Jul to Fri 9 Jul 2027",
     "Safe: every day can still be staffed.",
@@ -66,7 +87,7 @@ test "a safe request shows its cost, whom it would block and who would cover" {
 test "an unsafe request opens at its first short day, and shows the offer" {
   var requests = waiting([ana(8, 9), bo(7, 13), cy(13, 13), cy(19, 23)])
   requests.decide(0, :approve)
-  var app = App.new(requests)
+  var app = open_with(requests)
   expect has_all(screen_after(edit app, ""), [
     "Not safe: 2 days would fall short.",
     "! 8–9 Jul: 1 short of Baker",
@@ -86,7 +107,7 @@ test "booked leave that falls short is flagged" {
   var requests = waiting([ana(8, 9), bo(9, 13)])
   requests.decide(0, :approve)
   requests.decide(1, :overrule)
-  var app = App.new(requests)
+  var app = open_with(requests)
   expect has_all(screen_after(edit app, ""), [
     "approved!",
     "some days fall short",
@@ -97,8 +118,76 @@ test "booked leave that falls short is flagged" {
 test "Enter shows what the summary has no room for" {
   var requests = waiting([ana(1, 31), bo(1, 31)])
   requests.decide(0, :overrule)
-  var app = App.new(requests)
+  var app = open_with(requests)
   expect not screen_after(edit app, "").contains("! 26–30 Jul")
   expect screen_after(edit app, "\r").contains("! 26–30 Jul")
   expect not screen_after(edit app, "\x1b").contains("! 26–30 Jul")
+}
+
+fn statuses(app: App) -> List<Status> { app.queue.entries.map(entry => entry.status) }
+
+test "each decision is saved, and the other requests are assessed again" {
+  var app = open_with(waiting([ana(5, 9), bo(9, 13), cy(19, 20)]))
+  expect has_all(screen_after(edit app, "a"), [
+    "Approved.",
+    "Your leave for",
+    "9–13 Jul      short",
+  ])
+  expect screen_after(edit app, "no").contains("I can offer you Sat 10 Jul")
+  _ = screen_after(edit app, "and")
+  expect statuses(app) == [:approved, :accepted(fixtures.in_july(10, 13)), :declined]
+  expect App.open("shop").queue.entries == app.queue.entries
+  expect screen_after(edit app, "n").contains("Nothing is waiting.")
+  expect screen_after(edit app, "u").contains("1 of 3 waiting")
+  expect statuses(App.open("shop"))[2] is :waiting
+}
+
+test "only y approves a request that isn't safe" {
+  var app = open_with(waiting([ana(5, 9), bo(9, 13)]))
+  expect screen_after(edit app, "aaanaaa\r ").contains("Approve it anyway?")
+  expect not screen_after(edit app, "ny").contains("Approve it anyway?")
+  expect statuses(app) == [:approved, :waiting]
+  _ = screen_after(edit app, "ay")
+  expect statuses(app) == [:approved, :approved]
+}
+
+test "a decision that can't be saved isn't made" {
+  var app = open_with(waiting([ana(5, 9)]))
+  Fs.free_bytes = 0
+  expect screen_after(edit app, "a").contains("Couldn't save")
+  expect statuses(app) == [:waiting]
+}
+
+test "nothing is decided on files that have changed, until they're reloaded" {
+  var app = open_with(waiting([ana(5, 9)]))
+  io.save("shop/roles.csv", "role,needed,days,first,last\nBaker,two,Mon,,\n")
+  expect screen_after(edit app, "a").contains("press r to reload")
+  expect screen_after(edit app, "r").contains("Couldn't reload: roles.csv: needed")
+  io.save("shop/roles.csv", "role,needed,days,first,last\nBaker,2,Mon,,\n")
+  expect screen_after(edit app, "r").contains("Not safe: 1 day would fall short.")
+  expect statuses(app) == [:waiting]
+}
+
+type Extent = Int where 1 <= it <= 130
+
+test "no keys and no size of screen make it panic" (
+  choices: [u8; 30],
+  columns: Extent,
+  rows: Extent,
+) {
+  // The first and the last days that have dates are at the edges of the calendar.
+  edges = [days.earliest, days.latest - 1].map(first => Leave {
+    person: 1,
+    span: days.Span { first, last: first + 1 },
+  })
+
+  var app = open_with(waiting([ana(5, 9), bo(9, 13), cy(8, 16)] + edges))
+  var session = ui.Session.new((columns, rows))
+  for choice in choices {
+    _ = session.render((edit provider) => with ui.View = edit provider { show(edit app) })
+    events = session.active_events()
+    session.send_event(events[choice % events.size])
+  }
+
+  expect App.open("shop").queue.entries == app.queue.entries
 }
