@@ -21,7 +21,7 @@ pub data Notice { text: Text, is_problem: Bool = false }
 
 // The state is copied for each key, so its large parts are frozen.
 pub type App {
-  folder: Folder,
+  pub readonly folder: Folder,
   pub readonly queue: Frozen<Queue>,
   pub readonly assessments: Frozen<List<Assessment>>,
   pub readonly review: Review?,  // none if the queue is empty

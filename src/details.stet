@@ -76,7 +76,7 @@ pub fn roster(app: App, review: Review) {
   team = app.queue.team
   entry = app.queue.entries[review.at]
   if team.holidays.get(review.day) is some(holiday) {
-    ui.text("{holiday.name}: {if holiday.is_open { "open" } else { "closed" }}")
+    ui.text(wording.holiday(holiday))
     if not holiday.is_open { return }
   }
 

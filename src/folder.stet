@@ -2,6 +2,7 @@
 import io
 import ./queue { Queue }
 import ./queue_files
+import ./reports
 import ./sheet { Problem }
 import ./team_files
 
@@ -10,8 +11,11 @@ const lock_wait = 10s
 
 data Contents { people: Text, roles: Text, holidays: Text, requests: Text, decisions: Text? }
 
-// `known` is what the files held when they were last read or saved.
-pub type Folder { path: Path, known: Frozen<Contents> }
+pub type Folder {
+  path: Path,
+  known: Frozen<Contents>,             // what the files held when they were last read or saved
+  pub readonly report_problem: Text?,  // why the replies and the calendar may be out of date
+}
 
 pub fn load(path: Path) -> (Folder, Queue) fails Problem {
   read_queue(path) catch io.Error(e) { fail Problem { message: e.unquoted() } }
@@ -24,7 +28,10 @@ fn read_queue(path: Path) -> (Folder, Queue) {
   known = read_contents(path)
   team = team_files.parse(known.people, known.roles, known.holidays)
   loaded = queue_files.parse(team, known.requests, known.decisions)
-  (Folder { path, known: Frozen.of(known) }, loaded)
+
+  // The last run may have been stopped between saving a decision and writing its reply.
+  report_problem = write_reports(path, loaded)
+  (Folder { path, known: Frozen.of(known), report_problem }, loaded)
 }
 
 fn read_contents(path: Path) -> Contents {
@@ -46,6 +53,9 @@ pub fn Folder.save(edit self, requests: Queue) fails Problem {
 }
 
 fn Folder.write(edit self, requests: Queue) {
+  claim before write_reports(_, reported) { save_decisions(_, reported) returned _ }
+  claim if succeeds { save_decisions(_, requests) returned _ }
+
   _lock = io.lock("{@path}/", lock_wait)
 
   // A decision that rests on files that have changed since may be unsafe, or undo somebody else's.
@@ -54,8 +64,28 @@ fn Folder.write(edit self, requests: Queue) {
     fail Problem { message: "the files have changed, so press r to reload them" }
   }
 
-  text = queue_files.decisions_text(requests)
-  io.save("{@path}/decisions.csv", text)
-  contents.decisions = text
+  contents.decisions = save_decisions(@path, requests)
   @known = Frozen.of(contents)
+  @report_problem = write_reports(@path, requests)
+}
+
+// Returns what it saved.
+fn save_decisions(path: Path, requests: Queue) -> Text {
+  claim if succeeds { io.save returned _ }
+
+  text = queue_files.decisions_text(requests)
+  io.save("{path}/decisions.csv", text)
+  text
+}
+
+// These files can always be made again from the decisions, so a failure is only reported.
+fn write_reports(path: Path, requests: Queue) -> Text? {
+  {
+    io.save("{path}/replies.txt", reports.replies(requests))
+    io.save("{path}/calendar.txt", reports.calendar(requests))
+  } catch e {
+    return e.unquoted()
+  }
+
+  none
 }

@@ -34,6 +34,10 @@ pub fn show(edit app: App) {
     ui.spacer()
   }
 
+  if app.folder.report_problem is some(problem) {
+    ui.text("The replies and the calendar are out of date: {problem}", style: Style { color: :red })
+  }
+
   if app.notice is some(notice) {
     ui.text(notice.text, style: Style { color: if notice.is_problem { :red } else { :green } })
   } else {

@@ -1,7 +1,7 @@
 // The words for what the rules find, and the replies to the people who asked.
 import ./days { Span }
 import ./leave { Assessment, Gap, Leave }
-import ./team { Role, Team }
+import ./team { Holiday, Role, Team }
 
 // Days in a row that fall short in the same way as `gap`.
 pub data GapRun { span: Span, gap: Gap }
@@ -29,6 +29,10 @@ fn continues(run: GapRun, gap: Gap) -> Bool {
 // As in "1 short of Baker or Till".
 pub fn shortage(team: Team, missing: Int, scarce: [Role]) -> Text {
   "{missing} short of {scarce.map(role => team.roles[role]).join(" or ")}"
+}
+
+pub fn holiday(day: Holiday) -> Text {
+  "{day.name} ({if day.is_open { "open" } else { "closed" }})"
 }
 
 pub fn day_count(count: Int) -> Text { count.with_noun("day", "days") }

@@ -1,0 +1,44 @@
+import system { FakeDisk }
+import ./fixtures { ana, bakery_files }
+
+with Fs, Disk, FileInfo, FileControl = FakeDisk.new()
+
+// Whether the approval was reported as saved.
+fn approves_oldest(fault: fn()) -> Bool {
+  io.make_folders("shop")
+  for (name, contents) in bakery_files { io.save("shop/{name.trim_prefix("shop/")}", contents) }
+  var (opened, requests) = load("shop")
+  requests.decide(0, :approve)
+  fault()
+  opened.save(requests) catch _ { return false }
+  true
+}
+
+// More changes to the disk than a decision makes, so the last fault comes too late to matter.
+const last_step = 25
+
+// No reply runs ahead of its decision, and the next start brings the reports up to date.
+fn expect_recovery(was_saved: Bool, step: Int) {
+  if step == 0 { expect not was_saved }
+  if step == last_step { expect io.read_text("shop/calendar.txt").contains("Ana") }
+
+  was_replied = io.read_text("shop/replies.txt").contains("is approved")
+  booked = load("shop").1.booked()
+  expect booked == [ana(5, 9)] or (booked == [] and not was_saved and not was_replied)
+  expect io.read_text("shop/replies.txt").contains("is approved") == not booked.is_empty()
+  expect io.read_text("shop/calendar.txt").contains("Ana") == not booked.is_empty()
+}
+
+test "a power cut at any point loses no decision that was shown" {
+  step = each(0..=last_step)
+  was_saved = approves_oldest(() => Disk.power_loss_after = step)
+  Disk.restart(each(0..5))
+  expect_recovery(was_saved, step)
+}
+
+test "nor does a failure of any one change to the disk" {
+  step = each(0..=last_step)
+  was_saved = approves_oldest(() => Fs.failing_changes = [step])
+  Fs.failing_changes = []
+  expect_recovery(was_saved, step)
+}
