@@ -1,0 +1,49 @@
+#!/usr/bin/env python3
+"""Times the built program on far more than one supervisor has, and on a mistyped year."""
+import datetime
+import pathlib
+import random
+import time
+
+from terminal import Terminal
+
+PEOPLE, ROLES, REQUESTS = 200, 12, 1000
+
+
+def write(name, rows):
+    pathlib.Path(name).write_text("\n".join(rows) + "\n")
+
+
+def timed(what, keys, text):
+    start = time.monotonic()
+    program.type(keys)
+    program.wait_for(text)
+    print(f"{what}: {time.monotonic() - start:.2f} s")
+
+
+rng = random.Random(1)
+people = ["name,skills,works,allowance"]
+for person in range(PEOPLE):
+    skills = ";".join(f"R{role}" for role in rng.sample(range(ROLES), 3))
+    people.append(f"P{person},{skills},{rng.choice(['Mon-Fri', 'Tue-Sat', 'Thu-Mon'])},60")
+
+requests = ["name,first,last,received", "P0,2027-07-05,2027-07-16,2027-01-01"]
+requests.append("P1,2027-07-05,2072-07-16,2027-01-02")
+for number in range(REQUESTS):
+    first = datetime.date(2027, 6, 1) + datetime.timedelta(rng.randrange(100))
+    last = first + datetime.timedelta(rng.randrange(14))
+    requests.append(f"P{number % PEOPLE},{first},{last},2027-0{2 + number // PEOPLE % 4}-{10 + number // 100}")
+
+write("people.csv", people)
+write("roles.csv", ["role,needed,days,first,last"] + [f"R{role},10,Mon-Fri,," for role in range(ROLES)])
+write("holidays.csv", ["date,name,workplace"])
+write("requests.csv", requests)
+
+program = Terminal(".")
+timed("start", "", "Safe:")
+timed("approve", "a", "Approved.")
+timed("select 45 years", "n", "Not safe")
+timed("offer", "o", "Offered.")
+timed("next", "n", "Uses")
+assert program.quit() == 0
+assert pathlib.Path("replies.txt").read_text().count("To: ") == 2
