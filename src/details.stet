@@ -16,16 +16,25 @@ pub fn title(app: App, review: Review) -> Text {
   "{app.queue.team.people[asked.person].name}, {asked.span.long_text()}"
 }
 
-pub fn verdict(app: App, review: Review) {
+// A mistyped year can make thousands of short days, so no more than `max_lines` of a list are
+// drawn.
+pub fn verdict(app: App, review: Review, max_lines: Size = Size.largest()) {
   entry = app.queue.entries[review.at]
   assessment = app.assessments[review.at]
   if entry.status is not :waiting {
     if entry.booking() is not none and not assessment.gaps.is_empty() {
       ui.text("This leave is booked, but some days fall short:", style: bad)
-      short_days(app.queue.team, assessment.gaps, shows_cause: false)
+      short_days(app.queue.team, assessment.gaps, max_lines, shows_cause: false)
     }
 
-    return ui.text(entry.reply)
+    var drawn = 0
+    for line in entry.reply.split('\n') {
+      if drawn == max_lines { break }
+      ui.text(line)
+      drawn += 1
+    }
+
+    return
   }
 
   if assessment.is_safe() {
@@ -50,7 +59,7 @@ pub fn verdict(app: App, review: Review) {
     ui.text("No part of it is workable.")
   }
 
-  short_days(app.queue.team, assessment.gaps, shows_cause: true)
+  short_days(app.queue.team, assessment.gaps, max_lines, shows_cause: true)
 }
 
 fn blocking(requests: Queue, choice: Str, blocked: [Size]) {
@@ -63,8 +72,8 @@ fn blocking(requests: Queue, choice: Str, blocked: [Size]) {
   ui.text("{choice} would block {blocked.size}: {names.join(", ")}.", style: caution)
 }
 
-fn short_days(team: Team, gaps: [Gap], shows_cause: Bool) {
-  for run in wording.gap_runs(gaps) {
+fn short_days(team: Team, gaps: [Gap], max_lines: Size, shows_cause: Bool) {
+  for run in wording.gap_runs(gaps, max_lines) {
     shortage = wording.shortage(team, run.gap.missing, run.gap.scarce)
     cause = if shows_cause and run.gap.was_short { " (already short)" } else { "" }
     ui.text("! {run.span.short_text()}: {shortage}{cause}", style: Style { color: :red })

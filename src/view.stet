@@ -51,7 +51,11 @@ pub fn show(edit app: App) {
 
 fn summary(app: App, review: Review) {
   ui.row(height: :percent(42), () => {
-    ui.panel(details.title(app, review), width: :weighted(2), () => details.verdict(app, review))
+    ui.panel(details.title(app, review), width: :weighted(2), () => {
+      // One line more than fits makes the panel end in an ellipsis.
+      ui.with_size((_, rows) => details.verdict(app, review, max_lines: rows + 1))
+    })
+
     ui.panel("← {days.text(review.day)} →", width: :fill, () => details.roster(app, review))
   })
 }

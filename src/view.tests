@@ -120,6 +120,7 @@ test "Enter shows what the summary has no room for" {
   requests.decide(0, :overrule)
   var app = open_with(requests)
   expect not screen_after(edit app, "").contains("! 26–30 Jul")
+  expect screen_after(edit app, "").contains("…│")
   expect screen_after(edit app, "\r").contains("! 26–30 Jul")
   expect not screen_after(edit app, "\x1b").contains("! 26–30 Jul")
 }

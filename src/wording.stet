@@ -6,12 +6,13 @@ import ./team { Holiday, Role, Team }
 // Days in a row that fall short in the same way as `gap`.
 pub data GapRun { span: Span, gap: Gap }
 
-pub fn gap_runs(gaps: [Gap]) -> List<GapRun> {
+pub fn gap_runs(gaps: [Gap], max_runs: Size = Size.largest()) -> List<GapRun> {
   var runs = List<GapRun>()
   for gap in gaps {
     if edit runs.last() is some(run) and continues(run, gap) {
       run.span = Span { first: run.span.first, last: gap.day }
     } else {
+      if runs.size == max_runs { break }
       runs.push(GapRun { span: Span { first: gap.day, last: gap.day }, gap })
     }
   }
