@@ -27,9 +27,18 @@ fn continues(run: GapRun, gap: Gap) -> Bool {
     and gap.was_short == run.gap.was_short
 }
 
-// As in "1 short of Baker or Till".
+// As in "1 short of Baker, Driver or Till".
 pub fn shortage(team: Team, missing: Int, scarce: [Role]) -> Text {
-  "{missing} short of {scarce.map(role => team.roles[role]).join(" or ")}"
+  var text = "{missing} short of "
+  for at, role in scarce {
+    if at > 0 {
+      text += if at == scarce.size - 1 { " or " } else { ", " }
+    }
+
+    text += team.roles[role]
+  }
+
+  text
 }
 
 pub fn holiday(day: Holiday) -> Text {

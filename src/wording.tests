@@ -54,3 +54,8 @@ test "short days are joined only if they're next to each other and alike" {
   expect gap_runs(gaps).map(run => (run.span.first, run.span.last)) == [(1, 2), (3, 3), (5, 5)]
   expect gap_runs(gaps, max_runs: 2) == gap_runs(gaps)[..2]
 }
+
+test "three or more roles are listed with commas" {
+  shop = Team { ..fixtures.bakery(), roles: ["Baker", "Till", "Driver"] }
+  expect shortage(shop, 2, [0, 1, 2]) == "2 short of Baker, Till or Driver"
+}
