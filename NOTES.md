@@ -14,3 +14,17 @@
 5. Before I approve a request, I'm shown each waiting request that's safe now and wouldn't be afterward.
 6. Leave that isn't safe is never booked unless I overrule the warning. An offer is always safe, and no safe part is longer.
 7. A decision that the screen shows is never lost, and no reply is written for one that wasn't saved.
+
+## Other rules
+- A request affects only the days on which its person is due in. If one of those is short already, the request isn't safe, even if that person couldn't have helped, and the day is marked "already short".
+- Leave on an open holiday is free, but the others still have to cover that day.
+- A request that uses no allowance is never refused for its allowance, even if the person is over theirs.
+- Requests received on the same day keep the order of requests.csv. They may be decided in any order, and dates in the past are treated like any others.
+- An offer is one unbroken run, which begins and ends on a day that would have been worked. The earliest wins a tie. There's no offer for a request that's safe as a whole.
+- An offer counts as leave, for staffing and allowance, until it's turned down or undone. So accepting it isn't checked again.
+- Booked leave whose days later fall short, through an overruling or a change to the files, stays booked and is marked with `!`.
+- A reply is worded when its decision is made, and later decisions don't change its figures. It names no colleague. Undoing a decision removes its reply.
+- A request is known by its name and its three dates, and two identical rows are refused. Changing or deleting its row doesn't cancel its decision, which stays in the queue until it's undone.
+- A name in requests.csv or decisions.csv has to be in people.csv, or the folder isn't loaded. Names and skills are matched whatever their case, and a skill that no role needs is ignored.
+- If any of the five CSV files has changed since it was loaded, no decision is saved until the files are reloaded.
+- If replies.txt or calendar.txt can't be written, the decision stands, and the screen says that they're out of date.
