@@ -115,7 +115,6 @@ pub fn staffing_on(team: Team, booked: [Leave], day: Day) -> Staffing {
 
   needs = List.filled_by(team.roles.size, role => Size(team.needed(role, day)))
   shift = Shift { needs, is_in }
-  proof same_rosters(team, booked, day, shift)
   matching.staff(team.people, shift)
 }
 
@@ -184,10 +183,7 @@ pub fn would_block(team: Team, booked: [Leave], leave: Leave, other: Leave) -> B
   claim result == (is_safe(team, booked, other) and not is_safe(team, booked + [leave], other))
 
   // Most pairs of requests have nothing to do with each other, and need no matching.
-  if leave.person != other.person and not leave.span.overlaps(other.span) {
-    proof unrelated_leave_changes_nothing(team, booked, leave, other)
-    return false
-  }
+  if leave.person != other.person and not leave.span.overlaps(other.span) { return false }
 
   assess(team, booked, other).is_safe() and not assess(team, booked + [leave], other).is_safe()
 }

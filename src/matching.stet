@@ -55,7 +55,6 @@ pub fn staff(people: [Person], shift: Shift) -> Staffing {
 
     spec before = roster
     for filled in 0..need {
-      invariant is_allowed(people, shift, roster)
       invariant every other in 0..shift.needs.size {
         head_count(roster, other) == if other == role { filled } else { head_count(before, other) }
       }
@@ -114,7 +113,6 @@ fn add_one(
 
   is_tried[role] = true
   for at, person in people {
-    invariant roster == old roster
     invariant every seen in 0..at {
       if shift.is_in[seen] and people[seen].skills.has(role) { roster[seen] is not none }
     }

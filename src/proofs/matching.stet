@@ -79,6 +79,8 @@ proof fn a_dead_end_is_final(
   prove every other: Roster { not covers(people, shift, other) } by {
     if covers(people, shift, other) {
       more_by_role(roster, other, group, short, group.size)
+
+      // The two ways of counting contradict each other, so there's no such roster.
       no_more_by_person(roster, other, group)
     }
   }

@@ -101,19 +101,6 @@ proof fn parts_are_runs(
   end = part.last + 1 - asked.span.first
   shorter = Leave { person: asked.person, span: part }
   if 0 <= from and end <= kinds.size {
-    prove every day: Day {
-      leave.falls_short(team, booked, shorter, day)
-        == (part.has(day) and kinds[day - asked.span.first] is :short)
-    } by {
-      if part.has(day) {
-        leave.only_absences_matter(team, booked + [shorter], booked + [asked], day)
-      }
-    }
-
-    prove every at in from..end {
-      (kinds[at] is :short) == leave.falls_short(team, booked, shorter, asked.span.first + at)
-    }
-
     if every at in from..end { kinds[at] is not :short } {
       counts_agree(team, booked, asked, kinds, shorter, from, end)
       leave.used_grows_by_added(team, booked, shorter, days.latest + 1)
