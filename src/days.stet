@@ -15,13 +15,18 @@ pub const weekday_names: [Str; 7] = [
   "Monday", "Tuesday", "Wednesday", "Thursday", "Friday", "Saturday", "Sunday",
 ]
 
-pub fn Span.has(self, day: Int) -> Bool { @first <= day <= @last }
+pub fn Span.has(self, day: Int) -> Bool {
+  claim result == not (day < @first or day > @last)
+
+  @first <= day <= @last
+}
 
 pub fn Span.overlaps(self, other: Span) -> Bool { @first <= other.last and other.first <= @last }
 
 // Monday is 0. Day 0 was a Thursday.
 pub fn weekday(day: Int) -> Size {
   claim result < 7
+  claim if earliest <= day <= latest { result + 1 == date(day).weekday() }
 
   (day.floor_mod(7) + 3) % 7
 }

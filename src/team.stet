@@ -22,11 +22,15 @@ pub data Team {
 }
 
 pub fn Team.is_closed(self, day: Day) -> Bool {
+  claim result == any date, holiday in @holidays { date == day and not holiday.is_open }
+
   @holidays.get(day) is some(holiday) and not holiday.is_open
 }
 
 // Whether someone would be at work on this day if they had no leave.
 pub fn Team.is_due_in(self, person: Person, day: Day) -> Bool {
+  claim result == if @is_closed(day) { false } else { person.pattern[weekday(day)] }
+
   person.pattern[weekday(day)] and not @is_closed(day)
 }
 
@@ -41,9 +45,21 @@ pub fn Need.applies_on(self, day: Day) -> Bool {
   @weekdays[weekday(day)] and if @period is some(period) { period.has(day) } else { true }
 }
 
+// What one row of roles.csv asks for in this role on this day.
+pub spec fn Need.share(self, role: Role, day: Day) -> Int {
+  if @role != role or not @weekdays[weekday(day)] { return 0 }
+  if @period is some(period) and (day < period.first or day > period.last) { return 0 }
+  @count
+}
+
 // How many people a role needs on this day. Needs that overlap add up.
 pub fn Team.needed(self, role: Role, day: Day) -> Int {
   claim result >= 0
+  claim if @is_closed(day) {
+    result == 0
+  } else {
+    result == @needs.sum(need => need.share(role, day))
+  }
 
   if @is_closed(day) { return 0 }
   @needs.sum(need => if need.role == role and need.applies_on(day) { Int(need.count) } else { 0 })
