@@ -33,17 +33,29 @@ pub spec fn length(team: Team, booked: [Leave], asked: Leave, part: Span?) -> In
   days_gained(team, booked, asked.person, span.first, span.last + 1)
 }
 
-// Returns the safe run of days that gives the most days off work, or none if no safe run gives any.
-// It begins and ends on such a day, and the earliest wins a tie.
+// `found` is the safe run of days that gives the most days off work, or none if no safe run gives
+// any. It begins and ends on such a day, and the earliest wins a tie.
+pub spec fn is_longest_part(team: Team, booked: [Leave], asked: Leave, found: Span?) -> Bool {
+  longest = length(team, booked, asked, found)
+  (if found is some(part) {
+    is_safe_part(team, booked, asked, part)
+      and longest > 0
+      and is_at_work(team, booked, asked.person, part.first)
+      and is_at_work(team, booked, asked.person, part.last)
+  })
+    and every other: Span {
+      if is_safe_part(team, booked, asked, other) {
+        length(team, booked, asked, other) <= longest
+          and if found is some(part) and other.last < part.last {
+            length(team, booked, asked, other) < longest
+          }
+      }
+    }
+}
+
 pub fn longest_part(team: Team, booked: [Leave], asked: Leave) -> Span? {
   require asked.person < team.people.size
-  claim if result is some(part) { is_safe_part(team, booked, asked, part) }
-  claim result is none or length(team, booked, asked, result) > 0
-  claim every other: Span {
-    if is_safe_part(team, booked, asked, other) {
-      length(team, booked, asked, other) <= length(team, booked, asked, result)
-    }
-  }
+  claim is_longest_part(team, booked, asked, result)
 
   first = asked.span.first
   kinds =
@@ -73,6 +85,7 @@ fn longest_run(kinds: [Kind], budget: Int) -> (Size, Size) {
   require budget >= 0
   claim is_workable(kinds, budget, result.0, result.1)
   claim result.0 == result.1 or gained(kinds, result.0, result.1) > 0
+  claim is_trimmed(kinds, result.0, result.1) and is_earliest(kinds, budget, result.0, result.1)
   claim every end in 0..=kinds.size {
     every from in 0..=end {
       if is_workable(kinds, budget, from, end) {
@@ -90,6 +103,7 @@ fn longest_run(kinds: [Kind], budget: Int) -> (Size, Size) {
     invariant is_workable(kinds, budget, best.0, best.1)
       and best_gain == gained(kinds, best.0, best.1)
     invariant best.0 == best.1 or best_gain > 0
+    invariant is_trimmed(kinds, best.0, best.1) and is_earliest(kinds, budget, best.0, best.1)
     invariant every end in 0..=at {
       every start in 0..=end {
         if is_workable(kinds, budget, start, end) { gained(kinds, start, end) <= best_gain }

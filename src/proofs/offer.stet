@@ -30,6 +30,21 @@ spec fn is_widest(kinds: [Kind], budget: Int, from: Int, end: Int) -> Bool {
   }
 }
 
+spec fn is_trimmed(kinds: [Kind], from: Int, end: Int) -> Bool {
+  if 0 <= from < end <= kinds.size { kinds[from] is not :idle and kinds[end - 1] is not :idle }
+}
+
+// Every run that ends sooner gains less.
+spec fn is_earliest(kinds: [Kind], budget: Int, from: Int, end: Int) -> Bool {
+  every sooner in 0..end {
+    every start in 0..=sooner {
+      if is_workable(kinds, budget, start, sooner) {
+        gained(kinds, start, sooner) < gained(kinds, from, end)
+      }
+    }
+  }
+}
+
 spec fn describes(team: Team, booked: [Leave], asked: Leave, day: Int, kind: Kind) -> Bool {
   days.earliest <= day <= days.latest
     and (kind is :short) == leave.falls_short(team, booked, asked, day)
