@@ -25,9 +25,12 @@ pub type Queue { pub readonly team: Team, pub readonly entries: List<Entry> }
     @entries[at - 1].request.received <= @entries[at].request.received
   }
 
-// Requests that came on the same day keep their order.
 pub fn Queue.new(take team: Team, take entries: List<Entry>) -> Queue {
   require every entry in entries { entry.request.leave.person < team.people.size }
+  claim identical(result.team, old team) and is_permutation(result.entries, old entries)
+
+  // Requests that came on the same day keep their order.
+  claim keeps_ties(result.entries, old entries, (a, b) => a.request.received < b.request.received)
 
   entries.sort_by(entry => entry.request.received)
   Queue { team, entries }
@@ -35,6 +38,13 @@ pub fn Queue.new(take team: Team, take entries: List<Entry>) -> Queue {
 
 // The leave that this entry has been granted or offered.
 pub fn Entry.booking(self) -> Leave? {
+  claim (result is none) == (@status is :waiting | :declined)
+  claim if result is some(granted) {
+    granted.person == @request.leave.person
+      and granted.span
+        == if @status is :offered(part) | :accepted(part) { part } else { @request.leave.span }
+  }
+
   match @status {
     :waiting | :declined => none
     :approved => @request.leave
@@ -113,6 +123,39 @@ pub fn Queue.decide(edit self, at: Size, action: Action) fails Refusal {
     (succeeds and @entries[at].status is :approved)
       == leave.is_safe(@team, (old self).booked(), @entries[at].request.leave)
   }
+
+  // An offer is the longest workable part, and is refused only if all or none of it is workable.
+  claim if action is :offer_part and (old @entries)[at].status is :waiting {
+    asked = @entries[at].request.leave
+    if leave.is_safe(@team, (old self).booked(), asked) {
+      fails :already_safe
+    } else if @entries[at].status is :offered(part) {
+      offer.is_longest_part(@team, (old self).booked(), asked, part)
+    } else {
+      fails :no_workable_part and offer.is_longest_part(@team, (old self).booked(), asked, none)
+    }
+  }
+
+  // Each action leads only where it says, and what's accepted is just what was offered.
+  claim if succeeds {
+    before = (old @entries)[at].status
+    match @entries[at].status {
+      :waiting => action is :reopen and @entries[at].reply == ""
+      :approved => action is :approve | :overrule and before is :waiting
+      :declined => action is :decline and before is :waiting | :offered(_)
+      :offered(_) => action is :offer_part and before is :waiting
+      :accepted(part) => action is :approve and before == :offered(part)
+    }
+  }
+
+  // She can always decline, overrule, record the answer to an offer, or undo.
+  claim if (old @entries)[at].status is :waiting {
+    if action is :decline | :overrule { succeeds }
+  } else if action is :reopen {
+    succeeds
+  }
+
+  claim if (old @entries)[at].status is :offered(_) and action is :approve | :decline { succeeds }
 
   asked = @entries[at].request.leave
   booked = @booked()
