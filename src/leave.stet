@@ -83,6 +83,21 @@ pub spec fn is_safe(team: Team, booked: [Leave], leave: Leave) -> Bool {
     and every day: Day { not falls_short(team, booked, leave, day) }
 }
 
+// The assessment has the right verdict and figures, and each day that falls short, once and in
+// order.
+pub spec fn is_assessed(team: Team, booked: [Leave], leave: Leave, found: Assessment) -> Bool {
+  used = days_used(team, booked, leave.person)
+  leave.person < team.people.size
+    and found.is_safe() == is_safe(team, booked, leave)
+    and found.left == team.people[leave.person].allowance - used
+    and found.cost == days_used(team, booked + [leave], leave.person) - used
+    and (every day: Day {
+      falls_short(team, booked, leave, day) == any gap in found.gaps { gap.day == day }
+    })
+    and (every at in 1..found.gaps.size { found.gaps[at - 1].day < found.gaps[at].day })
+    and every gap in found.gaps { gap.was_short == not can_be_staffed(team, booked, gap.day) }
+}
+
 pub spec fn does_no_harm(team: Team, before: [Leave], after: [Leave]) -> Bool {
   (every day: Day {
     if can_be_staffed(team, before, day) { can_be_staffed(team, after, day) }
@@ -152,22 +167,28 @@ pub fn allowance_left(team: Team, booked: [Leave], person: Size) -> Int {
 // Works out what would happen if this leave were booked too.
 pub fn assess(team: Team, booked: [Leave], leave: Leave) -> Assessment {
   require leave.person < team.people.size
-  claim result.is_safe() == is_safe(team, booked, leave)
-  claim every day: Day {
-    falls_short(team, booked, leave, day) == any gap in result.gaps { gap.day == day }
-  }
-
-  claim result.left == team.people[leave.person].allowance - days_used(team, booked, leave.person)
-  claim result.cost
-    == days_used(team, booked + [leave], leave.person) - days_used(team, booked, leave.person)
+  claim is_assessed(team, booked, leave, result)
 
   after = booked + [leave]
   var gaps = List<Gap>()
   for day in leave.span.first..leave.span.last + 1 {
+    invariant every gap in gaps { gap.day < day and falls_short(team, booked, leave, gap.day) }
+    invariant every gap in gaps { gap.was_short == not can_be_staffed(team, booked, gap.day) }
+    invariant every at in 1..gaps.size { gaps[at - 1].day < gaps[at].day }
+    invariant every past: Day {
+      if past < day and falls_short(team, booked, leave, past) {
+        any gap in gaps { gap.day == past }
+      }
+    }
+
     if not team.is_due_in(team.people[leave.person], day) { continue }
     Staffing { missing, scarce, .. } = staffing_on(team, after, day)
     if missing == 0 { continue }
     gaps.push(Gap { day, missing, scarce, was_short: staffing_on(team, booked, day).missing != 0 })
+  }
+
+  prove gaps.is_empty() == every day: Day { not falls_short(team, booked, leave, day) } by {
+    if not gaps.is_empty() { prove falls_short(team, booked, leave, gaps[0].day) }
   }
 
   Assessment {

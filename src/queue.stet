@@ -64,27 +64,36 @@ pub fn Queue.booked(self) -> List<Leave> {
   @entries.filter_map(entry => entry.booking())
 }
 
-// Assesses each entry. For one that's booked, that shows which of its days fall short now.
-pub fn Queue.assess_all(self) -> List<Assessment> {
-  claim result.size == @entries.size
-  claim every at, entry in @entries {
-    if entry.status is :waiting {
-      result[at].is_safe() == leave.is_safe(@team, @booked(), entry.request.leave)
-    }
+// Each entry has its assessment. For one that's booked, that shows which of its days fall short
+// now.
+pub spec fn Queue.is_assessed(self, found: [Assessment]) -> Bool {
+  found.size == @entries.size and every at, entry in @entries {
+    leave.is_assessed(@team, @booked(), entry.booking() else entry.request.leave, found[at])
   }
+}
+
+pub fn Queue.assess_all(self) -> List<Assessment> {
+  claim @is_assessed(result)
 
   booked = @booked()
   @entries.map(entry => leave.assess(@team, booked, entry.booking() else entry.request.leave))
 }
 
-// The positions of the waiting requests that are safe now, and wouldn't be once `leave` was booked.
-pub fn Queue.blocked_by(self, granted: Leave) -> List<Size> {
-  claim every at, entry in @entries {
-    result.has(at)
+// `found` has the positions of the waiting requests that are safe now, and wouldn't be once
+// `granted` was booked. Each is there once, oldest first.
+pub spec fn Queue.is_blocked_list(self, granted: Leave, found: [Size]) -> Bool {
+  (every at, entry in @entries {
+    found.has(at)
       == (entry.status is :waiting
         and leave.is_safe(@team, @booked(), entry.request.leave)
         and not leave.is_safe(@team, @booked() + [granted], entry.request.leave))
-  }
+  })
+    and (every at in found { at < @entries.size })
+    and every place in 1..found.size { found[place - 1] < found[place] }
+}
+
+pub fn Queue.blocked_by(self, granted: Leave) -> List<Size> {
+  claim @is_blocked_list(granted, result)
 
   booked = @booked()
   var blocked = List<Size>()
