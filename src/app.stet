@@ -1,7 +1,7 @@
 // The state of the interface, and what the supervisor can do to it.
 import ./days { Day, Span }
 import ./folder { Folder }
-import ./leave { Assessment }
+import ./leave { Assessment, Leave }
 import ./offer
 import ./queue { Action, Queue, Refusal }
 
@@ -12,6 +12,48 @@ pub data Review {
   blocked: List<Size>,  // the requests that approving it would block
   part: Span?,          // what could be offered, if it isn't safe
   blocked_by_part: List<Size>,
+}
+
+// Approving or offering is only a choice while a request is waiting, and then the review shows
+// just what each would do, whether or not the request is safe.
+spec fn Review.is_true_of(self, requests: Queue) -> Bool {
+  entry = requests.entries.get(@at) else return false
+  asked = entry.request.leave
+  is_waiting = entry.status is :waiting
+  asked.span.has(@day)
+    and (if is_waiting { requests.is_blocked_list(asked, @blocked) } else { @blocked.is_empty() })
+    and (if is_waiting and not leave.is_safe(requests.team, requests.booked(), asked) {
+      offer.is_longest_part(requests.team, requests.booked(), asked, @part)
+    } else {
+      @part is none
+    })
+    and if @part is some(span) {
+      requests.is_blocked_list(Leave { person: asked.person, span }, @blocked_by_part)
+    } else {
+      @blocked_by_part.is_empty()
+    }
+}
+
+// Starts on the request's first short day, if it has one.
+fn Review.new(requests: Queue, assessments: [Assessment], at: Size) -> Review {
+  require at < requests.entries.size
+  proved require requests.is_assessed(assessments)
+  claim result.at == at and result.is_true_of(requests)
+
+  entry = requests.entries[at]
+  asked = entry.request.leave
+  day = assessments[at].gaps.first()?.day else asked.span.first
+  var review = Review { at, day, blocked: [], part: none, blocked_by_part: [] }
+  if entry.status is :waiting {
+    review.blocked = requests.blocked_by(asked)
+    if not assessments[at].is_safe()
+        and offer.longest_part(requests.team, requests.booked(), asked) is some(part) {
+      review.part = part
+      review.blocked_by_part = requests.blocked_by(Leave { person: asked.person, span: part })
+    }
+  }
+
+  review
 }
 
 pub type Dialog = details | overrule
@@ -29,6 +71,9 @@ pub type App {
   pub dialog: Dialog? = none,
   pub window_start: Int = days.monday(days.latest),  // the Monday at the left of the calendar
 }
+  // What the screen is drawn from is never wrong, or left over from before a decision.
+  claim @queue.is_assessed(@assessments.value)
+  claim if @review is some(review) { review.is_true_of(@queue) } else { @queue.entries.is_empty() }
 
 pub fn App.open(path: Path) -> App {
   (opened, requests) = folder.load(path)
@@ -38,10 +83,9 @@ pub fn App.open(path: Path) -> App {
 // Starts at the oldest request that's waiting.
 fn App.new(take opened: Folder, take requests: Queue) -> App {
   oldest = requests.entries.find_where(entry => entry.status is :waiting) else 0
-  assessments = Frozen.of(requests.assess_all())
-  var app = App { folder: opened, queue: Frozen.of(requests), assessments, review: none }
-  app.select(oldest)
-  app
+  assessments = requests.assess_all()
+  review = if requests.entries.is_empty() { none } else { Review(requests, assessments, oldest) }
+  App { folder: opened, queue: Frozen.of(requests), assessments: Frozen.of(assessments), review }
 }
 
 pub fn App.reload(edit self) {
@@ -50,23 +94,10 @@ pub fn App.reload(edit self) {
   @notice = Notice { text: "Reloaded." }
 }
 
-// Selects a request, on its first short day if it has one. Does nothing if there's no such request.
+// Does nothing if there's no such request.
 pub fn App.select(edit self, at: Int) {
-  entry = @queue.entries.get(at) else return
-  asked = entry.request.leave
-  assessment = @assessments[at]
-  day = assessment.gaps.first()?.day else asked.span.first
-  var review = Review { at, day, blocked: [], part: none, blocked_by_part: [] }
-  if entry.status is :waiting {
-    review.blocked = @queue.blocked_by(asked)
-    if not assessment.is_safe()
-        and offer.longest_part(@queue.team, @queue.booked(), asked) is some(part) {
-      review.part = part
-      review.blocked_by_part = @queue.blocked_by(leave.Leave { person: asked.person, span: part })
-    }
-  }
-
-  @review = review
+  if not (0 <= at < @queue.entries.size) { return }
+  @review = Review(@queue, @assessments.value, at)
   @notice = none
 }
 
@@ -95,9 +126,10 @@ pub fn App.decide(edit self, action: Action) {
   next.decide(at, action) catch refusal { return @refuse(refusal) }
   @folder.save(next) catch e { return @warn("Couldn't save: {e.message}") }
 
-  @assessments = Frozen.of(next.assess_all())
+  assessments = next.assess_all()
+  @review = Review(next, assessments, at)
+  @assessments = Frozen.of(assessments)
   @queue = Frozen.of(next)
-  @select(at)
   @notice = Notice { text: confirmation(@queue.entries[at].status) }
 }
 

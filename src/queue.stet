@@ -20,6 +20,7 @@ pub type Refusal = not_safe | already_safe | no_workable_part | already_decided 
 
 pub type Queue { pub readonly team: Team, pub readonly entries: List<Entry> }
   claim every entry in @entries { entry.request.leave.person < @team.people.size }
+  claim every entry in @entries { entry.is_within_request() }
   // The oldest request is first.
   claim every at in 1..@entries.size {
     @entries[at - 1].request.received <= @entries[at].request.received
@@ -27,6 +28,7 @@ pub type Queue { pub readonly team: Team, pub readonly entries: List<Entry> }
 
 pub fn Queue.new(take team: Team, take entries: List<Entry>) -> Queue {
   require every entry in entries { entry.request.leave.person < team.people.size }
+  require every entry in entries { entry.is_within_request() }
   claim identical(result.team, old team) and is_permutation(result.entries, old entries)
 
   // Requests that came on the same day keep their order.
@@ -34,6 +36,16 @@ pub fn Queue.new(take team: Team, take entries: List<Entry>) -> Queue {
 
   entries.sort_by(entry => entry.request.received)
   Queue { team, entries }
+}
+
+// Nobody is offered a day that they didn't ask for.
+fn Entry.is_within_request(self) -> Bool {
+  asked = @request.leave.span
+  if @status is :offered(part) | :accepted(part) {
+    asked.has(part.first) and asked.has(part.last)
+  } else {
+    true
+  }
 }
 
 // The leave that this entry has been granted or offered.
