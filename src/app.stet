@@ -121,6 +121,19 @@ pub fn App.select_next_waiting(edit self) {
 
 // The selection stays where it is, so that a key pressed twice can't decide a request unseen.
 pub fn App.decide(edit self, action: Action) {
+  // The screen never shows a decision that wasn't saved.
+  claim identical(@queue.value, (old @queue).value)
+    or any Folder.save(_, saved) returned _ { identical(saved, @queue.value) }
+
+  // Only the request on the screen is decided.
+  claim @queue.entries.size == (old @queue).entries.size and every at, entry in @queue.entries {
+    entry == (old @queue).entries[at] or (old @review)?.at == at
+  }
+
+  claim if action is not :overrule {
+    leave.does_no_harm(@queue.team, (old @queue).booked(), @queue.booked())
+  }
+
   at = (@review else return).at
   var next: Queue = copy @queue
   next.decide(at, action) catch refusal { return @refuse(refusal) }

@@ -49,12 +49,30 @@ fn read_decisions(path: Path) -> Text? {
 }
 
 pub fn Folder.save(edit self, requests: Queue) fails Problem {
+  claim if succeeds { save_decisions(_, requests) returned _ }
+
   @write(requests) catch io.Error(e) { fail Problem { message: e.unquoted() } }
 }
 
 fn Folder.write(edit self, requests: Queue) {
   claim before write_reports(_, reported) { save_decisions(_, reported) returned _ }
-  claim if succeeds { save_decisions(_, requests) returned _ }
+  claim if succeeds {
+    save_decisions(_, requests) returned _ and write_reports(_, requests) called
+  }
+
+  // Nothing is saved unless all five files were just found to be as they were.
+  claim before save_decisions(_, _) {
+    last read_contents(_) returned now and now == (old @known).value
+  }
+
+  // Only the program's own change becomes known, so trying again doesn't get past that check.
+  claim if fails {
+    @known == old @known
+  } else {
+    any save_decisions(_, _) returned saved {
+      @known.value == Contents { ..(old @known).value, decisions: saved }
+    }
+  }
 
   _lock = io.lock("{@path}/", lock_wait)
 
@@ -71,7 +89,10 @@ fn Folder.write(edit self, requests: Queue) {
 
 // Returns what it saved.
 fn save_decisions(path: Path, requests: Queue) -> Text {
-  claim if succeeds { io.save returned _ }
+  claim if succeeds {
+    result == queue_files.decisions_text(requests)
+      and any io.save(_, saved, is_durable) returned _ { saved == result.bytes and is_durable }
+  }
 
   text = queue_files.decisions_text(requests)
   io.save("{path}/decisions.csv", text)

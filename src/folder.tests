@@ -3,11 +3,15 @@ import ./fixtures { ana, bakery_files }
 
 with Fs, Disk, FileInfo, FileControl = FakeDisk.new()
 
-// Whether the approval was reported as saved.
-fn approves_oldest(fault: fn()) -> Bool {
+fn open_bakery() -> (Folder, Queue) {
   io.make_folders("shop")
   for (name, contents) in bakery_files { io.save("shop/{name.trim_prefix("shop/")}", contents) }
-  var (opened, requests) = load("shop")
+  load("shop")
+}
+
+// Whether the approval was reported as saved.
+fn approves_oldest(fault: fn()) -> Bool {
+  var (opened, requests) = open_bakery()
   requests.decide(0, :approve)
   fault()
   opened.save(requests) catch _ { return false }
@@ -41,4 +45,43 @@ test "nor does a failure of any one change to the disk" {
   was_saved = approves_oldest(() => Fs.failing_changes = [step])
   Fs.failing_changes = []
   expect_recovery(was_saved, step)
+}
+
+test "nothing is written once any of the five files has changed or gone, until it's reloaded" {
+  var (opened, requests) = open_bakery()
+  requests.decide(2, :decline)
+  opened.save(requests)
+
+  name = each("people", "roles", "holidays", "requests", "decisions")
+  had = io.read_text("shop/{name}.csv")
+  if each(true, false) {
+    io.save("shop/{name}.csv", "{had}\n")
+  } else {
+    io.remove("shop/{name}.csv")
+  }
+
+  files = copy Fs.files
+  requests.decide(0, :approve)
+  for _ in 0..2 { expect opened.save(requests) fails Problem { .. } }
+  expect Fs.files == files
+
+  io.save("shop/{name}.csv", "{had}\n")
+  (opened, requests) = opened.reload()
+  requests.decide(0, :approve)
+  opened.save(requests)
+  expect load("shop").1.entries == requests.entries
+}
+
+test "decisions that can't be read aren't taken for none" {
+  var (opened, requests) = open_bakery()
+  requests.decide(0, :approve)
+  opened.save(requests)
+  if each(true, false) {
+    Fs.denied = ["shop/decisions.csv"]
+  } else {
+    Fs.files["shop/decisions.csv"] = [0xff]
+  }
+
+  expect load("shop") fails Problem { .. }
+  expect io.read_text("shop/replies.txt").contains("is approved")
 }

@@ -8,7 +8,13 @@ import system
 import terminal
 import extra/term_ui as ui
 import ./app { App }
+import ./folder
+import ./queue
 import ./view
+
+// The claims on these functions would say little if there were a way around them.
+claim never uses queue.Queue.decide except [App.decide]
+claim never uses files except [folder.read_queue, folder.Folder.write]
 
 // Shows the leave requests in FOLDER, for you to decide.
 data Options { folder: cli.File }
