@@ -24,8 +24,16 @@ pub fn load(path: Path) -> (Folder, Queue) fails Problem {
 pub fn Folder.reload(self) -> (Folder, Queue) fails Problem { load(@path) }
 
 fn read_queue(path: Path) -> (Folder, Queue) {
+  claim before write_reports(_, reported) {
+    io.sync returned _
+      and any queue_files.parse(_, _, _) returned parsed { identical(parsed, reported) }
+  }
+
   _lock = io.lock("{path}/", lock_wait)
   known = read_contents(path)
+
+  // A save that failed or was killed may have left decisions that a power cut would still undo.
+  io.sync(path)
   team = team_files.parse(known.people, known.roles, known.holidays)
   loaded = queue_files.parse(team, known.requests, known.decisions)
 

@@ -85,3 +85,31 @@ test "decisions that can't be read aren't taken for none" {
   expect load("shop") fails Problem { .. }
   expect io.read_text("shop/replies.txt").contains("is approved")
 }
+
+test "a decision that a reload shows survives a power cut, even if its save had failed" {
+  step = each(0..=last_step)
+  _ = approves_oldest(() => Fs.failing_changes = [step])
+  Fs.failing_changes = []
+
+  // Writing a report would sync the whole folder.
+  Fs.denied = ["shop/replies.txt"]
+  shown = load("shop").1.entries
+  Disk.restart(each(0..5))
+  expect load("shop").1.entries == shown
+}
+
+test "nothing is read or saved while another copy has the folder's lock" {
+  var (opened, requests) = open_bakery()
+  requests.decide(0, :approve)
+  lock = io.lock("shop/")
+  expect opened.save(requests) fails Problem { .. }
+  expect load("shop") fails Problem { .. }
+  _ = take lock
+  expect load("shop").1.booked() == []
+}
+
+test "it works on a disk that can't sync a folder" {
+  Fs.can_sync_folders = false
+  expect approves_oldest(() => {})
+  expect load("shop").1.booked() == [ana(5, 9)]
+}
