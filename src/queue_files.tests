@@ -81,3 +81,23 @@ test "decisions read back as they were made, whatever the names" (steps: List<(P
 
   expect parse(shop, text, decisions_text(requests)).entries == requests.entries
 }
+
+// Spreadsheets treat these specially, so they're escaped in decisions.csv.
+const awkward = ["'", "=", "-", "+", "@", "\"", ",", ";", " ", "\u{a0}", "0", "7", "é", "A", "true"]
+
+fn quoted(choices: [u8]) -> Text {
+  "\"{choices.map(choice => "{awkward[choice % awkward.size]}").join("").replace("\"", "\"\"")}\""
+}
+
+test "any name and role that can be loaded can be read back from a decision" (
+  name: [u8; 4],
+  role: [u8; 4],
+) {
+  people = "name,skills,works,allowance\n{quoted(name)},,Mon-Fri,10"
+  roles = "role,needed,days,first,last\n{quoted(role)},1,Mon,,"
+  shop = team_files.parse(people, roles, holidays_csv) catch _ { return }
+  text = heading + "{quoted(name)},2027-07-05,2027-07-09,2027-05-01"
+  var requests = parse(shop, text, none)
+  requests.decide(0, :decline)
+  expect parse(shop, text, decisions_text(requests)).entries == requests.entries
+}

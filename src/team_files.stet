@@ -33,10 +33,21 @@ fn find_role(roles: [Text], name: Str) -> Size? {
   roles.find_where(role => unicode.name_key(role) == key)
 }
 
+// A role's name loses a spreadsheet's leading ' as it's read, but a later skill in a cell doesn't.
+fn find_skill(roles: [Text], skill: Str) -> Size? {
+  find_role(roles, skill) else find_role(roles, csv.unescape_formula(skill.trim()))
+}
+
 fn parse_roles(text: Str) -> (List<Text>, List<Need>) {
   var names = List<Text>(), needs = List<Need>()
   sheet.each_row<RoleRow>("roles.csv", text, row => {
     check_name(row.role)
+
+    // These separate a person's skills, so nobody could be given such a role.
+    if row.role.has(',') or row.role.has(';') {
+      fail BadRow { message: "a role's name can't have a comma or a semicolon" }
+    }
+
     role = find_role(names, row.role) else names.size
     if role == names.size { names.push(row.role) }
 
@@ -61,7 +72,7 @@ fn parse_people(text: Str, roles: [Text]) -> List<Person> {
     }
 
     // People may have skills that no role needs at present.
-    skills = row.skills.replace(",", ";").split(';').filter_map(skill => find_role(roles, skill))
+    skills = row.skills.replace(",", ";").split(';').filter_map(skill => find_skill(roles, skill))
     pattern = parse_weekdays(row.works)
     people.push(Person { name: row.name, skills, pattern, allowance: row.allowance })
   })

@@ -43,3 +43,14 @@ test "a mistake is named with its file and line" {
   expect problem(holiday: "2027-07-15,Fete,")
     == "holidays.csv: line 4: workplace has to be open or closed"
 }
+
+test "a role whose name couldn't be listed as a skill is refused, and not left unstaffed" {
+  expect problem(role: "\"Pick{each(",", ";")} pack\",1,Sat,,")
+    == "roles.csv: line 4: a role's name can't have a comma or a semicolon"
+}
+
+test "a role with an odd name can be given as a skill" {
+  role = each("Pick/pack", "Front of house", "=Pack", "'=Pack", "-Pack", "007", "'007", "Café")
+  shop = parse("{people_csv}\nDi,Till; {role},Sat,0", "{roles_csv}\n{role},1,Sat,,", holidays_csv)
+  expect shop.people[3].skills == [1, 2]
+}
