@@ -125,6 +125,9 @@ pub fn App.decide(edit self, action: Action) {
   claim identical(@queue.value, (old @queue).value)
     or any Folder.save(_, saved) returned _ { identical(saved, @queue.value) }
 
+  // It overrules only if it's asked to.
+  claim before Queue.decide(_, _, taken) { taken == action }
+
   // Only the request on the screen is decided.
   claim @queue.entries.size == (old @queue).entries.size and every at, entry in @queue.entries {
     entry == (old @queue).entries[at] or (old @review)?.at == at

@@ -62,6 +62,8 @@ fn summary(app: App, review: Review) {
 
 // Every key always answers, but the help lists only those that suit the request.
 fn review_keys(edit app: App, status: Status) {
+  claim before App.decide(_, action) { action is not :overrule }
+
   (approve, decline, offer, undo) = key_names(status)
   if ui.is_pressed(:char('a'), help: approve) { app.decide(:approve) }
   if ui.is_pressed(:char('d'), help: decline) { app.decide(:decline) }
@@ -80,6 +82,11 @@ table key_names(status: Status) -> (Str, Str, Str, Str) {
 }
 
 fn overrule_dialog(edit app: App, review: Review) {
+  // Only y overrules, and only once the warning is drawn.
+  claim before App.decide(_, _) {
+    details.verdict called and ui.is_pressed(:char('y')) returned true
+  }
+
   ui.dialog("overrule", "Approve it anyway?", width: :percent(80), () => {
     ui.label(details.title(app, review), style: Style { bold: true })
     details.verdict(app, review)

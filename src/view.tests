@@ -115,6 +115,38 @@ test "booked leave that falls short is flagged" {
   ])
 }
 
+test "an offer whose days fall short is flagged, before and after it's accepted" {
+  var requests = waiting([ana(9, 9), bo(9, 13), cy(12, 12)])
+  requests.decide(0, :approve)
+  requests.decide(1, :offer_part)
+  requests.decide(2, :overrule)
+  var app = open_with(requests)
+  expect has_all(screen_after(edit app, down), ["9–13 Jul      offered!       x▒·!▒", "! 12 Jul"])
+  expect screen_after(edit app, "a").contains("9–13 Jul      accepted!      x█·!█")
+}
+
+test "the warning before an overruling says whom it would block, and so does the offer" {
+  var app = open_with(waiting([cy(5, 9), ana(6, 6), bo(9, 9)]))
+  expect has_all(screen_after(edit app, "a", (120, 40)), [
+    "Approve it anyway?",
+    "Approving it would block 2: Ana (6 Jul), Bo (9 Jul).",
+    "You can offer Mon 5 Jul to Wed 7 Jul 2027.",
+    "That offer would block 1: Ana (6 Jul).",
+  ])
+}
+
+test "if more are blocked than the summary has room for, it counts them, and Enter names them" {
+  firsts = [5, 6, 7, 8, 9]
+  others = firsts.flat_map(
+    first => firsts
+      .filter(last => last >= first)
+      .flat_map(last => [bo(first, last)] + if last - first < 3 { [cy(first, last)] } else { [] })
+  )
+  var app = open_with(waiting([ana(5, 9)] + others))
+  expect has_all(screen_after(edit app, ""), ["would block 27:", "…│"])
+  expect screen_after(edit app, "\r").count("Jul)") == 27
+}
+
 test "Enter shows what the summary has no room for" {
   var requests = waiting([ana(1, 31), bo(1, 31)])
   requests.decide(0, :overrule)
