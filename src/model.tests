@@ -1,72 +1,128 @@
-// Compares the program, from its CSV files to its answers, with a slow model of SPEC.md that shares
-// none of its code. The model's days are numbered from 0, which is Monday 5 July 2027.
-import ./fixtures { in_july, july }
-import ./queue { Action }
-import ./queue_files
-import ./team_files
+// A slow model of SPEC.md and NOTES.md, which shares none of the program's code. Its days are
+// numbered from 0, which is Monday 27 December 2027, so that its fortnight spans two years.
+import arrays
+import random
 
-const day_names = ["Mon", "Tue", "Wed", "Thu", "Fri", "Sat", "Sun"]
+pub const names = ["Ana", "Bo", "Cy", "Di", "Ed", "Flo"]
+pub const role_names = ["Baker", "Driver", "Till"]
+pub const day_names = ["Mon", "Tue", "Wed", "Thu", "Fri", "Sat", "Sun"]
 
-type Who = Int where 0 <= it <= 3
-type When = Int where 0 <= it <= 9
-type Allowance = Int where 0 <= it <= 7
+type Who = Int where 0 <= it <= 5
+type When = Int where 0 <= it <= 13
+type Weekday = Int where 0 <= it <= 6
+type Allowance = Int where 0 <= it <= 12
+type Few = Int where 0 <= it <= 2
 
-data Worker { bakes: Bool, drives: Bool, day_off: When, allowance: Allowance }
-data Wish { who: Who, one_end: When, other_end: When }
+// A run of weekdays, which may wrap around.
+pub data Week { first: Weekday, length_less_one: Weekday }
+pub data Period { one_end: When, other_end: When }
 
-// It needs a baker every day, and a driver on weekdays.
-data Shop { workers: [Worker; 4], closed: When, open_holiday: When }
+pub data Worker { can: [Bool; 3], works: Week, allowance: Allowance }
+pub data Demand { count: Few, on: Week, during: Period? }
+
+// The demands are for each role in turn, so two of the roles have two that add up.
+pub data Shop { workers: [Worker; 6], demands: [Demand; 5], closed: When, open_holiday: When }
+
+// A row of requests.csv, which was received on one of three days.
+pub data Wish { who: Who, period: Period, received: Few }
 
 // Someone is away from `first` to `last`.
-data Away { who: Int, first: Int, last: Int }
+pub data Away { who: Int, first: Int, last: Int }
+
+pub fn numbers(count: Size) -> List<Int> { List.filled_by(count, at => at) }
+
+pub fn fortnight() -> List<Int> { numbers(14) }
+
+fn Week.has(self, day: Int) -> Bool { (day + 7 - @first) % 7 <= @length_less_one }
+
+fn Period.first(self) -> Int { min(@one_end, @other_end) }
+fn Period.last(self) -> Int { max(@one_end, @other_end) }
 
 fn Wish.away(self) -> Away {
-  Away { who: @who, first: min(@one_end, @other_end), last: max(@one_end, @other_end) }
+  Away { who: @who, first: @period.first(), last: @period.last() }
 }
 
-fn is_off(away: [Away], who: Int, day: Int) -> Bool {
-  away.any(one => one.who == who and one.first <= day <= one.last)
+pub fn Away.has(self, day: Int) -> Bool { @first <= day <= @last }
+
+pub fn is_off(away: [Away], who: Int, day: Int) -> Bool {
+  away.any(one => one.who == who and one.has(day))
 }
 
-fn Shop.works(self, who: Int, day: Int) -> Bool {
-  day != @closed and day % 7 != @workers[who].day_off % 7
+pub fn Shop.works(self, who: Int, day: Int) -> Bool {
+  day != @closed and @workers[who].works.has(day)
 }
 
-fn Shop.is_staffed(self, away: [Away], day: Int) -> Bool {
-  present = [0, 1, 2, 3].filter(who => @works(who, day) and not is_off(away, who, day))
-  day == @closed
-    or present.any(
-      baker => @workers[baker].bakes
-        and (day % 7 >= 5 or present.any(driver => driver != baker and @workers[driver].drives))
-    )
+// How many people each role needs.
+pub fn Shop.needs(self, day: Int) -> List<Int> {
+  var needs = List.filled(3, 0)
+  for at, demand in @demands {
+    if demand.during is some(period) and not (period.first() <= day <= period.last()) { continue }
+    if day != @closed and demand.on.has(day) { needs[at % 3] += demand.count }
+  }
+
+  needs
 }
 
-fn every_day() -> List<Int> { List.filled_by(10, day => day) }
-
-fn Shop.used(self, away: [Away], who: Int) -> Int {
-  every_day().count(day => is_off(away, who, day) and @works(who, day) and day != @open_holiday)
+pub fn Shop.present(self, away: [Away], day: Int) -> List<Int> {
+  numbers(6).filter(who => @works(who, day) and not is_off(away, who, day))
 }
 
-fn Shop.short_days(self, away: [Away], wish: Away) -> List<Int> {
-  every_day().filter(
-    day => wish.first <= day <= wish.last
-      and @works(wish.who, day)
-      and not @is_staffed(away + [wish], day)
-  )
+// Tries every way of giving these people roles, and returns the fewest places left empty.
+fn Shop.fewest_gaps(self, people: [Int], edit needs: List<Int>) -> Int {
+  who = people.first() else return needs.sum()
+  var best = Int.max_value()
+  for role in 0..3 {
+    if needs[role] == 0 or not @workers[who].can[role] { continue }
+    needs[role] -= 1
+    best = min(best, @fewest_gaps(people[1..], edit needs))
+    needs[role] += 1
+    if best == 0 { return 0 }
+  }
+
+  min(best, @fewest_gaps(people[1..], edit needs))
 }
 
-fn Shop.is_safe(self, away: [Away], wish: Away) -> Bool {
-  used = @used(away + [wish], wish.who)
-  @short_days(away, wish).is_empty()
-    and (used <= @workers[wish.who].allowance or used == @used(away, wish.who))
+pub fn Shop.missing(self, away: [Away], day: Int) -> Int {
+  var needs = @needs(day)
+  @fewest_gaps(@present(away, day), edit needs)
 }
 
-fn Shop.best_part(self, away: [Away], wish: Away) -> Away? {
-  gained = every_day().filter(
-    day => wish.first <= day <= wish.last
-      and @works(wish.who, day)
-      and not is_off(away, wish.who, day)
-  )
+// The roles in which needing one fewer would close a gap.
+pub fn Shop.scarce(self, away: [Away], day: Int) -> List<Int> {
+  numbers(3).filter(role => {
+    var fewer = @needs(day)
+    fewer[role] = max(fewer[role] - 1, 0)
+    @fewest_gaps(@present(away, day), edit fewer) < @missing(away, day)
+  })
+}
+
+pub fn Shop.left(self, away: [Away], who: Int) -> Int {
+  @workers[who].allowance
+    - fortnight().count(day => is_off(away, who, day) and @works(who, day) and day != @open_holiday)
+}
+
+pub fn Shop.cost(self, away: [Away], wish: Away) -> Int {
+  @left(away, wish.who) - @left(away + [wish], wish.who)
+}
+
+pub fn Shop.is_affordable(self, away: [Away], wish: Away) -> Bool {
+  @left(away + [wish], wish.who) >= 0 or @cost(away, wish) == 0
+}
+
+pub fn Shop.short_days(self, away: [Away], wish: Away) -> List<Int> {
+  fortnight()
+    .filter(day => wish.has(day) and @works(wish.who, day) and @missing(away + [wish], day) > 0)
+}
+
+pub fn Shop.is_safe(self, away: [Away], wish: Away) -> Bool {
+  @is_affordable(away, wish) and @short_days(away, wish).is_empty()
+}
+
+// There's no offer for a request that's safe as a whole.
+pub fn Shop.offer(self, away: [Away], wish: Away) -> Away? {
+  if @is_safe(away, wish) { return none }
+  gained = fortnight()
+    .filter(day => wish.has(day) and @works(wish.who, day) and not is_off(away, wish.who, day))
   for length in reverse 1..gained.size + 1 {
     for start in 0..=gained.size - length {
       part = Away { who: wish.who, first: gained[start], last: gained[start + length - 1] }
@@ -77,72 +133,135 @@ fn Shop.best_part(self, away: [Away], wish: Away) -> Away? {
   none
 }
 
-fn date(day: Int) -> Text { "2027-07-{(day + 5).zero_pad(2)}" }
+pub type State = waiting | approved | declined | offered(Away) | accepted(Away)
+pub type Choice = approve | overrule | decline | offer_part | reopen
 
-fn load(shop: Shop, wishes: [Away]) -> queue.Queue {
-  var people = "name,skills,works,allowance\n"
-  for who, worker in shop.workers {
-    skills = "{if worker.bakes { "Baker" } else { "" }};{if worker.drives { "Driver" } else { "" }}"
-    works = "{day_names[(worker.day_off + 1) % 7]}-{day_names[(worker.day_off + 6) % 7]}"
-    people += "P{who},{skills},{works},{worker.allowance}\n"
-  }
+// `asked` and `states` are oldest first.
+pub data Desk { shop: Shop, asked: List<Away>, states: List<State> }
 
-  roles = "role,needed,days,first,last\nDriver,1,Mon-Fri,,\nBaker,1,Mon-Sun,,\n"
-  var holidays = "date,name,workplace\n{date(shop.closed)},Shut,closed\n"
-  if shop.open_holiday != shop.closed { holidays += "{date(shop.open_holiday)},Fair,open\n" }
-
-  var requests = "name,first,last,received\n"
-  for at, wish in reverse wishes {
-    requests += "P{wish.who},{date(wish.first)},{date(wish.last)},2027-05-0{at + 1}\n"
-  }
-
-  queue_files.parse(team_files.parse(people, roles, holidays), requests, none)
-}
-
-type State = waiting | held(Away) | granted(Away) | refused
-
-fn booked(states: [State]) -> List<Away> {
-  states.filter_map(state => if state is :held(away) | :granted(away) { away } else { none })
-}
-
-// What becomes of a request, which is nothing if the action isn't allowed.
-fn Shop.after(self, away: [Away], wish: Away, state: State, action: Action) -> State {
-  match (state, action) {
-    (_, :reopen) => :waiting
-    (:waiting | :held(_), :decline) => :refused
-    (:held(part), :approve) => :granted(part)
-    (:waiting, :overrule) => :granted(wish)
-    (:waiting, :approve) if @is_safe(away, wish) => :granted(wish)
-    (:waiting, :offer_part) if not @is_safe(away, wish) and @best_part(away, wish) is some(part) =>
-      :held(part)
-    else => state
-  }
-}
-
-test "it agrees with the model" (shop: Shop, drawn: [Wish; 4], steps: [(Who, Action); 6]) {
-  wishes = drawn.map(wish => wish.away())
-  var requests = load(shop, wishes), states = List.filled(4, State.waiting)
-  for (chosen, action) in steps {
-    requests.decide(chosen, action) catch _ {}
-    states[chosen] = shop.after(booked(states), wishes[chosen], states[chosen], action)
-    away = booked(states)
-    expect requests.booked().map(one => (one.person, one.span))
-      == away.map(one => (Size(one.who), in_july(one.first + 5, one.last + 5)))
-
-    for at, assessment in requests.assess_all() {
-      if states[at] is not :waiting { continue }
-      wish = wishes[at]
-      expect assessment.is_safe() == shop.is_safe(away, wish)
-      expect assessment.gaps.map(gap => gap.day - july(5)) == shop.short_days(away, wish)
-      expect assessment.gaps.all(gap => gap.was_short != shop.is_staffed(away, gap.day - july(5)))
-      expect assessment.left == shop.workers[wish.who].allowance - shop.used(away, wish.who)
-      expect assessment.cost == shop.used(away + [wish], wish.who) - shop.used(away, wish.who)
-      expect requests.blocked_by(requests.entries[at].request.leave).map(other => Int(other))
-        == [0, 1, 2, 3].filter(
-          other => states[other] is :waiting
-            and shop.is_safe(away, wishes[other])
-            and not shop.is_safe(away + [wish], wishes[other])
-        )
+// Identical rows are refused, so only the first is written.
+fn distinct(wishes: [Wish]) -> List<Wish> {
+  var kept = List<Wish>()
+  for wish in wishes {
+    if not kept.any(one => one.away() == wish.away() and one.received == wish.received) {
+      kept.push(wish)
     }
   }
+
+  kept
+}
+
+pub fn Desk.new(shop: Shop, wishes: [Wish]) -> Desk {
+  asked = numbers(3)
+    .flat_map(day => distinct(wishes).filter(wish => wish.received == day).map(wish => wish.away()))
+  Desk { shop, asked, states: asked.map(_ => State.waiting) }
+}
+
+pub fn Desk.held(self, at: Int) -> Away? {
+  match @states[at] {
+    :waiting | :declined => none
+    :approved => @asked[at]
+    :offered(part) | :accepted(part) => part
+  }
+}
+
+pub fn Desk.away(self) -> List<Away> { numbers(@asked.size).filter_map(at => @held(at)) }
+
+pub fn Desk.blocked_by(self, granted: Away) -> List<Int> {
+  numbers(@asked.size).filter(
+    at => @states[at] is :waiting
+      and @shop.is_safe(@away(), @asked[at])
+      and not @shop.is_safe(@away() + [granted], @asked[at])
+  )
+}
+
+// What becomes of a request, which is nothing if the choice isn't allowed.
+pub fn Desk.after(self, at: Int, choice: Choice) -> State {
+  match (@states[at], choice) {
+    (_, :reopen) => :waiting
+    (:waiting | :offered(_), :decline) => :declined
+    (:offered(part), :approve) => :accepted(part)
+    (:waiting, :overrule) => :approved
+    (:waiting, :approve) if @shop.is_safe(@away(), @asked[at]) => :approved
+    (:waiting, :offer_part) if @shop.offer(@away(), @asked[at]) is some(part) => :offered(part)
+    else => @states[at]
+  }
+}
+
+pub fn date(day: Int) -> Text {
+  if day < 5 { "2027-12-{day + 27}" } else { "2028-01-0{day - 4}" }
+}
+
+fn Week.text(self) -> Text {
+  "{day_names[@first]}-{day_names[(@first + @length_less_one) % 7]}"
+}
+
+pub fn Shop.people_csv(self) -> Text {
+  var text = "name,skills,works,allowance\n"
+  for who, worker in @workers {
+    skills = numbers(3).filter(role => worker.can[role]).map(role => "{role_names[role]}").join(";")
+    text += "{names[who]},{skills},{worker.works.text()},{worker.allowance}\n"
+  }
+
+  text
+}
+
+pub fn Shop.roles_csv(self) -> Text {
+  var text = "role,needed,days,first,last\n"
+  for at, demand in @demands {
+    dates = demand.during.map(period => "{date(period.first())},{date(period.last())}") else ","
+    text += "{role_names[at % 3]},{demand.count},{demand.on.text()},{dates}\n"
+  }
+
+  text
+}
+
+pub fn Shop.holidays_csv(self) -> Text {
+  fair = if @open_holiday == @closed { "" } else { "{date(@open_holiday)},Fair,open\n" }
+  "date,name,workplace\n{date(@closed)},Shut,closed\n{fair}"
+}
+
+pub fn requests_csv(wishes: [Wish]) -> Text {
+  var text = "name,first,last,received\n"
+  for wish in distinct(wishes) {
+    Away { who, first, last } = wish.away()
+    text += "{names[who]},{date(first)},{date(last)},2027-05-0{wish.received + 1}\n"
+  }
+
+  text
+}
+
+fn draw_period(edit rng: random.Rng) -> Period {
+  first = When(rng.below(11))
+  Period { one_end: first, other_end: min(first + rng.below(8), 13) }
+}
+
+fn draw_week(edit rng: random.Rng) -> Week {
+  Week { first: Weekday(rng.below(7)), length_less_one: Weekday(6 - rng.below(3)) }
+}
+
+// A shop that's generated field by field can seldom be staffed at all. This one usually can, but
+// only just, so that requests compete.
+pub fn draw_shop(edit rng: random.Rng) -> Shop {
+  workers = arrays.map([0; 6], _ => Worker {
+    can: arrays.map([0; 3], _ => rng.below(3) > 0),
+    works: draw_week(edit rng),
+    allowance: Allowance(2 + rng.below(11)),
+  })
+
+  demands = arrays.map([0, 1, 2, 3, 4], at => Demand {
+    count: if rng.below(8) == 0 { 2 } else { 1 },
+    on: draw_week(edit rng),
+    during: if at < 3 { none } else { draw_period(edit rng) },
+  })
+
+  Shop { workers, demands, closed: When(rng.below(14)), open_holiday: When(rng.below(14)) }
+}
+
+pub fn draw_wishes(edit rng: random.Rng) -> List<Wish> {
+  numbers(6).map(_ => Wish {
+    who: Who(rng.below(6)),
+    period: draw_period(edit rng),
+    received: Few(rng.below(3)),
+  })
 }
