@@ -33,7 +33,7 @@ pub fn numbers(count: Size) -> List<Int> { List.filled_by(count, at => at) }
 
 pub fn fortnight() -> List<Int> { numbers(14) }
 
-fn Week.has(self, day: Int) -> Bool { (day + 7 - @first) % 7 <= @length_less_one }
+fn Week.has(self, day: Int) -> Bool { (day - @first).floor_mod(7) <= @length_less_one }
 
 fn Period.first(self) -> Int { min(@one_end, @other_end) }
 fn Period.last(self) -> Int { max(@one_end, @other_end) }
