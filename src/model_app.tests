@@ -1,10 +1,12 @@
-// Presses keys in the program and in the model, and compares what they write after each one.
+// Presses keys in the program and in the model, and compares what they show and write after each
+// one.
 import io
 import random
 import system { FakeDisk }
 import extra/term_ui as ui
 import ./app { App }
 import ./model { Choice, Desk, Shop, numbers }
+import ./model_screen { boxed }
 import ./model_text
 import ./view
 
@@ -87,6 +89,22 @@ fn Sitting.take_step(edit self, step: Step) {
   }
 }
 
+fn Sitting.expect_screen(self, screen: Str) {
+  lines = screen.lines()
+  title = model_screen.title(@desk.asked[@at])
+  verdict = model_screen.verdict(@desk, @at, @replies[@at])
+  model_screen.expect_rows(lines, @desk, @at)
+  expect screen.contains("Approve it anyway?") == @is_asking
+  if @is_asking {
+    // It ends with a separator and the keys.
+    warning = boxed(lines, "Approve it anyway?")
+    expect warning[..warning.size - 2] == [title] + verdict
+  } else {
+    expect boxed(lines, title) == verdict
+    model_screen.expect_roster(lines, @desk, @at, @day)
+  }
+}
+
 fn write_shop(shop: Shop) {
   io.make_folders("shop")
   io.save("shop/people.csv", shop.people_csv())
@@ -115,7 +133,7 @@ fn draw_steps(edit rng: random.Rng) -> List<Step> {
   steps
 }
 
-test "after every key, the replies and the calendar are the model's" (seed: u32) {
+test "after every key, the screen, the replies and the calendar are the model's" (seed: u32) {
   var rng = random.new(seed)
   shop = model.draw_shop(edit rng)
   wishes = model.draw_wishes(edit rng)
@@ -134,7 +152,8 @@ test "after every key, the replies and the calendar are the model's" (seed: u32)
 
     sitting.take_step(step)
     session.send_keys(step.key)
-    _ = session.render((edit provider) => with ui.View = edit provider { view.show(edit app) })
+    frame = session.render((edit provider) => with ui.View = edit provider { view.show(edit app) })
+    sitting.expect_screen(frame.text())
     expect io.read_text("shop/replies.txt") == model_text.replies_txt(sitting.desk, sitting.replies)
     expect io.read_text("shop/calendar.txt") == model_text.calendar_txt(sitting.desk)
   }

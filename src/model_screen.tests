@@ -1,0 +1,183 @@
+// Checks a screen against the model. The screen has to be large enough that nothing is cut off.
+import ./model { Away, Desk, names, numbers, role_names }
+import ./model_text { dates, days, named_day, short_dates }
+
+fn status(desk: Desk, at: Int, selected: Int) -> Text {
+  if desk.states[selected] is :waiting and desk.blocked_by(desk.asked[selected]).has(at) {
+    return "at risk"
+  }
+
+  wish = desk.held(at) else desk.asked[at]
+  flag = if desk.shop.short_days(desk.away(), wish).is_empty() { "" } else { "!" }
+  match desk.states[at] {
+    :waiting if desk.shop.is_safe(desk.away(), wish) => "safe"
+    :waiting => if flag == "" { "over limit" } else { "short" }
+    :declined => "declined"
+    :approved => "approved{flag}"
+    :offered(_) => "offered{flag}"
+    :accepted(_) => "accepted{flag}"
+  }
+}
+
+fn mark(desk: Desk, at: Int, day: Int) -> Text {
+  wish = desk.held(at) else desk.asked[at]
+  if not desk.asked[at].has(day) { return " " }
+  if not desk.shop.works(wish.who, day) { return "·" }
+  if desk.states[at] is :declined or not wish.has(day) { return "x" }
+  if desk.shop.missing(desk.away() + [wish], day) > 0 { return "!" }
+  match desk.states[at] {
+    :waiting => "░"
+    :offered(_) => "▒"
+    else => "█"
+  }
+}
+
+fn cut(line: Str, from: Int, count: Int) -> Text {
+  var text = ""
+  for at, char in line.char_list() {
+    if from <= at < from + count { text.push_char(char) }
+  }
+
+  text
+}
+
+// The columns at which a row's name and its days start.
+const name_column = 9
+const days_column = 38
+
+pub fn expect_rows(lines: [Str], desk: Desk, selected: Int) {
+  waiting = desk.states.count(state => state is :waiting)
+  expect lines[0].trim() == "Time off requests: {waiting} of {desk.asked.size} waiting"
+
+  // The calendar scrolls, so find the model's first day by its heading.
+  start = lines[1].bytes.find_bytes("27 Dec")
+    else (lines[1].bytes.find_bytes("3 Jan") else panic("it shows one of the two weeks")) - 7
+  shown = model.fortnight().filter(day => start + day >= days_column)
+  expect shown.filter(day => lines[2][start + day] == '*')
+    == shown.filter(day => model_text.holiday(desk.shop, day) is not none)
+
+  for at, wish in desk.asked {
+    row = lines[3 + at]
+    expect row.starts_with(">") == (at == selected)
+    expect cut(row, name_column, 3).trim() == names[wish.who]
+    expect cut(row, name_column + 4, 13).trim() == short_dates(wish.first, wish.last)
+    expect cut(row, name_column + 18, 10).trim() == status(desk, at, selected)
+    expect cut(row, start + shown[0], shown.size).trim_end()
+      == shown.map(day => mark(desk, at, day)).join("").trim_end()
+  }
+}
+
+// The lines inside the panel or the dialog that has this title, without blank ones.
+pub fn boxed(lines: [Str], title: Str) -> List<Text> {
+  corner = "╭ {title} ─"
+  top = lines.find_where(line => line.contains(corner)) else panic("nothing has the title {title}")
+  column = lines[top].cut_text(corner).0.char_count()
+  var inside = List<Text>()
+  for line in lines[top + 1..] {
+    rest = cut(line, column, line.size)
+    content = rest.strip_prefix("│") else break
+    text = content.cut_text("│").0.trim()
+    if not text.is_empty() { inside.push(text) }
+  }
+
+  inside
+}
+
+pub fn title(wish: Away) -> Text { "{names[wish.who]}, {dates(wish)}" }
+
+fn blocking(desk: Desk, granted: Away) -> Text {
+  others = desk.blocked_by(granted).map(at => {
+    other = desk.asked[at]
+    "{names[other.who]} ({short_dates(other.first, other.last)})"
+  })
+
+  if others.is_empty() {
+    "would block nobody."
+  } else {
+    "would block {others.size}: {others.join(", ")}."
+  }
+}
+
+fn short_lines(desk: Desk, wish: Away, is_waiting: Bool) -> List<Text> {
+  model_text.short_runs(desk.shop, desk.away(), wish).map(run => {
+    cause = if is_waiting and run.was_short { " (already short)" } else { "" }
+    "! {short_dates(run.first, run.last)}: {run.shortage}{cause}"
+  })
+}
+
+// What's said of a request. Once it's decided, that's its reply.
+pub fn verdict(desk: Desk, at: Int, reply: [Text]) -> List<Text> {
+  (shop, away, wish) = (desk.shop, desk.away(), desk.asked[at])
+  var lines = List<Text>()
+  if desk.states[at] is not :waiting {
+    if desk.held(at) is some(held) { lines = short_lines(desk, held, is_waiting: false) }
+    if not lines.is_empty() {
+      lines.insert(0, "This leave is booked, but some days fall short:")
+    }
+
+    return lines + reply.map(line => "{line.trim()}")
+  }
+
+  short = shop.short_days(away, wish).size
+  if short > 0 {
+    lines.push("Not safe: {days(short)} would fall short.")
+  } else if not shop.is_affordable(away, wish) {
+    lines.push("Not safe: it's over the allowance.")
+  } else {
+    lines.push("Safe: every day can still be staffed.")
+  }
+
+  left = shop.left(away, wish.who)
+  balance = "{days(left.abs())} {if left < 0 { "over" } else { "left" }}"
+  lines.push("Uses {days(shop.cost(away, wish))} of allowance ({balance}).")
+  lines.push("Approving it {blocking(desk, wish)}")
+  if shop.offer(away, wish) is some(part) {
+    lines.push("You can offer {dates(part)}.")
+    lines.push("That offer {blocking(desk, part)}")
+  } else if not shop.is_safe(away, wish) {
+    lines.push("No part of it is workable.")
+  }
+
+  lines + short_lines(desk, wish, is_waiting: true)
+}
+
+// The people named after a heading such as "Baker" or "Away", and how many are said to be missing.
+fn listed(panel: [Text], heading: Str) -> (List<Int>, Int) {
+  var people = List<Int>(), missing = 0
+  for line in panel {
+    rest = line.strip_prefix("{heading}: ") else continue
+    for item in rest.split(',') {
+      if item.trim().strip_suffix(" missing") is some(count) {
+        missing += count.to_int() else panic("that's a number")
+      } else {
+        people.push(names.find(item.trim()) else panic("that's a name"))
+      }
+    }
+  }
+
+  (people, missing)
+}
+
+// Several rosters may be equally good, so this checks the one that's shown.
+pub fn expect_roster(lines: [Str], desk: Desk, at: Int, day: Int) {
+  panel = boxed(lines, "← {named_day(day)} →")
+  shop = desk.shop
+  var away = desk.away()
+  if desk.states[at] is :waiting { away.push(desk.asked[at]) }
+  if model_text.holiday(shop, day) is some(name) { expect panel[0] == name }
+
+  var at_work = listed(panel, "Spare").0, all_missing = 0
+  for role, need in shop.needs(day) {
+    (people, missing) = listed(panel, role_names[role])
+    expect people.all(who => shop.workers[who].can[role]) and people.size + missing == need
+    at_work.append(people)
+    all_missing += missing
+  }
+
+  // Everyone who is in is named just once, so nobody covers two roles, or any while they're off.
+  expect at_work.sorted() == shop.present(away, day)
+  expect all_missing == shop.missing(away, day)
+  expect panel.has("No roles are needed.") == (day != shop.closed and shop.needs(day).sum() == 0)
+  expect listed(panel, "Away").0
+    == numbers(6).filter(who => shop.works(who, day) and model.is_off(away, who, day))
+}
