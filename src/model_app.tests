@@ -24,18 +24,22 @@ table Step     | key: Str {
   up           | "\x1b[A"
   left         | "\x1b[D"
   right        | "\x1b[C"
+  enter        | "\r"
+  escape       | "\x1b"
   reload       | "r"
   change_files | "r"
   restart      | ""
 }
 
-// `is_asking` is true while the warning before an overruling is open.
+type Dialog = warning | details
+
 data Sitting {
   desk: Desk,
   replies: List<List<Text>>,
   at: Int = 0,
   day: Int = 0,
-  is_asking: Bool = false,
+  dialog: Dialog? = none,
+  notice: Text = "",  // how the answer to the last key begins, if that was a decision
 }
 
 fn Sitting.select(edit self, at: Int) {
@@ -49,37 +53,59 @@ fn Sitting.waiting(self) -> List<Int> {
 }
 
 fn Sitting.start(edit self) {
-  @is_asking = false
+  @dialog = none
   @select(@waiting().first() else 0)
 }
 
 fn Sitting.decide(edit self, choice: Choice) {
   state = @desk.after(@at, choice)
-  @is_asking = choice is :approve and state is :waiting
-  if state == @desk.states[@at] { return }
+  @dialog = none
+  if state == @desk.states[@at] { return @refuse(choice) }
+  @notice = match state {
+    :waiting => "It's waiting again."
+    :approved => "Approved."
+    :declined => "Declined."
+    :offered(_) => "Offered."
+    :accepted(_) => "The offer is accepted."
+  }
+
   @replies[@at] = model_text.reply(@desk, @at, state)
   @desk.states[@at] = state
   @select(@at)
 }
 
-fn Sitting.take_step(edit self, step: Step) {
-  if @is_asking {
-    match step {
-      :yes => @decide(:overrule)
-      :next => @is_asking = false
-      :restart => @start()
-      else => {}
-    }
-
-    return
+fn Sitting.refuse(edit self, choice: Choice) {
+  if @desk.states[@at] is not :waiting {
+    @notice = "That's been decided."
+  } else if choice is :approve {
+    @dialog = :warning
+  } else if choice is :reopen {
+    @notice = "There's no decision to undo."
+  } else if @desk.shop.is_safe(@desk.away(), @desk.asked[@at]) {
+    @notice = "All of it is safe"
+  } else {
+    @notice = "There's no workable part"
   }
+}
 
+fn Sitting.take_step(edit self, step: Step) {
+  @notice = ""
+  match (@dialog, step) {
+    (none, _) | (_, :restart) | (some(:details), :left | :right) => @use_key(step)
+    (some(:warning), :yes) => @decide(:overrule)
+    (some(:warning), :next | :escape) | (some(:details), :enter | :escape) => @dialog = none
+    else => {}
+  }
+}
+
+fn Sitting.use_key(edit self, step: Step) {
   match step {
     :approve => @decide(:approve)
     :decline => @decide(:decline)
     :offer => @decide(:offer_part)
     :undo => @decide(:reopen)
-    :yes => {}
+    :yes | :escape => {}
+    :enter => @dialog = :details
     :next => @select(@waiting().first_where(at => at > @at) else @waiting().first() else -1)
     :up => @select(@at - 1)
     :down => @select(@at + 1)
@@ -93,15 +119,26 @@ fn Sitting.expect_screen(self, screen: Str) {
   lines = screen.lines()
   title = model_screen.title(@desk.asked[@at])
   verdict = model_screen.verdict(@desk, @at, @replies[@at])
-  model_screen.expect_rows(lines, @desk, @at)
-  expect screen.contains("Approve it anyway?") == @is_asking
-  if @is_asking {
-    // It ends with a separator and the keys.
-    warning = boxed(lines, "Approve it anyway?")
-    expect warning[..warning.size - 2] == [title] + verdict
-  } else {
-    expect boxed(lines, title) == verdict
-    model_screen.expect_roster(lines, @desk, @at, @day)
+  expect lines[lines.size - 2].starts_with(@notice)
+  expect screen.contains("Approve it anyway?") == (@dialog == :warning)
+  if @dialog != :details { model_screen.expect_rows(lines, @desk, @at) }
+
+  // A dialog has a separator after the verdict, and ends with its keys.
+  match @dialog {
+    none => {
+      expect boxed(lines, title) == verdict
+      model_screen.expect_roster(boxed(lines, "← {model_text.named_day(@day)} →"), @desk, @at, @day)
+    }
+    some(:warning) => {
+      warning = boxed(lines, "Approve it anyway?")
+      expect warning[..warning.size - 2] == [title] + verdict
+    }
+    some(:details) => {
+      details = boxed(lines, title)
+      expect details[..verdict.size] == verdict
+      expect details[verdict.size + 1] == "← {model_text.long_dates(@day, @day)} →"
+      model_screen.expect_roster(details[verdict.size + 2..], @desk, @at, @day)
+    }
   }
 }
 
@@ -114,17 +151,19 @@ fn write_shop(shop: Shop) {
 
 // Goes through the queue as a supervisor might, with slips of the finger in between.
 fn draw_steps(edit rng: random.Rng) -> List<Step> {
-  habits: [List<Step>; 5] = [
+  habits: [List<Step>; 7] = [
     [:approve, :next],
     [:approve, :yes, :down],
     [:offer, :down],
     [:offer, :approve],
     [:offer, :decline],
+    [:approve, :escape],
+    [:enter, :right, :right, :left, :enter],
   ]
   var steps = List<Step>()
-  while steps.size < 24 {
-    if rng.below(3) == 0 {
-      steps.extend(habits[rng.below(5)])
+  while steps.size < 32 {
+    if rng.below(2) == 0 {
+      steps.extend(habits[rng.below(habits.size)])
     } else {
       steps.push(Step.all[rng.below(Step.all.size)])
     }
@@ -145,7 +184,7 @@ test "after every key, the screen, the replies and the calendar are the model's"
   sitting.start()
   for step in draw_steps(edit rng) {
     if step is :restart { app = App.open("shop") }
-    if step is :change_files and not sitting.is_asking {
+    if step is :change_files and sitting.dialog is none {
       sitting.desk.shop = model.draw_shop(edit rng)
       write_shop(sitting.desk.shop)
     }

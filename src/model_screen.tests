@@ -1,6 +1,6 @@
 // Checks a screen against the model. The screen has to be large enough that nothing is cut off.
 import ./model { Away, Desk, names, numbers, role_names }
-import ./model_text { dates, days, named_day, short_dates }
+import ./model_text { dates, days, short_dates }
 
 fn status(desk: Desk, at: Int, selected: Int) -> Text {
   if desk.states[selected] is :waiting and desk.blocked_by(desk.asked[selected]).has(at) {
@@ -159,8 +159,7 @@ fn listed(panel: [Text], heading: Str) -> (List<Int>, Int) {
 }
 
 // Several rosters may be equally good, so this checks the one that's shown.
-pub fn expect_roster(lines: [Str], desk: Desk, at: Int, day: Int) {
-  panel = boxed(lines, "← {named_day(day)} →")
+pub fn expect_roster(panel: [Text], desk: Desk, at: Int, day: Int) {
   shop = desk.shop
   var away = desk.away()
   if desk.states[at] is :waiting { away.push(desk.asked[at]) }

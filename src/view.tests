@@ -225,11 +225,12 @@ test "no keys and no size of screen make it panic" (
   expect App.open("shop").queue.entries == app.queue.entries
 }
 
-test "a decision stands if its reply can't be written, and the screen says so until it is" {
+test "a decision stands if a report can't be written, and the screen says so until it is" {
   var app = open_with(waiting([ana(5, 9)]))
-  Fs.denied = ["shop/replies.txt"]
+  Fs.denied = [each("shop/replies.txt", "shop/calendar.txt")]
   expect has_all(screen_after(edit app, "a"), ["Approved.", "out of date"])
   Fs.denied = []
   expect not screen_after(edit app, "r").contains("out of date")
   expect io.read_text("shop/replies.txt").contains("is approved")
+  expect io.read_text("shop/calendar.txt").contains("Ana")
 }

@@ -28,6 +28,13 @@ test "a refusal gives the reasons that there are, and makes none up" {
     == "I'm sorry that I can't approve your leave for Mon 12 Jul 2027."
 }
 
+test "someone who is over their allowance is told that they have none left" {
+  var requests = waiting([cy(5, 9), cy(12, 12)])
+  requests.decide(0, :overrule)
+  requests.decide(1, :decline)
+  expect requests.entries[1].reply.ends_with("It needs 1 day of allowance, and you have 0 left.")
+}
+
 test "an offer is followed by a reply to its answer" {
   expect reply_after(bo(9, 13), [:offer_part]) == """
     I can't approve all of your leave for Fri 9 Jul to Tue 13 Jul 2027.
