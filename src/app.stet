@@ -133,6 +133,11 @@ pub fn App.decide(edit self, action: Action) {
     entry == (old @queue).entries[at] or (old @review)?.at == at
   }
 
+  // A new offer is the part that the screen showed.
+  claim if old @review is some(review) and @queue.entries[review.at].status is :offered(part) {
+    (old @queue).entries[review.at].status == :offered(part) or review.part == part
+  }
+
   claim if action is not :overrule {
     leave.does_no_harm(@queue.team, (old @queue).booked(), @queue.booked())
   }
@@ -140,6 +145,16 @@ pub fn App.decide(edit self, action: Action) {
   at = (@review else return).at
   var next: Queue = copy @queue
   next.decide(at, action) catch refusal { return @refuse(refusal) }
+  proof if next.entries[at].status is :offered(part) {
+    offer.only_one_is_longest(
+      @queue.team,
+      @queue.booked(),
+      @queue.entries[at].request.leave,
+      @review?.part,
+      part,
+    )
+  }
+
   @folder.save(next) catch e { return @warn("Couldn't save: {e.message}") }
 
   assessments = next.assess_all()

@@ -122,3 +122,38 @@ proof fn parts_are_runs(
     }
   }
 }
+
+// So the part that's booked is the one that was shown, though each is worked out separately.
+pub proof fn only_one_is_longest(
+  team: Team,
+  booked: [Leave],
+  asked: Leave,
+  one: Span?,
+  other: Span,
+) {
+  require is_longest_part(team, booked, asked, one) and is_longest_part(team, booked, asked, other)
+  claim one == other
+
+  if one is some(part) and part.last == other.last and part.first != other.first {
+    (sooner, later) = (min(part.first, other.first), max(part.first, other.first))
+    an_earlier_start_gains_more(team, booked, asked.person, sooner, later, part.last + 1)
+  }
+}
+
+proof fn an_earlier_start_gains_more(
+  team: Team,
+  booked: [Leave],
+  person: Int,
+  sooner: Int,
+  later: Int,
+  end: Int,
+) {
+  require sooner < later <= end and is_at_work(team, booked, person, sooner)
+  decreases end - sooner
+  claim days_gained(team, booked, person, sooner, end)
+    > days_gained(team, booked, person, later, end)
+
+  if end > later {
+    an_earlier_start_gains_more(team, booked, person, sooner, later, end - 1)
+  }
+}
