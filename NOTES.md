@@ -5,6 +5,7 @@
 - **May the supervisor approve a request that isn't safe?** She may, after a warning that she has to confirm. It's never called safe.
 - **What period does an allowance cover?** All the requests in one folder. It doesn't start again in January, so a new leave year needs a new folder.
 - **What does "longest" measure?** Days off work, and not days on the calendar, so a weekend doesn't make a part longer.
+- **What if a request would block more than the summary has room to name?** The summary gives their number and ends in `…`, and Enter names them all. `a` doesn't wait for her to look, so rule 5 then depends on her pressing Enter.
 
 ## Rules that must always hold
 1. Nobody covers two roles on one day, a role that they can't do, or any role on a day when they're off.
@@ -28,4 +29,5 @@
 - A name in requests.csv or decisions.csv has to be in people.csv, or the folder isn't loaded. Names and skills are matched whatever their case, and a skill that no role needs is ignored.
 - Commas and semicolons separate a person's skills, so a role whose name has either is refused.
 - If any of the five CSV files has changed since it was loaded, no decision is saved until the files are reloaded.
+- Loading syncs the folder, so that a power cut can't undo a decision that it shows. If that fails, the folder isn't loaded.
 - If replies.txt or calendar.txt can't be written, the decision stands, and the screen says that they're out of date.

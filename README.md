@@ -34,18 +34,26 @@ You keep four CSV files in UTF-8, as in example/. Each needs all of its headings
 The program keeps its record in decisions.csv. It writes replies.txt and calendar.txt afresh at each start and each decision, so don't edit those two. It doesn't send the replies.
 
 ## What's proved
-- A roster gives each person at most one role, which they have the skill for, on a day when they're due in and not on leave.
-- A request is found safe exactly when its allowance covers it and a full roster exists for each day that the person would have worked. The days found short are exactly those with no full roster at all.
+The proofs start from the people, needs, holidays and requests as they were loaded, and cover the calls that finish without a panic.
+
+- A roster gives each person at most one role, which they have the skill for, on a day when they're due in and not on leave. Who is due in, and how many each role needs, follow from the weekday, the work patterns, the dated needs and the closed holidays.
+- A request is found safe exactly when its allowance covers it and a full roster exists for each day that the person would have worked. The days found short are exactly those with no full roster at all, for booked leave too.
 - Holidays and usual days off use no allowance, and no day is charged twice.
-- The requests found to be blocked are exactly the waiting ones that are safe now and wouldn't be afterward.
-- The part found for an offer is safe, and no safe part gives more days off work.
-- Unless you overrule the warning, no decision leaves a day short that could be staffed before, or takes anyone further over their allowance. A decision changes no other request.
-- The queue is in order of the dates received.
-- When a decision is saved, the replies and the calendar are written only after decisions.csv has been.
+- The requests found to be blocked are exactly the waiting ones that are safe now and wouldn't be afterward. That holds for the selected request, safe or not, and separately for the part on offer.
+- An offer is safe, and no safe part gives more days off work. It begins and ends on a workday, and the earliest wins a tie. The part that's booked is the one found for the screen, and accepting it books no other.
+- The verdicts, blocked lists and offer that the screen is drawn from always belong to the current queue. A request's status word is `safe` only if it's waiting and safe, and ends in `!` exactly if it's booked and a day falls short.
+- Unless you overrule the warning, no decision leaves a day short that could be staffed before, or takes anyone further over their allowance. Only `y`, in the warning's dialog, overrules. A decision changes only the selected request.
+- Sorting the queue by the dates received loses no request, and keeps ties in their order.
+- A decision reaches the screen, the replies and the calendar only after decisions.csv has been saved. It's saved only if what was just read of the five files is what the program last knew of them.
+
+As the queue is built, it's checked at run time that each request is someone's, and that each offer lies within its request.
 
 ## What's only tested
-The proofs take as given which weekday a date is, who is due in on a day, and how many people a role needs on it. Those are tested, and so is the whole path from the CSV files to the answers, against a plain model that tries every roster.
+- **From the files to the proofs:** reading the CSV files, including that every row becomes a request, and that decisions.csv reads back as it was written.
+- **From the proofs to you:** drawing the screen and its roster, what the other keys do, and the words in the replies and the calendar.
+- **How many people a day is short of, and in which roles.**
+- **The disk:** that a change to any of the five files is noticed, and that decisions survive a restart, a power cut, a failing disk and two copies running at once.
 
-These are only tested too: the screen and its keys, including that only `y` overrules; how many people a day is short of, and in which roles; the words in the replies and the calendar; and that decisions survive a restart, a power cut, a failing disk and two copies running at once.
+The first three are compared with a plain model that tries every roster (src/model*.tests). It has six people, three roles, needs with dates and a fortnight that spans New Year. A test presses keys in both, changes the files and restarts, and after each key compares the screen's text, replies.txt and calendar.txt. That screen is large enough to cut nothing off, so smaller ones have only examples and a test that nothing panics. Colors aren't tested.
 
 With 200 people and 1,000 requests, the slowest key takes about a second.
