@@ -91,15 +91,16 @@ pub fn Queue.assess_all(self) -> List<Assessment> {
   @entries.map(entry => leave.assess(@team, booked, entry.booking() else entry.request.leave))
 }
 
-// `found` has the positions of the waiting requests that are safe now, and wouldn't be once
-// `granted` was booked. Each is there once, oldest first.
+// The request is waiting and safe now, and wouldn't be safe once `granted` was booked.
+pub spec fn Queue.is_blocked(self, granted: Leave, entry: Entry) -> Bool {
+  entry.status is :waiting
+    and leave.is_safe(@team, @booked(), entry.request.leave)
+    and not leave.is_safe(@team, @booked() + [granted], entry.request.leave)
+}
+
+// `found` has the position of each blocked request once, oldest first.
 pub spec fn Queue.is_blocked_list(self, granted: Leave, found: [Size]) -> Bool {
-  (every at, entry in @entries {
-    found.has(at)
-      == (entry.status is :waiting
-        and leave.is_safe(@team, @booked(), entry.request.leave)
-        and not leave.is_safe(@team, @booked() + [granted], entry.request.leave))
-  })
+  (every at, entry in @entries { found.has(at) == @is_blocked(granted, entry) })
     and (every at in found { at < @entries.size })
     and every place in 1..found.size { found[place - 1] < found[place] }
 }
@@ -110,6 +111,11 @@ pub fn Queue.blocked_by(self, granted: Leave) -> List<Size> {
   booked = @booked()
   var blocked = List<Size>()
   for at, entry in @entries {
+    // The prover sometimes finds these by itself, but not reliably.
+    invariant every done in 0..at { blocked.has(done) == @is_blocked(granted, @entries[done]) }
+    invariant every found in blocked { found < at }
+    invariant every place in 1..blocked.size { blocked[place - 1] < blocked[place] }
+
     if entry.status is :waiting and leave.would_block(@team, booked, granted, entry.request.leave) {
       blocked.push(at)
     }
