@@ -187,9 +187,7 @@ pub fn assess(team: Team, booked: [Leave], leave: Leave) -> Assessment {
     gaps.push(Gap { day, missing, scarce, was_short: staffing_on(team, booked, day).missing != 0 })
   }
 
-  prove gaps.is_empty() == every day: Day { not falls_short(team, booked, leave, day) } by {
-    if not gaps.is_empty() { prove falls_short(team, booked, leave, gaps[0].day) }
-  }
+  prove gaps.is_empty() == every day: Day { not falls_short(team, booked, leave, day) }
 
   Assessment {
     gaps,

@@ -114,6 +114,8 @@ pub fn Queue.blocked_by(self, granted: Leave) -> List<Size> {
     // The prover sometimes finds these by itself, but not reliably.
     invariant every done in 0..at { blocked.has(done) == @is_blocked(granted, @entries[done]) }
     invariant every found in blocked { found < at }
+
+    // Each is added after all the earlier ones, so none is there twice.
     invariant every place in 1..blocked.size { blocked[place - 1] < blocked[place] }
 
     if entry.status is :waiting and leave.would_block(@team, booked, granted, entry.request.leave) {
