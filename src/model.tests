@@ -1,6 +1,5 @@
 // A slow model of SPEC.md and NOTES.md, which shares none of the program's code. Its days are
 // numbered from 0, which is Monday 27 December 2027, so that its fortnight spans two years.
-import arrays
 import random
 
 pub const names = ["Ana", "Bo", "Cy", "Di", "Ed", "Flo"]
@@ -240,21 +239,28 @@ fn draw_week(edit rng: random.Rng) -> Week {
   Week { first: Weekday(rng.below(7)), length_less_one: Weekday(6 - rng.below(3)) }
 }
 
+fn draw_worker(edit rng: random.Rng) -> Worker {
+  Worker {
+    can: [rng.below(3) > 0, rng.below(3) > 0, rng.below(3) > 0],
+    works: draw_week(edit rng),
+    allowance: Allowance(2 + rng.below(11)),
+  }
+}
+
+fn draw_demand(edit rng: random.Rng, has_dates: Bool) -> Demand {
+  Demand {
+    count: if rng.below(8) == 0 { 2 } else { 1 },
+    on: draw_week(edit rng),
+    during: if has_dates { draw_period(edit rng) } else { none },
+  }
+}
+
 // A shop that's generated field by field can seldom be staffed at all. This one usually can, but
 // only just, so that requests compete.
 pub fn draw_shop(edit rng: random.Rng) -> Shop {
-  workers = arrays.map([0; 6], _ => Worker {
-    can: arrays.map([0; 3], _ => rng.below(3) > 0),
-    works: draw_week(edit rng),
-    allowance: Allowance(2 + rng.below(11)),
-  })
-
-  demands = arrays.map([0, 1, 2, 3, 4], at => Demand {
-    count: if rng.below(8) == 0 { 2 } else { 1 },
-    on: draw_week(edit rng),
-    during: if at < 3 { none } else { draw_period(edit rng) },
-  })
-
+  var workers = [draw_worker(edit rng); 6], demands = [draw_demand(edit rng, has_dates: false); 5]
+  for at in 1..6 { workers[at] = draw_worker(edit rng) }
+  for at in 1..5 { demands[at] = draw_demand(edit rng, has_dates: at >= 3) }
   Shop { workers, demands, closed: When(rng.below(14)), open_holiday: When(rng.below(14)) }
 }
 
