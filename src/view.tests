@@ -147,6 +147,46 @@ test "if more are blocked than the summary has room for, it counts them, and Ent
   expect screen_after(edit app, "\r").count("Jul)") == 27
 }
 
+// Ana asks for leave until `last`, and each of the others could have 6 July off only if she were
+// in. They work just on Tuesdays, so Monday's roster doesn't name them. She's the only baker, so
+// any Monday after 5 July would be short.
+fn open_crowd(others: [Text], last: Str) -> App {
+  io.make_folders("crowd")
+  var people = "name,skills,works,allowance\nAna,Baker; Till,Mon-Fri,99\n"
+  var requests = "name,first,last,received\nAna,2027-07-05,{last},2027-05-01\n"
+  for name in others {
+    people += "{name},Till,Tue,9\n"
+    requests += "{name},2027-07-06,2027-07-06,2027-05-02\n"
+  }
+
+  io.save("crowd/people.csv", people)
+  io.save("crowd/requests.csv", requests)
+  io.save("crowd/holidays.csv", "date,name,workplace\n")
+  io.save(
+    "crowd/roles.csv",
+    """
+      role,needed,days,first,last
+      Till,{others.size},Tue,,
+      Baker,1,Mon,2027-07-06,2027-12-31
+      """,
+  )
+  App.open("crowd")
+}
+
+fn crowd(count: Size) -> List<Text> { List.filled_by(count, at => "P{at + 10}") }
+
+test "a doesn't approve at once if the summary can't name all that it would block" {
+  var app = open_crowd(crowd(30), "2027-07-09")
+  expect not screen_after(edit app, "").contains("P39 (")
+  expect screen_after(edit app, "a").contains("P39")
+  expect statuses(app)[0] is :waiting
+}
+
+test "short days don't crowd out the names of those whom an offer would block" {
+  var app = open_crowd(crowd(3), "2027-09-30")
+  expect screen_after(edit app, "").count("P12 (") == 2
+}
+
 test "Enter shows what the summary has no room for" {
   var requests = waiting([ana(1, 31), bo(1, 31)])
   requests.decide(0, :overrule)
