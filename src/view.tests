@@ -187,6 +187,36 @@ test "short days don't crowd out the names of those whom an offer would block" {
   expect screen_after(edit app, "").count("P12 (") == 2
 }
 
+type Columns = Int where 20 <= it <= 130
+type Rows = Int where 1 <= it <= 50
+type CrowdSize = Int where 1 <= it <= 40
+
+test "on any screen, nothing is booked until each request that it blocks has been named" (
+  columns: Columns,
+  rows: Rows,
+  count: CrowdSize,
+) {
+  // A safe request, one that has to be overruled, and its offer.
+  (last, key) = each(("2027-07-09", "a"), ("2027-09-30", "a"), ("2027-09-30", "o"))
+  var app = open_crowd(crowd(count), last), session = ui.Session.new((columns, rows))
+  var seen = ""
+  for presses in 0..200 {
+    frame = session.render((edit provider) => with ui.View = edit provider { show(edit app) })
+    if not app.queue.booked().is_empty() { break }
+
+    // A row of the calendar doesn't count, so this keeps only what follows a border.
+    for line in frame.text().lines() { seen += line.cut_text("│").1 else "" }
+    session.send_keys(if presses == 0 { key } else { "y" })
+  }
+
+  if app.queue.booked().is_empty() {
+    expect rows < 8  // There may be no room to name anyone.
+  } else {
+    expect crowd(count).filter(name => not seen.contains(name)) == []
+    expect (statuses(app)[0] is :offered(_)) == (key == "o")
+  }
+}
+
 test "Enter shows what the summary has no room for" {
   var requests = waiting([ana(1, 31), bo(1, 31)])
   requests.decide(0, :overrule)
