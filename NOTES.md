@@ -5,14 +5,13 @@
 - **May the supervisor approve a request that isn't safe?** She may, after a warning that she has to confirm. It's never called safe.
 - **What period does an allowance cover?** All the requests in one folder. It doesn't start again in January, so a new leave year needs a new folder.
 - **What does "longest" measure?** Days off work, and not days on the calendar, so a weekend doesn't make a part longer.
-- **What if a request would block more than the summary has room to name?** The summary gives their number and ends in `…`, and Enter names them all. `a` doesn't wait for her to look, so rule 5 then depends on her pressing Enter.
 
 ## Rules that must always hold
 1. Nobody covers two roles on one day, a role that they can't do, or any role on a day when they're off.
 2. A request is called safe only if every day that it affects can still be staffed, and the allowance covers it.
 3. A day is called short only if there's no way at all to staff it.
 4. Holidays and a person's usual days off never use up their allowance, and no day is charged twice.
-5. Before I approve a request, I'm shown each waiting request that's safe now and wouldn't be afterward.
+5. Before I approve a request or offer a part, I'm shown each waiting request that's safe now and wouldn't be afterward.
 6. Leave that isn't safe is never booked unless I overrule the warning. An offer is always safe, and no safe part is longer.
 7. A decision that the screen shows is never lost, and no reply is written for one that wasn't saved.
 
@@ -21,6 +20,7 @@
 - Leave on an open holiday is free, but the others still have to cover that day.
 - A request that uses no allowance is never refused for its allowance, even if the person is over theirs.
 - Requests received on the same day keep the order of requests.csv. They may be decided in any order, and dates in the past are treated like any others.
+- If the summary has no room to name all that `a` or `o` would block, a dialog names them and asks first. In that dialog and in the warning, `y` only turns the page until the last of them is in view.
 - An offer is one unbroken run, which begins and ends on a day that would have been worked. The earliest wins a tie. There's no offer for a request that's safe as a whole.
 - An offer counts as leave, for staffing and allowance, until it's turned down or undone. So accepting it isn't checked again.
 - Booked leave whose days later fall short, through an overruling or a change to the files, stays booked and is marked with `!`.

@@ -12,9 +12,9 @@ Amara's request is safe, but approving it would block four others. Press `a` to 
 |-|-|
 | ↑ ↓ | Selects a request. Those that approving it would block are marked `at risk` |
 | ← → | Shows who would cover each role on another of its days |
-| `a` | Approves it, or records that an offer was accepted. If it isn't safe, you have to confirm with `y` |
+| `a` | Approves it, or records that an offer was accepted. If it isn't safe, or blocks more than the summary can name, you have to confirm with `y` |
 | `d` | Declines it, or records that an offer was turned down |
-| `o` | Offers its longest workable part, and holds those days |
+| `o` | Offers its longest workable part, and holds those days. It too asks first if the summary can't name all that it blocks |
 | `u` | Undoes its decision |
 | `n` | Goes to the next request that's waiting |
 | Enter | Shows the details in full, if the panels cut them off |
@@ -42,7 +42,7 @@ The proofs start from the people, needs, holidays and requests as they were load
 - The requests found to be blocked are exactly the waiting ones that are safe now and wouldn't be afterward. That holds for the selected request, safe or not, and separately for the part on offer.
 - An offer is safe, and no safe part gives more days off work. It begins and ends on a workday, and the earliest wins a tie. The part that's booked is the one found for the screen, and accepting it books no other.
 - The verdicts, blocked lists and offer that the screen is drawn from always belong to the current queue. A request's status word is `safe` only if it's waiting and safe, and ends in `!` exactly if it's booked and a day falls short.
-- Unless you overrule the warning, no decision leaves a day short that could be staffed before, or takes anyone further over their allowance. Only `y`, in the warning's dialog, overrules. A decision changes only the selected request.
+- Unless you overrule the warning, no decision leaves a day short that could be staffed before, or takes anyone further over their allowance. Only `y`, in the dialog that asks you to confirm, overrules. A decision changes only the selected request.
 - Sorting the queue by the dates received loses no request, and keeps ties in their order.
 - A decision reaches the screen, the replies and the calendar only after decisions.csv has been saved. It's saved only if what was just read of the five files is what the program last knew of them.
 
@@ -54,6 +54,6 @@ As the queue is built, it's checked at run time that each request is someone's, 
 - **How many people a day is short of, and in which roles.**
 - **The disk:** that a change to any of the five files is noticed, and that decisions survive a restart, a power cut, a failing disk and two copies running at once.
 
-The first three are compared with a plain model that tries every roster (src/model*.tests). It has six people, three roles, needs with dates and a fortnight that spans New Year. A test presses keys in both, changes the files and restarts, and after each key compares the screen's text, replies.txt and calendar.txt. That screen is large enough to cut nothing off, so smaller ones have only examples and a test that nothing panics. Colors aren't tested.
+The first three are compared with a plain model that tries every roster (src/model*.tests). It has six people, three roles, needs with dates and a fortnight that spans New Year. A test presses keys in both, changes the files and restarts, and after each key compares the screen's text, replies.txt and calendar.txt. That screen is large enough to cut nothing off, so smaller ones have only examples, a test that nothing panics, and a test that nothing is booked until each request that it blocks has been named. Colors aren't tested.
 
 With 200 people and 1,000 requests, the slowest key takes about a second.

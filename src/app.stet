@@ -56,7 +56,7 @@ fn Review.new(requests: Queue, assessments: [Assessment], at: Size) -> Review {
   review
 }
 
-pub type Dialog = details | overrule
+pub type Dialog = details | confirm(Action)
 
 // What came of the last action.
 pub data Notice { text: Text, is_problem: Bool = false }
@@ -166,7 +166,7 @@ pub fn App.decide(edit self, action: Action) {
 
 fn App.refuse(edit self, refusal: Refusal) {
   match refusal {
-    :not_safe => @dialog = :overrule
+    :not_safe => @dialog = :confirm(:overrule)
     :already_safe => @warn("All of it is safe, so there's no need to offer a part.")
     :no_workable_part => @warn("There's no workable part to offer.")
     :already_decided => @warn("That's been decided. Press u to undo the decision.")

@@ -1,9 +1,9 @@
 // What the selected request would mean, and who would cover each role on one of its days.
 import extra/term_ui as ui
-import extra/tui { Style }
+import extra/tui { Run, Style }
 import ./app { App, Review }
-import ./leave { Gap, Leave }
-import ./queue { Queue }
+import ./leave { Assessment, Gap, Leave }
+import ./queue { Action, Queue }
 import ./team { Team }
 import ./wording
 
@@ -16,68 +16,83 @@ pub fn title(app: App, review: Review) -> Text {
   "{app.queue.team.people[asked.person].name}, {asked.span.long_text()}"
 }
 
-// A mistyped year can make thousands of short days, so no more than `max_lines` of a list are
-// drawn.
-pub fn verdict(app: App, review: Review, max_lines: Size = Size.largest()) {
+// A paragraph of a verdict. If it names blocked requests, `warns_of` is what would block them.
+pub data Line { text: Text, style: Style = Style {}, warns_of: Action? = none }
+
+// A mistyped year can make thousands of short days, so no list has more than `max_lines`.
+pub fn verdict(app: App, review: Review, max_lines: Size = Size.largest()) -> List<Line> {
   entry = app.queue.entries[review.at]
   assessment = app.assessments[review.at]
+  var lines = List<Line>()
   if entry.status is not :waiting {
     if entry.booking() is not none and not assessment.gaps.is_empty() {
-      ui.text("This leave is booked, but some days fall short:", style: bad)
-      short_days(app.queue.team, assessment.gaps, max_lines, shows_cause: false)
+      lines.push(Line { text: "This leave is booked, but some days fall short:", style: bad })
+      lines += short_days(app.queue.team, assessment.gaps, max_lines, shows_cause: false)
     }
 
-    var drawn = 0
-    for line in entry.reply.split('\n') {
-      if drawn == max_lines { break }
-      ui.text(line)
-      drawn += 1
+    for at, text in entry.reply.split('\n') {
+      if at == max_lines { break }
+      lines.push(Line { text })
     }
 
-    return
+    return lines
   }
 
-  if assessment.is_safe() {
-    ui.text("Safe: every day can still be staffed.", style: good)
-  } else if assessment.gaps.is_empty() {
-    ui.text("Not safe: it's over the allowance.", style: bad)
-  } else {
-    ui.text("Not safe: {wording.day_count(assessment.gaps.size)} would fall short.", style: bad)
-  }
-
-  ui.text(
-    "Uses {wording.day_count(assessment.cost)} of allowance ({wording.balance(assessment.left)}).",
+  lines.push(headline(assessment))
+  lines.push(Line {
+    text: "Uses {wording.day_count(assessment.cost)} of allowance ({wording.balance(assessment.left)}).",
     style: if assessment.is_affordable() { Style {} } else { bad },
-  )
+  })
 
   // The short days come last, because the calendar shows them too if the list is cut off.
-  blocking(app.queue, "Approving it", review.blocked)
+  lines.push(blocking(app.queue, :approve, review.blocked))
   if review.part is some(part) {
-    ui.text("You can offer {part.long_text()}.", style: Style { color: :cyan })
-    blocking(app.queue, "That offer", review.blocked_by_part)
+    lines.push(Line { text: "You can offer {part.long_text()}.", style: Style { color: :cyan } })
+    lines.push(blocking(app.queue, :offer_part, review.blocked_by_part))
   } else if not assessment.is_safe() {
-    ui.text("No part of it is workable.")
+    lines.push(Line { text: "No part of it is workable." })
   }
 
-  short_days(app.queue.team, assessment.gaps, max_lines, shows_cause: true)
+  lines + short_days(app.queue.team, assessment.gaps, max_lines, shows_cause: true)
 }
 
-fn blocking(requests: Queue, choice: Str, blocked: [Size]) {
-  if blocked.is_empty() { return ui.text("{choice} would block nobody.") }
+fn headline(assessment: Assessment) -> Line {
+  if assessment.is_safe() {
+    Line { text: "Safe: every day can still be staffed.", style: good }
+  } else if assessment.gaps.is_empty() {
+    Line { text: "Not safe: it's over the allowance.", style: bad }
+  } else {
+    Line {
+      text: "Not safe: {wording.day_count(assessment.gaps.size)} would fall short.",
+      style: bad,
+    }
+  }
+}
+
+fn blocking(requests: Queue, action: Action, blocked: [Size]) -> Line {
+  choice = if action is :offer_part { "That offer" } else { "Approving it" }
+  if blocked.is_empty() { return Line { text: "{choice} would block nobody." } }
   names = blocked.map(at => {
     other = requests.entries[at].request.leave
     "{requests.team.people[other.person].name} ({other.span.short_text()})"
   })
 
-  ui.text("{choice} would block {blocked.size}: {names.join(", ")}.", style: caution)
+  text = "{choice} would block {blocked.size}: {names.join(", ")}."
+  Line { text, style: caution, warns_of: action }
 }
 
-fn short_days(team: Team, gaps: [Gap], max_lines: Size, shows_cause: Bool) {
-  for run in wording.gap_runs(gaps, max_lines) {
+fn short_days(team: Team, gaps: [Gap], max_lines: Size, shows_cause: Bool) -> List<Line> {
+  wording.gap_runs(gaps, max_lines).map(run => {
     shortage = wording.shortage(team, run.gap.missing, run.gap.scarce)
     cause = if shows_cause and run.gap.was_short { " (already short)" } else { "" }
-    ui.text("! {run.span.short_text()}: {shortage}{cause}", style: Style { color: :red })
-  }
+    Line { text: "! {run.span.short_text()}: {shortage}{cause}", style: Style { color: :red } }
+  })
+}
+
+// Breaks the lines into rows, so that the caller knows which of them are on the screen.
+pub fn wrap(lines: [Line], columns: Size) -> List<Line> {
+  lines.flat_map(line => tui.wrap([Run { text: line.text }], columns)
+    .map(runs => Line { ..line, text: runs.map(run => run.text).join("").trim_end() }))
 }
 
 // Shows the day as it would be if the request were approved, or as it is once that's decided.

@@ -13,7 +13,7 @@ import ./queue
 import ./view
 
 // The claims on these functions would say little if there were a way around them.
-claim never uses App.decide except [view.review_keys, view.overrule_dialog]
+claim never uses App.decide except [view.review_keys, view.confirm_dialog]
 claim never uses queue.Queue.decide except [App.decide]
 claim never uses files except [folder.read_queue, folder.Folder.write]
 

@@ -3,8 +3,8 @@ import extra/term_ui as ui
 import extra/tui { Style }
 import ./app { App, Review }
 import ./days
-import ./details
-import ./queue { Status }
+import ./details { Line }
+import ./queue { Action, Status }
 import ./strip
 
 // The calendar's rows have colors of their own, which reversing them would muddle.
@@ -12,6 +12,8 @@ pub const theme = ui.Theme {
   selection: Style { bold: true },
   inactive_selection: Style { bold: true },
 }
+
+const scroll_bar_width = 1
 
 // This runs several times for each key, so the state may change only inside a handler.
 pub fn show(edit app: App) {
@@ -22,11 +24,11 @@ pub fn show(edit app: App) {
 
   if copy app.review is some(review) {
     ui.with_size((columns, _) => strip.show(edit app, review, columns))
-    summary(app, review)
-    review_keys(edit app, app.queue.entries[review.at].status)
+    cut_off = summary(app, review)
+    review_keys(edit app, review, cut_off)
     match app.dialog {
       some(:details) => details_dialog(edit app, review)
-      some(:overrule) => overrule_dialog(edit app, review)
+      some(:confirm(action)) => confirm_dialog(edit app, review, action)
       none => {}
     }
   } else {
@@ -49,25 +51,55 @@ pub fn show(edit app: App) {
   ui.key_help()
 }
 
-fn summary(app: App, review: Review) {
+// Returns the rows of the verdict that there was no room to show whole.
+fn summary(app: App, review: Review) -> List<Line> {
+  var cut_off = List<Line>()
   ui.row(height: :percent(42), () => {
     ui.panel(details.title(app, review), width: :weighted(2), () => {
-      // One line more than fits makes the panel end in an ellipsis.
-      ui.with_size((_, rows) => details.verdict(app, review, max_lines: rows + 1))
+      ui.with_size((columns, room) => cut_off = short_verdict(app, review, columns, room))
     })
 
     ui.panel("← {days.text(review.day)} →", width: :fill, () => details.roster(app, review))
   })
+
+  cut_off
+}
+
+fn short_verdict(app: App, review: Review, columns: Size, room: Size) -> List<Line> {
+  // One row more than fits makes the panel end in an ellipsis, which may cover a letter.
+  rows = details.wrap(details.verdict(app, review, max_lines: room + 1), columns)
+  for row in rows.first_items(room + 1) { ui.label(row.text, style: row.style) }
+  if rows.size <= room { [] } else { copy rows[max(room - 1, 0)..] }
+}
+
+// Whether any of these rows names a request that the action would block.
+fn warns_of(rows: [Line], action: Action) -> Bool {
+  rows.any(row => row.warns_of == if action is :overrule { Action.approve } else { action })
 }
 
 // Every key always answers, but the help lists only those that suit the request.
-fn review_keys(edit app: App, status: Status) {
+fn review_keys(edit app: App, review: Review, cut_off: [Line]) {
   claim before App.decide(_, action) { action is not :overrule }
 
-  (approve, decline, offer, undo) = key_names(status)
-  if ui.is_pressed(:char('a'), help: approve) { app.decide(:approve) }
+  (approve, decline, offer, undo) = key_names(app.queue.entries[review.at].status)
+  if ui.is_pressed(:char('a'), help: approve) {
+    // One that isn't safe has a dialog of its own.
+    if warns_of(cut_off, :approve) and app.assessments[review.at].is_safe() {
+      app.dialog = :confirm(:approve)
+    } else {
+      app.decide(:approve)
+    }
+  }
+
   if ui.is_pressed(:char('d'), help: decline) { app.decide(:decline) }
-  if ui.is_pressed(:char('o'), help: offer) { app.decide(:offer_part) }
+  if ui.is_pressed(:char('o'), help: offer) {
+    if warns_of(cut_off, :offer_part) {
+      app.dialog = :confirm(:offer_part)
+    } else {
+      app.decide(:offer_part)
+    }
+  }
+
   if ui.is_pressed(:char('u'), help: undo) { app.decide(:reopen) }
   if ui.is_pressed(:char('n'), help: "next") { app.select_next_waiting() }
   if ui.is_pressed(:left) { app.move_day(-1) }
@@ -81,24 +113,44 @@ table key_names(status: Status) -> (Str, Str, Str, Str) {
   :approved or :declined or :accepted(_) => ("", "", "", "undo")
 }
 
-fn overrule_dialog(edit app: App, review: Review) {
-  // Only y overrules, and only once the warning is drawn.
-  claim before App.decide(_, _) {
-    details.verdict called and ui.is_pressed(:char('y')) returned true
+// Asks before leave is booked that isn't safe, or that blocks more than the summary could name.
+fn confirm_dialog(edit app: App, review: Review, action: Action) {
+  // Only y overrules, and only once the warning is worked out.
+  claim before App.decide(_, taken) {
+    taken == action and details.verdict called and ui.is_pressed(:char('y')) returned true
   }
 
-  ui.dialog("overrule", "Approve it anyway?", width: :percent(80), () => {
+  (title, help) = question(action)
+  ui.dialog("confirm", title, width: :percent(80), height: :percent(75), () => {
     ui.label(details.title(app, review), style: Style { bold: true })
-    details.verdict(app, review)
+    var rows = details.verdict(app, review)
+    ui.with_size((columns, _) => {
+      rows = details.wrap(rows, max(columns - scroll_bar_width, 1))
+      ui.scroll_list("warning", rows.size, at => ui.label(rows[at].text, style: rows[at].style))
+    })
+
     ui.separator()
-    if ui.is_pressed(:char('y'), help: "approve anyway") {
+
+    // Until the last of the blocked requests is in view, y only turns the page.
+    (first, end) = ui.visible_items("warning")
+    if warns_of(rows[min(end, rows.size)..], action) {
+      if ui.is_pressed(:char('y'), help: "more") { ui.scroll_by("warning", end - first) }
+    } else if ui.is_pressed(:char('y'), help: help) {
       app.dialog = none
-      app.decide(:overrule)
+      app.decide(action)
     }
 
     if ui.is_pressed(:char('n'), help: "go back") or ui.is_pressed(:escape) { app.dialog = none }
-    ui.key_help()
+
+    // If the help could wrap, rewording it would hide a row that was just found to be in view.
+    ui.column(height: :fixed(1), () => ui.key_help())
   })
+}
+
+table question(action: Action) -> (Str, Str) {
+  :overrule   => ("Approve it anyway?", "approve anyway")
+  :offer_part => ("Offer that part?", "offer")
+  else        => ("Approve it?", "approve")
 }
 
 // Has room for all that the summary may have cut off.
@@ -110,7 +162,7 @@ fn details_dialog(edit app: App, review: Review) {
     height: :percent(90),
     () => {
       ui.scroll("details", () => {
-        details.verdict(app, review)
+        for line in details.verdict(app, review) { ui.text(line.text, style: line.style) }
         ui.separator()
         ui.label("← {days.long_text(review.day)} →", style: Style { bold: true })
         details.roster(app, review)

@@ -180,6 +180,9 @@ test "a doesn't approve at once if the summary can't name all that it would bloc
   expect not screen_after(edit app, "").contains("P39 (")
   expect screen_after(edit app, "a").contains("P39")
   expect statuses(app)[0] is :waiting
+  expect not screen_after(edit app, "n").contains("Approve it?")
+  expect statuses(app)[0] is :waiting
+  expect screen_after(edit app, "ay").contains("Approved.")
 }
 
 test "short days don't crowd out the names of those whom an offer would block" {
@@ -191,11 +194,7 @@ type Columns = Int where 20 <= it <= 130
 type Rows = Int where 1 <= it <= 50
 type CrowdSize = Int where 1 <= it <= 40
 
-test "on any screen, nothing is booked until each request that it blocks has been named" (
-  columns: Columns,
-  rows: Rows,
-  count: CrowdSize,
-) {
+fn expect_all_named(columns: Columns, rows: Rows, count: CrowdSize) {
   // A safe request, one that has to be overruled, and its offer.
   (last, key) = each(("2027-07-09", "a"), ("2027-09-30", "a"), ("2027-09-30", "o"))
   var app = open_crowd(crowd(count), last), session = ui.Session.new((columns, rows))
@@ -216,6 +215,16 @@ test "on any screen, nothing is booked until each request that it blocks has bee
     expect (statuses(app)[0] is :offered(_)) == (key == "o")
   }
 }
+
+test "on any screen, nothing is booked until each request that it blocks has been named" (
+  columns: Columns,
+  rows: Rows,
+  count: CrowdSize,
+) {
+  expect_all_named(columns, rows, count)
+}
+
+test "nor on one so narrow that the dialog's help doesn't fit" { expect_all_named(29, 8, 18) }
 
 test "Enter shows what the summary has no room for" {
   var requests = waiting([ana(1, 31), bo(1, 31)])
