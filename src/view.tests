@@ -9,6 +9,7 @@ import ./queue_files
 
 with Fs, Disk, FileInfo, FileControl = FakeDisk.new()
 
+const up = "\x1b[A"
 const down = "\x1b[B"
 const right = "\x1b[C"
 
@@ -252,6 +253,16 @@ test "each decision is saved, and the other requests are assessed again" {
   expect screen_after(edit app, "n").contains("Nothing is waiting.")
   expect screen_after(edit app, "u").contains("1 of 3 waiting")
   expect statuses(App.open("shop"))[2] is :waiting
+}
+
+test "a request whose row has gone isn't waiting once its decision is undone" {
+  var app = open_with(waiting([ana(5, 9), bo(9, 13)]))
+  _ = screen_after(edit app, "a")
+  io.save("shop/requests.csv", "name,first,last,received\nBo,2027-07-09,2027-07-13,2027-05-02\n")
+  expect not screen_after(edit app, "r{up}u").contains("It's waiting again.")
+  expect has_all(screen_after(edit app, "an"), ["1 of 2 waiting", "would block nobody."])
+  expect app.queue.booked() == []
+  expect io.read_text("shop/replies.txt") == "Nothing has been decided yet.\n"
 }
 
 test "only y approves a request that isn't safe" {
