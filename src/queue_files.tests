@@ -1,5 +1,6 @@
 import ./fixtures { ana, bakery, holidays_csv, roles_csv }
 import ./queue { Action }
+import ./reports
 
 const heading = "name,first,last,received\n"
 const decisions_heading = "name,first,last,received,outcome,offer_first,offer_last,reply\n"
@@ -80,6 +81,35 @@ test "decisions read back as they were made, whatever the names" (steps: List<(P
   }
 
   expect parse(shop, text, decisions_text(requests)).entries == requests.entries
+}
+
+fn waiting_in(requests: Queue) -> List<Request> {
+  requests.entries.filter(entry => entry.status is :waiting).map(entry => entry.request)
+}
+
+// Before a step, requests.csv may be given another choice of the rows, and reloaded.
+test "whatever rows come and go, a reload changes nothing that's waiting, booked or replied" (
+  steps: [([Bool; 3]?, Position, Action); 8],
+) {
+  rows = fixtures.requests_csv.lines()[1..]
+  var text: Text = fixtures.requests_csv
+  var requests = parse(bakery(), text, none)
+  for (kept, at, action) in steps {
+    if kept is some(is_kept) {
+      text = heading
+      for place, row in rows {
+        if is_kept[place] { text += "{row}\n" }
+      }
+
+      requests = parse(bakery(), text, decisions_text(requests))
+    }
+
+    if requests.entries.is_empty() { continue }
+    requests.decide(at % requests.entries.size, action) catch _ {}
+    reloaded = parse(bakery(), text, decisions_text(requests))
+    expect waiting_in(requests) == waiting_in(reloaded) and requests.booked() == reloaded.booked()
+    expect reports.replies(requests) == reports.replies(reloaded)
+  }
 }
 
 // Spreadsheets treat these specially, so they're escaped in decisions.csv.
