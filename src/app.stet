@@ -171,6 +171,7 @@ fn App.refuse(edit self, refusal: Refusal) {
     :no_workable_part => @warn("There's no workable part to offer.")
     :already_decided => @warn("That's been decided. Press u to undo the decision.")
     :not_decided => @warn("There's no decision to undo.")
+    :withdrawn => @warn("To decide it again, put its row back in requests.csv and press r.")
   }
 }
 
@@ -178,6 +179,7 @@ fn App.warn(edit self, take text: Text) { @notice = Notice { text, is_problem: t
 
 table confirmation(status: queue.Status) -> Str {
   :waiting     => "It's waiting again. If you've sent its reply, let them know."
+  :withdrawn   => "It's withdrawn. If you've sent its reply, let them know."
   :approved    => "Approved. Press n for the next request."
   :declined    => "Declined. Press n for the next request."
   :offered(_)  => "Offered. When they answer, press a if they accept, or d if they don't."

@@ -23,6 +23,10 @@ pub data Line { text: Text, style: Style = Style {}, warns_of: Action? = none }
 pub fn verdict(app: App, review: Review, max_lines: Size = Size.largest()) -> List<Line> {
   entry = app.queue.entries[review.at]
   assessment = app.assessments[review.at]
+  if entry.status is :withdrawn {
+    return [Line { text: "It's no longer in requests.csv, and leaves the queue when you reload." }]
+  }
+
   var lines = List<Line>()
   if entry.status is not :waiting {
     if entry.booking() is not none and not assessment.gaps.is_empty() {

@@ -7,16 +7,28 @@ import ./wording
 
 pub data Request { leave: Leave, received: Day }
 
-// An offer holds its days until it's answered, so that nobody else is promised them.
-pub type Status = waiting | approved | declined | offered(Span) | accepted(Span)
+// An offer holds its days until it's answered, so that nobody else is promised them. A request is
+// withdrawn if its decision is undone after its row has left requests.csv.
+pub type Status = waiting | withdrawn | approved | declined | offered(Span) | accepted(Span)
 
 // The reply is worded when the decision is made, so that later decisions don't change its reasons.
-pub data Entry { request: Request, status: Status = :waiting, reply: Text = "" }
+pub data Entry {
+  request: Request,
+  status: Status = :waiting,
+  reply: Text = "",
+  is_listed: Bool = true,  // whether requests.csv has its row
+}
 
 // Of an offer, `approve` and `decline` record the answer. `overrule` approves even if it's unsafe.
 pub type Action = approve | overrule | decline | offer_part | reopen
 
-pub type Refusal = not_safe | already_safe | no_workable_part | already_decided | not_decided
+pub type Refusal =
+  | not_safe
+  | already_safe
+  | no_workable_part
+  | already_decided
+  | not_decided
+  | withdrawn
 
 pub type Queue { pub readonly team: Team, pub readonly entries: List<Entry> }
   claim every entry in @entries { entry.request.leave.person < @team.people.size }
@@ -50,7 +62,7 @@ fn Entry.is_within_request(self) -> Bool {
 
 // The leave that this entry has been granted or offered.
 pub fn Entry.booking(self) -> Leave? {
-  claim (result is none) == (@status is :waiting | :declined)
+  claim (result is none) == (@status is :waiting | :withdrawn | :declined)
   claim if result is some(granted) {
     granted.person == @request.leave.person
       and granted.span
@@ -58,7 +70,7 @@ pub fn Entry.booking(self) -> Leave? {
   }
 
   match @status {
-    :waiting | :declined => none
+    :waiting | :withdrawn | :declined => none
     :approved => @request.leave
     :offered(span) | :accepted(span) => Leave { person: @request.leave.person, span }
   }
@@ -133,6 +145,7 @@ pub fn Queue.decide(edit self, at: Size, action: Action) fails Refusal {
   claim every other, entry in @entries {
     if other == at {
       entry.request == (old @entries)[at].request
+        and entry.is_listed == (old @entries)[at].is_listed
     } else {
       entry == (old @entries)[other]
     }
@@ -169,7 +182,8 @@ pub fn Queue.decide(edit self, at: Size, action: Action) fails Refusal {
   claim if succeeds {
     before = (old @entries)[at].status
     match @entries[at].status {
-      :waiting => action is :reopen and @entries[at].reply == ""
+      :waiting => action is :reopen and @entries[at].reply == "" and @entries[at].is_listed
+      :withdrawn => action is :reopen and @entries[at].reply == "" and not @entries[at].is_listed
       :approved => action is :approve | :overrule and before is :waiting
       :declined => action is :decline and before is :waiting | :offered(_)
       :offered(_) => action is :offer_part and before is :waiting
@@ -180,7 +194,7 @@ pub fn Queue.decide(edit self, at: Size, action: Action) fails Refusal {
   // She can always decline, overrule, record the answer to an offer, or undo.
   claim if (old @entries)[at].status is :waiting {
     if action is :decline | :overrule { succeeds }
-  } else if action is :reopen {
+  } else if action is :reopen and (old @entries)[at].status is not :withdrawn {
     succeeds
   }
 
@@ -190,6 +204,7 @@ pub fn Queue.decide(edit self, at: Size, action: Action) fails Refusal {
   booked = @booked()
   is_safe = leave.assess(@team, booked, asked).is_safe()
   status: Status = match (@entries[at].status, action) {
+    (:withdrawn, _) => fail Refusal.withdrawn
     (:waiting, :approve) => if is_safe { :approved } else { fail Refusal.not_safe }
     (:waiting, :overrule) => :approved
     (:waiting, :offer_part) => {
@@ -199,7 +214,7 @@ pub fn Queue.decide(edit self, at: Size, action: Action) fails Refusal {
     (:waiting, :reopen) => fail Refusal.not_decided
     (:offered(span), :approve) => :accepted(span)
     (:waiting | :offered(_), :decline) => :declined
-    (_, :reopen) => :waiting
+    (_, :reopen) => if @entries[at].is_listed { :waiting } else { :withdrawn }
     else => fail Refusal.already_decided
   }
 
@@ -219,7 +234,7 @@ pub fn Queue.decide(edit self, at: Size, action: Action) fails Refusal {
 fn reply(team: Team, booked: [Leave], entry: Entry, status: Status) -> Text {
   asked = entry.request.leave
   match status {
-    :waiting => ""
+    :waiting | :withdrawn => ""
     :approved => wording.approval(team, booked, asked)
     :declined if entry.status is :offered(part) => wording.offer_dropped(part)
     :declined => wording.refusal(team, asked, leave.assess(team, booked, asked))

@@ -44,7 +44,9 @@ pub fn parse(take team: Team, requests: Str, decisions: Str?) -> Queue {
         fail BadRow { message: "this request is decided twice" }
       }
 
-      entries[request] = Entry { request, status: read_status(row, request), reply: row.reply }
+      status = read_status(row, request)
+      is_listed = entries.has(request)
+      entries[request] = Entry { request, status, reply: row.reply, is_listed }
     })
   }
 
@@ -84,7 +86,7 @@ pub fn decisions_text(requests: Queue) -> Text {
   writer.write_header<DecisionRow>()
   for entry in requests.entries {
     (outcome, part): (Outcome, Span?) = match entry.status {
-      :waiting => continue
+      :waiting | :withdrawn => continue
       :approved => (:approved, none)
       :declined => (:declined, none)
       :offered(span) => (:offered, span)

@@ -8,11 +8,13 @@ import ./wording
 
 // Has the latest reply to each request that's been decided, oldest request first.
 pub fn replies(requests: Queue) -> Text {
-  letters = requests.entries.filter(entry => entry.status is not :waiting).map(entry => {
-    asked = entry.request.leave
-    name = requests.team.people[asked.person].name
-    "To: {name}\nSubject: Your leave request for {asked.span.long_text()}\n\nHi {name},\n\n{entry.reply}\n"
-  })
+  letters = requests.entries
+    .filter(entry => entry.status is not :waiting | :withdrawn)
+    .map(entry => {
+      asked = entry.request.leave
+      name = requests.team.people[asked.person].name
+      "To: {name}\nSubject: Your leave request for {asked.span.long_text()}\n\nHi {name},\n\n{entry.reply}\n"
+    })
 
   if letters.is_empty() {
     "Nothing has been decided yet.\n"

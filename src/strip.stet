@@ -110,6 +110,7 @@ fn status_label(entry: Entry, assessment: Assessment) -> (Str, Style) {
   match entry.status {
     :waiting if assessment.is_safe() => ("safe", Style { color: :green })
     :waiting => (if is_short { "short" } else { "over limit" }, Mark.short.style)
+    :withdrawn => ("withdrawn", dim)
     :declined => ("declined", dim)
     :approved => if is_short { ("approved!", Mark.short.style) } else { ("approved", dim) }
     :offered(_) => if is_short {

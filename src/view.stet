@@ -109,6 +109,7 @@ fn review_keys(edit app: App, review: Review, cut_off: [Line]) {
 
 table key_names(status: Status) -> (Str, Str, Str, Str) {
   :waiting                               => ("approve", "decline", "offer part", "")
+  :withdrawn                             => ("", "", "", "")
   :offered(_)                            => ("accepted", "turned down", "", "undo")
   :approved or :declined or :accepted(_) => ("", "", "", "undo")
 }

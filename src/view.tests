@@ -259,10 +259,11 @@ test "a request whose row has gone isn't waiting once its decision is undone" {
   var app = open_with(waiting([ana(5, 9), bo(9, 13)]))
   _ = screen_after(edit app, "a")
   io.save("shop/requests.csv", "name,first,last,received\nBo,2027-07-09,2027-07-13,2027-05-02\n")
-  expect not screen_after(edit app, "r{up}u").contains("It's waiting again.")
+  expect has_all(screen_after(edit app, "r{up}u"), ["5–9 Jul       withdrawn", "It's withdrawn."])
   expect has_all(screen_after(edit app, "an"), ["1 of 2 waiting", "would block nobody."])
   expect app.queue.booked() == []
   expect io.read_text("shop/replies.txt") == "Nothing has been decided yet.\n"
+  expect screen_after(edit app, "r").contains("1 of 1 waiting")
 }
 
 test "only y approves a request that isn't safe" {
