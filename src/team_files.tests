@@ -54,3 +54,8 @@ test "a role with an odd name can be given as a skill" {
   shop = parse("{people_csv}\nDi,Till; {role},Sat,0", "{roles_csv}\n{role},1,Sat,,", holidays_csv)
   expect shop.people[3].skills == [1, 2]
 }
+
+test "skills may be on separate lines of a cell" {
+  shop = parse("{people_csv}\nDi,\"Till{each("\n", "\r\n")}Baker\",Sat,0", roles_csv, holidays_csv)
+  expect shop.people[3].skills == [1, 0]
+}
