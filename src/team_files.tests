@@ -59,3 +59,13 @@ test "skills may be on separate lines of a cell" {
   shop = parse("{people_csv}\nDi,\"Till{each("\n", "\r\n")}Baker\",Sat,0", roles_csv, holidays_csv)
   expect shop.people[3].skills == [1, 0]
 }
+
+// Otherwise the skills on both sides of it would be lost.
+test "a character that no role's name can have separates skills" (drawn: Char) {
+  for char in List.filled_by(256, code => Char(u8(code))) + ['\u{2028}', drawn] {
+    cell = "\"{"Till{char}Baker".replace("\"", "\"\"")}\""
+    if problem(role: "{cell},1,Sat,,") == "none" { continue }
+    expect parse("{people_csv}\nDi,{cell},Sat,0", roles_csv, holidays_csv).people[3].skills
+      == [1, 0]
+  }
+}
