@@ -27,7 +27,7 @@
 - A reply is worded when its decision is made, and later decisions don't change its figures. It names no colleague. Undoing a decision removes its reply.
 - A request is known by its name and its three dates, and two identical rows are refused. Changing or deleting its row doesn't cancel its decision, which stays in the queue until it's undone. It's then shown as `withdrawn` until the next reload, and can't be decided again unless its row is put back.
 - A name in requests.csv or decisions.csv has to be in people.csv, or the folder isn't loaded. Names and skills are matched whatever their case, and a skill that no role needs is ignored.
-- Commas and semicolons separate a person's skills, so a role whose name has either is refused.
+- Commas, semicolons, line breaks and tabs separate a person's skills, so a role whose name has one is refused.
 - If any of the five CSV files has changed since it was loaded, no decision is saved until the files are reloaded.
 - Loading syncs the folder, so that a power cut can't undo a decision that it shows. If that fails, the folder isn't loaded.
 - If replies.txt or calendar.txt can't be written, the decision stands, and the screen says that they're out of date.

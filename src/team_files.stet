@@ -38,6 +38,20 @@ fn find_skill(roles: [Text], skill: Str) -> Size? {
   find_role(roles, skill) else find_role(roles, csv.unescape_formula(skill.trim()))
 }
 
+// A line break separates skills too, as does anything else that can't be in a role's name.
+fn split_skills(cell: Str) -> List<Text> {
+  var skills: List<Text> = [""]
+  for char in cell.chars {
+    if char is ',' | ';' or char.is_unsafe_to_print() {
+      skills.push("")
+    } else {
+      skills[skills.size - 1].push_char(char)
+    }
+  }
+
+  skills
+}
+
 fn parse_roles(text: Str) -> (List<Text>, List<Need>) {
   var names = List<Text>(), needs = List<Need>()
   sheet.each_row<RoleRow>("roles.csv", text, row => {
@@ -72,7 +86,7 @@ fn parse_people(text: Str, roles: [Text]) -> List<Person> {
     }
 
     // People may have skills that no role needs at present.
-    skills = row.skills.replace(",", ";").split(';').filter_map(skill => find_skill(roles, skill))
+    skills = split_skills(row.skills).filter_map(skill => find_skill(roles, skill))
     pattern = parse_weekdays(row.works)
     people.push(Person { name: row.name, skills, pattern, allowance: row.allowance })
   })
