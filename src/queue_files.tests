@@ -28,6 +28,12 @@ test "what a spreadsheet adds is ignored" {
   expect people_in(text) == [1]
 }
 
+test "other columns are ignored, even if two have the same heading" {
+  text =
+    "name,Note,first,last,received,{each("Note", "note")}\nBo,a,2027-07-05,2027-07-09,2027-05-01,b"
+  expect problem(text) == "none"
+}
+
 test "a mistake is named with its line" {
   expect problem(heading + "Bo,2027-07-09,2027-07-05,2027-05-01")
     == "requests.csv: line 2: 2027-07-05 is before 2027-07-09"
