@@ -20,8 +20,8 @@ pub fn each_row<T: csv.Csv + Owned>(file: Str, text: Str, handle: fn(T) fails Ba
 }
 
 fn read_rows<T: csv.Csv + Owned>(file: Str, text: Str, handle: fn(T) fails BadRow) {
-  var reader = csv.named_reader(text, ',')
-  reader.rename_columns(name => unicode.name_key(name))
+  renamed = rename_headings(text, csv.column_names<T>())
+  var reader = csv.named_reader(renamed, ',')
 
   // Otherwise a file of one row with no headings would pass for an empty one.
   for column in csv.column_names<T>() {
@@ -38,6 +38,22 @@ fn read_rows<T: csv.Csv + Owned>(file: Str, text: Str, handle: fn(T) fails BadRo
     handle(row) catch e {
       fail Problem { message: "{file}: line {reader.line}: {e.message}" }
     }
+  }
+}
+
+// Spells the wanted headings as they're given, and numbers the others, since the reader would
+// refuse two that were the same. Those keep their text, in case it has a line break that lines are
+// counted by.
+fn rename_headings(text: Str, wanted: [Text]) -> Text {
+  var reader = csv.reader(text, ','), changes = List<csv.Change>()
+  if not reader.next() { return text }
+  for at, heading in reader.row {
+    key = unicode.name_key(heading)
+    changes.push(:set(reader.row_number, at, if wanted.has(key) { key } else { "{at} {heading}" }))
+  }
+
+  csv.with_changes(text, csv.Writer.for_programs(','), changes) catch csv.MissingRow(_) {
+    panic("the headings were just read from that row")
   }
 }
 
