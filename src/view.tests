@@ -65,6 +65,11 @@ test "the calendar follows the selection, and the day in a request too long to f
   expect app.review?.day == far.span.last
 }
 
+test "the scroll bar doesn't hide the last day of the calendar" {
+  var app = open_with(waiting([ana(5, 9), bo(5, 45)] + List.filled_by(10, at => cy(5, 5 + at))))
+  expect screen_after(edit app, "", (74, 24)).lines()[4].contains("░·›")
+}
+
 test "an empty queue says so" {
   var app = open_with(waiting([]))
   expect screen_after(edit app, down + right).contains("There are no requests")
