@@ -70,6 +70,17 @@ test "the scroll bar doesn't hide the last day of the calendar" {
   expect screen_after(edit app, "", (74, 24)).lines()[4].contains("░·›")
 }
 
+test "at any width that has room for a week, each day in the heading has its mark" {
+  others = List.filled_by(each(0, 10), at => cy(5, 5 + at))
+  var app = open_with(waiting([ana(5, 9), bo(5, 120)] + others))
+  for columns in 47..=130 {
+    lines = screen_after(edit app, "", (columns, 24)).lines().map(line => line.char_list())
+    for at in 38..columns {
+      if lines[2].get(at) is some(letter) and letter != ' ' { expect lines[4][at] is '░' | '·' }
+    }
+  }
+}
+
 test "an empty queue says so" {
   var app = open_with(waiting([]))
   expect screen_after(edit app, down + right).contains("There are no requests")
