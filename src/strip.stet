@@ -13,6 +13,9 @@ const widest_name = 14
 // The columns beside the name: the pointer, two dates, the status, and the spaces between them.
 const other_columns = 35
 
+// The columns after the days: one for the arrow, and one for the scroll bar.
+const end_columns = 2
+
 table Mark | symbol: Str | meaning: Str | style: Style {
   asked    | "░"         | "asked"      | Style {}
   short    | "!"         | "short"      | Style { color: :red, bold: true }
@@ -26,7 +29,7 @@ pub fn show(edit app: App, review: Review, columns: Int) {
   people = app.queue.team.people
   name_width =
     (people.map(person => unicode.display_width(person.name)).max() else 0).clamp(3, widest_name)
-  weeks = max((columns - name_width - other_columns - 1) / 7, 1)
+  weeks = max((columns - name_width - other_columns - end_columns) / 7, 1)
   asked = app.queue.entries[review.at].request.leave
   app.window_start = scrolled(app.window_start, weeks, asked.span, review.day)
 
