@@ -44,7 +44,8 @@ The proofs start from the people, needs, holidays and requests as they were load
 - The verdicts, blocked lists and offer that the screen is drawn from always belong to the current queue. A request's status word is `safe` only if it's waiting and safe, and ends in `!` exactly if it's booked and a day falls short.
 - Unless you overrule the warning, no decision leaves a day short that could be staffed before, or takes anyone further over their allowance. Only `y`, in the dialog that asks you to confirm, overrules. A decision changes only the selected request.
 - Sorting the queue by the dates received loses no request, and keeps ties in their order.
-- A decision reaches the screen, the replies and the calendar only after decisions.csv has been saved. It's saved only if what was just read of the five files is what the program last knew of them.
+- A decision reaches the screen, the replies and the calendar only after decisions.csv has been saved. It's saved only if what was just read of the five files is what the queue was loaded from, apart from the program's own saves. A decision that the rules allow is passed on to be saved, and is shown if that succeeds.
+- Starting or reloading takes the whole queue from one reading of the files, and a reload that fails changes neither the queue nor what's known of the files.
 
 As the queue is built, it's checked at run time that each request is someone's, and that each offer lies within its request.
 
@@ -52,7 +53,7 @@ As the queue is built, it's checked at run time that each request is someone's, 
 - **From the files to the proofs:** reading the CSV files, including that every row becomes a request, and that decisions.csv reads back as it was written.
 - **From the proofs to you:** drawing the screen and its roster, what the other keys do, and the words in the replies and the calendar.
 - **How many people a day is short of, and in which roles.**
-- **The disk:** that a change to any of the five files is noticed, and that decisions survive a restart, a power cut, a failing disk and two copies running at once.
+- **The disk:** that each file is read or written under its own name, that a change to any of the five files is noticed, and that decisions survive a restart, a power cut, a failing disk and two copies running at once.
 
 The first three are compared with a plain model that tries every roster (src/model*.tests). It has six people, three roles, needs with dates and a fortnight that spans New Year. A test presses keys in both, changes the files and restarts, and after each key compares the screen's text, replies.txt and calendar.txt. That screen is large enough to cut nothing off, so smaller ones have only examples, a test that nothing panics, and a test that nothing is booked until each request that it blocks has been named. Colors aren't tested.
 

@@ -75,13 +75,24 @@ pub type App {
   claim @queue.is_assessed(@assessments.value)
   claim if @review is some(review) { review.is_true_of(@queue) } else { @queue.entries.is_empty() }
 
+// The folder and the queue come from one load, so a save can't put old decisions over newer ones.
+spec fn App.is_from(self, loaded: (Folder, Queue)) -> Bool {
+  identical(@folder, loaded.0) and identical(@queue.value, loaded.1)
+}
+
 pub fn App.open(path: Path) -> App {
+  claim if succeeds {
+    any folder.load(_) returned loaded { result.is_from(loaded) }
+  }
+
   (opened, requests) = folder.load(path)
   App.new(opened, requests)
 }
 
 // Starts at the oldest request that's waiting.
 fn App.new(take opened: Folder, take requests: Queue) -> App {
+  claim result.is_from((old opened, old requests))
+
   oldest = requests.entries.find_where(entry => entry.status is :waiting) else 0
   assessments = requests.assess_all()
   review = if requests.entries.is_empty() { none } else { Review(requests, assessments, oldest) }
@@ -89,6 +100,13 @@ fn App.new(take opened: Folder, take requests: Queue) -> App {
 }
 
 pub fn App.reload(edit self) {
+  claim Folder.reload called
+  claim if Folder.reload returned _ {
+    any Folder.reload(_) returned loaded { @is_from(loaded) }
+  } else {
+    @is_from((old @folder, (old @queue).value))
+  }
+
   (opened, requests) = @folder.reload() catch e { return @warn("Couldn't reload: {e.message}") }
   self = App.new(opened, requests)
   @notice = Notice { text: "Reloaded." }
@@ -124,6 +142,11 @@ pub fn App.decide(edit self, action: Action) {
   // The screen never shows a decision that wasn't saved.
   claim identical(@queue.value, (old @queue).value)
     or any Folder.save(_, saved) returned _ { identical(saved, @queue.value) }
+
+  // Whatever the rules allow is saved, and whatever is saved is shown.
+  claim if old @review is some(review) { Queue.decide(_, review.at, action) called }
+  claim after Queue.decide(_, _, _) returned _ { Folder.save called }
+  claim every Folder.save(_, saved) returned _ { identical(saved, @queue.value) }
 
   // It overrules only if it's asked to.
   claim before Queue.decide(_, _, taken) { taken == action }

@@ -18,15 +18,31 @@ pub type Folder {
 }
 
 pub fn load(path: Path) -> (Folder, Queue) fails Problem {
+  claim if succeeds {
+    any read_queue(_) returned loaded { identical(loaded, result) }
+  }
+
   read_queue(path) catch io.Error(e) { fail Problem { message: e.unquoted() } }
 }
 
-pub fn Folder.reload(self) -> (Folder, Queue) fails Problem { load(@path) }
+pub fn Folder.reload(self) -> (Folder, Queue) fails Problem {
+  claim if succeeds {
+    any load(_) returned loaded { identical(loaded, result) }
+  }
+
+  load(@path)
+}
 
 fn read_queue(path: Path) -> (Folder, Queue) {
   claim before write_reports(_, reported) {
-    io.sync returned _
-      and any queue_files.parse(_, _, _) returned parsed { identical(parsed, reported) }
+    io.sync returned _ and any parse(_) returned parsed { identical(parsed, reported) }
+  }
+
+  // Saving compares the files with `known`, so that has to be what the queue was made from.
+  claim if succeeds {
+    any parse(source) returned parsed {
+      source == result.0.known.value and identical(parsed, result.1)
+    }
   }
 
   _lock = io.lock("{path}/", lock_wait)
@@ -34,12 +50,16 @@ fn read_queue(path: Path) -> (Folder, Queue) {
 
   // A save that failed or was killed may have left decisions that a power cut would still undo.
   io.sync(path)
-  team = team_files.parse(known.people, known.roles, known.holidays)
-  loaded = queue_files.parse(team, known.requests, known.decisions)
+  loaded = parse(known)
 
   // The last run may have been stopped between saving a decision and writing its reply.
   report_problem = write_reports(path, loaded)
   (Folder { path, known: Frozen.of(known), report_problem }, loaded)
+}
+
+fn parse(contents: Contents) -> Queue {
+  team = team_files.parse(contents.people, contents.roles, contents.holidays)
+  queue_files.parse(team, contents.requests, contents.decisions)
 }
 
 fn read_contents(path: Path) -> Contents {
