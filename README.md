@@ -55,6 +55,6 @@ As the queue is built, it's checked at run time that each request is someone's, 
 - **How many people a day is short of, and in which roles.**
 - **The disk:** that each file is read or written under its own name, that a change to any of the five files is noticed, and that decisions survive a restart, a power cut, a failing disk and two copies running at once.
 
-The first three are compared with a plain model that tries every roster (src/model*.tests). It has six people, three roles, needs with dates and a fortnight that spans New Year. A test presses keys in both, changes the files and restarts, and after each key compares the screen's text, replies.txt and calendar.txt. That screen is large enough to cut nothing off, so smaller ones have only examples, a test that nothing panics, and a test that nothing is booked until each request that it blocks has been named. Colors aren't tested.
+The first three are compared with a plain model that tries every roster (src/model*.tests). It has six people, three roles, needs with dates and a fortnight that spans New Year. A test presses keys in both, changes the files and restarts, and after each key compares the screen's text, replies.txt and calendar.txt. That screen is large enough to cut nothing off, so smaller ones have only examples, a test that nothing panics, and a test that nothing is booked until each request that it blocks has been named. One example checks the colors of the verdicts and the warnings.
 
 With 200 people and 1,000 requests, the slowest key takes about a second.

@@ -120,6 +120,33 @@ test "an unsafe request opens at its first short day, and shows the offer" {
   ])
 }
 
+// The color of the first thing on the screen that has this text.
+fn color_of(edit app: App, text: Str) -> tui.Color {
+  var session = ui.Session.new((80, 24), theme)
+  frame = session.render((edit provider) => with ui.View = edit provider { show(edit app) })
+  runs = frame.runs().flat_map(row => row)
+  (runs.first_where(run => run.text.contains(text)) else panic("it isn't drawn")).style.color
+}
+
+test "what's safe is green, what's at risk is yellow, and what isn't safe is red" {
+  var requests = waiting([ana(5, 9), bo(9, 13), cy(12, 16), ana(22, 22), bo(22, 22), cy(22, 22)])
+  requests.decide(3, :approve)
+  requests.decide(4, :overrule)
+  var app = open_with(requests)
+  for text in ["safe", "Safe:"] { expect color_of(edit app, text) == :green }
+  for text in ["at risk", "would block 1"] { expect color_of(edit app, text) == :yellow }
+  for text in ["over limit", "short", "approved!", "!"] { expect color_of(edit app, text) == :red }
+
+  for (at, texts) in [
+    (2, ["Not safe", "Uses 4 days"]),
+    (4, ["This leave is booked", "! 22 Jul"]),
+    (5, ["Not safe", "missing"]),
+  ] {
+    app.select(at)
+    for text in texts { expect color_of(edit app, text) == :red }
+  }
+}
+
 test "booked leave that falls short is flagged" {
   var requests = waiting([ana(8, 9), bo(9, 13)])
   requests.decide(0, :approve)
