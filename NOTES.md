@@ -5,6 +5,11 @@
 - **May the supervisor approve a request that isn't safe?** She may, after a warning that she has to confirm. It's never called safe.
 - **What period does an allowance cover?** All the requests in one folder. It doesn't start again in January, so a new leave year needs a new folder.
 - **What does "longest" measure?** Days off work, and not days on the calendar, so a weekend doesn't make a part longer.
+- **Should a request's length have a limit?** It has none, and each of its days is checked. With 200 people, one that ends in 9999 holds up the start for about 100 seconds, with nothing on the screen. Refusing any longer than a year would catch a mistyped year at once.
+- **Should accepting an offer be checked again?** It isn't, since the days were promised. If they've fallen short since, the screen says so, but `a` doesn't ask. It could warn first, as it does for a request that isn't safe.
+- **Should booked leave be flagged if an allowance is later cut below it?** It isn't. That shows only on the person's waiting requests, and the reply keeps its old figures.
+- **Should a skill that matches no role be reported?** It's ignored, so that people may have skills that aren't needed. But a misspelled one then makes days look short, with no hint why.
+- **Should reloading keep the selection?** It goes to the oldest request that's waiting. So if a save is refused because the files changed, pressing `r` and then the same key again may decide another request.
 
 ## Rules that must always hold
 1. Nobody covers two roles on one day, a role that they can't do, or any role on a day when they're off.
