@@ -116,20 +116,15 @@ table key_names(status: Status) -> (Str, Str, Str, Str) {
 
 // Asks before leave is booked that isn't safe, or that blocks more than the summary could name.
 fn confirm_dialog(edit app: App, review: Review, action: Action) {
-  // Only y overrules, and only once the warning is worked out.
+  // Only y overrules, and only once the warning is drawn.
   claim before App.decide(_, taken) {
-    taken == action and details.verdict called and ui.is_pressed(:char('y')) returned true
+    taken == action and warning called and ui.is_pressed(:char('y')) returned true
   }
 
   (title, help) = question(action)
   ui.dialog("confirm", title, width: :percent(80), height: :percent(75), () => {
     ui.label(details.title(app, review), style: Style { bold: true })
-    var rows = details.verdict(app, review)
-    ui.with_size((columns, _) => {
-      rows = details.wrap(rows, max(columns - scroll_bar_width, 1))
-      ui.scroll_list("warning", rows.size, at => ui.label(rows[at].text, style: rows[at].style))
-    })
-
+    rows = warning(app, review)
     ui.separator()
 
     // Until the last of the blocked requests is in view, y only turns the page.
@@ -146,6 +141,17 @@ fn confirm_dialog(edit app: App, review: Review, action: Action) {
     // If the help could wrap, rewording it would hide a row that was just found to be in view.
     ui.column(height: :fixed(1), () => ui.key_help())
   })
+}
+
+// Draws the verdict in a list that scrolls, and returns its rows.
+fn warning(app: App, review: Review) -> List<Line> {
+  var rows = details.verdict(app, review)
+  ui.with_size((columns, _) => {
+    rows = details.wrap(rows, max(columns - scroll_bar_width, 1))
+    ui.scroll_list("warning", rows.size, at => ui.label(rows[at].text, style: rows[at].style))
+  })
+
+  rows
 }
 
 table question(action: Action) -> (Str, Str) {
