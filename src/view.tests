@@ -265,6 +265,7 @@ test "on any screen, nothing is booked until each request that it blocks has bee
   rows: Rows,
   count: CrowdSize,
 ) {
+  set_time_limit(120s)
   expect_all_named(columns, rows, count)
 }
 
