@@ -1,12 +1,7 @@
 # Notes
 
 ## Open questions
-- **Is the workplace open on a holiday?** The spec doesn't say, and guessing "closed" could call an unsafe request safe. So each holiday has to say `open` or `closed`.
-- **May the supervisor approve a request that isn't safe?** She may, after a warning that she has to confirm. It's never called safe.
-- **What period does an allowance cover?** All the requests in one folder. It doesn't start again in January, so a new leave year needs a new folder.
-- **What does "longest" measure?** Days off work, and not days on the calendar, so a weekend doesn't make a part longer.
 - **Should a request's length have a limit?** It has none, and each of its days is checked. With 200 people, one that ends in 9999 holds up the start for about 100 seconds, with nothing on the screen. Refusing any longer than a year would catch a mistyped year at once.
-- **Should accepting an offer be checked again?** It isn't, since the days were promised. If they've fallen short since, the screen says so, but `a` doesn't ask. It could warn first, as it does for a request that isn't safe.
 - **Should booked leave be flagged if an allowance is later cut below it?** It isn't. That shows only on the person's waiting requests, and the reply keeps its old figures.
 - **Should a skill that matches no role be reported?** It's ignored, so that people may have skills that aren't needed. But a misspelled one then makes days look short, with no hint why.
 - **Should reloading keep the selection?** It goes to the oldest request that's waiting. So if a save is refused because the files changed, pressing `r` and then the same key again may decide another request.
@@ -21,13 +16,17 @@
 7. A decision that the screen shows is never lost, and no reply is written for one that wasn't saved.
 
 ## Other rules
+- Each holiday says whether the workplace is `open` or `closed`.
+- I may approve leave that isn't safe by confirming the warning. It's never called safe.
+- An allowance covers all the requests in one folder. It doesn't start again in January, so a new leave year needs a new folder.
+- "Longest" counts days off work, and not days on the calendar, so a weekend doesn't make a part longer.
 - A request affects only the days on which its person is due in. If one of those is short already, the request isn't safe, even if that person couldn't have helped, and the day is marked "already short".
 - Leave on an open holiday is free, but the others still have to cover that day.
 - A request that uses no allowance is never refused for its allowance, even if the person is over theirs.
 - Requests received on the same day keep the order of requests.csv. They may be decided in any order, and dates in the past are treated like any others.
 - If the summary has no room to name all that `a` or `o` would block, a dialog names them and asks first. In that dialog and in the warning, `y` only turns the page until the last of them is in view.
 - An offer is one unbroken run, which begins and ends on a day that would have been worked. The earliest wins a tie. There's no offer for a request that's safe as a whole.
-- An offer counts as leave, for staffing and allowance, until it's turned down or undone. So accepting it isn't checked again.
+- An offer counts as leave, for staffing and allowance, until it's turned down or undone. Accepting it doesn't ask again, even if its days have since fallen short. They were promised, and the screen already flags them.
 - Booked leave whose days later fall short, through an overruling or a change to the files, stays booked and is marked with `!`.
 - A reply is worded when its decision is made, and later decisions don't change its figures. It names no colleague. Undoing a decision removes its reply.
 - A request is known by its name and its three dates, and two identical rows are refused. Changing or deleting its row doesn't cancel its decision, which stays in the queue until it's undone. It's then shown as `withdrawn` until the next reload, and can't be decided again unless its row is put back.
