@@ -1,0 +1,79 @@
+// The owner's cases. Each starts from a fresh copy of example/, on a screen of 80 by 24.
+import io
+import system { FakeDisk }
+import extra/term_ui as ui
+import ./app { App }
+import ./model_screen { boxed }
+import ./view
+
+with Fs, Disk, FileInfo, FileControl = FakeDisk.new()
+
+const example: [(Str, [u8])] = embed "../example/"
+const down = "\x1b[B"
+const escape = "\x1b"
+
+data Program { app: App, session: ui.Session }
+
+fn copy_example() {
+  io.make_folders("bakery")
+  for (name, contents) in example { io.save("bakery/{name}", contents) }
+}
+
+fn change(file: Str, from: Str, to: Str) {
+  text = io.read_text("bakery/{file}")
+  expect text.count(from) == 1
+  io.save("bakery/{file}", text.replace(from, to))
+}
+
+fn add_row(file: Str, row: Str) {
+  io.save("bakery/{file}", "{io.read_text("bakery/{file}")}{row}\n")
+}
+
+fn start() -> Program {
+  Program { app: App.open("bakery"), session: ui.Session.new((80, 24)) }
+}
+
+// Returns the screen.
+fn Program.press(edit self, keys: Str) -> Text {
+  @session.send_keys(keys)
+  @session.render((edit provider) => with ui.View = edit provider { view.show(edit @app) }).text()
+}
+
+fn selected_row(screen: Str) -> Text {
+  screen.lines().first_where(line => line.starts_with(">")) else panic("a request is selected")
+}
+
+test "a reload keeps Carmen selected, though she moves in the queue and in people.csv" {
+  copy_example()
+  var program = start()
+  expect selected_row(program.press(down.repeat(4))).contains("Carmen")
+
+  carmen = "Carmen,Counter; Keyholder,Mon-Fri,14\n"
+  add_row("requests.csv", "Hugo,2027-09-02,2027-09-04,2027-03-10")
+  change("people.csv", carmen, "")
+  change("people.csv", "Amara", "{carmen}Amara")
+  expect program.press("a").contains("press r to reload")
+  expect not io.exists("bakery/decisions.csv")
+
+  expect selected_row(program.press("r")).contains("Carmen") and program.app.review?.at == 5
+  screen = program.press("a")
+  expect selected_row(screen).contains("Carmen 26 Jul–6 Aug  approved ")
+  expect screen.contains("Amara  5–16 Jul      safe") and screen.contains("8 of 9 waiting")
+  expect io.read_text("bakery/replies.txt").contains("9 days of your allowance, and leaves 5 days.")
+  expect selected_row(program.press("ru")).contains("Carmen 26 Jul–6 Aug  safe")
+}
+
+test "if Carmen's request has gone, a dialog says so, and no key decides until it's closed" {
+  copy_example()
+  var program = start()
+  _ = program.press(down.repeat(4))
+  change("requests.csv", "2027-08-06", "2027-08-05")
+  for key in ["r", "a", "d", "o", "u", "y", "n", "r", down] {
+    expect boxed(program.press(key).lines(), "That request has gone")[0]
+      == "Carmen, Mon 26 Jul to Fri 6 Aug 2027"
+  }
+
+  screen = program.press(each(escape, "\r"))
+  expect selected_row(screen).contains("Amara") and screen.contains("8 of 8 waiting")
+  expect program.app.dialog is none and not io.exists("bakery/decisions.csv")
+}
