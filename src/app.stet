@@ -3,7 +3,7 @@ import ./days { Day, Span }
 import ./folder { Folder }
 import ./leave { Assessment, Leave }
 import ./offer
-import ./queue { Action, Queue, Refusal }
+import ./queue { Action, Queue, Refusal, RequestKey }
 
 // The selected request, and what its choices would lead to.
 pub data Review {
@@ -99,6 +99,8 @@ fn App.new(take opened: Folder, take requests: Queue) -> App {
   App { folder: opened, queue: Frozen.of(requests), assessments: Frozen.of(assessments), review }
 }
 
+fn App.selected_key(self) -> RequestKey? { @queue.entries[(try @review).at].key(@queue.team) }
+
 pub fn App.reload(edit self) {
   claim Folder.reload called
   claim if Folder.reload returned _ {
@@ -106,6 +108,9 @@ pub fn App.reload(edit self) {
   } else {
     @is_from((old @folder, (old @queue).value))
   }
+
+  // It never selects another request without saying so.
+  claim if (old self).selected_key() is some(key) { @selected_key() == key or @dialog is not none }
 
   (opened, requests) = @folder.reload() catch e { return @warn("Couldn't reload: {e.message}") }
   self = App.new(opened, requests)

@@ -111,7 +111,8 @@ fn Sitting.use_key(edit self, step: Step) {
     :down => @select(@at + 1)
     :left => @day = max(@day - 1, @desk.asked[@at].first)
     :right => @day = min(@day + 1, @desk.asked[@at].last)
-    :reload | :change_files | :restart => @start()
+    :reload | :change_files => @select(@at)
+    :restart => @start()
   }
 }
 

@@ -1,4 +1,5 @@
 // The requests, and what the supervisor has decided about each.
+import unicode
 import ./days { Day, Span }
 import ./leave { Assessment, Leave }
 import ./offer
@@ -48,6 +49,17 @@ pub fn Queue.new(take team: Team, take entries: List<Entry>) -> Queue {
 
   entries.sort_by(entry => entry.request.received)
   Queue { team, entries }
+}
+
+// What a request is known by from one load to the next, when its position and its person's may
+// both have changed.
+pub data RequestKey { name: Text, span: Span, received: Day }
+
+pub fn Entry.key(self, team: Team) -> RequestKey {
+  require @request.leave.person < team.people.size
+
+  name = unicode.name_key(team.people[@request.leave.person].name)
+  RequestKey { name, span: @request.leave.span, received: @request.received }
 }
 
 // Nobody is offered a day that they didn't ask for.

@@ -1,5 +1,6 @@
 // A Session runs the view with no terminal.
 import io
+import random
 import system { FakeDisk }
 import ./fixtures { ana, bo, cy, waiting }
 import ./days
@@ -334,6 +335,53 @@ test "nothing is decided on files that have changed, until they're reloaded" {
   io.save("shop/roles.csv", "role,needed,days,first,last\nBaker,2,Mon,,\n")
   expect screen_after(edit app, "r").contains("Not safe: 1 day would fall short.")
   expect statuses(app) == [:waiting]
+}
+
+// Each of the others differs from the first in just one cell.
+const similar_rows: List<Text> = [
+  "ana,2027-07-05,2027-07-09,2027-05-02",
+  "bo,2027-07-05,2027-07-09,2027-05-02",
+  "ana,2027-07-06,2027-07-09,2027-05-02",
+  "ana,2027-07-05,2027-07-08,2027-05-02",
+  "ana,2027-07-05,2027-07-09,2027-05-01",
+]
+
+// Writes some of those rows in any order, and the people in any order and either case.
+fn shuffle_files(edit rng: random.Rng) -> List<Text> {
+  var rows = similar_rows.filter(_ => rng.below(3) > 0)
+  var people = fixtures.people_csv.lines()[1..]
+    .map(line => if rng.below(2) == 0 { line.upper_ascii() } else { line.lower_ascii() })
+  rng.shuffle(edit rows)
+  rng.shuffle(edit people)
+  io.save("shop/requests.csv", "name,first,last,received\n{rows.join("\n")}")
+  io.save("shop/people.csv", "name,skills,works,allowance\n{people.join("\n")}")
+  rows
+}
+
+// The selected request, as its row in `similar_rows`.
+fn selected_row(app: App) -> Text? {
+  request = app.queue.entries[(try app.review).at].request
+  Leave { person, span } = request.leave
+  dates = [span.first, span.last, request.received].map(day => "{days.date(day)}")
+  "{app.queue.team.people[person].name.lower_ascii()},{dates.join(",")}"
+}
+
+test "however the files change, a reload keeps the request or says that it has gone" (seed: u32) {
+  var rng = random.new(seed), app = open_with(waiting([]))
+  for _ in 0..6 {
+    _ = screen_after(edit app, down.repeat(rng.below(3)) + ["", "d", "ay", "u"][rng.below(4)])
+    before = selected_row(app)
+    is_decided = app.review is some(review) and statuses(app)[review.at] is :approved | :declined
+    rows = shuffle_files(edit rng)
+    stays = before is some(row) and (is_decided or rows.has(row))
+
+    screen = screen_after(edit app, "r")
+    restarted = App.open("shop")
+    expect screen.contains("That request has gone") == (before is not none and not stays)
+    if app.dialog is not none { _ = screen_after(edit app, "adouy{down}\r") }
+    expect app.dialog is none and app.queue.entries == restarted.queue.entries
+    expect selected_row(app) == if stays { before } else { selected_row(restarted) }
+  }
 }
 
 type Extent = Int where 1 <= it <= 130
