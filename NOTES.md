@@ -4,7 +4,6 @@
 - **Should a request's length have a limit?** It has none, and each of its days is checked. With 200 people, one that ends in 9999 holds up the start for about 100 seconds, with nothing on the screen. Refusing any longer than a year would catch a mistyped year at once.
 - **Should booked leave be flagged if an allowance is later cut below it?** It isn't. That shows only on the person's waiting requests, and the reply keeps its old figures.
 - **Should a skill that matches no role be reported?** It's ignored, so that people may have skills that aren't needed. But a misspelled one then makes days look short, with no hint why.
-- **Should reloading keep the selection?** It goes to the oldest request that's waiting. So if a save is refused because the files changed, pressing `r` and then the same key again may decide another request.
 
 ## Rules that must always hold
 1. Nobody covers two roles on one day, a role that they can't do, or any role on a day when they're off.
@@ -14,6 +13,7 @@
 5. Before I approve a request or offer a part, I'm shown each waiting request that's safe now and wouldn't be afterward.
 6. Leave that isn't safe is never booked unless I overrule the warning. An offer is always safe, and no safe part is longer.
 7. A decision that the screen shows is never lost, and no reply is written for one that wasn't saved.
+8. A reload never selects a different request without telling me.
 
 ## Other rules
 - Each holiday says whether the workplace is `open` or `closed`.
@@ -33,5 +33,6 @@
 - A name in requests.csv or decisions.csv has to be in people.csv, or the folder isn't loaded. Names and skills are matched whatever their case, and a skill that no role needs is ignored.
 - Commas, semicolons, line breaks and tabs separate a person's skills, so a role whose name has one is refused.
 - If any of the five CSV files has changed since it was loaded, no decision is saved until the files are reloaded.
+- A start selects the oldest request that's waiting, or the oldest of all if none is. So does a reload if the selected request has gone, and then only Enter or Escape closes the dialog that names it. A reload that fails leaves the selection alone.
 - Loading syncs the folder, so that a power cut can't undo a decision that it shows. If that fails, the folder isn't loaded.
 - If replies.txt or calendar.txt can't be written, the decision stands, and the screen says that they're out of date.

@@ -18,7 +18,7 @@ Amara's request is safe, but approving it would block four others. Press `a` to 
 | `u` | Undoes its decision |
 | `n` | Goes to the next request that's waiting |
 | Enter | Shows the details in full, if the panels cut them off |
-| `r` | Reloads the files |
+| `r` | Reloads the files, and keeps the same request selected. If that has left the queue, a dialog says so |
 | `q` | Quits. Each decision was saved when you made it |
 
 ## The folder
@@ -45,7 +45,8 @@ The proofs start from the people, needs, holidays and requests as they were load
 - Unless you overrule the warning, no decision leaves a day short that could be staffed before, or takes anyone further over their allowance. Only `y`, in the dialog that asks you to confirm, overrules. A decision changes only the selected request.
 - Sorting the queue by the dates received loses no request, and keeps ties in their order.
 - A decision reaches the screen, the replies and the calendar only after decisions.csv has been saved. It's saved only if what was just read of the five files is what the queue was loaded from, apart from the program's own saves. A decision that the rules allow is passed on to be saved, and is shown if that succeeds.
-- Starting or reloading takes the whole queue from one reading of the files, and a reload that fails changes neither the queue nor what's known of the files.
+- Starting or reloading takes the whole queue from one reading of the files, and a reload that fails doesn't change the queue, the selection or what's known of the files.
+- A reload keeps the request with the same name and three dates selected. It selects another only if the queue has no such request, and then it opens the dialog that says so. What that dialog says, and that it holds back other keys, are only tested.
 
 As the queue is built, it's checked at run time that each request is someone's, and that each offer lies within its request.
 

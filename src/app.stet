@@ -56,7 +56,8 @@ fn Review.new(requests: Queue, assessments: [Assessment], at: Size) -> Review {
   review
 }
 
-pub type Dialog = details | confirm(Action)
+// `gone` names the request that was selected, if a reload has taken it out of the queue.
+pub type Dialog = details | confirm(Action) | gone(name: Text, span: Span)
 
 // What came of the last action.
 pub data Notice { text: Text, is_problem: Bool = false }
@@ -89,13 +90,15 @@ pub fn App.open(path: Path) -> App {
   App.new(opened, requests)
 }
 
-// Starts at the oldest request that's waiting.
-fn App.new(take opened: Folder, take requests: Queue) -> App {
+// Unless one is `selected`, it starts at the oldest request that's waiting.
+fn App.new(take opened: Folder, take requests: Queue, selected: Size? = none) -> App {
+  require if selected is some(at) { at < requests.entries.size }
   claim result.is_from((old opened, old requests))
+  claim if selected is some(at) { result.review?.at == at }
 
-  oldest = requests.entries.find_where(entry => entry.status is :waiting) else 0
+  at = selected else requests.entries.find_where(entry => entry.status is :waiting) else 0
   assessments = requests.assess_all()
-  review = if requests.entries.is_empty() { none } else { Review(requests, assessments, oldest) }
+  review = if requests.entries.is_empty() { none } else { Review(requests, assessments, at) }
   App { folder: opened, queue: Frozen.of(requests), assessments: Frozen.of(assessments), review }
 }
 
@@ -106,14 +109,24 @@ pub fn App.reload(edit self) {
   claim if Folder.reload returned _ {
     any Folder.reload(_) returned loaded { @is_from(loaded) }
   } else {
-    @is_from((old @folder, (old @queue).value))
+    @is_from((old @folder, (old @queue).value)) and @review == old @review
   }
 
-  // It never selects another request without saying so.
-  claim if (old self).selected_key() is some(key) { @selected_key() == key or @dialog is not none }
+  // It selects another request only if this one has left the queue, and then it says so.
+  claim if (old self).selected_key() is some(key) and @selected_key() != key {
+    @dialog is some(:gone(_, _)) and every entry in @queue.entries { entry.key(@queue.team) != key }
+  }
 
   (opened, requests) = @folder.reload() catch e { return @warn("Couldn't reload: {e.message}") }
-  self = App.new(opened, requests)
+  kept = if @selected_key() is some(key) { requests.find(key) } else { none }
+  var dialog: Dialog? = none
+  if kept is none and @review is some(review) {
+    asked = @queue.entries[review.at].request.leave
+    dialog = :gone(@queue.team.people[asked.person].name, asked.span)
+  }
+
+  self = App.new(opened, requests, selected: kept)
+  @dialog = dialog
   @notice = Notice { text: "Reloaded." }
 }
 

@@ -62,6 +62,16 @@ pub fn Entry.key(self, team: Team) -> RequestKey {
   RequestKey { name, span: @request.leave.span, received: @request.received }
 }
 
+pub fn Queue.find(self, key: RequestKey) -> Size? {
+  claim if result is some(at) {
+    at < @entries.size and @entries[at].key(@team) == key
+  } else {
+    every entry in @entries { entry.key(@team) != key }
+  }
+
+  @entries.find_where(entry => entry.key(@team) == key)
+}
+
 // Nobody is offered a day that they didn't ask for.
 fn Entry.is_within_request(self) -> Bool {
   asked = @request.leave.span

@@ -2,7 +2,7 @@
 import extra/term_ui as ui
 import extra/tui { Style }
 import ./app { App, Review }
-import ./days
+import ./days { Span }
 import ./details { Line }
 import ./queue { Action, Status }
 import ./strip
@@ -29,12 +29,15 @@ pub fn show(edit app: App) {
     match app.dialog {
       some(:details) => details_dialog(edit app, review)
       some(:confirm(action)) => confirm_dialog(edit app, review, action)
-      none => {}
+      some(:gone(_, _)) | none => {}
     }
   } else {
     ui.text("There are no requests in requests.csv.")
     ui.spacer()
   }
+
+  // The request that has gone may have been the last one.
+  if copy app.dialog is some(:gone(name, span)) { gone_dialog(edit app, name, span) }
 
   if app.folder.report_problem is some(problem) {
     ui.text("The replies and the calendar are out of date: {problem}", style: Style { color: :red })
@@ -181,4 +184,14 @@ fn details_dialog(edit app: App, review: Review) {
       ui.key_help()
     },
   )
+}
+
+// While it's open, a key that was meant for that request can't reach the one that's selected now.
+fn gone_dialog(edit app: App, name: Str, span: Span) {
+  ui.dialog("gone", "That request has gone", width: :percent(80), () => {
+    ui.text("{name}, {span.long_text()}", style: Style { bold: true })
+    ui.text("It's no longer in the files, so it has left the queue.")
+    if ui.is_pressed(:escape, help: "close") or ui.is_pressed(:enter) { app.dialog = none }
+    ui.key_help()
+  })
 }
