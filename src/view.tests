@@ -384,6 +384,59 @@ test "however the files change, a reload keeps the request or says that it has g
   }
 }
 
+// Gives the bakery's people skills in either case, among blanks and real roles. Returns those that
+// aren't roles, as the warning should list them.
+fn draw_skills(edit rng: random.Rng) -> List<Text> {
+  var people = "name,skills,works,allowance\n", listed = List<Text>(), given = Set<Int>()
+  most = [2, 4, 20][rng.below(3)]
+  for name in ["Cy", "Ana", "Bo"] {
+    var cell = ""
+    for _ in 0..rng.below(most) {
+      number = 10 + rng.below(2 * most)
+      skill = "{["é", "É"][rng.below(2)]}{"漢".repeat(number % 4)}{number}"
+      if not given.has(number) { listed.push("{skill} ({name})") }
+      given.add(number)
+      cell += skill + [";", " , ", "\n", ";\u{a0};", "; TILL; "][rng.below(5)]
+    }
+
+    people += "{name},\"{cell}\",Mon-Sat,9\n"
+  }
+
+  io.save("shop/people.csv", people)
+  listed
+}
+
+type RoomyRows = Int where 8 <= it <= 50
+
+test "no skill is ignored without the screen saying so, with or without any requests" (
+  seed: u32,
+  columns: Columns,
+  rows: RoomyRows,
+) {
+  var rng = random.new(seed), session = ui.Session.new((columns, rows))
+  var app = open_with(waiting([ana(5, 9), bo(9, 13)][..rng.below(3)]))
+  listed = draw_skills(edit rng)
+  if rng.below(2) == 0 { app = App.open("shop") } else { app.reload() }
+
+  screen = screen_after(edit app, "", (columns, rows)).words().list().join(" ")
+  expect screen.contains("Not a role") == not listed.is_empty()
+  if listed.is_empty() or screen.contains("Not a role: {listed.join(", ")}.") { return }
+  expect screen.contains("Enter shows them all.")
+
+  var seen = List<Text>()
+  for presses in 0..listed.size + 30 {
+    session.send_keys(if presses == 0 { "\r" } else { down })
+    frame = session.render((edit provider) => with ui.View = edit provider { show(edit app) })
+    for line in frame.text().lines().filter(line => line.contains("│")) {
+      for skill in listed.filter(skill => line.contains(skill)) { seen.push_unique(skill) }
+    }
+
+    if seen.size == listed.size { break }
+  }
+
+  expect seen == listed
+}
+
 type Extent = Int where 1 <= it <= 130
 
 test "no keys and no size of screen make it panic" (
