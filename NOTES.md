@@ -3,7 +3,6 @@
 ## Open questions
 - **Should a request's length have a limit?** It has none, and each of its days is checked. With 200 people, one that ends in 9999 holds up the start for about 100 seconds, with nothing on the screen. Refusing any longer than a year would catch a mistyped year at once.
 - **Should booked leave be flagged if an allowance is later cut below it?** It isn't. That shows only on the person's waiting requests, and the reply keeps its old figures.
-- **Should a skill that matches no role be reported?** It's ignored, so that people may have skills that aren't needed. But a misspelled one then makes days look short, with no hint why.
 
 ## Rules that must always hold
 1. Nobody covers two roles on one day, a role that they can't do, or any role on a day when they're off.
@@ -14,6 +13,7 @@
 6. Leave that isn't safe is never booked unless I overrule the warning. An offer is always safe, and no safe part is longer.
 7. A decision that the screen shows is never lost, and no reply is written for one that wasn't saved.
 8. A reload never selects a different request without telling me.
+9. No skill is ignored without my being told.
 
 ## Other rules
 - Each holiday says whether the workplace is `open` or `closed`.
@@ -30,7 +30,8 @@
 - Booked leave whose days later fall short, through an overruling or a change to the files, stays booked and is marked with `!`.
 - A reply is worded when its decision is made, and later decisions don't change its figures. It names no colleague. Undoing a decision removes its reply.
 - A request is known by its name and its three dates, and two identical rows are refused. Changing or deleting its row doesn't cancel its decision, which stays in the queue until it's undone. It's then shown as `withdrawn` until the next reload, and can't be decided again unless its row is put back.
-- A name in requests.csv or decisions.csv has to be in people.csv, or the folder isn't loaded. Names and skills are matched whatever their case, and a skill that no role needs is ignored.
+- A name in requests.csv or decisions.csv has to be in people.csv, or the folder isn't loaded. Names and skills are matched whatever their case.
+- The warning about skills that match no role stays on the screen for as long as there are any. It gives each once, whatever its case, with the first person who has it, in the order of people.csv. It names as many as fit in one row, and counts the rest. Enter lists them all after the request's verdict, or alone if there are no requests.
 - Commas, semicolons, line breaks and tabs separate a person's skills, so a role whose name has one is refused.
 - If any of the five CSV files has changed since it was loaded, no decision is saved until the files are reloaded.
 - A start selects the oldest request that's waiting, or the oldest of all if none is. So does a reload if the selected request has gone, and then only Enter or Escape closes the dialog that names it. A reload that fails leaves the selection alone.

@@ -103,7 +103,7 @@ test "if there are more such skills than fit, the warning says so, and Enter sho
   change("people.csv", "Elin,Counter", "Elin,Counter; {skills.join("; ")}")
   var program = start()
   expect program.press("")
-    .contains("Not a role: Spare skill 01 (Elin) and 11 more. Enter shows them all.")
+    .contains("Not a role: Spare skill 01 (Elin) and 11 more. Enter shows all.")
   screen = program.press("\r")
   expect skills.all(skill => screen.contains("{skill} (Elin)"))
 }

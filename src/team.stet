@@ -14,11 +14,15 @@ pub data Need { role: Role, count: u32, weekdays: Weekdays, period: Span? = none
 
 pub data Holiday { name: Text, is_open: Bool }
 
+// A skill that matches no role, and the name of the first person who has it.
+pub data IgnoredSkill { skill: Text, person: Text }
+
 pub data Team {
   people: List<Person>,
   roles: List<Text>,
   needs: List<Need>,
   holidays: Map<Day, Holiday>,
+  ignored_skills: List<IgnoredSkill>,
 }
 
 pub fn Team.is_closed(self, day: Day) -> Bool {

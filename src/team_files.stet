@@ -4,7 +4,7 @@ import time
 import unicode
 import ./days { Day }
 import ./sheet { BadRow }
-import ./team { Holiday, Need, Person, Team, Weekdays }
+import ./team { Holiday, IgnoredSkill, Need, Person, Team, Weekdays }
 
 data PersonRow is csv.Csv { name: Text, skills: Text, works: Text, allowance: Size }
 data RoleRow is csv.Csv { role: Text, needed: u32, days: Text, first: time.Date?, last: time.Date? }
@@ -12,12 +12,8 @@ data HolidayRow is csv.Csv { date: time.Date, name: Text, workplace: Text }
 
 pub fn parse(people: Str, roles: Str, holidays: Str) -> Team {
   (names, needs) = parse_roles(roles)
-  Team {
-    people: parse_people(people, names),
-    roles: names,
-    needs,
-    holidays: parse_holidays(holidays),
-  }
+  (staff, ignored_skills) = parse_people(people, names)
+  Team { people: staff, roles: names, needs, holidays: parse_holidays(holidays), ignored_skills }
 }
 
 // Names are the same if they differ only in case.
@@ -35,7 +31,7 @@ fn find_role(roles: [Text], name: Str) -> Size? {
 
 // A role's name loses a spreadsheet's leading ' as it's read, but a later skill in a cell doesn't.
 fn find_skill(roles: [Text], skill: Str) -> Size? {
-  find_role(roles, skill) else find_role(roles, csv.unescape_formula(skill.trim()))
+  find_role(roles, skill) else find_role(roles, csv.unescape_formula(skill))
 }
 
 // A line break separates skills too, as does anything else that can't be in a role's name.
@@ -77,21 +73,31 @@ fn parse_roles(text: Str) -> (List<Text>, List<Need>) {
   (names, needs)
 }
 
-fn parse_people(text: Str, roles: [Text]) -> List<Person> {
-  var people = List<Person>()
+fn parse_people(text: Str, roles: [Text]) -> (List<Person>, List<IgnoredSkill>) {
+  var people = List<Person>(), ignored = Map<Text, IgnoredSkill>()
   sheet.each_row<PersonRow>("people.csv", text, row => {
     check_name(row.name)
     if find_person(people, row.name) is not none {
       fail BadRow { message: "{row.name} is listed twice" }
     }
 
-    // People may have skills that no role needs at present.
-    skills = split_skills(row.skills).filter_map(skill => find_skill(roles, skill))
+    // A skill that matches no role may be a slip, or just not needed at present.
+    var skills = List<Size>()
+    for typed in split_skills(row.skills) {
+      skill = unicode.trim(typed)
+      if find_skill(roles, skill) is some(role) {
+        skills.push(role)
+      } else if not skill.is_empty() {
+        key = unicode.name_key(csv.unescape_formula(skill))
+        if not ignored.has(key) { ignored[key] = IgnoredSkill { skill, person: row.name } }
+      }
+    }
+
     pattern = parse_weekdays(row.works)
     people.push(Person { name: row.name, skills, pattern, allowance: row.allowance })
   })
 
-  people
+  (people, ignored.values())
 }
 
 fn parse_holidays(text: Str) -> Map<Day, Holiday> {

@@ -5,6 +5,7 @@ import ./app { App, Review }
 import ./days { Span }
 import ./details { Line }
 import ./queue { Action, Status }
+import ./skills
 import ./strip
 
 // The calendar's rows have colors of their own, which reversing them would muddle.
@@ -26,26 +27,30 @@ pub fn show(edit app: App) {
     ui.with_size((columns, _) => strip.show(edit app, review, columns))
     cut_off = summary(app, review)
     review_keys(edit app, review, cut_off)
-    match app.dialog {
-      some(:details) => details_dialog(edit app, review)
-      some(:confirm(action)) => confirm_dialog(edit app, review, action)
-      some(:gone(_, _)) | none => {}
-    }
+    if app.dialog is some(:confirm(action)) { confirm_dialog(edit app, review, action) }
   } else {
     ui.text("There are no requests in requests.csv.")
     ui.spacer()
   }
 
-  // The request that has gone may have been the last one.
+  // These two dialogs may have something to say even if the queue is empty.
+  has_ignored_skills = not app.queue.team.ignored_skills.is_empty()
+  if (app.review is not none or has_ignored_skills) and ui.is_pressed(:enter, help: "details") {
+    app.dialog = :details
+  }
+
+  if app.dialog is some(:details) { details_dialog(edit app) }
   if copy app.dialog is some(:gone(name, span)) { gone_dialog(edit app, name, span) }
 
   if app.folder.report_problem is some(problem) {
     ui.text("The replies and the calendar are out of date: {problem}", style: Style { color: :red })
   }
 
+  // If there's no notice, the warning takes its row, and not one of the calendar's.
+  if has_ignored_skills { skills.show_warning(app.queue.team.ignored_skills) }
   if app.notice is some(notice) {
     ui.text(notice.text, style: Style { color: if notice.is_problem { :red } else { :green } })
-  } else {
+  } else if not has_ignored_skills {
     ui.label("")
   }
 
@@ -107,7 +112,6 @@ fn review_keys(edit app: App, review: Review, cut_off: [Line]) {
   if ui.is_pressed(:char('n'), help: "next") { app.select_next_waiting() }
   if ui.is_pressed(:left) { app.move_day(-1) }
   if ui.is_pressed(:right) { app.move_day(1) }
-  if ui.is_pressed(:enter, help: "details") { app.dialog = :details }
 }
 
 table key_names(status: Status) -> (Str, Str, Str, Str) {
@@ -163,27 +167,30 @@ table question(action: Action) -> (Str, Str) {
   else        => ("Approve it?", "approve")
 }
 
-// Has room for all that the summary may have cut off.
-fn details_dialog(edit app: App, review: Review) {
-  ui.dialog(
-    "details",
-    details.title(app, review),
-    width: :percent(90),
-    height: :percent(90),
-    () => {
-      ui.scroll("details", () => {
-        for line in details.verdict(app, review) { ui.text(line.text, style: line.style) }
-        ui.separator()
-        ui.label("← {days.long_text(review.day)} →", style: Style { bold: true })
-        details.roster(app, review)
-      })
+// Has room for all that the summary and the warning about skills may have cut off.
+fn details_dialog(edit app: App) {
+  title = app.review.map(review => details.title(app, review)) else "Skills"
+  ui.dialog("details", title, width: :percent(90), height: :percent(90), () => {
+    ui.scroll("details", () => full_details(app))
+    if ui.is_pressed(:left) { app.move_day(-1) }
+    if ui.is_pressed(:right) { app.move_day(1) }
+    if ui.is_pressed(:escape, help: "close") or ui.is_pressed(:enter) { app.dialog = none }
+    ui.key_help()
+  })
+}
 
-      if ui.is_pressed(:left) { app.move_day(-1) }
-      if ui.is_pressed(:right) { app.move_day(1) }
-      if ui.is_pressed(:escape, help: "close") or ui.is_pressed(:enter) { app.dialog = none }
-      ui.key_help()
-    },
-  )
+fn full_details(app: App) {
+  ignored = app.queue.team.ignored_skills
+  review = app.review else return skills.show_all(ignored)
+  for line in details.verdict(app, review) { ui.text(line.text, style: line.style) }
+  if not ignored.is_empty() {
+    ui.separator()
+    skills.show_all(ignored)
+  }
+
+  ui.separator()
+  ui.label("← {days.long_text(review.day)} →", style: Style { bold: true })
+  details.roster(app, review)
 }
 
 // While it's open, a key that was meant for that request can't reach the one that's selected now.

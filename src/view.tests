@@ -421,14 +421,23 @@ test "no skill is ignored without the screen saying so, with or without any requ
   screen = screen_after(edit app, "", (columns, rows)).words().list().join(" ")
   expect screen.contains("Not a role") == not listed.is_empty()
   if listed.is_empty() or screen.contains("Not a role: {listed.join(", ")}.") { return }
-  expect screen.contains("Enter shows them all.")
+  expect screen.contains(if columns < 45 { "Not a role: … Enter" } else { "Enter shows all." })
 
   var seen = List<Text>()
   for presses in 0..listed.size + 30 {
     session.send_keys(if presses == 0 { "\r" } else { down })
     frame = session.render((edit provider) => with ui.View = edit provider { show(edit app) })
-    for line in frame.text().lines().filter(line => line.contains("│")) {
-      for skill in listed.filter(skill => line.contains(skill)) { seen.push_unique(skill) }
+    text = frame.text()
+    lines = text.lines().filter(line => line.contains("│"))
+
+    // In a narrow dialog, the person may be on the next row.
+    for at in 1..lines.size {
+      for entry in listed {
+        (skill, some(person)) = entry.cut(' ') else panic("it names a person")
+        if lines[at - 1].contains(skill) and (lines[at - 1] + lines[at]).contains(person) {
+          seen.push_unique(entry)
+        }
+      }
     }
 
     if seen.size == listed.size { break }
