@@ -107,3 +107,40 @@ test "if there are more such skills than fit, the warning says so, and Enter sho
   screen = program.press("\r")
   expect skills.all(skill => screen.contains("{skill} (Elin)"))
 }
+
+test "a request of 366 days loads" {
+  copy_example()
+  change("requests.csv", "2027-07-16", "2028-07-04")
+  var program = start()
+  expect program.press("").contains("Amara, Mon 5 Jul 2027 to Tue 4 Jul 2028")
+}
+
+fn refusal_to_start() -> Text? {
+  _ = start() catch e { return e.message }
+  none
+}
+
+test "a longer one is refused, and a reload then leaves the queue and the selection alone" {
+  copy_example()
+  var program = start()
+  _ = program.press(down.repeat(4))
+  entries = program.app.queue.entries
+
+  change("requests.csv", "2027-07-16", each("2028-07-05", "9999-07-16"))
+  message = "requests.csv: line 2: a request may span 366 days at most"
+  expect refusal_to_start() == message
+  screen = program.press("r")
+  expect screen.contains(message) and selected_row(screen).contains("Carmen")
+  expect program.app.queue.entries == entries
+}
+
+test "a longer one that's in decisions.csv still loads, and can be undone" {
+  copy_example()
+  io.save("bakery/decisions.csv", "name,first,last,received,outcome,offer_first,offer_last,reply\n")
+  add_row("decisions.csv", "Amara,2027-07-05,2072-07-16,2027-03-01,declined,,,Sorry.")
+  var program = start()
+  expect program.press("").contains("8 of 9 waiting")
+  expect selected_row(program.press(down)).contains("Amara  5 Jul–16 Jul  declined")
+  expect selected_row(program.press("u")).contains("Amara  5 Jul–16 Jul  withdrawn")
+  expect program.press("r").contains("That request has gone")
+}
