@@ -49,6 +49,23 @@ test "a mistake is named with its line" {
     == "requests.csv: line 3: this request is listed twice"
 }
 
+type Extra = Int where 0 <= it <= 1000
+
+test "wherever it falls, a row loads just if it spans at most 366 days, and a decision always does" (
+  first: days.Day,
+  extra: Extra,
+) {
+  last = min(first + each(0, 365, 366, Int(extra), 4_000_000), days.latest)
+  row = "Bo,{days.date(first)},{days.date(last)},2027-05-01"
+  decided = "{decisions_heading}{row},approved,,,"
+  expect problem(heading, decided) == "none"
+
+  refusal = "requests.csv: line 5: a request may span 366 days at most"
+  expected = if last - first < 366 { "none" } else { refusal }
+  expect problem("{fixtures.requests_csv}\n{row}") == expected
+  expect problem("{fixtures.requests_csv}\n{row}", decided) == expected
+}
+
 test "damaged decisions are refused, and not taken for none" {
   start = decisions_heading + "Bo,2027-07-05,2027-07-09,2027-05-01"
   expect problem(heading, "") == "decisions.csv: the first line has no column called name"
