@@ -1,7 +1,6 @@
 # Notes
 
 ## Open questions
-- **Should a request's length have a limit?** It has none, and each of its days is checked. With 200 people, one that ends in 9999 holds up the start for about 100 seconds, with nothing on the screen. Refusing any longer than a year would catch a mistyped year at once.
 - **Should booked leave be flagged if an allowance is later cut below it?** It isn't. That shows only on the person's waiting requests, and the reply keeps its old figures.
 
 ## Rules that must always hold
@@ -30,6 +29,7 @@
 - Booked leave whose days later fall short, through an overruling or a change to the files, stays booked and is marked with `!`.
 - A reply is worded when its decision is made, and later decisions don't change its figures. It names no colleague. Undoing a decision removes its reply.
 - A request is known by its name and its three dates, and two identical rows are refused. Changing or deleting its row doesn't cancel its decision, which stays in the queue until it's undone. It's then shown as `withdrawn` until the next reload, and can't be decided again unless its row is put back.
+- A row of requests.csv that spans more than 366 days is refused even if it has been decided. Once the row is corrected or deleted, the decision loads from decisions.csv.
 - A name in requests.csv or decisions.csv has to be in people.csv, or the folder isn't loaded. Names and skills are matched whatever their case.
 - The warning about skills that match no role stays on the screen for as long as there are any. It gives each once, whatever its case, with the first person who has it, in the order of people.csv. It names as many as fit in one row, and counts the rest. Enter lists them all after the request's verdict, or alone if there are no requests.
 - Commas, semicolons, line breaks and tabs separate a person's skills, so a role whose name has one is refused.

@@ -29,7 +29,7 @@ You keep four CSV files in UTF-8, as in example/. Each needs all of its headings
 | people.csv | name, skills, works, allowance | `Ben,Baker; Driver,Mon-Wed Sat,12` | Skills are the names of roles. The allowance is in whole days |
 | roles.csv | role, needed, days, first, last | `Baker,2,Mon-Sat,,` | Rows for one role add up. Give `first` and `last` for a need that only lasts a while |
 | holidays.csv | date, name, workplace | `2027-07-14,Town fair,open` | An `open` holiday needs its usual roles, and a `closed` one needs nobody |
-| requests.csv | name, first, last, received | `Ben,2027-07-15,2027-07-27,2027-03-22` | |
+| requests.csv | name, first, last, received | `Ben,2027-07-15,2027-07-27,2027-03-22` | A row may span 366 days at most. A longer request that's already in decisions.csv still loads from there, and can be undone |
 
 A skill that matches no role is ignored, and the screen warns of it, as in `Not a role: Bakr (Dev).` If it isn't a slip, quiet the warning by adding a role that needs nobody to roles.csv, such as `First aid,0,Mon,,`.
 
@@ -56,7 +56,7 @@ As the queue is built, it's checked at run time that each request is someone's, 
 - **From the files to the proofs:** reading the CSV files, including that every row becomes a request, and that decisions.csv reads back as it was written.
 - **From the proofs to you:** drawing the screen and its roster, what the other keys do, and the words in the replies and the calendar.
 - **How many people a day is short of, and in which roles.**
-- **Slips in the files:** that each skill that matches no role is shown, on screens of at least 20 by 8.
+- **Slips in the files:** that each skill that matches no role is shown, on screens of at least 20 by 8, and that a row of more than 366 days is refused.
 - **The disk:** that each file is read or written under its own name, that a change to any of the five files is noticed, and that decisions survive a restart, a power cut, a failing disk and two copies running at once.
 
 The first three are compared with a plain model that tries every roster (src/model*.tests). It has six people, three roles, needs with dates and a fortnight that spans New Year. A test presses keys in both, changes the files and restarts, and after each key compares the screen's text, replies.txt and calendar.txt. That screen is large enough to cut nothing off, so smaller ones have only examples, a test that nothing panics, and a test that nothing is booked until each request that it blocks has been named. One example checks the colors of the verdicts and the warnings.

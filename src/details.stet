@@ -19,7 +19,8 @@ pub fn title(app: App, review: Review) -> Text {
 // A paragraph of a verdict. If it names blocked requests, `warns_of` is what would block them.
 pub data Line { text: Text, style: Style = Style {}, warns_of: Action? = none }
 
-// A mistyped year can make thousands of short days, so no list has more than `max_lines`.
+// A request in decisions.csv can have thousands of short days, so no list has more than
+// `max_lines`.
 pub fn verdict(app: App, review: Review, max_lines: Size = Size.largest()) -> List<Line> {
   entry = app.queue.entries[review.at]
   assessment = app.assessments[review.at]

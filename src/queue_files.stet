@@ -8,6 +8,10 @@ import ./sheet { BadRow }
 import ./team { Team }
 import ./team_files
 
+// A longer request is taken for a mistyped year. The limit is only on requests.csv, so that no
+// decision is lost to it.
+const max_request_days = 366
+
 data RequestRow is csv.Csv { name: Text, first: time.Date, last: time.Date, received: time.Date }
 
 type Outcome = approved | declined | offered | accepted
@@ -32,6 +36,10 @@ pub fn parse(take team: Team, requests: Str, decisions: Str?) -> Queue {
   var entries = Map<Request, Entry>()
   sheet.each_row<RequestRow>("requests.csv", requests, row => {
     request = read_request(team, row)
+    if request.leave.span.last - request.leave.span.first + 1 > max_request_days {
+      fail BadRow { message: "a request may span {max_request_days} days at most" }
+    }
+
     if entries.has(request) { fail BadRow { message: "this request is listed twice" } }
     entries[request] = Entry { request }
   })

@@ -1,8 +1,10 @@
 #!/usr/bin/env python3
 """Times the built program on far more than one supervisor has, and on a mistyped year."""
 import datetime
+import os
 import pathlib
 import random
+import subprocess
 import time
 
 from terminal import Terminal
@@ -28,7 +30,7 @@ for person in range(PEOPLE):
     people.append(f"P{person},{skills},{rng.choice(['Mon-Fri', 'Tue-Sat', 'Thu-Mon'])},60")
 
 requests = ["name,first,last,received", "P0,2027-07-05,2027-07-16,2027-01-01"]
-requests.append("P1,2027-07-05,2072-07-16,2027-01-02")
+requests.append("P1,2027-07-05,2028-07-04,2027-01-02")
 for number in range(REQUESTS):
     first = datetime.date(2027, 6, 1) + datetime.timedelta(rng.randrange(100))
     last = first + datetime.timedelta(rng.randrange(14))
@@ -37,13 +39,24 @@ for number in range(REQUESTS):
 write("people.csv", people)
 write("roles.csv", ["role,needed,days,first,last"] + [f"R{role},10,Mon-Fri,," for role in range(ROLES)])
 write("holidays.csv", ["date,name,workplace"])
-write("requests.csv", requests)
+write("decisions.csv", [
+    "name,first,last,received,outcome,offer_first,offer_last,reply",
+    "P2,2027-07-05,2072-07-16,2027-01-03,declined,,,Mistyped",
+])
 
+write("requests.csv", requests + ["P3,2027-07-05,9999-07-16,2027-01-04"])
+refused = subprocess.run([os.environ["PROGRAM"], "."], capture_output=True, text=True, timeout=20)
+assert refused.returncode == 1
+assert "requests.csv: line 1004: a request may span 366 days at most" in refused.stderr, refused.stderr
+
+write("requests.csv", requests)
 program = Terminal(".")
 timed("start", "", "Safe:")
 timed("approve", "a", "Approved.")
-timed("select 45 years", "n", "Not safe")
+timed("select 366 days", "n", "Not safe")
 timed("offer", "o", "Offered.")
+timed("select 45 years", "\x1b[B", "Mistyped")
+timed("undo", "u", "withdrawn")
 timed("next", "n", "Uses")
 assert program.quit() == 0
 assert pathlib.Path("replies.txt").read_text().count("To: ") == 2
