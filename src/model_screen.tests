@@ -8,10 +8,11 @@ fn status(desk: Desk, at: Int, selected: Int) -> Text {
   }
 
   wish = desk.held(at) else desk.asked[at]
-  flag = if desk.shop.short_days(desk.away(), wish).is_empty() { "" } else { "!" }
+  is_short = not desk.shop.short_days(desk.away(), wish).is_empty()
+  flag = if is_short or desk.shop.left(desk.away(), wish.who) < 0 { "!" } else { "" }
   match desk.states[at] {
     :waiting if desk.shop.is_safe(desk.away(), wish) => "safe"
-    :waiting => if flag == "" { "over limit" } else { "short" }
+    :waiting => if is_short { "short" } else { "over limit" }
     :declined => "declined"
     :approved => "approved{flag}"
     :offered(_) => "offered{flag}"
@@ -113,6 +114,11 @@ pub fn verdict(desk: Desk, at: Int, reply: [Text]) -> List<Text> {
     if desk.held(at) is some(held) { lines = short_lines(desk, held, is_waiting: false) }
     if not lines.is_empty() {
       lines.insert(0, "This leave is booked, but some days fall short:")
+    }
+
+    over = -shop.left(away, wish.who)
+    if desk.held(at) is not none and over > 0 {
+      lines.insert(0, "{names[wish.who]} is {days(over)} over the allowance.")
     }
 
     return lines + reply.map(line => "{line.trim()}")

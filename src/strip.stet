@@ -107,7 +107,8 @@ fn row(app: App, review: Review, at: Size, window: [Day?], name_width: Int) -> L
 
 fn status_label(entry: Entry, assessment: Assessment) -> (Str, Style) {
   claim (result.0 == "safe") == (entry.status is :waiting and assessment.is_safe())
-  claim result.0.ends_with("!") == (entry.booking() is not none and not assessment.gaps.is_empty())
+  claim result.0.ends_with("!")
+    == (entry.booking() is not none and (not assessment.gaps.is_empty() or assessment.left < 0))
 
   is_short = not assessment.gaps.is_empty()
   match entry.status {
