@@ -1,7 +1,7 @@
 # Notes
 
 ## Open questions
-- **Should booked leave be flagged if an allowance is later cut below it?** It isn't. That shows only on the person's waiting requests, and the reply keeps its old figures.
+None.
 
 ## Rules that must always hold
 1. Nobody covers two roles on one day, a role that they can't do, or any role on a day when they're off.
@@ -13,6 +13,7 @@
 7. A decision that the screen shows is never lost, and no reply is written for one that wasn't saved.
 8. A reload never selects a different request without telling me.
 9. No skill is ignored without my being told.
+10. Booked leave has `!` after its status exactly when one of its days falls short or its person is over their allowance.
 
 ## Other rules
 - Each holiday says whether the workplace is `open` or `closed`.
@@ -26,7 +27,7 @@
 - If the summary has no room to name all that `a` or `o` would block, a dialog names them and asks first. In that dialog and in the warning, `y` only turns the page until the last of them is in view.
 - An offer is one unbroken run, which begins and ends on a day that would have been worked. The earliest wins a tie. There's no offer for a request that's safe as a whole.
 - An offer counts as leave, for staffing and allowance, until it's turned down or undone. Accepting it doesn't ask again, even if its days have since fallen short. They were promised, and the screen already flags them.
-- Booked leave whose days later fall short, through an overruling or a change to the files, stays booked and is marked with `!`.
+- Leave stays booked if its days later fall short or its person goes over their allowance, through an overruling or a change to the files. While they're over, the summary and the details of each of their booked requests begin by saying how far, even for one that uses no allowance. Being over doesn't change the marks for its days, its reply or calendar.txt.
 - A reply is worded when its decision is made, and later decisions don't change its figures. It names no colleague. Undoing a decision removes its reply.
 - A request is known by its name and its three dates, and two identical rows are refused. Changing or deleting its row doesn't cancel its decision, which stays in the queue until it's undone. It's then shown as `withdrawn` until the next reload, and can't be decided again unless its row is put back.
 - A row of requests.csv that spans more than 366 days is refused even if it has been decided. Once the row is corrected or deleted, the decision loads from decisions.csv.

@@ -43,7 +43,7 @@ The proofs start from the people, needs, holidays and requests as they were load
 - Holidays and usual days off use no allowance, and no day is charged twice.
 - The requests found to be blocked are exactly the waiting ones that are safe now and wouldn't be afterward. That holds for the selected request, safe or not, and separately for the part on offer.
 - An offer is safe, and no safe part gives more days off work. It begins and ends on a workday, and the earliest wins a tie. The part that's booked is the one found for the screen, and accepting it books no other.
-- The verdicts, blocked lists and offer that the screen is drawn from always belong to the current queue. A request's status word is `safe` only if it's waiting and safe, and ends in `!` exactly if it's booked and a day falls short.
+- The verdicts, blocked lists and offer that the screen is drawn from always belong to the current queue. A request's status word is `safe` only if it's waiting and safe, and ends in `!` exactly if it's booked and either a day falls short or its person is over their allowance.
 - Unless you overrule the warning, no decision leaves a day short that could be staffed before, or takes anyone further over their allowance. Only `y`, in the dialog that asks you to confirm, overrules. A decision changes only the selected request.
 - Sorting the queue by the dates received loses no request, and keeps ties in their order.
 - A decision reaches the screen, the replies and the calendar only after decisions.csv has been saved. It's saved only if what was just read of the five files is what the queue was loaded from, apart from the program's own saves. A decision that the rules allow is passed on to be saved, and is shown if that succeeds.

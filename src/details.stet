@@ -30,6 +30,12 @@ pub fn verdict(app: App, review: Review, max_lines: Size = Size.largest()) -> Li
 
   var lines = List<Line>()
   if entry.status is not :waiting {
+    if entry.booking() is some(granted) and assessment.days_over() > 0 {
+      name = app.queue.team.people[granted.person].name
+      over = wording.day_count(assessment.days_over())
+      lines.push(Line { text: "{name} is {over} over the allowance.", style: bad })
+    }
+
     if entry.booking() is not none and not assessment.gaps.is_empty() {
       lines.push(Line { text: "This leave is booked, but some days fall short:", style: bad })
       lines += short_days(app.queue.team, assessment.gaps, max_lines, shows_cause: false)

@@ -157,7 +157,7 @@ test "booked leave is flagged while its person is over their allowance" {
     (9, "approved ", "Your leave for Mon 5 Jul"),
   )
   change("people.csv", "Mon-Fri,15", "Mon-Fri,{allowance}")
-  expect selected_row(program.press("r")).contains("Amara  5–16 Jul      {status}  █████··█████ ")
+  expect selected_row(program.press("r")).ends_with("Amara  5–16 Jul      {status}  █████··█████")
   for key in ["", "\r"] {
     screen = program.press(key)
     expect boxed(screen.lines(), "Amara, Mon 5 Jul to Fri 16 Jul 2027")[0].starts_with(opening)

@@ -16,6 +16,9 @@ pub data Assessment { gaps: List<Gap>, cost: Int, left: Int }
 
 pub fn Assessment.is_affordable(self) -> Bool { @cost <= max(@left, 0) }
 
+// How far the person's booked leave is over their allowance.
+pub fn Assessment.days_over(self) -> Int { max(-@left, 0) }
+
 pub fn Assessment.is_safe(self) -> Bool { @gaps.is_empty() and @is_affordable() }
 
 pub spec fn is_away(booked: [Leave], person: Int, day: Int) -> Bool {

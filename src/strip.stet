@@ -111,18 +111,19 @@ fn status_label(entry: Entry, assessment: Assessment) -> (Str, Style) {
     == (entry.booking() is not none and (not assessment.gaps.is_empty() or assessment.left < 0))
 
   is_short = not assessment.gaps.is_empty()
+  is_flagged = is_short or assessment.days_over() > 0
   match entry.status {
     :waiting if assessment.is_safe() => ("safe", Style { color: :green })
     :waiting => (if is_short { "short" } else { "over limit" }, Mark.short.style)
     :withdrawn => ("withdrawn", dim)
     :declined => ("declined", dim)
-    :approved => if is_short { ("approved!", Mark.short.style) } else { ("approved", dim) }
-    :offered(_) => if is_short {
+    :approved => if is_flagged { ("approved!", Mark.short.style) } else { ("approved", dim) }
+    :offered(_) => if is_flagged {
       ("offered!", Mark.short.style)
     } else {
       ("offered", Mark.offered.style)
     }
-    :accepted(_) => if is_short { ("accepted!", Mark.short.style) } else { ("accepted", dim) }
+    :accepted(_) => if is_flagged { ("accepted!", Mark.short.style) } else { ("accepted", dim) }
   }
 }
 

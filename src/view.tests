@@ -160,6 +160,20 @@ test "booked leave that falls short is flagged" {
   ])
 }
 
+test "all of someone's booked leave is flagged while they're over, even if it uses no allowance" {
+  var app = open_with(waiting([cy(21, 21), cy(1, 2), cy(26, 26), ana(12, 12), cy(5, 6)]))
+  expect has_all(screen_after(edit app, "anandnanay"), [
+    "21 Jul        approved! ",
+    "1–2 Jul       approved! ",
+    "26 Jul        declined ",
+    "12 Jul        approved ",
+    "5–6 Jul       approved! ",
+  ])
+  expect color_of(edit app, "Cy is 1 day over the allowance.") == :red
+  expect not screen_after(edit app, up + up).contains("over the allowance")
+  expect not screen_after(edit app, "{up}u").contains("approved!")
+}
+
 test "an offer whose days fall short is flagged, before and after it's accepted" {
   var requests = waiting([ana(9, 9), bo(9, 13), cy(12, 12)])
   requests.decide(0, :approve)
