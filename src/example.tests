@@ -68,7 +68,9 @@ test "if Carmen's request has gone, a dialog says so, and no key decides until i
   var program = start()
   _ = program.press(down.repeat(4))
   change("requests.csv", "2027-08-06", "2027-08-05")
-  for key in ["r", "a", "d", "o", "u", "y", "n", "r", down] {
+
+  // The first may come with other keys, typed before the dialog is drawn.
+  for key in [each("r", "radou"), "a", "d", "o", "u", "y", "n", "r", down] {
     expect boxed(program.press(key).lines(), "That request has gone")[0]
       == "Carmen, Mon 26 Jul to Fri 6 Aug 2027"
   }

@@ -209,9 +209,9 @@ test "if more are blocked than the summary has room for, it counts them, and Ent
 // Ana asks for leave until `last`, and each of the others could have 6 July off only if she were
 // in. They work just on Tuesdays, so Monday's roster doesn't name them. She's the only baker, so
 // any Monday after 5 July would be short.
-fn open_crowd(others: [Text], last: Str) -> App {
+fn open_crowd(others: [Text], last: Str, spare_skill: Str = "") -> App {
   io.make_folders("crowd")
-  var people = "name,skills,works,allowance\nAna,Baker; Till,Mon-Fri,99\n"
+  var people = "name,skills,works,allowance\nAna,Baker; Till; {spare_skill},Mon-Fri,99\n"
   var requests = "name,first,last,received\nAna,2027-07-05,{last},2027-05-01\n"
   for name in others {
     people += "{name},Till,Tue,9\n"
@@ -253,10 +253,11 @@ type Columns = Int where 20 <= it <= 130
 type Rows = Int where 1 <= it <= 50
 type CrowdSize = Int where 1 <= it <= 40
 
-fn expect_all_named(columns: Columns, rows: Rows, count: CrowdSize) {
+fn expect_all_named(columns: Columns, rows: Rows, count: CrowdSize, warns_of_skill: Bool = false) {
   // A safe request, one that has to be overruled, and its offer.
   (last, key) = each(("2027-07-09", "a"), ("2027-09-30", "a"), ("2027-09-30", "o"))
-  var app = open_crowd(crowd(count), last), session = ui.Session.new((columns, rows))
+  var app = open_crowd(crowd(count), last, if warns_of_skill { "Juggling" } else { "" })
+  var session = ui.Session.new((columns, rows))
   var seen = ""
   for presses in 0..200 {
     frame = session.render((edit provider) => with ui.View = edit provider { show(edit app) })
@@ -279,9 +280,10 @@ test "on any screen, nothing is booked until each request that it blocks has bee
   columns: Columns,
   rows: Rows,
   count: CrowdSize,
+  warns_of_skill: Bool,
 ) {
   set_time_limit(120s)
-  expect_all_named(columns, rows, count)
+  expect_all_named(columns, rows, count, warns_of_skill)
 }
 
 test "nor on one so narrow that the dialog's help doesn't fit" { expect_all_named(29, 8, 18) }
