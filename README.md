@@ -48,7 +48,7 @@ The proofs start from the people, needs, holidays and requests as they were load
 - Sorting the queue by the dates received loses no request, and keeps ties in their order.
 - A decision reaches the screen, the replies and the calendar only after decisions.csv has been saved. It's saved only if what was just read of the five files is what the queue was loaded from, apart from the program's own saves. A decision that the rules allow is passed on to be saved, and is shown if that succeeds.
 - Starting or reloading takes the whole queue from one reading of the files, and a reload that fails doesn't change the queue, the selection or what's known of the files.
-- A reload keeps the request with the same name and three dates selected. It selects another only if the queue has no such request, and then it opens the dialog that says so. What that dialog says, and that it holds back other keys, are only tested.
+- A reload selects another request only if none in the queue matches the one that was selected, and then it opens the dialog that says so.
 
 As the queue is built, it's checked at run time that each request is someone's, and that each offer lies within its request.
 
@@ -56,9 +56,10 @@ As the queue is built, it's checked at run time that each request is someone's, 
 - **From the files to the proofs:** reading the CSV files, including that every row becomes a request, and that decisions.csv reads back as it was written.
 - **From the proofs to you:** drawing the screen and its roster, what the other keys do, and the words in the replies and the calendar.
 - **How many people a day is short of, and in which roles.**
+- **A reload:** that requests are matched by their name and three dates, what the dialog says of one that has gone, that it holds back other keys, and what's selected after it.
 - **Slips in the files:** that each skill that matches no role is shown, on screens of at least 20 by 8, and that a row of more than 366 days is refused.
 - **The disk:** that each file is read or written under its own name, that a change to any of the five files is noticed, and that decisions survive a restart, a power cut, a failing disk and two copies running at once.
 
 The first three are compared with a plain model that tries every roster (src/model*.tests). It has six people, three roles, needs with dates and a fortnight that spans New Year. A test presses keys in both, changes the files and restarts, and after each key compares the screen's text, replies.txt and calendar.txt. That screen is large enough to cut nothing off, so smaller ones have only examples, a test that nothing panics, and a test that nothing is booked until each request that it blocks has been named. One example checks the colors of the verdicts and the warnings.
 
-With 200 people and 1,000 requests, the slowest key takes about a second.
+With 200 people and 1,000 requests of up to a fortnight, the slowest key takes about a second. If every request spans 366 days, it takes about 11.
