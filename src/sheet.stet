@@ -11,26 +11,35 @@ pub data BadRow { message: Text }
 pub data Problem { message: Text }
 
 // Calls `handle` with each row that isn't blank. Headings may be in any case and any order, and
-// columns that T doesn't have are ignored.
-pub fn each_row<T: csv.Csv + Owned>(file: Str, text: Str, handle: fn(T) fails BadRow)
-    fails Problem {
-  read_rows<T>(file, text, handle) catch csv.ParseError(e) {
+// columns that T doesn't have are ignored. Only the `optional` ones may be left out.
+pub fn each_row<T: csv.Csv + Owned>(
+  file: Str,
+  text: Str,
+  optional: [Str] = [],
+  handle: fn(T) fails BadRow,
+) fails Problem {
+  read_rows<T>(file, text, optional, handle) catch csv.ParseError(e) {
     fail Problem { message: "{file}: {e}" }
   }
 }
 
-fn read_rows<T: csv.Csv + Owned>(file: Str, text: Str, handle: fn(T) fails BadRow) {
+fn read_rows<T: csv.Csv + Owned>(
+  file: Str,
+  text: Str,
+  optional: [Str],
+  handle: fn(T) fails BadRow,
+) {
   renamed = rename_headings(text, csv.column_names<T>())
   var reader = csv.named_reader(renamed, ',')
 
   // Otherwise a file of one row with no headings would pass for an empty one.
   for column in csv.column_names<T>() {
-    if not reader.names.has(column) {
+    if not reader.names.has(column) and not optional.has(column) {
       fail Problem { message: "{file}: the first line has no column called {column}" }
     }
   }
 
-  options = csv.RecordOptions { trim_cells: true, unescape_formulas: true }
+  options = csv.RecordOptions { allow_missing: optional, trim_cells: true, unescape_formulas: true }
   while reader.next() {
     if reader.row.all(cell => cell.is_blank()) { continue }
     row = reader.decode<T>(options) catch e { fail Problem { message: "{file}: {e}" } }

@@ -7,7 +7,17 @@ pub type Role = Size
 // A flag for each day of the week, from Monday.
 pub type Weekdays = [Bool; 7]
 
-pub data Person { name: Text, skills: List<Role>, pattern: Weekdays, allowance: Size }
+pub type DaysInWeek = Int where 0 <= it <= 7
+
+pub const usual_max_days: DaysInWeek = 6
+
+pub data Person {
+  name: Text,
+  skills: List<Role>,
+  pattern: Weekdays,
+  allowance: Size,
+  max_days: DaysInWeek = usual_max_days,  // the most that cover may bring their week to
+}
 
 // So many people are needed in a role on some weekdays, either always or during one period.
 pub data Need { role: Role, count: u32, weekdays: Weekdays, period: Span? = none }

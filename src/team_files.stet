@@ -4,9 +4,16 @@ import time
 import unicode
 import ./days { Day }
 import ./sheet { BadRow }
-import ./team { Holiday, IgnoredSkill, Need, Person, Team, Weekdays }
+import ./team { DaysInWeek, Holiday, IgnoredSkill, Need, Person, Team, Weekdays }
 
-data PersonRow is csv.Csv { name: Text, skills: Text, works: Text, allowance: Size }
+data PersonRow is csv.Csv {
+  name: Text,
+  skills: Text,
+  works: Text,
+  allowance: Size,
+  max_days: Text = "",
+}
+
 data RoleRow is csv.Csv { role: Text, needed: u32, days: Text, first: time.Date?, last: time.Date? }
 data HolidayRow is csv.Csv { date: time.Date, name: Text, workplace: Text }
 
@@ -75,7 +82,7 @@ fn parse_roles(text: Str) -> (List<Text>, List<Need>) {
 
 fn parse_people(text: Str, roles: [Text]) -> (List<Person>, List<IgnoredSkill>) {
   var people = List<Person>(), ignored = Map<Text, IgnoredSkill>()
-  sheet.each_row<PersonRow>("people.csv", text, row => {
+  sheet.each_row<PersonRow>("people.csv", text, optional: ["max_days"], row => {
     check_name(row.name)
     if find_person(people, row.name) is not none {
       fail BadRow { message: "{row.name} is listed twice" }
@@ -94,10 +101,18 @@ fn parse_people(text: Str, roles: [Text]) -> (List<Person>, List<IgnoredSkill>) 
     }
 
     pattern = parse_weekdays(row.works)
-    people.push(Person { name: row.name, skills, pattern, allowance: row.allowance })
+    max_days = parse_max_days(row.max_days)
+    people.push(Person { name: row.name, skills, pattern, allowance: row.allowance, max_days })
   })
 
   (people, ignored.values())
+}
+
+fn parse_max_days(cell: Str) -> DaysInWeek {
+  text = unicode.trim(cell)
+  if text.is_empty() { return team.usual_max_days }
+  if text.parse_digits(10) is some(number) and DaysInWeek.of(number) is some(count) { return count }
+  fail BadRow { message: "max_days has to be from 0 to 7, or blank" }
 }
 
 fn parse_holidays(text: Str) -> Map<Day, Holiday> {

@@ -1,4 +1,5 @@
 import ./fixtures { holidays_csv, in_july, people_csv, roles_csv }
+import ./sheet
 
 // Returns what's wrong once these lines are added to the bakery's files.
 fn problem(person: Str = "", role: Str = "", holiday: Str = "") -> Text {
@@ -67,5 +68,18 @@ test "a character that no role's name can have separates skills" (drawn: Char) {
     if problem(role: "{cell},1,Sat,,") == "none" { continue }
     expect parse("{people_csv}\nDi,{cell},Sat,0", roles_csv, holidays_csv).people[3].skills
       == [1, 0]
+  }
+}
+
+fn max_days_in(cell: Str) -> Int {
+  people = "name,skills,works,allowance, Max_Days\nAna,Baker,Mon-Sun,10,{cell}"
+  parse(people, roles_csv, holidays_csv).people[0].max_days
+}
+
+test "max_days is from 0 to 7, and is 6 if it's blank or absent" {
+  for count in 0..=7 { expect max_days_in("{count}") == count }
+  expect max_days_in(each("", " ")) == 6 and fixtures.bakery().people[0].max_days == 6
+  expect max_days_in(each("8", "-1", "2.5", "six", "9".repeat(30))) fails sheet.Problem {
+    message: "people.csv: line 2: max_days has to be from 0 to 7, or blank",
   }
 }
