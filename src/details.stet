@@ -119,18 +119,21 @@ pub fn roster(app: App, review: Review) {
   if entry.status is :waiting { away.push(entry.request.leave) }
   staffing = leave.staffing_on(team, away, review.day)
 
+  extra = team.cover
+    .filter(cover => cover.day == review.day and not team.is_lapsed(cover))
+    .map(cover => cover.person)
   var covering = List.filled(team.roles.size, List<Text>())
   var spare = List<Text>()
   var on_leave = List<Text>()
   for at, person in team.people {
+    is_cover = extra.has(at)
+    name = if is_cover { "{person.name} (cover)" } else { person.name }
     if staffing.roster[at] is some(role) {
-      covering[role].push(person.name)
+      covering[role].push(name)
+    } else if is_cover {
+      spare.push(name)
     } else if team.is_due_in(person, review.day) {
-      if leave.is_on_leave(away, at, review.day) {
-        on_leave.push(person.name)
-      } else {
-        spare.push(person.name)
-      }
+      if leave.is_on_leave(away, at, review.day) { on_leave.push(name) } else { spare.push(name) }
     }
   }
 

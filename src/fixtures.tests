@@ -3,7 +3,7 @@ import time
 import ./days { Day, Span }
 import ./leave { Leave }
 import ./queue { Entry, Queue, Request }
-import ./team { Team }
+import ./team { Cover, Team }
 import ./team_files
 
 pub fn day(text: Str) -> Day {
@@ -50,6 +50,13 @@ pub const bakery_files: [(Str, [u8])] = [
 ]
 
 pub fn bakery() -> Team { team_files.parse(people_csv, roles_csv, holidays_csv) }
+
+pub fn covered(cover: [Cover]) -> Team { Team { ..bakery(), cover } }
+
+// Ana is the only one who is off on Saturdays. Everyone is off on Sundays.
+pub fn ana_covers(number: Int) -> Cover { Cover { day: july(number), person: 0 } }
+pub fn bo_covers(number: Int) -> Cover { Cover { day: july(number), person: 1 } }
+pub fn cy_covers(number: Int) -> Cover { Cover { day: july(number), person: 2 } }
 
 pub fn ana(first: Int, last: Int) -> Leave { Leave { person: 0, span: in_july(first, last) } }
 pub fn bo(first: Int, last: Int) -> Leave { Leave { person: 1, span: in_july(first, last) } }

@@ -27,14 +27,18 @@ pub spec fn is_away(booked: [Leave], person: Int, day: Int) -> Bool {
   }
 }
 
-// Everyone who has a role has the skill for it, is due in that day and isn't on leave.
+// They're booked to cover, or else they're due in and aren't on leave.
+pub spec fn is_present(team: Team, booked: [Leave], person: Int, day: Day) -> Bool {
+  0 <= person < team.people.size
+    and (team.is_covering(person, day)
+      or (team.is_due_in(team.people[person], day) and not is_away(booked, person, day)))
+}
+
+// Everyone who has a role has the skill for it, and is at work that day.
 pub spec fn is_fair_roster(team: Team, booked: [Leave], day: Day, roster: [Role?]) -> Bool {
   roster.size == team.people.size and every at, person in team.people {
     if roster[at] is some(role) {
-      role < team.roles.size
-        and person.skills.has(role)
-        and team.is_due_in(person, day)
-        and not is_away(booked, at, day)
+      role < team.roles.size and person.skills.has(role) and is_present(team, booked, at, day)
     }
   }
 }
@@ -78,7 +82,7 @@ pub spec fn is_ordinary_workday(team: Team, person: Int, day: Int) -> Bool {
 pub spec fn is_affordable(team: Team, booked: [Leave], leave: Leave) -> Bool {
   leave.person < team.people.size
     and days_used(team, booked + [leave], leave.person)
-      <= max(team.people[leave.person].allowance, days_used(team, booked, leave.person))
+      <= max(team.full_allowance(leave.person), days_used(team, booked, leave.person))
 }
 
 pub spec fn is_safe(team: Team, booked: [Leave], leave: Leave) -> Bool {
@@ -92,7 +96,7 @@ pub spec fn is_assessed(team: Team, booked: [Leave], leave: Leave, found: Assess
   used = days_used(team, booked, leave.person)
   leave.person < team.people.size
     and found.is_safe() == is_safe(team, booked, leave)
-    and found.left == team.people[leave.person].allowance - used
+    and found.left == team.full_allowance(leave.person) - used
     and found.cost == days_used(team, booked + [leave], leave.person) - used
     and (every day: Day {
       falls_short(team, booked, leave, day) == any gap in found.gaps { gap.day == day }
@@ -105,8 +109,8 @@ pub spec fn does_no_harm(team: Team, before: [Leave], after: [Leave]) -> Bool {
   (every day: Day {
     if can_be_staffed(team, before, day) { can_be_staffed(team, after, day) }
   })
-    and every at, person in team.people {
-      days_used(team, after, at) <= max(person.allowance, days_used(team, before, at))
+    and every at in 0..team.people.size {
+      days_used(team, after, at) <= max(team.full_allowance(at), days_used(team, before, at))
     }
 }
 
@@ -116,7 +120,7 @@ pub fn is_on_leave(booked: [Leave], person: Size, day: Day) -> Bool {
   booked.any(leave => leave.person == person and leave.span.has(day))
 }
 
-// Returns the best roster for a day, given everyone's leave.
+// Returns the best roster for a day, given everyone's leave and cover.
 pub fn staffing_on(team: Team, booked: [Leave], day: Day) -> Staffing {
   claim is_fair_roster(team, booked, day, result.roster)
   claim if result.missing == 0 { is_full_roster(team, booked, day, result.roster) }
@@ -129,6 +133,10 @@ pub fn staffing_on(team: Team, booked: [Leave], day: Day) -> Staffing {
     }
 
     if leave.span.has(day) { is_in[leave.person] = false }
+  }
+
+  for cover in team.cover {
+    if cover.day == day and not team.is_lapsed(cover) { is_in[cover.person] = true }
   }
 
   needs = List.filled_by(team.roles.size, role => Size(team.needed(role, day)))
@@ -157,9 +165,9 @@ pub fn cost(team: Team, booked: [Leave], leave: Leave) -> Int {
 
 pub fn allowance_left(team: Team, booked: [Leave], person: Size) -> Int {
   require person < team.people.size
-  claim result == team.people[person].allowance - days_used(team, booked, person)
+  claim result == team.full_allowance(person) - days_used(team, booked, person)
 
-  var left: Int = team.people[person].allowance
+  var left: Int = team.people[person].allowance + team.cover_days(person).size
   for at, leave in booked {
     if leave.person == person { left -= cost(team, booked[..at], leave) }
   }

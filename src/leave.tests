@@ -1,4 +1,4 @@
-import ./fixtures { ana, bakery, bo, cy, july }
+import ./fixtures { ana, ana_covers, bakery, bo, covered, cy, cy_covers, july }
 
 fn short_days(booked: [Leave], leave: Leave) -> List<Int> {
   assess(bakery(), booked, leave).gaps.map(gap => gap.day - july(1) + 1)
@@ -37,4 +37,20 @@ test "the allowance may be used up, but not exceeded" {
 
   // Someone who was granted too much may still take a holiday off.
   expect assess(bakery(), [cy(5, 9)], cy(21, 21)).is_safe()
+}
+
+test "someone who covers is in on that day alone, and frees a colleague for another role" {
+  var shop = covered([ana_covers(10)])
+  shop.needs[0].weekdays[5] = true
+  expect staffing_on(shop, [cy(10, 17)], july(10)).roster == [0, 1, none]
+  expect assess(shop, [], cy(10, 17)).gaps.map(gap => gap.day) == [july(17)]
+}
+
+test "each day of cover earns a day, unless it's closed or has become a usual workday" {
+  var shop = covered([cy_covers(18), ana_covers(10), cy_covers(11), cy_covers(12)])
+  expect allowance_left(shop, [], 2) == 5 and assess(shop, [], cy(5, 9)).is_safe()
+  shop.holidays[july(11)] = team.Holiday { name: "Fete", is_open: true }
+  expect shop.cover_days(2) == [july(11), july(18)]
+  shop.holidays[july(11)] = team.Holiday { name: "Fete", is_open: false }
+  expect allowance_left(shop, [], 2) == 4 and not assess(shop, [], cy(5, 9)).is_safe()
 }

@@ -19,8 +19,17 @@ pub data Period { one_end: When, other_end: When }
 pub data Worker { can: [Bool; 3], works: Week, allowance: Allowance }
 pub data Demand { count: Few, on: Week, during: Period? }
 
+// Someone has agreed to come in on a day.
+pub data Extra { day: When, who: Who }
+
 // The demands are for each role in turn, so two of the roles have two that add up.
-pub data Shop { workers: [Worker; 6], demands: [Demand; 5], closed: When, open_holiday: When }
+pub data Shop {
+  workers: [Worker; 6],
+  demands: [Demand; 5],
+  closed: When,
+  open_holiday: When,
+  extras: List<Extra> = [],
+}
 
 // A row of requests.csv, which was received on one of three days.
 pub data Wish { who: Who, period: Period, received: Few }
@@ -51,6 +60,17 @@ pub fn Shop.works(self, who: Int, day: Int) -> Bool {
   day != @closed and @workers[who].works.has(day)
 }
 
+// Whether they're booked to cover, even if that has lapsed.
+pub fn Shop.has_agreed(self, who: Int, day: Int) -> Bool {
+  @extras.any(extra => extra.who == who and extra.day == day)
+}
+
+pub fn Shop.covers(self, who: Int, day: Int) -> Bool {
+  @has_agreed(who, day) and day != @closed and not @workers[who].works.has(day)
+}
+
+pub fn Shop.earned(self, who: Int) -> Int { fortnight().count(day => @covers(who, day)) }
+
 // How many people each role needs.
 pub fn Shop.needs(self, day: Int) -> List<Int> {
   var needs = List.filled(3, 0)
@@ -63,7 +83,7 @@ pub fn Shop.needs(self, day: Int) -> List<Int> {
 }
 
 pub fn Shop.present(self, away: [Away], day: Int) -> List<Int> {
-  numbers(6).filter(who => @works(who, day) and not is_off(away, who, day))
+  numbers(6).filter(who => @covers(who, day) or (@works(who, day) and not is_off(away, who, day)))
 }
 
 // Tries every way of giving these people roles, and returns the fewest places left empty.
@@ -97,6 +117,7 @@ pub fn Shop.scarce(self, away: [Away], day: Int) -> List<Int> {
 
 pub fn Shop.left(self, away: [Away], who: Int) -> Int {
   @workers[who].allowance
+    + @earned(who)
     - fortnight().count(day => is_off(away, who, day) and @works(who, day) and day != @open_holiday)
 }
 
@@ -262,6 +283,17 @@ pub fn draw_shop(edit rng: random.Rng) -> Shop {
   for at in 1..6 { workers[at] = draw_worker(edit rng) }
   for at in 1..5 { demands[at] = draw_demand(edit rng, has_dates: at >= 3) }
   Shop { workers, demands, closed: When(rng.below(14)), open_holiday: When(rng.below(14)) }
+}
+
+// Most of these are on days off, and the rest have lapsed.
+pub fn draw_extras(edit rng: random.Rng, shop: Shop) -> List<Extra> {
+  var extras = List<Extra>()
+  for _ in 0..24 {
+    extra = Extra { day: When(rng.below(14)), who: Who(rng.below(6)) }
+    if not shop.works(extra.who, extra.day) or rng.below(16) == 0 { extras.push_unique(extra) }
+  }
+
+  extras
 }
 
 pub fn draw_wishes(edit rng: random.Rng) -> List<Wish> {

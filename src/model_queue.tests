@@ -5,6 +5,7 @@ import ./leave { Leave }
 import ./model { Away, Choice, Desk, Shop, Wish }
 import ./queue { Action }
 import ./queue_files
+import ./team { Cover }
 import ./team_files
 
 fn model_day(day: Int) -> Int { day - fixtures.day(model.date(0)) }
@@ -14,8 +15,10 @@ fn model_away(one: Leave) -> Away {
 }
 
 fn expect_agreement(shop: Shop, wishes: [Wish], steps: [(u8, Choice)]) {
-  team = team_files.parse(shop.people_csv(), shop.roles_csv(), shop.holidays_csv())
-  var requests = queue_files.parse(team, model.requests_csv(wishes), none)
+  var staff = team_files.parse(shop.people_csv(), shop.roles_csv(), shop.holidays_csv())
+  staff.cover =
+    shop.extras.map(extra => Cover { day: fixtures.day(model.date(extra.day)), person: extra.who })
+  var requests = queue_files.parse(staff, model.requests_csv(wishes), none)
   var desk = Desk(shop, wishes)
   expect requests.entries.map(entry => model_away(entry.request.leave)) == desk.asked
 
@@ -54,12 +57,15 @@ test "it agrees with the model in any shop" (
   wishes: [Wish; 4],
   steps: [(u8, Choice); 6],
 ) {
-  expect_agreement(shop, wishes, steps)
+  // Much cover would leave hardly a request that doesn't span some.
+  extras = Set.of(shop.extras.first_items(each(0, 5))).keys()
+  expect_agreement(Shop { ..shop, extras }, wishes, steps)
 }
 
 test "and in one where requests compete" (seed: u32, steps: [(u8, Choice); 6]) {
   var rng = random.new(seed)
-  shop = model.draw_shop(edit rng)
+  var shop = model.draw_shop(edit rng)
+  if each(false, true) { shop.extras = model.draw_extras(edit rng, shop) }
   expect_agreement(shop, model.draw_wishes(edit rng), steps)
 }
 

@@ -1,4 +1,4 @@
-// The people, the roles that each day needs, and the holidays.
+// The people, the roles that each day needs, the holidays, and who comes in on a day off.
 import ./days { Day, Span, weekday }
 
 // A position in `Team.roles`.
@@ -27,12 +27,16 @@ pub data Holiday { name: Text, is_open: Bool }
 // A skill that matches no role, and the name of the first person who has it.
 pub data IgnoredSkill { skill: Text, person: Text }
 
+// Someone has agreed to come in on this day. `person` is a position in `Team.people`.
+pub data Cover { day: Day, person: Size }
+
 pub data Team {
   people: List<Person>,
   roles: List<Text>,
   needs: List<Need>,
   holidays: Map<Day, Holiday>,
   ignored_skills: List<IgnoredSkill>,
+  cover: List<Cover> = [],  // in the order that it was booked, including any that has lapsed
 }
 
 pub fn Team.is_closed(self, day: Day) -> Bool {
@@ -41,7 +45,7 @@ pub fn Team.is_closed(self, day: Day) -> Bool {
   @holidays.get(day) is some(holiday) and not holiday.is_open
 }
 
-// Whether someone would be at work on this day if they had no leave.
+// Whether someone would be at work on this day if they had no leave and no cover.
 pub fn Team.is_due_in(self, person: Person, day: Day) -> Bool {
   claim result == if @is_closed(day) { false } else { person.pattern[weekday(day)] }
 
@@ -53,6 +57,45 @@ pub fn Team.uses_allowance(self, person: Person, day: Day) -> Bool {
   claim if @holidays.has(day) or not person.pattern[weekday(day)] { not result }
 
   @is_due_in(person, day) and not @holidays.has(day)
+}
+
+// Cover counts only on a day when the workplace is open, and its person would have been off.
+pub spec fn Team.is_live(self, cover: Cover) -> Bool {
+  cover.person < @people.size
+    and not @is_closed(cover.day)
+    and not @people[cover.person].pattern[weekday(cover.day)]
+}
+
+pub fn Team.is_lapsed(self, cover: Cover) -> Bool {
+  require cover.person < @people.size
+  claim result == not @is_live(cover)
+
+  @people[cover.person].pattern[weekday(cover.day)] or @is_closed(cover.day)
+}
+
+pub spec fn Team.is_covering(self, person: Int, day: Int) -> Bool {
+  any cover in @cover {
+    cover.person == person and cover.day == day and @is_live(cover)
+  }
+}
+
+// The days on which someone comes in to cover, in order. Each earns them a day.
+pub fn Team.cover_days(self, person: Size) -> List<Day> {
+  require person < @people.size
+  claim result.size == @days_earned(person)
+
+  @cover
+    .filter(cover => cover.person == person and not @is_lapsed(cover))
+    .map(cover => cover.day)
+    .sorted()
+}
+
+pub spec fn Team.days_earned(self, person: Int) -> Int {
+  @cover.count(cover => cover.person == person and @is_live(cover))
+}
+
+pub spec fn Team.full_allowance(self, person: Int) -> Int {
+  (@people.get(person)?.allowance else 0) + @days_earned(person)
 }
 
 pub fn Need.applies_on(self, day: Day) -> Bool {

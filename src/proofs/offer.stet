@@ -109,7 +109,7 @@ proof fn parts_are_runs(
   require asked.person < team.people.size and kinds.size == asked.span.last - asked.span.first + 1
   require every at, kind in kinds { describes(team, booked, asked, asked.span.first + at, kind) }
   require budget
-    == max(team.people[asked.person].allowance - leave.days_used(team, booked, asked.person), 0)
+    == max(team.full_allowance(asked.person) - leave.days_used(team, booked, asked.person), 0)
   claim is_mirrored(team, booked, asked, kinds, budget, part)
 
   from = part.first - asked.span.first
