@@ -208,6 +208,9 @@ pub fn App.decide(edit self, action: Action) {
 fn App.refuse(edit self, refusal: Refusal) {
   match refusal {
     :not_safe => @dialog = :confirm(:overrule)
+    :covering(name, day) => {
+      @warn("{name} is covering on {days.short_text(day)}. Press v, and cancel the cover first.")
+    }
     :already_safe => @warn("All of it is safe, so there's no need to offer a part.")
     :no_workable_part => @warn("There's no workable part to offer.")
     :already_decided => @warn("That's been decided. Press u to undo the decision.")

@@ -2,6 +2,7 @@
 import extra/term_ui as ui
 import extra/tui { Run, Style }
 import ./app { App, Review }
+import ./days
 import ./leave { Assessment, Gap, Leave }
 import ./queue { Action, Queue }
 import ./team { Team }
@@ -28,10 +29,10 @@ pub fn verdict(app: App, review: Review, max_lines: Size = Size.largest()) -> Li
     return [Line { text: "It's no longer in requests.csv, and leaves the queue when you reload." }]
   }
 
+  name = app.queue.team.people[entry.request.leave.person].name
   var lines = List<Line>()
   if entry.status is not :waiting {
-    if entry.booking() is some(granted) and assessment.days_over() > 0 {
-      name = app.queue.team.people[granted.person].name
+    if entry.booking() is not none and assessment.days_over() > 0 {
       over = wording.day_count(assessment.days_over())
       lines.push(Line { text: "{name} is {over} over the allowance.", style: bad })
     }
@@ -49,7 +50,7 @@ pub fn verdict(app: App, review: Review, max_lines: Size = Size.largest()) -> Li
     return lines
   }
 
-  lines.push(headline(assessment))
+  lines.push(headline(name, assessment))
   lines.push(Line {
     text: "Uses {wording.day_count(assessment.cost)} of allowance ({wording.balance(assessment.left)}).",
     style: if assessment.is_affordable() { Style {} } else { bad },
@@ -67,9 +68,11 @@ pub fn verdict(app: App, review: Review, max_lines: Size = Size.largest()) -> Li
   lines + short_days(app.queue.team, assessment.gaps, max_lines, shows_cause: true)
 }
 
-fn headline(assessment: Assessment) -> Line {
+fn headline(name: Str, assessment: Assessment) -> Line {
   if assessment.is_safe() {
     Line { text: "Safe: every day can still be staffed.", style: good }
+  } else if assessment.covering is some(day) {
+    Line { text: "Not safe: {name} is covering on {days.short_text(day)}.", style: bad }
   } else if assessment.gaps.is_empty() {
     Line { text: "Not safe: it's over the allowance.", style: bad }
   } else {

@@ -63,9 +63,9 @@ pub fn bo(first: Int, last: Int) -> Leave { Leave { person: 1, span: in_july(fir
 pub fn cy(first: Int, last: Int) -> Leave { Leave { person: 2, span: in_july(first, last) } }
 
 // The bakery's queue, in which these requests are waiting.
-pub fn waiting(asked: [Leave]) -> Queue {
+pub fn waiting(asked: [Leave], cover: [Cover] = []) -> Queue {
   Queue(
-    bakery(),
+    covered(cover),
     asked.map(one => Entry { request: Request { leave: one, received: day("2027-05-01") } }),
   )
 }

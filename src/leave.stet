@@ -12,14 +12,17 @@ pub data Leave { person: Size, span: Span }
 pub data Gap { day: Day, missing: Int, scarce: List<Role>, was_short: Bool }
 
 // `left` is the allowance before this leave. It's negative if more than that has been granted.
-pub data Assessment { gaps: List<Gap>, cost: Int, left: Int }
+// `covering` is the first day of it on which its person is booked to cover.
+pub data Assessment { gaps: List<Gap>, cost: Int, left: Int, covering: Day? = none }
 
 pub fn Assessment.is_affordable(self) -> Bool { @cost <= max(@left, 0) }
 
 // How far the person's booked leave is over their allowance.
 pub fn Assessment.days_over(self) -> Int { max(-@left, 0) }
 
-pub fn Assessment.is_safe(self) -> Bool { @gaps.is_empty() and @is_affordable() }
+pub fn Assessment.is_safe(self) -> Bool {
+  @covering is none and @gaps.is_empty() and @is_affordable()
+}
 
 pub spec fn is_away(booked: [Leave], person: Int, day: Int) -> Bool {
   any leave in booked {
@@ -85,8 +88,25 @@ pub spec fn is_affordable(team: Team, booked: [Leave], leave: Leave) -> Bool {
       <= max(team.full_allowance(leave.person), days_used(team, booked, leave.person))
 }
 
+// Lapsed cover counts here too, since a change to the files could bring it back.
+pub spec fn spans_cover(team: Team, leave: Leave) -> Bool {
+  any cover in team.cover {
+    cover.person == leave.person and leave.span.first <= cover.day <= leave.span.last
+  }
+}
+
+pub spec fn is_first_cover(team: Team, leave: Leave, found: Day?) -> Bool {
+  day = found else return not spans_cover(team, leave)
+  leave.span.has(day)
+    and (any cover in team.cover { cover.person == leave.person and cover.day == day })
+    and every cover in team.cover {
+      if cover.person == leave.person and leave.span.has(cover.day) { day <= cover.day }
+    }
+}
+
 pub spec fn is_safe(team: Team, booked: [Leave], leave: Leave) -> Bool {
   is_affordable(team, booked, leave)
+    and not spans_cover(team, leave)
     and every day: Day { not falls_short(team, booked, leave, day) }
 }
 
@@ -96,6 +116,7 @@ pub spec fn is_assessed(team: Team, booked: [Leave], leave: Leave, found: Assess
   used = days_used(team, booked, leave.person)
   leave.person < team.people.size
     and found.is_safe() == is_safe(team, booked, leave)
+    and is_first_cover(team, leave, found.covering)
     and found.left == team.full_allowance(leave.person) - used
     and found.cost == days_used(team, booked + [leave], leave.person) - used
     and (every day: Day {
@@ -118,6 +139,14 @@ pub fn is_on_leave(booked: [Leave], person: Size, day: Day) -> Bool {
   claim result == is_away(booked, person, day)
 
   booked.any(leave => leave.person == person and leave.span.has(day))
+}
+
+pub fn first_cover(team: Team, leave: Leave) -> Day? {
+  claim is_first_cover(team, leave, result)
+
+  team.cover
+    .filter(cover => cover.person == leave.person and leave.span.has(cover.day))
+    .min_by(cover => cover.day)?.day
 }
 
 // Returns the best roster for a day, given everyone's leave and cover.
@@ -204,6 +233,7 @@ pub fn assess(team: Team, booked: [Leave], leave: Leave) -> Assessment {
     gaps,
     cost: cost(team, booked, leave),
     left: allowance_left(team, booked, leave.person),
+    covering: first_cover(team, leave),
   }
 }
 

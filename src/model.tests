@@ -134,8 +134,13 @@ pub fn Shop.short_days(self, away: [Away], wish: Away) -> List<Int> {
     .filter(day => wish.has(day) and @works(wish.who, day) and @missing(away + [wish], day) > 0)
 }
 
+// The first day of the wish on which its person has agreed to cover.
+pub fn Shop.clash(self, wish: Away) -> Int? {
+  fortnight().first_where(day => wish.has(day) and @has_agreed(wish.who, day))
+}
+
 pub fn Shop.is_safe(self, away: [Away], wish: Away) -> Bool {
-  @is_affordable(away, wish) and @short_days(away, wish).is_empty()
+  @clash(wish) is none and @is_affordable(away, wish) and @short_days(away, wish).is_empty()
 }
 
 // There's no offer for a request that's safe as a whole.
@@ -201,7 +206,7 @@ pub fn Desk.after(self, at: Int, choice: Choice) -> State {
     (_, :reopen) => :waiting
     (:waiting | :offered(_), :decline) => :declined
     (:offered(part), :approve) => :accepted(part)
-    (:waiting, :overrule) => :approved
+    (:waiting, :overrule) if @shop.clash(@asked[at]) is none => :approved
     (:waiting, :approve) if @shop.is_safe(@away(), @asked[at]) => :approved
     (:waiting, :offer_part) if @shop.offer(@away(), @asked[at]) is some(part) => :offered(part)
     else => @states[at]

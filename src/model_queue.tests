@@ -35,6 +35,7 @@ fn expect_agreement(shop: Shop, wishes: [Wish], steps: [(u8, Choice)]) {
     for at, found in requests.assess_all() {
       wish = desk.held(at) else desk.asked[at]
       expect found.is_safe() == shop.is_safe(away, wish)
+      expect found.covering.map(day => model_day(day)) == shop.clash(wish)
       expect found.left == shop.left(away, wish.who) and found.cost == shop.cost(away, wish)
       expect found.gaps.map(gap => model_day(gap.day)) == shop.short_days(away, wish)
       for gap in found.gaps {

@@ -12,6 +12,7 @@ fn status(desk: Desk, at: Int, selected: Int) -> Text {
   flag = if is_short or desk.shop.left(desk.away(), wish.who) < 0 { "!" } else { "" }
   match desk.states[at] {
     :waiting if desk.shop.is_safe(desk.away(), wish) => "safe"
+    :waiting if desk.shop.clash(wish) is not none => "covering"
     :waiting => if is_short { "short" } else { "over limit" }
     :declined => "declined"
     :approved => "approved{flag}"
@@ -125,7 +126,9 @@ pub fn verdict(desk: Desk, at: Int, reply: [Text]) -> List<Text> {
   }
 
   short = shop.short_days(away, wish).size
-  if short > 0 {
+  if shop.clash(wish) is some(day) {
+    lines.push("Not safe: {names[wish.who]} is covering on {short_dates(day, day)}.")
+  } else if short > 0 {
     lines.push("Not safe: {days(short)} would fall short.")
   } else if not shop.is_affordable(away, wish) {
     lines.push("Not safe: it's over the allowance.")

@@ -64,6 +64,10 @@ fn reasons(shop: Shop, away: [Away], wish: Away) -> List<Text> {
     lines.insert(0, "We couldn't fill every role on these days:")
   }
 
+  if shop.clash(wish) is some(day) {
+    lines.insert(0, "You're covering on {long_dates(day, day)}.")
+  }
+
   if not shop.is_affordable(away, wish) {
     left = max(shop.left(away, wish.who), 0)
     lines.push("It needs {days(shop.cost(away, wish))} of allowance, and you have {left} left.")

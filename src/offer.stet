@@ -3,11 +3,11 @@ part proofs/offer
 
 import ./days { Day, Span }
 import ./leave { Leave }
-import ./team { Team }
+import ./team { Cover, Team }
 
-// What one day of a request means. `idle` is a day that the person has off anyway, and `free` is a
-// holiday on which they'd have worked.
-type Kind = short | idle | free | charged
+// What one day of a request means. A `barred` day would fall short, or has the person's cover.
+// `idle` is a day that they have off anyway, and `free` is a holiday on which they'd have worked.
+type Kind = barred | idle | free | charged
 
 // The days in `from..end` on which someone would be at work, given the leave that's booked.
 pub spec fn days_gained(team: Team, booked: [Leave], person: Int, from: Int, end: Int) -> Int {
@@ -74,8 +74,9 @@ fn kind_of(team: Team, booked: [Leave], asked: Leave, day: Day) -> Kind {
   claim describes(team, booked, asked, day, result)
 
   person = team.people[asked.person]
+  if team.cover.has(Cover { day, person: asked.person }) { return :barred }
   if not team.is_due_in(person, day) { return :idle }
-  if leave.staffing_on(team, booked + [asked], day).missing != 0 { return :short }
+  if leave.staffing_on(team, booked + [asked], day).missing != 0 { return :barred }
   if leave.is_on_leave(booked, asked.person, day) { return :idle }
   if team.uses_allowance(person, day) { :charged } else { :free }
 }
@@ -110,7 +111,7 @@ fn longest_run(kinds: [Kind], budget: Int) -> (Size, Size) {
       }
     }
 
-    if kind is :short {
+    if kind is :barred {
       (from, gain, cost) = (at + 1, 0, 0)
       continue
     }
@@ -118,7 +119,7 @@ fn longest_run(kinds: [Kind], budget: Int) -> (Size, Size) {
     if kind is not :idle { gain += 1 }
     if kind is :charged { cost += 1 }
     while from <= at and (cost > budget or kinds[from] is :idle) {
-      invariant from <= at + 1 and every inside in from..at + 1 { kinds[inside] is not :short }
+      invariant from <= at + 1 and every inside in from..at + 1 { kinds[inside] is not :barred }
       invariant gain == gained(kinds, from, at + 1) and cost == charged(kinds, from, at + 1)
       invariant is_widest(kinds, budget, from, at + 1)
 

@@ -1,4 +1,4 @@
-import ./fixtures { ana, bakery, bo, cy, in_july }
+import ./fixtures { ana, ana_covers, bakery, bo, covered, cy, in_july }
 
 test "the longest part lies between the days that fall short" {
   expect longest_part(bakery(), [bo(6, 6), bo(13, 13)], ana(5, 15)) == in_july(7, 12)
@@ -22,4 +22,10 @@ test "a part fits the allowance, and a holiday that would be worked stretches it
 test "there's no offer of days that the person has off anyway" {
   expect longest_part(bakery(), [bo(9, 12)], ana(9, 12)) is none
   expect longest_part(bakery(), [ana(8, 8), bo(9, 9)], ana(8, 9)) is none
+}
+
+test "a part never spans its person's cover, even if that has lapsed" {
+  expect longest_part(covered([ana_covers(10)]), [], ana(7, 13)) == in_july(7, 9)
+  expect longest_part(covered([ana_covers(6)]), [], ana(5, 9)) == in_july(7, 9)
+  expect longest_part(covered([ana_covers(10)]), [], bo(7, 13)) == in_july(7, 13)
 }

@@ -3,7 +3,7 @@ import unicode
 import ./days { Day, Span }
 import ./leave { Assessment, Leave }
 import ./offer
-import ./team { Team }
+import ./team { Cover, Team }
 import ./wording
 
 pub data Request { leave: Leave, received: Day }
@@ -20,11 +20,13 @@ pub data Entry {
   is_listed: Bool = true,  // whether requests.csv has its row
 }
 
-// Of an offer, `approve` and `decline` record the answer. `overrule` approves even if it's unsafe.
+// Of an offer, `approve` and `decline` record the answer. `overrule` approves even if it's unsafe,
+// unless it spans its person's cover.
 pub type Action = approve | overrule | decline | offer_part | reopen
 
 pub type Refusal =
   | not_safe
+  | covering(name: Text, day: Day)
   | already_safe
   | no_workable_part
   | already_decided
@@ -34,6 +36,11 @@ pub type Refusal =
 pub type Queue { pub readonly team: Team, pub readonly entries: List<Entry> }
   claim every entry in @entries { entry.request.leave.person < @team.people.size }
   claim every entry in @entries { entry.is_within_request() }
+  claim every cover in @team.cover { cover.person < @team.people.size }
+  // Nobody is booked both to cover and to be on leave on one day.
+  claim every entry in @entries {
+    if entry.booking() is some(granted) { not leave.spans_cover(@team, granted) }
+  }
   // The oldest request is first.
   claim every at in 1..@entries.size {
     @entries[at - 1].request.received <= @entries[at].request.received
@@ -42,6 +49,8 @@ pub type Queue { pub readonly team: Team, pub readonly entries: List<Entry> }
 pub fn Queue.new(take team: Team, take entries: List<Entry>) -> Queue {
   require every entry in entries { entry.request.leave.person < team.people.size }
   require every entry in entries { entry.is_within_request() }
+  require every cover in team.cover { cover.person < team.people.size }
+  require every cover in team.cover { not entries.any(entry => entry.is_booked_on(cover)) }
   claim identical(result.team, old team) and is_permutation(result.entries, old entries)
 
   // Requests that came on the same day keep their order.
@@ -96,6 +105,11 @@ pub fn Entry.booking(self) -> Leave? {
     :approved => @request.leave
     :offered(span) | :accepted(span) => Leave { person: @request.leave.person, span }
   }
+}
+
+// Whether its leave is booked on this person's day of cover, even as a day off in the middle.
+pub fn Entry.is_booked_on(self, cover: Cover) -> Bool {
+  @booking() is some(granted) and granted.person == cover.person and granted.span.has(cover.day)
 }
 
 pub fn Queue.booked(self) -> List<Leave> {
@@ -213,9 +227,13 @@ pub fn Queue.decide(edit self, at: Size, action: Action) fails Refusal {
     }
   }
 
-  // She can always decline, overrule, record the answer to an offer, or undo.
+  // She can always decline, record the answer to an offer, or undo. Only cover stops an overruling.
   claim if (old @entries)[at].status is :waiting {
-    if action is :decline | :overrule { succeeds }
+    if action is :overrule {
+      succeeds == not leave.spans_cover(@team, @entries[at].request.leave)
+    } else if action is :decline {
+      succeeds
+    }
   } else if action is :reopen and (old @entries)[at].status is not :withdrawn {
     succeeds
   }
@@ -224,9 +242,13 @@ pub fn Queue.decide(edit self, at: Size, action: Action) fails Refusal {
 
   asked = @entries[at].request.leave
   booked = @booked()
-  is_safe = leave.assess(@team, booked, asked).is_safe()
+  assessment = leave.assess(@team, booked, asked)
+  is_safe = assessment.is_safe()
   status: Status = match (@entries[at].status, action) {
     (:withdrawn, _) => fail Refusal.withdrawn
+    (:waiting, :approve | :overrule) if assessment.covering is some(day) => {
+      fail Refusal.covering(@team.people[asked.person].name, day)
+    }
     (:waiting, :approve) => if is_safe { :approved } else { fail Refusal.not_safe }
     (:waiting, :overrule) => :approved
     (:waiting, :offer_part) => {

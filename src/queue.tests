@@ -1,4 +1,4 @@
-import ./fixtures { ana, bakery, bo, cy, in_july, waiting }
+import ./fixtures { ana, ana_covers, bakery, bo, cy, in_july, july, waiting }
 
 test "the oldest request is first, and a tie keeps its order" {
   entries = [(ana(5, 5), 2), (cy(5, 5), 1), (bo(5, 5), 1)].map(((asked, received)) => Entry {
@@ -51,4 +51,12 @@ test "a decision stands until it's reopened" {
 
   requests.decide(0, :reopen)
   expect requests.entries[0].status is :waiting and requests.booked() == []
+}
+
+test "leave that spans its person's cover can't be approved, even by overruling" {
+  // The second is on a usual workday, so it has lapsed.
+  first = each(10, 9)
+  var requests = waiting([ana(8, 12)], [ana_covers(11), ana_covers(first)])
+  expect requests.decide(0, each(Action.approve, Action.overrule)) fails :covering("Ana", _)
+  expect requests.assess_all()[0].covering == july(first) and requests.booked() == []
 }

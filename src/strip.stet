@@ -107,6 +107,7 @@ fn row(app: App, review: Review, at: Size, window: [Day?], name_width: Int) -> L
 
 fn status_label(entry: Entry, assessment: Assessment) -> (Str, Style) {
   claim (result.0 == "safe") == (entry.status is :waiting and assessment.is_safe())
+  claim (result.0 == "covering") == (entry.status is :waiting and assessment.covering is not none)
   claim result.0.ends_with("!")
     == (entry.booking() is not none and (not assessment.gaps.is_empty() or assessment.left < 0))
 
@@ -114,6 +115,7 @@ fn status_label(entry: Entry, assessment: Assessment) -> (Str, Style) {
   is_flagged = is_short or assessment.days_over() > 0
   match entry.status {
     :waiting if assessment.is_safe() => ("safe", Style { color: :green })
+    :waiting if assessment.covering is not none => ("covering", Mark.short.style)
     :waiting => (if is_short { "short" } else { "over limit" }, Mark.short.style)
     :withdrawn => ("withdrawn", dim)
     :declined => ("declined", dim)

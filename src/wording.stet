@@ -93,6 +93,7 @@ fn charge(team: Team, booked: [Leave], granted: Leave) -> Text {
 // Each reason starts a new line. They name no colleague, whose leave is their own business.
 fn reasons(team: Team, assessment: Assessment) -> Text {
   var text = ""
+  if assessment.covering is some(day) { text += "\nYou're covering on {days.long_text(day)}." }
   if not assessment.gaps.is_empty() { text += "\nWe couldn't fill every role on these days:" }
   for run in gap_runs(assessment.gaps) {
     text += "\n  {run.span.long_text()} ({shortage(team, run.gap.missing, run.gap.scarce)})"

@@ -1,4 +1,4 @@
-import ./fixtures { ana, bo, cy, waiting }
+import ./fixtures { ana, ana_covers, bo, cy, waiting }
 import ./queue { Action }
 
 // The reply to `asked` after these actions, once Ana has 5 to 9 July off.
@@ -26,6 +26,12 @@ test "a refusal gives the reasons that there are, and makes none up" {
     """
   expect reply_after(cy(12, 12), [:decline])
     == "I'm sorry that I can't approve your leave for Mon 12 Jul 2027."
+}
+
+test "a refusal or an offer gives the first day of the person's own cover as a reason" {
+  var requests = waiting([ana(8, 12)], [ana_covers(11), ana_covers(10)])
+  requests.decide(0, each(Action.decline, Action.offer_part))
+  expect requests.entries[0].reply.lines()[1] == "You're covering on Sat 10 Jul 2027."
 }
 
 test "someone who is over their allowance is told that they have none left" {

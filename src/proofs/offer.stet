@@ -20,7 +20,7 @@ spec fn charged(kinds: [Kind], from: Int, end: Int) -> Int {
 spec fn is_workable(kinds: [Kind], budget: Int, from: Int, end: Int) -> Bool {
   0 <= from <= end <= kinds.size
     and charged(kinds, from, end) <= budget
-    and every at in from..end { kinds[at] is not :short }
+    and every at in from..end { kinds[at] is not :barred }
 }
 
 // Starting the window earlier would gain nothing.
@@ -47,8 +47,10 @@ spec fn is_earliest(kinds: [Kind], budget: Int, from: Int, end: Int) -> Bool {
 
 spec fn describes(team: Team, booked: [Leave], asked: Leave, day: Int, kind: Kind) -> Bool {
   days.earliest <= day <= days.latest
-    and (kind is :short) == leave.falls_short(team, booked, asked, day)
-    and if kind is not :short {
+    and (kind is :barred)
+      == (leave.falls_short(team, booked, asked, day)
+        or any cover in team.cover { cover.person == asked.person and cover.day == day })
+    and if kind is not :barred {
       (kind is not :idle) == is_at_work(team, booked, asked.person, day)
         and (kind is :charged)
           == (leave.is_ordinary_workday(team, asked.person, day)
@@ -84,7 +86,7 @@ proof fn counts_agree(
 ) {
   require 0 <= from <= end <= kinds.size and part.person == asked.person
   require every at in from..end {
-    kinds[at] is not :short and describes(team, booked, asked, asked.span.first + at, kinds[at])
+    kinds[at] is not :barred and describes(team, booked, asked, asked.span.first + at, kinds[at])
   }
 
   decreases end - from
@@ -116,7 +118,7 @@ proof fn parts_are_runs(
   end = part.last + 1 - asked.span.first
   shorter = Leave { person: asked.person, span: part }
   if 0 <= from and end <= kinds.size {
-    if every at in from..end { kinds[at] is not :short } {
+    if every at in from..end { kinds[at] is not :barred } {
       counts_agree(team, booked, asked, kinds, shorter, from, end)
       leave.used_grows_by_added(team, booked, shorter, days.latest + 1)
     }
