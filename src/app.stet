@@ -159,12 +159,14 @@ pub fn App.select_next_waiting(edit self) {
 pub fn App.decide(edit self, action: Action) {
   // The screen never shows a decision that wasn't saved.
   claim identical(@queue.value, (old @queue).value)
-    or any Folder.save(_, saved) returned _ { identical(saved, @queue.value) }
+    or any Folder.save(_, saved, record) returned _ {
+      identical(saved, @queue.value) and record is :decisions
+    }
 
   // Whatever the rules allow is saved, and whatever is saved is shown.
   claim if old @review is some(review) { Queue.decide(_, review.at, action) called }
   claim after Queue.decide(_, _, _) returned _ { Folder.save called }
-  claim every Folder.save(_, saved) returned _ { identical(saved, @queue.value) }
+  claim every Folder.save(_, saved, _) returned _ { identical(saved, @queue.value) }
 
   // It overrules only if it's asked to.
   claim before Queue.decide(_, _, taken) { taken == action }
@@ -196,7 +198,7 @@ pub fn App.decide(edit self, action: Action) {
     )
   }
 
-  @folder.save(next) catch e { return @warn("Couldn't save: {e.message}") }
+  @folder.save(next, :decisions) catch e { return @warn("Couldn't save: {e.message}") }
 
   assessments = next.assess_all()
   @review = Review(next, assessments, at)

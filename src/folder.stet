@@ -9,7 +9,20 @@ import ./team_files
 // Other copies of the program hold the folder's lock only while they load or save.
 const lock_wait = 10s
 
-data Contents { people: Text, roles: Text, holidays: Text, requests: Text, decisions: Text? }
+data Contents {
+  people: Text,
+  roles: Text,
+  holidays: Text,
+  requests: Text,
+  decisions: Text?,
+  cover: Text?,
+}
+
+// The files that the program keeps. A key changes only one of them, so it's never half saved.
+pub table Record | file: Str {
+  decisions      | "decisions.csv"
+  cover          | "cover.csv"
+}
 
 pub type Folder {
   path: Path,
@@ -59,7 +72,7 @@ fn read_queue(path: Path) -> (Folder, Queue) {
 
 fn parse(contents: Contents) -> Queue {
   team = team_files.parse(contents.people, contents.roles, contents.holidays)
-  queue_files.parse(team, contents.requests, contents.decisions)
+  queue_files.parse(team, contents.requests, contents.decisions, contents.cover)
 }
 
 fn read_contents(path: Path) -> Contents {
@@ -68,28 +81,30 @@ fn read_contents(path: Path) -> Contents {
     roles: io.read_text("{path}/roles.csv"),
     holidays: io.read_text("{path}/holidays.csv"),
     requests: io.read_text("{path}/requests.csv"),
-    decisions: read_decisions(path),
+    decisions: read_record(path, :decisions),
+    cover: read_record(path, :cover),
   }
 }
 
-fn read_decisions(path: Path) -> Text? {
-  io.read_text("{path}/decisions.csv") catch io.Error { reason: :missing, .. } { return none }
+fn read_record(path: Path, record: Record) -> Text? {
+  io.read_text("{path}/{record.file}") catch io.Error { reason: :missing, .. } { return none }
 }
 
-pub fn Folder.save(edit self, requests: Queue) fails Problem {
-  claim if succeeds { save_decisions(_, requests) returned _ }
+// `record` is the part of `requests` that has changed.
+pub fn Folder.save(edit self, requests: Queue, record: Record) fails Problem {
+  claim if succeeds { save_record(_, requests, record) returned _ }
 
-  @write(requests) catch io.Error(e) { fail Problem { message: e.unquoted() } }
+  @write(requests, record) catch io.Error(e) { fail Problem { message: e.unquoted() } }
 }
 
-fn Folder.write(edit self, requests: Queue) {
-  claim before write_reports(_, reported) { save_decisions(_, reported) returned _ }
+fn Folder.write(edit self, requests: Queue, record: Record) {
+  claim before write_reports(_, reported) { save_record(_, reported, record) returned _ }
   claim if succeeds {
-    save_decisions(_, requests) returned _ and write_reports(_, requests) called
+    save_record(_, requests, record) returned _ and write_reports(_, requests) called
   }
 
-  // Nothing is saved unless all five files were just found to be as they were.
-  claim before save_decisions(_, _) {
+  // Nothing is saved unless all six files were just found to be as they were.
+  claim before save_record(_, _, _) {
     last read_contents(_) returned now and now == (old @known).value
   }
 
@@ -97,8 +112,11 @@ fn Folder.write(edit self, requests: Queue) {
   claim if fails {
     @known == old @known
   } else {
-    any save_decisions(_, _) returned saved {
-      @known.value == Contents { ..(old @known).value, decisions: saved }
+    any save_record(_, _, _) returned saved {
+      @known.value == match record {
+        :decisions => Contents { ..(old @known).value, decisions: saved }
+        :cover => Contents { ..(old @known).value, cover: saved }
+      }
     }
   }
 
@@ -110,24 +128,35 @@ fn Folder.write(edit self, requests: Queue) {
     fail Problem { message: "the files have changed, so press r to reload them" }
   }
 
-  contents.decisions = save_decisions(@path, requests)
+  text = save_record(@path, requests, record)
+  match record {
+    :decisions => contents.decisions = text
+    :cover => contents.cover = text
+  }
+
   @known = Frozen.of(contents)
   @report_problem = write_reports(@path, requests)
 }
 
 // Returns what it saved.
-fn save_decisions(path: Path, requests: Queue) -> Text {
+fn save_record(path: Path, requests: Queue, record: Record) -> Text {
   claim if succeeds {
-    result == queue_files.decisions_text(requests)
-      and any io.save(_, saved, is_durable) returned _ { saved == result.bytes and is_durable }
+    result == (match record {
+      :decisions => queue_files.decisions_text(requests)
+      :cover => queue_files.cover_text(requests.team)
+    }) and any io.save(_, saved, is_durable) returned _ { saved == result.bytes and is_durable }
   }
 
-  text = queue_files.decisions_text(requests)
-  io.save("{path}/decisions.csv", text)
+  text = match record {
+    :decisions => queue_files.decisions_text(requests)
+    :cover => queue_files.cover_text(requests.team)
+  }
+
+  io.save("{path}/{record.file}", text)
   text
 }
 
-// These files can always be made again from the decisions, so a failure is only reported.
+// These files can always be made again from the records, so a failure is only reported.
 fn write_reports(path: Path, requests: Queue) -> Text? {
   {
     io.save("{path}/replies.txt", reports.replies(requests))

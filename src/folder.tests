@@ -14,7 +14,7 @@ fn approves_oldest(fault: fn()) -> Bool {
   var (opened, requests) = open_bakery()
   requests.decide(0, :approve)
   fault()
-  opened.save(requests) catch _ { return false }
+  opened.save(requests, :decisions) catch _ { return false }
   true
 }
 
@@ -47,12 +47,13 @@ test "nor does a failure of any one change to the disk" {
   expect_recovery(was_saved, step)
 }
 
-test "nothing is written once any of the five files has changed or gone, until it's reloaded" {
+test "nothing is written once any of the six files has changed or gone, until it's reloaded" {
   var (opened, requests) = open_bakery()
   requests.decide(2, :decline)
-  opened.save(requests)
+  opened.save(requests, :cover)
+  opened.save(requests, :decisions)
 
-  name = each("people", "roles", "holidays", "requests", "decisions")
+  name = each("people", "roles", "holidays", "requests", "decisions", "cover")
   had = io.read_text("shop/{name}.csv")
   if each(true, false) {
     io.save("shop/{name}.csv", "{had}\n")
@@ -62,25 +63,26 @@ test "nothing is written once any of the five files has changed or gone, until i
 
   files = copy Fs.files
   requests.decide(0, :approve)
-  for _ in 0..2 { expect opened.save(requests) fails Problem { .. } }
+  for record in Record.all[..] + Record.all {
+    expect opened.save(requests, record) fails Problem { .. }
+  }
+
   expect Fs.files == files
 
   io.save("shop/{name}.csv", "{had}\n")
   (opened, requests) = opened.reload()
   requests.decide(0, :approve)
-  opened.save(requests)
+  opened.save(requests, :decisions)
   expect load("shop").1.entries == requests.entries
 }
 
-test "decisions that can't be read aren't taken for none" {
+test "decisions or cover that can't be read aren't taken for none" {
   var (opened, requests) = open_bakery()
   requests.decide(0, :approve)
-  opened.save(requests)
-  if each(true, false) {
-    Fs.denied = ["shop/decisions.csv"]
-  } else {
-    Fs.files["shop/decisions.csv"] = [0xff]
-  }
+  opened.save(requests, :decisions)
+  opened.save(requests, :cover)
+  file = each("shop/decisions.csv", "shop/cover.csv")
+  if each(true, false) { Fs.denied = [file] } else { Fs.files[file] = [0xff] }
 
   expect load("shop") fails Problem { .. }
   expect io.read_text("shop/replies.txt").contains("is approved")
@@ -102,7 +104,7 @@ test "nothing is read or saved while another copy has the folder's lock" {
   var (opened, requests) = open_bakery()
   requests.decide(0, :approve)
   lock = io.lock("shop/")
-  expect opened.save(requests) fails Problem { .. }
+  expect opened.save(requests, :decisions) fails Problem { .. }
   expect load("shop") fails Problem { .. }
   _ = take lock
   expect load("shop").1.booked() == []

@@ -246,6 +246,10 @@ pub fn Shop.holidays_csv(self) -> Text {
   "date,name,workplace\n{date(@closed)},Shut,closed\n{fair}"
 }
 
+pub fn Shop.cover_csv(self) -> Text {
+  "name,date\n{@extras.map(extra => "{names[extra.who]},{date(extra.day)}\n").join("")}"
+}
+
 pub fn requests_csv(wishes: [Wish]) -> Text {
   var text = "name,first,last,received\n"
   for wish in distinct(wishes) {

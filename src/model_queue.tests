@@ -5,7 +5,6 @@ import ./leave { Leave }
 import ./model { Away, Choice, Desk, Shop, Wish }
 import ./queue { Action }
 import ./queue_files
-import ./team { Cover }
 import ./team_files
 
 fn model_day(day: Int) -> Int { day - fixtures.day(model.date(0)) }
@@ -15,10 +14,8 @@ fn model_away(one: Leave) -> Away {
 }
 
 fn expect_agreement(shop: Shop, wishes: [Wish], steps: [(u8, Choice)]) {
-  var staff = team_files.parse(shop.people_csv(), shop.roles_csv(), shop.holidays_csv())
-  staff.cover =
-    shop.extras.map(extra => Cover { day: fixtures.day(model.date(extra.day)), person: extra.who })
-  var requests = queue_files.parse(staff, model.requests_csv(wishes), none)
+  team = team_files.parse(shop.people_csv(), shop.roles_csv(), shop.holidays_csv())
+  var requests = queue_files.parse(team, model.requests_csv(wishes), none, shop.cover_csv())
   var desk = Desk(shop, wishes)
   expect requests.entries.map(entry => model_away(entry.request.leave)) == desk.asked
 

@@ -1,11 +1,12 @@
-// Reads requests.csv, which the supervisor keeps, and decisions.csv, which the program keeps.
+// Reads requests.csv, which the supervisor keeps, and decisions.csv and cover.csv, which the
+// program keeps.
 import csv
 import time
 import ./days { Span }
 import ./leave { Leave }
 import ./queue { Entry, Queue, Request, Status }
 import ./sheet { BadRow }
-import ./team { Team }
+import ./team { Cover, Team }
 import ./team_files
 
 // A longer request is taken for a mistyped year. The limit is only on requests.csv, so that no
@@ -30,9 +31,14 @@ data DecisionRow {
 
 DecisionRow is csv.Csv { is_saved = true }
 
+data CoverRow { name: Text, date: time.Date }
+
+CoverRow is csv.Csv { is_saved = true }
+
 // A decision stays in the queue even if its request has left requests.csv, since its leave is
-// still booked. `decisions` is none until something has been decided.
-pub fn parse(take team: Team, requests: Str, decisions: Str?) -> Queue {
+// still booked. `decisions` is none until something has been decided, and `cover` until some is
+// booked.
+pub fn parse(take team: Team, requests: Str, decisions: Str?, cover: Str? = none) -> Queue {
   var entries = Map<Request, Entry>()
   sheet.each_row<RequestRow>("requests.csv", requests, row => {
     request = read_request(team, row)
@@ -58,12 +64,33 @@ pub fn parse(take team: Team, requests: Str, decisions: Str?) -> Queue {
     })
   }
 
-  Queue(team, entries.values())
+  listed = entries.values()
+  if cover is some(text) { team.cover = read_cover(team, listed, text) }
+  Queue(team, listed)
+}
+
+fn read_cover(team: Team, entries: [Entry], text: Str) -> List<Cover> {
+  var found = Set<Cover>()
+  sheet.each_row<CoverRow>("cover.csv", text, row => {
+    cover = Cover { day: row.date.day_number(), person: read_person(team, row.name) }
+    if found.has(cover) { fail BadRow { message: "this cover is listed twice" } }
+    if entries.any(entry => entry.is_booked_on(cover)) {
+      fail BadRow { message: "{row.name} has leave booked on {row.date}" }
+    }
+
+    found.add(cover)
+  })
+
+  found.keys()
+}
+
+fn read_person(team: Team, name: Str) -> Size {
+  team_files.find_person(team.people, name)
+    else fail BadRow { message: "there's nobody called \"{name}\" in people.csv" }
 }
 
 fn read_request(team: Team, row: RequestRow) -> Request {
-  person = team_files.find_person(team.people, row.name)
-    else fail BadRow { message: "there's nobody called \"{row.name}\" in people.csv" }
+  person = read_person(team, row.name)
   Request {
     leave: Leave { person, span: sheet.span(row.first, row.last) },
     received: row.received.day_number(),
@@ -114,6 +141,17 @@ pub fn decisions_text(requests: Queue) -> Text {
     }
 
     writer.write_record(row) catch _ { panic("every field of a DecisionRow fits in a cell") }
+  }
+
+  writer.take_text()
+}
+
+pub fn cover_text(team: Team) -> Text {
+  var writer = csv.Writer.for_people(',')
+  writer.write_header<CoverRow>()
+  for cover in team.cover {
+    row = CoverRow { name: team.people[cover.person].name, date: days.date(cover.day) }
+    writer.write_record(row) catch _ { panic("every field of a CoverRow fits in a cell") }
   }
 
   writer.take_text()

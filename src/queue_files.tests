@@ -76,6 +76,21 @@ test "damaged decisions are refused, and not taken for none" {
     == "decisions.csv: line 3: this request is decided twice"
 }
 
+fn cover_problem(rows: Str) -> Text {
+  offered = "{decisions_heading}Ana,2027-07-09,2027-07-18,2027-05-01,offered,2027-07-09,2027-07-12,"
+  _ = parse(bakery(), heading, offered, "name,date\n{rows}") catch e { return e.message }
+  "none"
+}
+
+test "cover is refused if it's nobody's, is there twice, or is within its person's booked leave" {
+  expect cover_problem("ANA,2027-07-17\nBo,2027-07-11") == "none"
+  expect cover_problem("Al,2027-07-17")
+    == "cover.csv: line 2: there's nobody called \"Al\" in people.csv"
+  expect cover_problem("Ana,2027-07-17\nana,2027-07-17")
+    == "cover.csv: line 3: this cover is listed twice"
+  expect cover_problem("Ana,2027-07-10") == "cover.csv: line 2: Ana has leave booked on 2027-07-10"
+}
+
 test "leave stays booked when its request is taken out of the file" {
   var requests = parse(bakery(), heading + "Ana,2027-07-05,2027-07-09,2027-05-01", none)
   requests.decide(0, :approve)
@@ -142,7 +157,7 @@ fn quoted(choices: [u8]) -> Text {
   "\"{choices.map(choice => "{awkward[choice % awkward.size]}").join("").replace("\"", "\"\"")}\""
 }
 
-test "any name and role that can be loaded can be read back from a decision" (
+test "any name and role that can be loaded can be read back from a decision or from cover" (
   name: [u8; 4],
   role: [u8; 4],
 ) {
@@ -153,4 +168,7 @@ test "any name and role that can be loaded can be read back from a decision" (
   var requests = parse(shop, text, none)
   requests.decide(0, :decline)
   expect parse(shop, text, decisions_text(requests)).entries == requests.entries
+
+  cover: List<Cover> = [days.latest, days.earliest].map(day => Cover { day, person: 0 })
+  expect parse(shop, text, none, cover_text(Team { ..shop, cover })).team.cover == cover
 }
