@@ -78,7 +78,14 @@ fn Sitting.refuse(edit self, choice: Choice) {
   if @desk.states[@at] is not :waiting {
     @notice = "That's been decided."
   } else if choice is :approve {
-    @dialog = :warning
+    wish = @desk.asked[@at]
+    if @desk.shop.clash(wish) is some(day) {
+      date = model_text.short_dates(day, day)
+      @notice =
+        "{model.names[wish.who]} is covering on {date}. Press v, and cancel the cover first."
+    } else {
+      @dialog = :warning
+    }
   } else if choice is :reopen {
     @notice = "There's no decision to undo."
   } else if @desk.shop.is_safe(@desk.away(), @desk.asked[@at]) {
@@ -175,9 +182,14 @@ fn draw_steps(edit rng: random.Rng) -> List<Step> {
 
 test "after every key, the screen, the replies and the calendar are the model's" (seed: u32) {
   var rng = random.new(seed)
-  shop = model.draw_shop(edit rng)
+  var shop = model.draw_shop(edit rng)
   wishes = model.draw_wishes(edit rng)
   write_shop(shop)
+  if each(false, true) {
+    shop.extras = model.draw_extras(edit rng, shop)
+    io.save("shop/cover.csv", shop.cover_csv())
+  }
+
   io.save("shop/requests.csv", model.requests_csv(wishes))
 
   var app = App.open("shop"), session = ui.Session.new((170, 100))
@@ -186,7 +198,7 @@ test "after every key, the screen, the replies and the calendar are the model's"
   for step in draw_steps(edit rng) {
     if step is :restart { app = App.open("shop") }
     if step is :change_files and sitting.dialog is none {
-      sitting.desk.shop = model.draw_shop(edit rng)
+      sitting.desk.shop = Shop { ..model.draw_shop(edit rng), extras: sitting.desk.shop.extras }
       write_shop(sitting.desk.shop)
     }
 

@@ -159,7 +159,7 @@ fn listed(panel: [Text], heading: Str) -> (List<Int>, Int) {
       if item.trim().strip_suffix(" missing") is some(count) {
         missing += count.to_int() else panic("that's a number")
       } else {
-        people.push(names.find(item.trim()) else panic("that's a name"))
+        people.push(names.find(item.trim().trim_suffix(" (cover)")) else panic("that's a name"))
       }
     }
   }
@@ -184,6 +184,8 @@ pub fn expect_roster(panel: [Text], desk: Desk, at: Int, day: Int) {
 
   // Everyone who is in is named just once, so nobody covers two roles, or any while they're off.
   expect at_work.sorted() == shop.present(away, day)
+  expect numbers(6).filter(who => panel.any(line => line.contains("{names[who]} (cover)")))
+    == numbers(6).filter(who => shop.covers(who, day))
   expect all_missing == shop.missing(away, day)
   expect panel.has("No roles are needed.") == (day != shop.closed and shop.needs(day).sum() == 0)
   expect listed(panel, "Away").0

@@ -115,11 +115,19 @@ pub fn reply(desk: Desk, at: Int, state: State) -> List<Text> {
 
 // `replies` has each request's lines, as they were worded when it was decided.
 pub fn replies_txt(desk: Desk, replies: [List<Text>]) -> Text {
-  letters = numbers(desk.asked.size).filter(at => desk.states[at] is not :waiting).map(at => {
+  var letters = numbers(desk.asked.size).filter(at => desk.states[at] is not :waiting).map(at => {
     name = names[desk.asked[at].who]
     heading = "To: {name}\nSubject: Your leave request for {dates(desk.asked[at])}\n"
     "{heading}\nHi {name},\n\n{replies[at].join("\n")}\n"
   })
+
+  for who in numbers(6).filter(one => desk.shop.earned(one) > 0) {
+    lines =
+      fortnight().filter(day => desk.shop.covers(who, day)).map(day => "  {long_dates(day, day)}\n")
+    heading = "To: {names[who]}\nSubject: Your cover\n\nHi {names[who]},\n\n"
+    ending = "That's {days(lines.size)} earned, and added to your allowance.\n"
+    letters.push("{heading}Thank you for agreeing to cover on:\n{lines.join("")}{ending}")
+  }
 
   if letters.is_empty() {
     "Nothing has been decided yet.\n"
@@ -128,9 +136,10 @@ pub fn replies_txt(desk: Desk, replies: [List<Text>]) -> Text {
   }
 }
 
-data Listed { away: Away, is_offer: Bool }
+data Listed { away: Away, is_offer: Bool = false, is_cover: Bool = false }
 
 fn symbol(shop: Shop, listed: [Listed], who: Int, day: Int) -> Text {
+  if shop.covers(who, day) { return "+" }
   if day == shop.closed { return "*" }
   if not shop.works(who, day) { return "." }
   covering = listed.filter(one => one.away.who == who and one.away.has(day))
@@ -140,9 +149,13 @@ fn symbol(shop: Shop, listed: [Listed], who: Int, day: Int) -> Text {
 // Both months have 31 days, from `start`.
 fn month_chart(desk: Desk, title: Str, start: Int) -> Text {
   month = numbers(31).map(day => start + day)
-  listed = numbers(desk.asked.size)
-    .filter_map(at => desk.held(at)
-      .map(away => Listed { away, is_offer: desk.states[at] is :offered(_) }))
+  cover = fortnight()
+    .flat_map(day => numbers(6)
+      .filter(who => desk.shop.covers(who, day))
+      .map(who => Listed { away: Away { who, first: day, last: day }, is_cover: true }))
+  booked = numbers(desk.asked.size).filter_map(at => desk.held(at)
+    .map(away => Listed { away, is_offer: desk.states[at] is :offered(_) }))
+  listed = (booked + cover)
     .filter(one => month.any(day => one.away.has(day)))
     .sorted_by(one => one.away.first)
   if listed.is_empty() { return "" }
@@ -158,7 +171,8 @@ fn month_chart(desk: Desk, title: Str, start: Int) -> Text {
 
   text += "\n"
   for one in listed {
-    text += "  {names[one.away.who]}: {dates(one.away)}{if one.is_offer { " (offered)" } else { "" }}\n"
+    note = if one.is_cover { " (cover)" } else if one.is_offer { " (offered)" } else { "" }
+    text += "  {names[one.away.who]}: {dates(one.away)}{note}\n"
   }
 
   for day in month {
@@ -185,5 +199,6 @@ pub fn holiday(shop: Shop, day: Int) -> Text? {
 pub fn calendar_txt(desk: Desk) -> Text {
   charts = month_chart(desk, "December 2027", -26) + month_chart(desk, "January 2028", 5)
   if charts.is_empty() { return "Leave calendar\n\nNo leave is booked.\n" }
-  "Leave calendar\n\n# on leave   ? offered, and not yet accepted   . day off   * closed\n{charts}"
+  cover = if numbers(6).any(who => desk.shop.earned(who) > 0) { "   + cover" } else { "" }
+  "Leave calendar\n\n# on leave   ? offered, and not yet accepted   . day off   * closed{cover}\n{charts}"
 }

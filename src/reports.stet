@@ -6,15 +6,23 @@ import ./queue { Entry, Queue }
 import ./team { Person, Team }
 import ./wording
 
-// Has the latest reply to each request that's been decided, oldest request first.
+// Has the latest reply to each request that's been decided, oldest request first, and then a note
+// to each person who covers.
 pub fn replies(requests: Queue) -> Text {
-  letters = requests.entries
+  var letters = requests.entries
     .filter(entry => entry.status is not :waiting | :withdrawn)
     .map(entry => {
       asked = entry.request.leave
       name = requests.team.people[asked.person].name
-      "To: {name}\nSubject: Your leave request for {asked.span.long_text()}\n\nHi {name},\n\n{entry.reply}\n"
+      letter(name, "Your leave request for {asked.span.long_text()}", entry.reply)
     })
+
+  for at, person in requests.team.people {
+    dates = requests.team.cover_days(at)
+    if not dates.is_empty() {
+      letters.push(letter(person.name, "Your cover", wording.cover_note(dates)))
+    }
+  }
 
   if letters.is_empty() {
     "Nothing has been decided yet.\n"
@@ -23,16 +31,26 @@ pub fn replies(requests: Queue) -> Text {
   }
 }
 
-// Leave that's been granted or offered.
-data Booking { person: Size, span: Span, is_offer: Bool }
+fn letter(name: Str, subject: Str, body: Str) -> Text {
+  "To: {name}\nSubject: {subject}\n\nHi {name},\n\n{body}\n"
+}
 
-// A wall chart for each month that has any leave. It leaves out allowances and declined requests,
-// so that it can be put up for everyone to see.
+table Kind | note: Str {
+  leave    | ""
+  offer    | " (offered)"
+  cover    | " (cover)"
+}
+
+// Leave that's been granted or offered, or a day of cover.
+data Booking { person: Size, span: Span, kind: Kind }
+
+// A wall chart for each month that has any leave or cover. It leaves out allowances and declined
+// requests, so that it can be put up for everyone to see.
 pub fn calendar(requests: Queue) -> Text {
+  away = requests.entries.filter_map(entry => booking_of(entry))
+  covering = cover_bookings(requests.team)
   var months = Map<time.YearMonth, List<Booking>>()
-  for booking in requests.entries
-      .filter_map(entry => booking_of(entry))
-      .sorted_by(one => one.span.first) {
+  for booking in (away + covering).sorted_by(one => one.span.first) {
     first = days.date(booking.span.first).year_month()
     for month in first.through(days.date(booking.span.last).year_month()) {
       months.get_or_insert(month, []).push(booking)
@@ -40,8 +58,8 @@ pub fn calendar(requests: Queue) -> Text {
   }
 
   if months.is_empty() { return "Leave calendar\n\nNo leave is booked.\n" }
-  var text =
-    "Leave calendar\n\n# on leave   ? offered, and not yet accepted   . day off   * closed\n"
+  var text = "Leave calendar\n\n# on leave   ? offered, and not yet accepted   . day off   * closed"
+  text += if covering.is_empty() { "\n" } else { "   + cover\n" }
 
   // The bookings came in order of their first days, so the months are in order too.
   for month, bookings in months { text += "\n{chart(requests.team, month, bookings)}" }
@@ -50,7 +68,16 @@ pub fn calendar(requests: Queue) -> Text {
 
 fn booking_of(entry: Entry) -> Booking? {
   granted = try entry.booking()
-  Booking { person: granted.person, span: granted.span, is_offer: entry.status is :offered(_) }
+  kind: Kind = if entry.status is :offered(_) { :offer } else { :leave }
+  Booking { person: granted.person, span: granted.span, kind }
+}
+
+fn cover_bookings(team: Team) -> List<Booking> {
+  team.sorted_cover().filter(cover => not team.is_lapsed(cover)).map(cover => Booking {
+    person: cover.person,
+    span: Span { first: cover.day, last: cover.day },
+    kind: :cover,
+  })
 }
 
 fn chart(team: Team, month: time.YearMonth, bookings: [Booking]) -> Text {
@@ -76,8 +103,7 @@ fn chart(team: Team, month: time.YearMonth, bookings: [Booking]) -> Text {
 
   text += "\n"
   for booking in bookings {
-    note = if booking.is_offer { " (offered)" } else { "" }
-    text += "  {team.people[booking.person].name}: {booking.span.long_text()}{note}\n"
+    text += "  {team.people[booking.person].name}: {booking.span.long_text()}{booking.kind.note}\n"
   }
 
   for day in dates {
@@ -90,10 +116,11 @@ fn chart(team: Team, month: time.YearMonth, bookings: [Booking]) -> Text {
 }
 
 fn symbol(team: Team, person: Person, own: [Booking], day: Day) -> Str {
+  if own.any(booking => booking.span.has(day) and booking.kind is :cover) { return "+" }
   if not team.is_due_in(person, day) {
     return if team.is_closed(day) { "*" } else { "." }
   }
 
-  if own.any(booking => booking.span.has(day) and not booking.is_offer) { return "#" }
+  if own.any(booking => booking.span.has(day) and booking.kind is :leave) { return "#" }
   if own.any(booking => booking.span.has(day)) { "?" } else { "" }
 }

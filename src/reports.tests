@@ -1,4 +1,4 @@
-import ./fixtures { ana, bo, cy, waiting }
+import ./fixtures { ana, ana_covers, bo, bo_covers, cy, cy_covers, waiting }
 
 fn decided() -> Queue {
   var requests = waiting([cy(30, 33), ana(12, 16), bo(15, 19), cy(5, 5), bo(26, 26)])
@@ -58,4 +58,50 @@ test "the calendar has a chart for each month with leave in it" {
 test "both files say so when there's nothing in them" {
   expect replies(waiting([ana(5, 9)])) == "Nothing has been decided yet.\n"
   expect calendar(waiting([ana(5, 9)])).contains("No leave is booked.")
+}
+
+// Bo's is on a usual workday, so it has lapsed.
+fn with_cover() -> Queue {
+  waiting([ana(33, 33)], [cy_covers(18), bo_covers(12), ana_covers(31), cy_covers(11)])
+}
+
+test "a note to each person who covers follows the replies" {
+  var requests = with_cover()
+  expect replies(requests).starts_with("To: Ana\nSubject: Your cover\n")
+  requests.decide(0, :approve)
+  text = replies(requests)
+  expect text.lines().filter(line => line.starts_with("To: ")) == ["To: Ana", "To: Ana", "To: Cy"]
+  expect text.ends_with("""
+    To: Cy
+    Subject: Your cover
+
+    Hi Cy,
+
+    Thank you for agreeing to cover on:
+      Sun 11 Jul 2027
+      Sun 18 Jul 2027
+    That's 2 days earned, and added to your allowance.
+
+    """)
+}
+
+test "the calendar shows cover, even for a person or a month with no leave" {
+  var requests = with_cover()
+  if each(false, true) { requests.decide(0, :approve) }
+  expect calendar(requests).starts_with("""
+    Leave calendar
+
+    # on leave   ? offered, and not yet accepted   . day off   * closed   + cover
+
+    July 2027
+         1  2  3  4  5  6  7  8  9 10 11 12 13 14 15 16 17 18 19 20 21 22 23 24 25 26 27 28 29 30 31
+        Th Fr Sa Su Mo Tu We Th Fr Sa Su Mo Tu We Th Fr Sa Su Mo Tu We Th Fr Sa Su Mo Tu We Th Fr Sa
+    Ana        .  .                 .  .        *        .  .                 .  .                 +
+    Cy            .                    +        *           +                    .
+
+      Cy: Sun 11 Jul 2027 (cover)
+      Cy: Sun 18 Jul 2027 (cover)
+      Ana: Sat 31 Jul 2027 (cover)
+      Wed 14 Jul: Fair day (closed)
+    """)
 }

@@ -90,6 +90,11 @@ pub fn Team.cover_days(self, person: Size) -> List<Day> {
     .sorted()
 }
 
+// All of it, by date and then in the order of the people.
+pub fn Team.sorted_cover(self) -> List<Cover> {
+  @cover.sorted_by(cover => (cover.day, cover.person))
+}
+
 pub spec fn Team.days_earned(self, person: Int) -> Int {
   @cover.count(cover => cover.person == person and @is_live(cover))
 }

@@ -1,5 +1,5 @@
 // The words for what the rules find, and the replies to the people who asked.
-import ./days { Span }
+import ./days { Day, Span }
 import ./leave { Assessment, Gap, Leave }
 import ./team { Holiday, Role, Team }
 
@@ -81,6 +81,12 @@ pub fn offer_accepted(part: Span) -> Text {
 
 pub fn offer_dropped(part: Span) -> Text {
   "I'm no longer holding {part.long_text()} for you.\nThis request uses none of your allowance."
+}
+
+pub fn cover_note(dates: [Day]) -> Text {
+  var text = "Thank you for agreeing to cover on:"
+  for day in dates { text += "\n  {days.long_text(day)}" }
+  "{text}\nThat's {day_count(dates.size)} earned, and added to your allowance."
 }
 
 fn charge(team: Team, booked: [Leave], granted: Leave) -> Text {
