@@ -10,13 +10,14 @@ type Who = Int where 0 <= it <= 5
 type When = Int where 0 <= it <= 13
 type Weekday = Int where 0 <= it <= 6
 type Allowance = Int where 0 <= it <= 12
+type MaxDays = Int where 0 <= it <= 7
 type Few = Int where 0 <= it <= 2
 
 // A run of weekdays, which may wrap around.
 pub data Week { first: Weekday, length_less_one: Weekday }
 pub data Period { one_end: When, other_end: When }
 
-pub data Worker { can: [Bool; 3], works: Week, allowance: Allowance }
+pub data Worker { can: [Bool; 3], works: Week, allowance: Allowance, max_days: MaxDays? }
 pub data Demand { count: Few, on: Week, during: Period? }
 
 // Someone has agreed to come in on a day.
@@ -200,6 +201,31 @@ pub fn Desk.blocked_by(self, granted: Away) -> List<Int> {
   )
 }
 
+// The request's short days, if it's waiting or booked.
+pub fn Desk.short_days(self, at: Int) -> List<Int> {
+  if @states[at] is :declined { [] } else { @shop.short_days(@away(), @held(at) else @asked[at]) }
+}
+
+// Tries each person on one of the request's short days.
+pub fn Desk.helpers(self, at: Int, day: Int) -> List<Int> {
+  away = @away() + [@held(at) else @asked[at]]
+  waiting =
+    numbers(@asked.size).filter(other => @states[other] is :waiting).map(other => @asked[other])
+  week = fortnight().filter(other => other / 7 == day / 7)
+  numbers(6)
+    .filter(who => {
+      worker = @shop.workers[who]
+      tried = Shop { ..@shop, extras: @shop.extras + [Extra { day: When(day), who: Who(who) }] }
+      not worker.works.has(day)
+        and not @shop.has_agreed(who, day)
+        and not is_off(away + waiting, who, day)
+        and tried.missing(away, day) < @shop.missing(away, day)
+        and week.count(other => worker.works.has(other) or tried.has_agreed(who, other))
+          <= (worker.max_days else 6)
+    })
+    .sorted_by(who => (@shop.earned(who), who))
+}
+
 // What becomes of a request, which is nothing if the choice isn't allowed.
 pub fn Desk.after(self, at: Int, choice: Choice) -> State {
   match (@states[at], choice) {
@@ -222,10 +248,11 @@ fn Week.text(self) -> Text {
 }
 
 pub fn Shop.people_csv(self) -> Text {
-  var text = "name,skills,works,allowance\n"
+  var text = "name,skills,works,allowance,max_days\n"
   for who, worker in @workers {
     skills = numbers(3).filter(role => worker.can[role]).map(role => "{role_names[role]}").join(";")
-    text += "{names[who]},{skills},{worker.works.text()},{worker.allowance}\n"
+    limit = worker.max_days.map(count => "{count}") else ""
+    text += "{names[who]},{skills},{worker.works.text()},{worker.allowance},{limit}\n"
   }
 
   text
@@ -274,6 +301,7 @@ fn draw_worker(edit rng: random.Rng) -> Worker {
     can: [rng.below(3) > 0, rng.below(3) > 0, rng.below(3) > 0],
     works: draw_week(edit rng),
     allowance: Allowance(2 + rng.below(11)),
+    max_days: if rng.below(3) == 0 { none } else { MaxDays(7 - rng.below(3) / 2) },
   }
 }
 

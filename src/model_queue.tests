@@ -1,5 +1,6 @@
 // Compares the program with the model, from its CSV files to its answers.
 import random
+import ./cover
 import ./fixtures
 import ./leave { Leave }
 import ./model { Away, Choice, Desk, Shop, Wish }
@@ -42,6 +43,16 @@ fn expect_agreement(shop: Shop, wishes: [Wish], steps: [(u8, Choice)]) {
         expect gap.scarce.map(role => Int(role)) == shop.scarce(away + [wish], day)
       }
 
+      if desk.states[at] is not :declined {
+        listed = cover.choices(requests, found.gaps)
+        for day in desk.short_days(at) {
+          expect listed
+              .filter(one => model_day(one.gap.day) == day)
+              .filter_map(one => one.person.map(who => Int(who)))
+            == desk.helpers(at, day)
+        }
+      }
+
       if desk.states[at] is :waiting {
         expect requests.blocked_by(requests.entries[at].request.leave).map(other => Int(other))
           == desk.blocked_by(wish)
@@ -69,7 +80,7 @@ test "and in one where requests compete" (seed: u32, steps: [(u8, Choice); 6]) {
 
 // Otherwise the comparisons could pass without ever meeting an offer or a blocked request.
 test "the competing shops often have each kind of request" {
-  var safe = 0, blocking = 0, with_offer = 0
+  var safe = 0, blocking = 0, with_offer = 0, with_cover = 0
   for seed in 0..50 {
     var rng = random.new(seed)
     shop = model.draw_shop(edit rng)
@@ -77,7 +88,9 @@ test "the competing shops often have each kind of request" {
     safe += desk.asked.count(wish => shop.is_safe([], wish))
     blocking += desk.asked.count(wish => not desk.blocked_by(wish).is_empty())
     with_offer += desk.asked.count(wish => shop.offer([], wish) is not none)
+    with_cover += model.numbers(desk.asked.size)
+      .count(at => desk.short_days(at).any(day => not desk.helpers(at, day).is_empty()))
   }
 
-  expect safe >= 50 and blocking >= 50 and with_offer >= 50
+  expect safe >= 50 and blocking >= 50 and with_offer >= 50 and with_cover >= 50
 }

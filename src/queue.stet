@@ -1,6 +1,6 @@
 // The requests, and what the supervisor has decided about each.
 import unicode
-import ./days { Day, Span }
+import ./days { Day, Span, weekday }
 import ./leave { Assessment, Leave }
 import ./offer
 import ./team { Cover, Team }
@@ -105,6 +105,11 @@ pub fn Entry.booking(self) -> Leave? {
     :approved => @request.leave
     :offered(span) | :accepted(span) => Leave { person: @request.leave.person, span }
   }
+}
+
+// The leave that still matters: what's asked for while it's waiting, and then what's booked.
+pub fn Entry.asked_or_booked(self) -> Leave? {
+  if @status is :waiting { @request.leave } else { @booking() }
 }
 
 // Whether its leave is booked on this person's day of cover, even as a day off in the middle.
@@ -272,6 +277,57 @@ pub fn Queue.decide(edit self, at: Size, action: Action) fails Refusal {
       leave.less_leave_does_no_harm(@team, booked, @booked())
     }
   }
+}
+
+// It's the person's day off, nothing of theirs spans it, and their week has room for it.
+pub spec fn Queue.is_free_for(self, cover: Cover) -> Bool {
+  person = @team.people.get(cover.person) else return false
+  not person.pattern[weekday(cover.day)]
+    and not @team.cover.has(cover)
+    and @team.week_length(cover.person, days.monday(cover.day)) + 1 <= person.max_days
+    and every entry in @entries {
+      if entry.request.leave.person == cover.person {
+        (if entry.status is :waiting { not entry.request.leave.span.has(cover.day) })
+          and not entry.is_booked_on(cover)
+      }
+    }
+}
+
+pub fn Queue.can_book(self, cover: Cover) -> Bool {
+  require cover.person < @team.people.size
+  claim result == @is_free_for(cover)
+
+  person = @team.people[cover.person]
+  not person.pattern[weekday(cover.day)]
+    and not @team.cover.has(cover)
+    and @team.days_in_week(cover.person, cover.day) < person.max_days
+    and not @entries.any(
+      entry => entry.request.leave.person == cover.person
+        and entry.asked_or_booked() is some(own)
+        and own.span.has(cover.day)
+    )
+}
+
+pub fn Queue.book_cover(edit self, cover: Cover) {
+  require cover.person < @team.people.size and @can_book(cover)
+  claim @entries == old @entries
+  claim identical(@team, Team { ..old @team, cover: (old @team).cover + [cover] })
+
+  // The harm: nobody's week grows past their limit, and no request stops being safe.
+  claim every at, person in @team.people {
+    every day: Day {
+      @team.week_length(at, days.monday(day))
+        <= max(person.max_days, (old @team).week_length(at, days.monday(day)))
+    }
+  }
+
+  claim every entry in @entries {
+    if entry.asked_or_booked() is some(own) and leave.is_safe(old @team, @booked(), own) {
+      leave.is_safe(@team, @booked(), own)
+    }
+  }
+
+  @team.cover.push(cover)
 }
 
 // The reply that tells someone of a change to their entry.

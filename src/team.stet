@@ -103,6 +103,30 @@ pub spec fn Team.full_allowance(self, person: Int) -> Int {
   (@people.get(person)?.allowance else 0) + @days_earned(person)
 }
 
+// Someone's usual workdays and days of cover in the week that starts on `monday`. Leave and
+// holidays don't lower it.
+pub spec fn Team.week_length(self, person: Size, monday: Int) -> Int {
+  pattern = @people.get(person)?.pattern else return 0
+  range_list(0, 7).count(
+    at => pattern[at] or any cover in @cover { cover.person == person and cover.day == monday + at }
+  )
+}
+
+pub fn Team.days_in_week(self, person: Size, day: Day) -> Int {
+  require person < @people.size
+  claim result == @week_length(person, days.monday(day))
+
+  monday = days.monday(day)
+  var total = 0
+  for at, works in @people[person].pattern {
+    if works or @cover.any(cover => cover.person == person and cover.day == monday + at) {
+      total += 1
+    }
+  }
+
+  total
+}
+
 pub fn Need.applies_on(self, day: Day) -> Bool {
   @weekdays[weekday(day)] and if @period is some(period) { period.has(day) } else { true }
 }

@@ -1,0 +1,73 @@
+import ./fixtures { ana, ana_covers, bo, cy, july, waiting }
+import ./leave { Leave }
+import ./team { Holiday }
+
+// A queue for the bakery that also needs a baker on Saturdays, and someone at the till on Sundays.
+fn at_weekends(asked: [Leave], cover: [Cover] = []) -> Queue {
+  var shop = fixtures.covered(cover)
+  shop.needs[0].weekdays[5] = true
+  shop.needs[1].weekdays[6] = true
+  Queue(shop, waiting(asked).entries)
+}
+
+// Who could cover for the first request.
+fn listed(requests: Queue) -> List<Text> {
+  choices(requests, requests.assess_all()[0].gaps).map(choice => {
+    name = choice.person.map(at => requests.team.people[at].name) else "nobody"
+    "{choice.gap.day - july(1) + 1} {name}"
+  })
+}
+
+test "someone is listed for their day off, if they'd help by freeing a colleague" {
+  // Ana can't work the till, but with her at the ovens Bo can.
+  expect listed(at_weekends([cy(9, 10), ana(9, 9)])) == ["10 Ana"]
+
+  var requests = at_weekends([cy(9, 10), ana(9, 9)])
+  requests.decide(1, :approve)
+  expect listed(requests) == ["9 nobody", "10 Ana"]
+}
+
+test "nobody is listed who is covering already, or whose skills aren't what's missing" {
+  var requests = at_weekends([cy(10, 10), bo(10, 10)])
+  requests.decide(1, :overrule)
+  requests.book_cover(ana_covers(10))
+  expect listed(requests) == ["10 nobody"]
+
+  var shop = copy requests.team
+  (shop.cover, shop.needs[0].count) = ([], 0)
+  expect listed(Queue(shop, requests.entries)) == ["10 nobody"]
+}
+
+test "a waiting request or booked leave rules its person out, even on a day off in the middle" {
+  var requests = at_weekends([cy(10, 10), ana(9, 12)])
+  expect listed(requests) == ["10 nobody"]
+  requests.decide(1, :approve)
+  expect listed(requests) == ["10 nobody"]
+  requests.decide(1, :reopen)
+  requests.decide(1, :decline)
+  expect listed(requests) == ["10 Ana"]
+}
+
+test "the days that were left out of an offer are free" {
+  var requests = at_weekends([cy(10, 10), ana(8, 12), bo(12, 12)])
+  requests.decide(2, :approve)
+  requests.decide(1, :offer_part)
+  expect listed(requests) == ["10 Ana"]
+}
+
+test "max_days counts from Monday to Sunday, and neither leave nor a holiday lowers the count" {
+  var requests =
+    at_weekends([cy(17, 17), ana(12, 13)], [ana_covers(11), ana_covers(12), ana_covers(25)])
+  expect listed(requests) == ["17 Ana"]
+
+  requests = at_weekends([cy(17, 17), ana(12, 13)], [ana_covers(18)])
+  requests.decide(1, :approve)
+  var shop = copy requests.team
+  if each(false, true) {
+    shop.holidays[july(18)] = Holiday { name: "Fete", is_open: false }
+  }
+
+  expect listed(Queue(shop, requests.entries)) == ["17 nobody"]
+  shop.people[0].max_days = 7
+  expect listed(Queue(shop, requests.entries)) == ["17 Ana"]
+}
