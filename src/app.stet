@@ -1,9 +1,11 @@
 // The state of the interface, and what the supervisor can do to it.
+import ./cover { Choice }
 import ./days { Day, Span }
 import ./folder { Folder }
 import ./leave { Assessment, Leave }
 import ./offer
 import ./queue { Action, Queue, Refusal, RequestKey }
+import ./team { Cover }
 
 // The selected request, and what its choices would lead to.
 pub data Review {
@@ -57,7 +59,11 @@ fn Review.new(requests: Queue, assessments: [Assessment], at: Size) -> Review {
 }
 
 // `gone` names the request that was selected, if a reload has taken it out of the queue.
-pub type Dialog = details | confirm(Action) | gone(name: Text, span: Span)
+pub type Dialog =
+  | details
+  | confirm(Action)
+  | gone(name: Text, span: Span)
+  | find_cover(Frozen<List<Choice>>)
 
 // What came of the last action.
 pub data Notice { text: Text, is_problem: Bool = false }
@@ -70,6 +76,7 @@ pub type App {
   pub readonly review: Review?,  // none if the queue is empty
   pub readonly notice: Notice? = none,
   pub dialog: Dialog? = none,
+  pub chosen: Size = 0,  // the row that's chosen in a dialog about cover
   pub window_start: Int = days.monday(days.latest),  // the Monday at the left of the calendar
 }
   // What the screen is drawn from is never wrong, or left over from before a decision.
@@ -200,11 +207,59 @@ pub fn App.decide(edit self, action: Action) {
 
   @folder.save(next, :decisions) catch e { return @warn("Couldn't save: {e.message}") }
 
+  @show_saved(next)
+  @notice = Notice { text: confirmation(@queue.entries[at].status) }
+}
+
+// Lists who could cover the selected request's short days, starting at the first person.
+pub fn App.find_cover(edit self) {
+  at = (@review else return).at
+  if @queue.entries[at].asked_or_booked() is none {
+    return @warn("It isn't waiting or booked, so there's nothing to cover.")
+  }
+
+  gaps = @assessments[at].gaps
+  if gaps.is_empty() {
+    @notice = Notice { text: "It has no short days, so there's no need for cover." }
+    return
+  }
+
+  choices = cover.choices(@queue, gaps)
+  @chosen = choices.find_where(choice => choice.person is not none) else 0
+  @dialog = :find_cover(Frozen.of(choices))
+  @notice = none
+}
+
+pub fn App.book_cover(edit self, booked: Cover) {
+  // The screen never shows cover that wasn't saved, and shows all that was.
+  claim identical(@queue.value, (old @queue).value)
+    or any Folder.save(_, saved, record) returned _ {
+      identical(saved, @queue.value) and record is :cover
+    }
+
+  claim every Folder.save(_, saved, _) returned _ { identical(saved, @queue.value) }
+  claim Queue.book_cover(_, booked) called and Folder.save called
+
+  // It decides no request.
+  claim @queue.entries == (old @queue).entries
+
+  var next: Queue = copy @queue
+  next.book_cover(booked)
+  @folder.save(next, :cover) catch e { return @warn("Couldn't save: {e.message}") }
+  @show_saved(next)
+  name = @queue.team.people[booked.person].name
+  @notice = Notice { text: "{name} is booked to cover on {days.text(booked.day)}." }
+}
+
+// Assesses everything again, and keeps the selection.
+fn App.show_saved(edit self, take next: Queue) {
+  proved require next.entries.size == @queue.entries.size
+  claim identical(@queue.value, old next)
+
   assessments = next.assess_all()
-  @review = Review(next, assessments, at)
+  if @review is some(review) { @review = Review(next, assessments, review.at) }
   @assessments = Frozen.of(assessments)
   @queue = Frozen.of(next)
-  @notice = Notice { text: confirmation(@queue.entries[at].status) }
 }
 
 fn App.refuse(edit self, refusal: Refusal) {

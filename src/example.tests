@@ -9,6 +9,7 @@ import ./view
 with Fs, Disk, FileInfo, FileControl = FakeDisk.new()
 
 const example: [(Str, [u8])] = embed "../example/"
+const up = "\x1b[A"
 const down = "\x1b[B"
 const escape = "\x1b"
 
@@ -184,4 +185,162 @@ test "an offer that's both over and short has one !, and is accepted without ask
     "! 20 Jul: 2 short of Baker or Driver",
   ]
   expect selected_row(program.press("a")).contains("accepted! ") and program.app.dialog is none
+}
+
+// The rows of a dialog's list, with single spaces and no pointer.
+fn rows_of(screen: Str, title: Str) -> List<Text> {
+  inside = boxed(screen.lines(), title)
+  inside[..inside.size - 2].map(line => line.trim_prefix(">").words().list().join(" "))
+}
+
+// Each choice, as in "12 Jul Ben".
+fn choices(screen: Str) -> List<Text> {
+  rows_of(screen, "Who could cover?")[1..].map(row => row.words().list()[1..4].join(" "))
+}
+
+// Books this choice for the selected request, and returns the screen.
+fn Program.book(edit self, choice: Str) -> Text {
+  people = choices(@press("c")).filter(one => not one.ends_with("nobody"))
+  @press("{down.repeat(people.find(choice) else panic("{choice} is listed"))}y")
+}
+
+const for_dev: List<Text> = ["12 Jul Ben", "13 Jul Femi", "14 Jul Femi", "15 Jul Grace"]
+
+// Approves Amara, books cover for Dev and approves him.
+fn with_dev_covered() -> Program {
+  copy_example()
+  var program = start()
+  _ = program.press("an")
+  for choice in for_dev { _ = program.book(choice) }
+  _ = program.press("a")
+  program
+}
+
+// Selects the first request whose row has this text, and returns the screen.
+fn Program.go_to(edit self, text: Str) -> Text {
+  var screen = @press(up.repeat(9))
+  for _ in 0..9 {
+    if not selected_row(screen).contains(text) { screen = @press(down) }
+  }
+
+  expect selected_row(screen).contains(text)
+  screen
+}
+
+fn Program.expect_left(edit self, name: Str, count: Int) {
+  expect @go_to(name).contains("({count} days left)")
+}
+
+fn addressees() -> List<Text> {
+  io.read_text("bakery/replies.txt")
+    .lines()
+    .filter_map(line => line.strip_prefix("To: ").map(name => "{name}"))
+}
+
+fn days_marked() -> Int {
+  io.read_text("bakery/calendar.txt").replace("+ cover", "").count("+")
+}
+
+fn Program.expect_dev_covered(edit self) {
+  screen = @go_to("Dev")
+  expect screen.contains("5–16 Jul      approved ") and screen.contains("12–24 Jul     approved ")
+  expect screen.contains("← Mon 12 Jul →") and screen.contains("Baker: Ben (cover), Grace")
+  for (name, left) in [("Ben", 13), ("Femi", 8), ("Grace", 16)] { @expect_left(name, left) }
+
+  replies = io.read_text("bakery/replies.txt")
+  expect addressees() == ["Amara", "Dev", "Ben", "Femi", "Grace"] and days_marked() == 4
+  expect replies.contains("That uses 11 days of your allowance, and leaves 5 days.")
+  expect replies.contains("on:\n  Tue 13 Jul 2027\n  Wed 14 Jul 2027\nThat's 2 days earned")
+}
+
+test "c lists who could cover each of Dev's short days, and booking them makes his leave safe" {
+  copy_example()
+  var program = start()
+  expect program.press("").contains("Hugo   8–17 Jul")  // The longer help doesn't crowd him out.
+  expect program.press("c").contains("It has no short days") and program.app.dialog is none
+  expect rows_of(program.press("anc"), "Who could cover?") == [
+    "Dev, Mon 12 Jul to Sat 24 Jul 2027",
+    "Mon 12 Jul Ben 1 short of Baker",
+    "Tue 13 Jul Femi 1 short of Baker or Driver",
+    "Wed 14 Jul Femi 1 short of Baker or Driver",
+    "Thu 15 Jul Grace 1 short of Baker",
+  ]
+  _ = program.press(escape)
+  expect program.app.dialog is none and not io.exists("bakery/cover.csv")
+
+  for choice in for_dev { _ = program.book(choice) }
+  screen = program.press("")
+  expect selected_row(screen).contains("Dev    12–24 Jul     safe")
+    and screen.contains("7 of 8 waiting")
+  expect screen.contains("Approving it would block 1: Ben (15–27 Jul).")
+
+  _ = program.press("a")
+  program.expect_dev_covered()
+  program = start()
+  program.expect_dev_covered()
+}
+
+fn set_max_days(ben: Int, femi: Int) {
+  lines = example.first_where(((name, _)) => name == "people.csv")?.1.utf8_lossy() else ""
+  cells = ["max_days", "", "{ben}", "", "", "", "{femi}", "", ""]
+  var text = ""
+  for at, line in lines.lines() { text += "{line},{cells[at]}\n" }
+  io.save("bakery/people.csv", text)
+}
+
+test "nobody is listed for a day that would take them over their max_days" {
+  copy_example()
+  set_max_days(ben: 0, femi: 5)
+  var program = start()
+  expect choices(program.press("anc")) == ["12 Jul nobody"] + for_dev[1..]
+  expect choices(program.press("yc")) == ["12 Jul nobody", "14 Jul nobody", "15 Jul Grace"]
+
+  // There's nothing to book on a day that has nobody.
+  expect program.press("{up}y").contains("> Wed 14 Jul  nobody")
+  expect program.app.queue.team.cover.size == 1
+
+  // Lowering it cancels nothing.
+  set_max_days(ben: 0, femi: 0)
+  expect start().app.queue.team.cover.size == 1
+  set_max_days(ben: 0, femi: 8)
+  expect refusal_to_start() == "people.csv: line 7: max_days has to be from 0 to 7, or blank"
+}
+
+test "the arrows pass over a day that has nobody" {
+  copy_example()
+  add_row("requests.csv", "Femi,2027-07-13,2027-07-14,2027-06-01")
+  var program = start()
+  expect program.press("anc{down}").contains("> Thu 15 Jul  Grace")
+  expect program.press(up).contains("> Mon 12 Jul  Ben")
+}
+
+test "whoever has earned the fewest days comes first, and ties follow people.csv" {
+  copy_example()
+  var program = start()
+  expect choices(program.press("annc"))
+    == ["5 Jul Ben", "5 Jul Hugo", "6 Jul Femi", "6 Jul Hugo", "7 Jul Femi", "7 Jul Hugo"]
+  expect choices(program.press("{down}{down}yc"))
+    == ["5 Jul Ben", "5 Jul Hugo", "7 Jul Hugo", "7 Jul Femi"]
+  expect program.press("{down}y").contains("You can offer Mon 5 Jul to Tue 6 Jul 2027.")
+  expect choices(program.press("c")) == ["7 Jul Femi", "7 Jul Hugo"]
+}
+
+test "cover mends booked leave, but someone who has asked for the day isn't listed" {
+  copy_example()
+  add_row("requests.csv", "Ben,2027-07-12,2027-07-12,2027-06-01")
+  var program = start()
+  expect program.press("anay").count("approved!") == 2
+  for (keys, first) in [("", "12 Jul nobody"), ("a", "12 Jul nobody"), ("ud", "12 Jul Ben")] {
+    _ = program.go_to("Ben    12 Jul")
+    _ = program.press(keys)
+    _ = program.go_to("Dev")
+    expect choices(program.press("c"))[0] == first
+    _ = program.press(escape)
+  }
+
+  for choice in for_dev { _ = program.book(choice) }
+  screen = program.go_to("Amara")
+  expect screen.contains("5–16 Jul      approved ") and screen.contains("12–24 Jul     approved ")
+  _ = program.go_to("Ben    12 Jul")
+  expect program.press("c").contains("It isn't waiting or booked")
 }

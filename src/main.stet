@@ -8,6 +8,7 @@ import system
 import terminal
 import extra/term_ui as ui
 import ./app { App }
+import ./cover_view
 import ./folder
 import ./queue
 import ./view
@@ -15,6 +16,8 @@ import ./view
 // The claims on these functions would say little if there were a way around them.
 claim never uses App.decide except [view.review_keys, view.confirm_dialog]
 claim never uses queue.Queue.decide except [App.decide]
+claim never uses App.book_cover except [cover_view.finder]
+claim never uses queue.Queue.book_cover except [App.book_cover]
 claim never uses files except [folder.read_queue, folder.Folder.write]
 
 // Shows the leave requests in FOLDER, for you to decide.

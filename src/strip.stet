@@ -8,7 +8,7 @@ import ./leave { Assessment }
 import ./queue { Entry }
 
 const dim = Style { dim: true }
-const widest_name = 14
+pub const widest_name = 14
 
 // The columns beside the name: the pointer, two dates, the status, and the spaces between them.
 const other_columns = 35

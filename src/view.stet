@@ -2,6 +2,7 @@
 import extra/term_ui as ui
 import extra/tui { Style }
 import ./app { App, Review }
+import ./cover_view
 import ./days { Span }
 import ./details { Line }
 import ./queue { Action, Status }
@@ -16,6 +17,9 @@ pub const theme = ui.Theme {
 
 const scroll_bar_width = 1
 
+// On a screen this wide, the longest help fits in two rows.
+const help_width = 60
+
 // This runs several times for each key, so the state may change only inside a handler.
 pub fn show(edit app: App) {
   waiting = app.queue.entries.count(entry => entry.status is :waiting)
@@ -28,6 +32,9 @@ pub fn show(edit app: App) {
     cut_off = summary(app, review)
     review_keys(edit app, review, cut_off)
     if app.dialog is some(:confirm(action)) { confirm_dialog(edit app, review, action) }
+    if copy app.dialog is some(:find_cover(choices)) {
+      cover_view.finder(edit app, review, choices.value)
+    }
   } else {
     ui.text("There are no requests in requests.csv.")
     ui.spacer()
@@ -50,13 +57,22 @@ pub fn show(edit app: App) {
   if has_ignored_skills { skills.show_warning(app.queue.team.ignored_skills) }
   if app.notice is some(notice) {
     ui.text(notice.text, style: Style { color: if notice.is_problem { :red } else { :green } })
-  } else if not has_ignored_skills {
-    ui.label("")
   }
 
   if ui.is_pressed(:char('r'), help: "reload") { app.reload() }
   if ui.is_pressed(:char('q'), help: "quit") { ui.quit() }
-  ui.key_help()
+  if app.notice is none and not has_ignored_skills { padded_help() } else { ui.key_help() }
+}
+
+// The help has the notice's row too while that's free, so its second row isn't one of the
+// calendar's.
+fn padded_help() {
+  ui.with_size(height: :fit, (columns, _) => {
+    ui.column(height: if columns < help_width { :fit } else { :fixed(2) }, () => {
+      ui.spacer()
+      ui.key_help()
+    })
+  })
 }
 
 // Returns the rows of the verdict that there was no room to show whole.
@@ -110,6 +126,7 @@ fn review_keys(edit app: App, review: Review, cut_off: [Line]) {
 
   if ui.is_pressed(:char('u'), help: undo) { app.decide(:reopen) }
   if ui.is_pressed(:char('n'), help: "next") { app.select_next_waiting() }
+  if ui.is_pressed(:char('c'), help: "cover") { app.find_cover() }
   if ui.is_pressed(:left) { app.move_day(-1) }
   if ui.is_pressed(:right) { app.move_day(1) }
 }
