@@ -244,6 +244,8 @@ pub fn App.book_cover(edit self, booked: Cover) {
   claim @queue.entries == (old @queue).entries
 
   var next: Queue = copy @queue
+
+  // allow(slow-guard): that's once for each key, and far quicker than assessing the queue.
   next.book_cover(booked)
   @folder.save(next, :cover) catch e { return @warn("Couldn't save: {e.message}") }
   @show_saved(next)

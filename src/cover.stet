@@ -1,7 +1,8 @@
-// Finds who could cover a short day.
+// Finds who could cover a short day, and what cancelling cover would do.
+import ./days
 import ./leave { Gap }
-import ./queue { Queue }
-import ./team { Cover, Person }
+import ./queue { Entry, Queue }
+import ./team { Cover, Person, Team }
 
 // Someone who could cover a short day, or none if nobody could.
 pub data Choice { gap: Gap, person: Size? }
@@ -38,3 +39,89 @@ fn helpers(requests: Queue, gap: Gap) -> List<Size> {
 
 // Moving the others around can put the gap in any of the scarce roles, and in no other.
 fn would_help(person: Person, gap: Gap) -> Bool { person.skills.any(role => gap.scarce.has(role)) }
+
+// Whether its day can be staffed without it, counting only the leave that's booked.
+pub fn is_spare(requests: Queue, cover: Cover) -> Bool {
+  claim result == leave.can_be_staffed(requests.team.without(cover), requests.booked(), cover.day)
+
+  leave.staffing_on(requests.team.without(cover), requests.booked(), cover.day).missing == 0
+}
+
+// Booked leave would be short on the day, over the coverer's allowance or both, and a waiting
+// request would stop being safe.
+pub type Harm = short | over | short_and_over | not_safe
+
+// `at` is a position in `Queue.entries`.
+pub data Hurt { at: Size, harm: Harm }
+
+// `after` is the team without that cover.
+pub spec fn is_hurt(requests: Queue, cover: Cover, after: Team, entry: Entry) -> Bool {
+  booked = requests.booked()
+  if entry.booking() is some(granted) {
+    leave.falls_short(after, booked, granted, cover.day)
+      or (granted.person == cover.person
+        and leave.days_used(after, booked, cover.person) > after.full_allowance(cover.person))
+  } else {
+    entry.status is :waiting
+      and leave.is_safe(requests.team, booked, entry.request.leave)
+      and not leave.is_safe(after, booked, entry.request.leave)
+  }
+}
+
+// Something goes wrong for the request, on any day and whoever's it is, that was right before.
+pub spec fn is_worse_off(requests: Queue, after: Team, entry: Entry) -> Bool {
+  own = entry.asked_or_booked() else return false
+  (before, booked) = (requests.team, requests.booked())
+  if entry.status is :waiting {
+    leave.is_safe(before, booked, own) and not leave.is_safe(after, booked, own)
+  } else {
+    (any day: days.Day {
+      leave.falls_short(after, booked, own, day) and not leave.falls_short(before, booked, own, day)
+    })
+      or (leave.days_used(after, booked, own.person) > after.full_allowance(own.person)
+        and leave.days_used(before, booked, own.person) <= before.full_allowance(own.person))
+  }
+}
+
+// The requests to name before this cover is cancelled, oldest first.
+pub fn hurt_by_cancelling(requests: Queue, cover: Cover) -> List<Hurt> {
+  claim every at, entry in requests.entries {
+    result.any(hurt => hurt.at == at)
+      == is_hurt(requests, cover, requests.team.without(cover), entry)
+  }
+
+  claim every at, entry in requests.entries {
+    if is_worse_off(requests, requests.team.without(cover), entry) {
+      result.any(hurt => hurt.at == at)
+    }
+  }
+
+  after = requests.team.without(cover)
+  booked = requests.booked()
+  var found = List<Hurt>()
+  for at, entry in requests.entries {
+    own = entry.asked_or_booked() else continue
+
+    // Most requests have nothing to do with it, and need no matching.
+    if own.person != cover.person and not own.span.has(cover.day) { continue }
+    assessment = leave.assess(after, booked, own)
+    harm = if entry.status is :waiting {
+      is_spoiled = not assessment.is_safe() and leave.assess(requests.team, booked, own).is_safe()
+      if is_spoiled { some(Harm.not_safe) } else { none }
+    } else {
+      is_short = assessment.gaps.any(gap => gap.day == cover.day)
+      harm_to_booked(is_short, is_over: own.person == cover.person and assessment.days_over() > 0)
+    }
+
+    if harm is some(done) { found.push(Hurt { at, harm: done }) }
+  }
+
+  found
+}
+
+table harm_to_booked(is_short: Bool, is_over: Bool) -> Harm? {
+  true  | true  => :short_and_over
+  true  | false => :short
+  false | true  => :over
+  false | false => none
+}

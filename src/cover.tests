@@ -1,4 +1,4 @@
-import ./fixtures { ana, ana_covers, bo, cy, july, waiting }
+import ./fixtures { ana, ana_covers, bo, cy, cy_covers, july, waiting }
 import ./leave { Leave }
 import ./team { Holiday }
 
@@ -70,4 +70,34 @@ test "max_days counts from Monday to Sunday, and neither leave nor a holiday low
   expect listed(Queue(shop, requests.entries)) == ["17 nobody"]
   shop.people[0].max_days = 7
   expect listed(Queue(shop, requests.entries)) == ["17 Ana"]
+}
+
+test "cover is spare if only waiting requests need it" {
+  var requests = at_weekends([cy(10, 10)], [ana_covers(10)])
+  expect is_spare(requests, ana_covers(10))
+  requests.decide(0, :approve)
+  expect not is_spare(requests, ana_covers(10))
+}
+
+fn hurt(requests: Queue, cover: Cover) -> List<(Size, Harm)> {
+  hurt_by_cancelling(requests, cover).map(one => (one.at, one.harm))
+}
+
+test "cancelling hurts booked leave that needs the day, but not a request that's unsafe already" {
+  var requests = at_weekends([cy(10, 10), bo(10, 10), bo(9, 10)], [ana_covers(10)])
+  expect hurt(requests, ana_covers(10)) == [(0, :not_safe), (1, :not_safe), (2, :not_safe)]
+  requests.decide(0, :approve)
+  requests.decide(2, :decline)
+  expect hurt(requests, ana_covers(10)) == [(0, :short)]
+
+  requests.cancel_cover(ana_covers(10))
+  expect requests.team.cover == [] and requests.booked() == [cy(10, 10)]
+}
+
+test "it hurts all the coverer's booked leave, or a waiting request, that needs the day earned" {
+  var requests = waiting([cy(5, 7), cy(8, 8), cy(21, 21), ana(12, 12)], [cy_covers(11)])
+  for at in [0, 2, 3] { requests.decide(at, :approve) }
+  expect hurt(requests, cy_covers(11)) == [(1, :not_safe)]
+  requests.decide(1, :approve)
+  expect hurt(requests, cy_covers(11)) == [(0, :over), (1, :over), (2, :over)]
 }

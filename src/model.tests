@@ -226,6 +226,25 @@ pub fn Desk.helpers(self, at: Int, day: Int) -> List<Int> {
     .sorted_by(who => (@shop.earned(who), who))
 }
 
+pub fn Desk.without(self, extra: Extra) -> Desk {
+  Desk { ..self, shop: Shop { ..@shop, extras: @shop.extras.filter(other => other != extra) } }
+}
+
+// The requests that are named before this cover is cancelled.
+pub fn Desk.hurt_by(self, extra: Extra) -> List<Int> {
+  after = @without(extra)
+  numbers(@asked.size).filter(at => match @states[at] {
+    :declined => false
+    :waiting => @shop.is_safe(@away(), @asked[at]) and not after.shop.is_safe(@away(), @asked[at])
+    else => after.short_days(at).has(extra.day)
+      or (@asked[at].who == extra.who and after.shop.left(@away(), extra.who) < 0)
+  })
+}
+
+pub fn Desk.is_spare(self, extra: Extra) -> Bool {
+  @without(extra).shop.missing(@away(), extra.day) == 0
+}
+
 // What becomes of a request, which is nothing if the choice isn't allowed.
 pub fn Desk.after(self, at: Int, choice: Choice) -> State {
   match (@states[at], choice) {

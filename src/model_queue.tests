@@ -30,6 +30,13 @@ fn expect_agreement(shop: Shop, wishes: [Wish], steps: [(u8, Choice)]) {
     away = desk.away()
     expect requests.booked().map(one => model_away(one)) == away
 
+    for at, extra in shop.extras {
+      one = requests.team.cover[at]
+      expect cover.is_spare(requests, one) == desk.is_spare(extra)
+      expect cover.hurt_by_cancelling(requests, one).map(hurt => Int(hurt.at))
+        == desk.hurt_by(extra)
+    }
+
     for at, found in requests.assess_all() {
       wish = desk.held(at) else desk.asked[at]
       expect found.is_safe() == shop.is_safe(away, wish)

@@ -330,6 +330,13 @@ pub fn Queue.book_cover(edit self, cover: Cover) {
   @team.cover.push(cover)
 }
 
+// Leave stays booked, whatever that does to it.
+pub fn Queue.cancel_cover(edit self, cover: Cover) {
+  claim @entries == old @entries and identical(@team, (old @team).without(cover))
+
+  @team = @team.without(cover)
+}
+
 // The reply that tells someone of a change to their entry.
 fn reply(team: Team, booked: [Leave], entry: Entry, status: Status) -> Text {
   asked = entry.request.leave

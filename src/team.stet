@@ -90,6 +90,15 @@ pub fn Team.cover_days(self, person: Size) -> List<Day> {
     .sorted()
 }
 
+pub fn Team.without(self, cancelled: Cover) -> Team {
+  claim identical(result, Team { ..self, cover: result.cover })
+  claim every cover: Cover {
+    result.cover.has(cover) == (@cover.has(cover) and cover != cancelled)
+  }
+
+  Team { ..self, cover: @cover.filter(cover => cover != cancelled) }
+}
+
 // All of it, by date and then in the order of the people.
 pub fn Team.sorted_cover(self) -> List<Cover> {
   @cover.sorted_by(cover => (cover.day, cover.person))
