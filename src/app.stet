@@ -1,5 +1,5 @@
 // The state of the interface, and what the supervisor can do to it.
-import ./cover { Choice }
+import ./cover { Choice, Hurt }
 import ./days { Day, Span }
 import ./folder { Folder }
 import ./leave { Assessment, Leave }
@@ -64,6 +64,8 @@ pub type Dialog =
   | confirm(Action)
   | gone(name: Text, span: Span)
   | find_cover(Frozen<List<Choice>>)
+  | all_cover
+  | cancel_cover(Cover, Frozen<List<Hurt>>)
 
 // What came of the last action.
 pub data Notice { text: Text, is_problem: Bool = false }
@@ -251,6 +253,45 @@ pub fn App.book_cover(edit self, booked: Cover) {
   @show_saved(next)
   name = @queue.team.people[booked.person].name
   @notice = Notice { text: "{name} is booked to cover on {days.text(booked.day)}." }
+}
+
+pub fn App.list_cover(edit self) {
+  @chosen = 0
+  @dialog = :all_cover
+  @notice = none
+}
+
+pub fn App.ask_to_cancel(edit self, chosen: Cover) {
+  @dialog = :cancel_cover(chosen, Frozen.of(cover.hurt_by_cancelling(@queue, chosen)))
+  @notice = none
+}
+
+pub fn App.cancel_cover(edit self, cancelled: Cover) {
+  // The screen drops cover exactly if that was saved.
+  claim identical(@queue.value, (old @queue).value)
+    or any Folder.save(_, saved, record) returned _ {
+      identical(saved, @queue.value) and record is :cover
+    }
+
+  claim every Folder.save(_, saved, _) returned _ { identical(saved, @queue.value) }
+  claim Queue.cancel_cover(_, cancelled) called and Folder.save called
+
+  // Leave stays booked.
+  claim @queue.entries == (old @queue).entries
+
+  // If it can't be saved, the dialogs close, so that r can reload.
+  @dialog = none
+  var next: Queue = copy @queue
+  next.cancel_cover(cancelled)
+  @folder.save(next, :cover) catch e { return @warn("Couldn't save: {e.message}") }
+  @show_saved(next)
+
+  // The list stays open, so that another u can't undo a decision by mistake.
+  @dialog = :all_cover
+  name = @queue.team.people[cancelled.person].name
+  @notice = Notice {
+    text: "{name}'s cover on {days.text(cancelled.day)} is cancelled. Let them know.",
+  }
 }
 
 // Assesses everything again, and keeps the selection.

@@ -3,9 +3,10 @@ import unicode
 import extra/term_ui as ui
 import extra/tui { Style }
 import ./app { App, Review }
-import ./cover { Choice }
+import ./cover { Choice, Harm, Hurt }
 import ./days
-import ./details
+import ./details { Line }
+import ./queue { Queue }
 import ./strip
 import ./team { Cover, Team }
 import ./wording
@@ -62,6 +63,108 @@ fn past_nobody(choices: [Choice], from: Size, to: Size) -> Size {
   }
 
   to
+}
+
+pub fn all_cover(edit app: App) {
+  ui.dialog("cover", "Cover", width: :percent(95), height: :percent(75), () => {
+    listed = app.queue.team.sorted_cover()
+    if listed.is_empty() { ui.text("No cover is booked.") }
+    width = name_width(app.queue.team)
+
+    // The list is shorter once its last row has been cancelled.
+    chosen = min(app.chosen, max(listed.size - 1, 0))
+    moved = ui.list("booked", listed.size, chosen, at => {
+      one = listed[at]
+      name = unicode.pad_end(app.queue.team.people[one.person].name, width)
+      row(days.long_text(one.day).pad_end(15), name, mark(app.queue, one), at == chosen)
+    })
+
+    if moved != chosen { app.chosen = moved }
+    ui.separator()
+    if listed.get(moved) is some(one) and ui.is_pressed(:char('u'), help: "cancel it") {
+      app.ask_to_cancel(one)
+    }
+
+    if ui.is_pressed(:escape, help: "close") { app.dialog = none }
+    ui.key_help()
+  })
+}
+
+fn mark(requests: Queue, one: Cover) -> Str {
+  if requests.team.is_lapsed(one) {
+    "lapsed"
+  } else if cover.is_spare(requests, one) {
+    "spare"
+  } else {
+    ""
+  }
+}
+
+pub fn cancel_dialog(edit app: App, chosen: Cover, hurt: [Hurt]) {
+  // Only y cancels, and only once the requests that it hurts are drawn.
+  claim before App.cancel_cover(_, cancelled) {
+    cancelled == chosen and hurt_list called and ui.is_pressed(:char('y')) returned true
+  }
+
+  ui.dialog("cancel", "Cancel this cover?", width: :percent(95), height: :percent(75), () => {
+    name = app.queue.team.people[chosen.person].name
+    ui.label("{name}, {days.long_text(chosen.day)}", style: Style { bold: true })
+    (list, count) = hurt_list(app.queue, chosen, hurt)
+    ui.separator()
+
+    (first, end) = ui.visible_items(list)
+    if not hurt.is_empty() and end < count {
+      if ui.is_pressed(:char('y'), help: "more") { ui.scroll_by(list, end - first) }
+    } else if ui.is_pressed(:char('y'), help: "cancel it") {
+      app.cancel_cover(chosen)
+    }
+
+    if ui.is_pressed(:up) { ui.scroll_by(list, -1) }
+    if ui.is_pressed(:down) { ui.scroll_by(list, 1) }
+    if ui.is_pressed(:char('n'), help: "go back") or ui.is_pressed(:escape) {
+      app.dialog = :all_cover
+    }
+
+    // If the help could wrap, rewording it would hide a row that was just found to be in view.
+    ui.column(height: :fixed(1), () => ui.key_help())
+  })
+}
+
+// Draws the requests in a list that scrolls, and returns its name and how many rows it has. No row
+// can be skipped: the list doesn't take End, and it starts again if a new width moves its rows.
+fn hurt_list(requests: Queue, chosen: Cover, hurt: [Hurt]) -> (Text, Size) {
+  var rows = hurt.map(one => hurt_line(requests, chosen, one)), name = ""
+  if rows.is_empty() { rows.push(Line { text: "That would hurt no request." }) }
+  ui.with_size((columns, _) => {
+    name = "hurt {columns}"
+    rows = details.wrap(rows, max(columns - details.scroll_bar_width, 1))
+    ui.scroll_list(
+      name,
+      rows.size,
+      takes_focus: false,
+      at => ui.label(rows[at].text, style: rows[at].style),
+    )
+  })
+
+  (name, rows.size)
+}
+
+fn hurt_line(requests: Queue, chosen: Cover, hurt: Hurt) -> Line {
+  asked = requests.entries[hurt.at].request.leave
+  request = "{requests.team.people[asked.person].name} ({asked.span.short_text()})"
+  Line {
+    text: "{request} {effect(hurt.harm, days.short_text(chosen.day))}.",
+    style: Style { color: if hurt.harm is :not_safe { :yellow } else { :red } },
+  }
+}
+
+fn effect(harm: Harm, date: Str) -> Text {
+  match harm {
+    :short => "is booked, and would be short on {date}"
+    :over => "is booked, and would be over the allowance"
+    :short_and_over => "is booked, and would be short on {date} and over the allowance"
+    :not_safe => "is waiting, and would stop being safe"
+  }
 }
 
 // A longer name is shown whole, but doesn't push the other rows over.

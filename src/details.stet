@@ -12,6 +12,8 @@ const good = Style { color: :green, bold: true }
 const bad = Style { color: :red, bold: true }
 const caution = Style { color: :yellow }
 
+pub const scroll_bar_width = 1
+
 pub fn title(app: App, review: Review) -> Text {
   asked = app.queue.entries[review.at].request.leave
   "{app.queue.team.people[asked.person].name}, {asked.span.long_text()}"

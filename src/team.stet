@@ -96,7 +96,7 @@ pub fn Team.without(self, cancelled: Cover) -> Team {
     result.cover.has(cover) == (@cover.has(cover) and cover != cancelled)
   }
 
-  Team { ..self, cover: @cover.filter(cover => cover != cancelled) }
+  Team { ..copy self, cover: @cover.filter(cover => cover != cancelled) }
 }
 
 // All of it, by date and then in the order of the people.

@@ -15,8 +15,6 @@ pub const theme = ui.Theme {
   inactive_selection: Style { bold: true },
 }
 
-const scroll_bar_width = 1
-
 // On a screen this wide, the longest help fits in two rows.
 const help_width = 60
 
@@ -38,6 +36,12 @@ pub fn show(edit app: App) {
   } else {
     ui.text("There are no requests in requests.csv.")
     ui.spacer()
+  }
+
+  if ui.is_pressed(:char('v'), help: "view or cancel cover") { app.list_cover() }
+  if app.dialog is some(:all_cover) { cover_view.all_cover(edit app) }
+  if copy app.dialog is some(:cancel_cover(cover, hurt)) {
+    cover_view.cancel_dialog(edit app, cover, hurt.value)
   }
 
   // These two dialogs may have something to say even if the queue is empty.
@@ -171,7 +175,7 @@ fn confirm_dialog(edit app: App, review: Review, action: Action) {
 fn warning(app: App, review: Review) -> List<Line> {
   var rows = details.verdict(app, review)
   ui.with_size((columns, _) => {
-    rows = details.wrap(rows, max(columns - scroll_bar_width, 1))
+    rows = details.wrap(rows, max(columns - details.scroll_bar_width, 1))
     ui.scroll_list("warning", rows.size, at => ui.label(rows[at].text, style: rows[at].style))
   })
 
