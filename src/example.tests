@@ -189,8 +189,7 @@ test "an offer that's both over and short has one !, and is accepted without ask
 
 // The rows of a dialog's list, with single spaces and no pointer.
 fn rows_of(screen: Str, title: Str) -> List<Text> {
-  inside = boxed(screen.lines(), title)
-  inside[..inside.size - 2].map(line => line.trim_prefix(">").words().list().join(" "))
+  model_screen.dialog_rows(screen.lines(), title).map(row => "{row.trim_prefix("> ")}")
 }
 
 // Each choice, as in "12 Jul Ben".

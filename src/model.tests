@@ -215,7 +215,7 @@ pub fn Desk.helpers(self, at: Int, day: Int) -> List<Int> {
   numbers(6)
     .filter(who => {
       worker = @shop.workers[who]
-      tried = Shop { ..@shop, extras: @shop.extras + [Extra { day: When(day), who: Who(who) }] }
+      tried = @shop.with_cover(who, day)
       not worker.works.has(day)
         and not @shop.has_agreed(who, day)
         and not is_off(away + waiting, who, day)
@@ -228,6 +228,10 @@ pub fn Desk.helpers(self, at: Int, day: Int) -> List<Int> {
 
 pub fn Desk.without(self, extra: Extra) -> Desk {
   Desk { ..self, shop: Shop { ..@shop, extras: @shop.extras.filter(other => other != extra) } }
+}
+
+pub fn Shop.with_cover(self, who: Int, day: Int) -> Shop {
+  Shop { ..copy self, extras: @extras + [Extra { day: When(day), who: Who(who) }] }
 }
 
 // The requests that are named before this cover is cancelled.

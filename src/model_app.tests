@@ -6,7 +6,7 @@ import system { FakeDisk }
 import extra/term_ui as ui
 import ./app { App }
 import ./model { Choice, Desk, Shop, numbers }
-import ./model_screen { boxed }
+import ./model_screen { boxed, dialog_rows, extras_in_order, options }
 import ./model_text
 import ./view
 
@@ -26,12 +26,14 @@ table Step     | key: Str {
   right        | "\x1b[C"
   enter        | "\r"
   escape       | "\x1b"
+  find_cover   | "c"
+  view_cover   | "v"
   reload       | "r"
   change_files | "r"
   restart      | ""
 }
 
-type Dialog = warning | details
+type Dialog = warning | details | finder | all_cover | cancel
 
 data Sitting {
   desk: Desk,
@@ -39,6 +41,7 @@ data Sitting {
   at: Int = 0,
   day: Int = 0,
   dialog: Dialog? = none,
+  chosen: Int = 0,
   notice: Text = "",  // how the answer to the last key begins, if that was a decision
 }
 
@@ -95,12 +98,64 @@ fn Sitting.refuse(edit self, choice: Choice) {
   }
 }
 
+fn Sitting.find_cover(edit self) {
+  listed = options(@desk, @at)
+  if @desk.states[@at] is :declined {
+    @notice = "It isn't waiting or booked"
+  } else if listed.is_empty() {
+    @notice = "It has no short days"
+  } else {
+    @dialog = :finder
+    @chosen = listed.find_where(option => option.who is not none) else 0
+  }
+}
+
+// An arrow goes to the next person, or else to the next row.
+fn Sitting.move_in_finder(edit self, step: Int) {
+  listed = options(@desk, @at)
+  ahead = numbers(listed.size)
+    .map(count => @chosen + (count + 1) * step)
+    .filter(at => 0 <= at < listed.size)
+  @chosen = ahead.first_where(at => listed[at].who is not none) else ahead.first() else @chosen
+}
+
+fn Sitting.book_cover(edit self) {
+  option = options(@desk, @at)[@chosen]
+  who = option.who else return
+  @desk.shop = @desk.shop.with_cover(who, option.day)
+  @notice = "{model.names[who]} is booked to cover on {model_text.named_day(option.day)}."
+  @dialog = none
+  @select(@at)
+}
+
+fn Sitting.cancel_cover(edit self) {
+  extra = extras_in_order(@desk)[@chosen]
+  @desk = @desk.without(extra)
+  @notice = "{model.names[extra.who]}'s cover on {model_text.named_day(extra.day)} is cancelled."
+  @dialog = :all_cover
+  @move_in_cover(0)
+  @select(@at)
+}
+
+fn Sitting.move_in_cover(edit self, step: Int) {
+  @chosen = max(min(@chosen + step, @desk.shop.extras.size - 1), 0)
+}
+
 fn Sitting.take_step(edit self, step: Step) {
   @notice = ""
   match (@dialog, step) {
     (none, _) | (_, :restart) | (some(:details), :left | :right) => @use_key(step)
     (some(:warning), :yes) => @decide(:overrule)
     (some(:warning), :next | :escape) | (some(:details), :enter | :escape) => @dialog = none
+    (some(:finder | :all_cover), :escape) => @dialog = none
+    (some(:finder), :up) => @move_in_finder(-1)
+    (some(:finder), :down) => @move_in_finder(1)
+    (some(:finder), :yes) => @book_cover()
+    (some(:all_cover), :up) => @move_in_cover(-1)
+    (some(:all_cover), :down) => @move_in_cover(1)
+    (some(:all_cover), :undo) if not @desk.shop.extras.is_empty() => @dialog = :cancel
+    (some(:cancel), :yes) => @cancel_cover()
+    (some(:cancel), :next | :escape) => @dialog = :all_cover
     else => {}
   }
 }
@@ -113,6 +168,8 @@ fn Sitting.use_key(edit self, step: Step) {
     :undo => @decide(:reopen)
     :yes | :escape => {}
     :enter => @dialog = :details
+    :find_cover => @find_cover()
+    :view_cover => (@dialog, @chosen) = (:all_cover, 0)
     :next => @select(@waiting().first_where(at => at > @at) else @waiting().first() else -1)
     :up => @select(@at - 1)
     :down => @select(@at + 1)
@@ -147,6 +204,12 @@ fn Sitting.expect_screen(self, screen: Str) {
       expect details[verdict.size + 1] == "← {model_text.long_dates(@day, @day)} →"
       model_screen.expect_roster(details[verdict.size + 2..], @desk, @at, @day)
     }
+    some(:finder) =>
+      expect dialog_rows(lines, "Who could cover?") == model_screen.option_rows(@desk, @at, @chosen)
+    some(:all_cover) =>
+      expect dialog_rows(lines, "Cover") == model_screen.cover_rows(@desk, @chosen)
+    some(:cancel) => expect dialog_rows(lines, "Cancel this cover?")
+      == model_screen.hurt_rows(@desk, extras_in_order(@desk)[@chosen])
   }
 }
 
@@ -158,8 +221,8 @@ fn write_shop(shop: Shop) {
 }
 
 // Goes through the queue as a supervisor might, with slips of the finger in between.
-fn draw_steps(edit rng: random.Rng) -> List<Step> {
-  habits: [List<Step>; 7] = [
+fn draw_steps(edit rng: random.Rng, uses_cover: Bool) -> List<Step> {
+  var habits: List<List<Step>> = [
     [:approve, :next],
     [:approve, :yes, :down],
     [:offer, :down],
@@ -168,12 +231,24 @@ fn draw_steps(edit rng: random.Rng) -> List<Step> {
     [:approve, :escape],
     [:enter, :right, :right, :left, :enter],
   ]
+  if uses_cover {
+    habits += [
+      [:find_cover, :yes, :escape],
+      [:find_cover, :yes, :find_cover, :yes, :escape, :approve, :yes, :next],
+      [:find_cover, :down, :down, :up, :yes, :escape, :down],
+      [:view_cover, :down, :undo, :yes, :escape],
+      [:view_cover, :undo, :next, :down, :undo, :escape, :escape],
+    ]
+  }
+
+  // The keys for cover would otherwise leave their dialogs open for most of a run.
+  slips = Step.all.filter(step => uses_cover or step is not :find_cover | :view_cover)
   var steps = List<Step>()
-  while steps.size < 32 {
+  while steps.size < if uses_cover { 48 } else { 32 } {
     if rng.below(2) == 0 {
       steps.extend(habits[rng.below(habits.size)])
     } else {
-      steps.push(Step.all[rng.below(Step.all.size)])
+      steps.push(slips[rng.below(slips.size)])
     }
   }
 
@@ -181,11 +256,13 @@ fn draw_steps(edit rng: random.Rng) -> List<Step> {
 }
 
 test "after every key, the screen, the replies and the calendar are the model's" (seed: u32) {
+  set_time_limit(120s)
   var rng = random.new(seed)
   var shop = model.draw_shop(edit rng)
   wishes = model.draw_wishes(edit rng)
   write_shop(shop)
-  if each(false, true) {
+  uses_cover = each(false, true)
+  if uses_cover and rng.below(2) == 0 {
     shop.extras = model.draw_extras(edit rng, shop)
     io.save("shop/cover.csv", shop.cover_csv())
   }
@@ -195,7 +272,7 @@ test "after every key, the screen, the replies and the calendar are the model's"
   var app = App.open("shop"), session = ui.Session.new((170, 100))
   var sitting = Sitting { desk: Desk(shop, wishes), replies: wishes.map(_ => List<Text>()) }
   sitting.start()
-  for step in draw_steps(edit rng) {
+  for step in draw_steps(edit rng, uses_cover) {
     if step is :restart { app = App.open("shop") }
     if step is :change_files and sitting.dialog is none {
       sitting.desk.shop = Shop { ..model.draw_shop(edit rng), extras: sitting.desk.shop.extras }

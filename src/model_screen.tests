@@ -1,5 +1,5 @@
 // Checks a screen against the model. The screen has to be large enough that nothing is cut off.
-import ./model { Away, Desk, names, numbers, role_names }
+import ./model { Away, Desk, Extra, names, numbers, role_names }
 import ./model_text { dates, days, short_dates }
 
 fn status(desk: Desk, at: Int, selected: Int) -> Text {
@@ -190,4 +190,91 @@ pub fn expect_roster(panel: [Text], desk: Desk, at: Int, day: Int) {
   expect panel.has("No roles are needed.") == (day != shop.closed and shop.needs(day).sum() == 0)
   expect listed(panel, "Away").0
     == numbers(6).filter(who => shop.works(who, day) and model.is_off(away, who, day))
+}
+
+// The rows of a dialog, with single spaces, up to the separator above its keys.
+pub fn dialog_rows(lines: [Str], heading: Str) -> List<Text> {
+  inside = boxed(lines, heading)
+  inside[..inside.size - 2].map(line => line.words().list().join(" "))
+}
+
+// A row of the list that c opens.
+pub data Option { day: Int, who: Int? }
+
+pub fn options(desk: Desk, at: Int) -> List<Option> {
+  var found = List<Option>()
+  for day in desk.short_days(at) {
+    people = desk.helpers(at, day)
+    if people.is_empty() { found.push(Option { day, who: none }) }
+    for who in people { found.push(Option { day, who }) }
+  }
+
+  found
+}
+
+pub fn option_rows(desk: Desk, at: Int, chosen: Int) -> List<Text> {
+  runs = model_text.short_runs(desk.shop, desk.away(), desk.held(at) else desk.asked[at])
+  var rows: List<Text> = [title(desk.asked[at])], last_day = -1
+  for place, option in options(desk, at) {
+    var row = "{if place == chosen { "> " } else { "" }}{model_text.named_day(option.day)} "
+    row += if option.who is some(who) { names[who] } else { "nobody" }
+    for run in runs {
+      if option.day != last_day and run.first <= option.day <= run.last { row += " {run.shortage}" }
+    }
+
+    rows.push(row)
+    last_day = option.day
+  }
+
+  rows
+}
+
+pub fn extras_in_order(desk: Desk) -> List<Extra> {
+  desk.shop.extras.sorted_by(extra => extra.day * 6 + extra.who)
+}
+
+pub fn cover_rows(desk: Desk, chosen: Int) -> List<Text> {
+  var rows = List<Text>()
+  for place, extra in extras_in_order(desk) {
+    Extra { day, who } = extra
+    note = if not desk.shop.covers(who, day) {
+      " lapsed"
+    } else if desk.is_spare(extra) {
+      " spare"
+    } else {
+      ""
+    }
+
+    rows.push(
+      "{if place == chosen { "> " } else { "" }}{model_text.long_dates(day, day)} {names[who]}{note}"
+    )
+  }
+
+  if rows.is_empty() { ["No cover is booked."] } else { rows }
+}
+
+pub fn hurt_rows(desk: Desk, extra: Extra) -> List<Text> {
+  after = desk.without(extra)
+  var rows = desk.hurt_by(extra).map(at => {
+    wish = desk.asked[at]
+    var harms = List<Text>()
+    if after.short_days(at).has(extra.day) {
+      harms.push("short on {short_dates(extra.day, extra.day)}")
+    }
+
+    if wish.who == extra.who and after.shop.left(desk.away(), wish.who) < 0 {
+      harms.push("over the allowance")
+    }
+
+    effect = if desk.states[at] is :waiting {
+      "waiting, and would stop being safe"
+    } else {
+      "booked, and would be {harms.join(" and ")}"
+    }
+
+    "{names[wish.who]} ({short_dates(wish.first, wish.last)}) is {effect}."
+  })
+
+  if rows.is_empty() { rows.push("That would hurt no request.") }
+  ["{names[extra.who]}, {model_text.long_dates(extra.day, extra.day)}"] + rows
 }
