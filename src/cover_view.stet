@@ -131,12 +131,12 @@ pub fn cancel_dialog(edit app: App, chosen: Cover, hurt: [Hurt]) {
 }
 
 // Draws the requests in a list that scrolls, and returns its name and how many rows it has. No row
-// can be skipped: the list doesn't take End, and it starts again if a new width moves its rows.
+// can be skipped: the list doesn't take End, and it starts again if the window is resized.
 fn hurt_list(requests: Queue, chosen: Cover, hurt: [Hurt]) -> (Text, Size) {
   var rows = hurt.map(one => hurt_line(requests, chosen, one)), name = ""
   if rows.is_empty() { rows.push(Line { text: "That would hurt no request." }) }
-  ui.with_size((columns, _) => {
-    name = "hurt {columns}"
+  ui.with_size((columns, room) => {
+    name = "hurt {columns} {room}"
     rows = details.wrap(rows, max(columns - details.scroll_bar_width, 1))
     ui.scroll_list(
       name,

@@ -1,5 +1,5 @@
 import system { FakeDisk }
-import ./fixtures { ana, bakery_files }
+import ./fixtures { ana, ana_covers, bakery_files }
 
 with Fs, Disk, FileInfo, FileControl = FakeDisk.new()
 
@@ -45,6 +45,29 @@ test "nor does a failure of any one change to the disk" {
   was_saved = approves_oldest(() => Fs.failing_changes = [step])
   Fs.failing_changes = []
   expect_recovery(was_saved, step)
+}
+
+test "cover that was shown as booked or cancelled survives a power cut or a failing disk" {
+  (step, is_booking, is_cut) = (each(0..=last_step), each(true, false), each(true, false))
+  var (opened, requests) = open_bakery()
+  requests.book_cover(ana_covers(17))
+  if not is_booking {
+    opened.save(requests, :cover)
+    requests.cancel_cover(ana_covers(17))
+  }
+
+  if is_cut { Disk.power_loss_after = step } else { Fs.failing_changes = [step] }
+  var was_saved = true
+  opened.save(requests, :cover) catch _ { was_saved = false }
+  Fs.failing_changes = []
+  if is_cut { Disk.restart(each(0..5)) }
+  if step == 0 or step == last_step { expect was_saved == (step == last_step) }
+
+  // The note never runs ahead of the cover, and the next start brings it up to date.
+  was_written = io.read_text("shop/replies.txt").contains("Your cover") == is_booking
+  is_booked = load("shop").1.team.cover == [ana_covers(17)]
+  expect is_booked == is_booking or (not was_saved and not was_written)
+  expect io.read_text("shop/replies.txt").contains("Your cover") == is_booked
 }
 
 test "nothing is written once any of the six files has changed or gone, until it's reloaded" {

@@ -1,4 +1,5 @@
 // These tests run the real main on a simulated machine.
+import tasks
 import extra/tui
 import server/scenarios { CommandResult, HostProcess, becomes_true, run_command, start_command }
 import ./fixtures { bakery_files }
@@ -56,5 +57,35 @@ test "two copies at once can't both grant leave that's safe only alone" with sce
       process.type_text("q")
       expect process.wait_for_exit(1s) == 0
     }
+  })
+}
+
+test "two copies at once can't book someone both to cover and to be on leave" with scenarios {
+  in_shop(() => {
+    scenarios.write_file("shop/roles.csv", "{fixtures.roles_csv}\nBaker,1,Sat,,")
+    scenarios.write_file(
+      "shop/requests.csv",
+      "name,first,last,received\nAna,2027-07-09,2027-07-12,2027-05-01\nCy,2027-07-10,2027-07-10,2027-05-02\n",
+    )
+
+    // Both see Ana's request declined. One books her to cover, and the other changes its mind.
+    first = open_shop()
+    first.type_text("dnc")
+    expect shows(first, "> Sat 10 Jul  Ana")
+    second = open_shop()
+    second.type_text("\x1b[A")
+    expect shows(second, "I'm sorry")
+    for (process, keys) in each([(0, "y"), (1, "ua")], [(1, "ua"), (0, "y")]) {
+      (if process == 0 { first } else { second }).type_text(keys)
+      _ = tasks.sleep(each(0s, 1s))
+    }
+
+    for process in [first, second] {
+      process.type_text("q")
+      expect process.wait_for_exit(1s) == 0
+    }
+
+    is_approved = scenarios.read_file("shop/decisions.csv")?.count(`,"approved",`) == 1
+    expect is_approved != (scenarios.read_file("shop/cover.csv") is not none)
   })
 }

@@ -288,6 +288,59 @@ test "on any screen, nothing is booked until each request that it blocks has bee
 
 test "nor on one so narrow that the dialog's help doesn't fit" { expect_all_named(29, 8, 18) }
 
+// Each of the others has a Saturday off, or has asked for it, that depends on Ana's cover.
+fn open_covered_crowd(others: [Text], is_booked: Bool) -> App {
+  _ = open_crowd(others, "2027-07-09")
+  for file in ["people", "requests"] {
+    text = io.read_text("crowd/{file}.csv").replace(",Tue,", ",Sat,").replace("07-06", "07-10")
+    io.save("crowd/{file}.csv", text)
+  }
+
+  needed = if is_booked { 1 } else { others.size }
+  io.save("crowd/roles.csv", "role,needed,days,first,last\nBaker,0,Mon,,\nTill,{needed},Sat,,\n")
+  io.save("crowd/cover.csv", "name,date\nAna,2027-07-10\n")
+  if is_booked {
+    rows = others.map(name => "{name},2027-07-10,2027-07-10,2027-05-02,approved,,,\n")
+    heading = "name,first,last,received,outcome,offer_first,offer_last,reply\n"
+    io.save("crowd/decisions.csv", heading + rows.join(""))
+  }
+
+  App.open("crowd")
+}
+
+const end_key = "\x1b[F"
+const page_down = "\x1b[6~"
+
+test "on any screen, no cover is cancelled until each request that it hurts has been named" (
+  columns: Columns,
+  rows: Rows,
+  count: CrowdSize,
+  seed: u32,
+) {
+  set_time_limit(120s)
+  var rng = random.new(seed), session = ui.Session.new((columns, rows)), seen = ""
+  var app = open_covered_crowd(crowd(count), is_booked: rng.below(2) == 0)
+  session.send_keys("vu")
+  for presses in 0..300 {
+    frame = session.render((edit provider) => with ui.View = edit provider { show(edit app) })
+    if app.queue.team.cover.is_empty() { break }
+    for line in frame.text().lines() { seen += line.cut_text("│").1 else "" }
+
+    // She may try to skip ahead, or widen the window so that the rows wrap differently.
+    if presses == 3 and rng.below(2) == 0 {
+      session.resize((130, rows))
+    } else {
+      session.send_keys(["y", "y", "y", "y", end_key, page_down, down, up][rng.below(8)])
+    }
+  }
+
+  if app.queue.team.cover.is_empty() {
+    expect crowd(count).filter(name => not seen.contains("{name} (")) == []
+  } else {
+    expect rows < 8  // There may be no room to name anyone.
+  }
+}
+
 test "Enter shows what the summary has no room for" {
   var requests = waiting([ana(1, 31), bo(1, 31)])
   requests.decide(0, :overrule)
@@ -341,6 +394,21 @@ test "a decision that can't be saved isn't made" {
   Fs.free_bytes = 0
   expect screen_after(edit app, "a").contains("Couldn't save")
   expect statuses(app) == [:waiting]
+}
+
+test "cover that can't be saved isn't booked, and isn't cancelled" {
+  _ = open_with(waiting([cy(10, 10), bo(10, 10)]))
+  io.save("shop/roles.csv", "{fixtures.roles_csv}\nBaker,1,Sat,,")
+  var app = App.open("shop")
+  free = Fs.free_bytes
+  for (keys, before, after) in [("cy", 0, 1), ("vuy", 1, 0)] {
+    Fs.free_bytes = 0
+    expect screen_after(edit app, keys).contains("Couldn't save")
+      and app.queue.team.cover.size == before
+    Fs.free_bytes = free
+    _ = screen_after(edit app, keys)
+    expect app.queue.team.cover.size == after and App.open("shop").queue.team.cover.size == after
+  }
 }
 
 test "nothing is decided on files that have changed, until they're reloaded" {
@@ -476,6 +544,12 @@ test "no keys and no size of screen make it panic" (
   })
 
   var app = open_with(waiting([ana(5, 9), bo(9, 13), cy(8, 16)] + edges))
+  if each(false, true) {
+    io.save("shop/roles.csv", "{fixtures.roles_csv}\nBaker,1,Sat-Sun,,")
+    io.save("shop/cover.csv", "name,date\nAna,0000-01-01\nCy,9999-12-31\nCy,2027-07-11\n")
+    app = App.open("shop")
+  }
+
   var session = ui.Session.new((columns, rows))
   for choice in choices {
     _ = session.render((edit provider) => with ui.View = edit provider { show(edit app) })
@@ -484,6 +558,7 @@ test "no keys and no size of screen make it panic" (
   }
 
   expect App.open("shop").queue.entries == app.queue.entries
+  expect App.open("shop").queue.team.cover == app.queue.team.cover
 }
 
 test "a decision stands if a report can't be written, and the screen says so until it is" {
