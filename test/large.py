@@ -60,3 +60,21 @@ timed("undo", "u", "withdrawn")
 timed("next", "n", "Uses")
 assert program.quit() == 0
 assert pathlib.Path("replies.txt").read_text().count("To: ") == 2
+
+# Now most days are short, and everyone but the first three has half a year of cover.
+write("roles.csv", ["role,needed,days,first,last"] + [f"R{role},15,Mon-Fri,," for role in range(ROLES)])
+write("decisions.csv", ["name,first,last,received,outcome,offer_first,offer_last,reply"])
+write("requests.csv", requests[:1] + requests[2:])
+tuesdays = [datetime.date(2027, 7, 6) + datetime.timedelta(14 * number) for number in range(13)]
+cover = [f"P{person},{day}" for day in tuesdays for person in range(3, PEOPLE)]
+write("cover.csv", ["name,date"] + cover)
+program = Terminal(".")
+timed("start with cover", "", "Not safe")
+timed("find cover for 366 days", "c", "Who could cover?")
+timed("book cover", "y", "is booked to cover")
+timed("view cover", "v", "lapsed")
+timed("ask to cancel", "u", "Cancel this cover?")
+timed("cancel", "y" * 50, "cancelled")
+timed("close", "\x1b", "approve")
+assert program.quit() == 0
+assert len(pathlib.Path("cover.csv").read_text().splitlines()) == 1 + len(cover)

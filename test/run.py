@@ -1,5 +1,5 @@
 #!/usr/bin/env python3
-"""Follows the README's walk through the example, on the built program and a pseudo-terminal."""
+"""Follows the README's walk through the example, and then books cover, on the built program and a pseudo-terminal."""
 import pathlib
 import shutil
 
@@ -36,3 +36,18 @@ calendar = pathlib.Path("bakery/calendar.txt").read_text()
 assert "Amara: Mon 5 Jul to Fri 16 Jul 2027\n" in calendar, calendar
 assert "Dev: Fri 16 Jul to Sat 24 Jul 2027 (offered)\n" in calendar, calendar
 assert "Elin" not in calendar, calendar
+
+# Elin's request is reopened, and cover that the screen has shown survives a kill too.
+program = Terminal("bakery")
+program.wait_for("Ben, Thu 15 Jul")
+program.type("\x1b[Auc")
+program.wait_for("Who could cover?")
+program.type("y")
+program.wait_for("Ben is booked to cover on Mon 5 Jul.")
+program.process.kill()
+program.process.wait()
+program = Terminal("bakery")
+program.wait_for("Elin, Mon 5 Jul")
+assert program.quit() == 0
+calendar = pathlib.Path("bakery/calendar.txt").read_text()
+assert "Ben: Mon 5 Jul 2027 (cover)\n" in calendar, calendar
