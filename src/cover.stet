@@ -1,6 +1,8 @@
 // Finds who could cover a short day, and what cancelling cover would do.
+part proofs/cover
+
 import ./days
-import ./leave { Gap }
+import ./leave { Gap, Leave }
 import ./queue { Entry, Queue }
 import ./team { Cover, Person, Team }
 
@@ -100,23 +102,49 @@ pub fn hurt_by_cancelling(requests: Queue, cover: Cover) -> List<Hurt> {
   booked = requests.booked()
   var found = List<Hurt>()
   for at, entry in requests.entries {
-    own = entry.asked_or_booked() else continue
-
-    // Most requests have nothing to do with it, and need no matching.
-    if own.person != cover.person and not own.span.has(cover.day) { continue }
-    assessment = leave.assess(after, booked, own)
-    harm = if entry.status is :waiting {
-      is_spoiled = not assessment.is_safe() and leave.assess(requests.team, booked, own).is_safe()
-      if is_spoiled { some(Harm.not_safe) } else { none }
-    } else {
-      is_short = assessment.gaps.any(gap => gap.day == cover.day)
-      harm_to_booked(is_short, is_over: own.person == cover.person and assessment.days_over() > 0)
+    invariant every hurt in found { hurt.at < at }
+    invariant every done in 0..at {
+      found.any(hurt => hurt.at == done) == is_hurt(requests, cover, after, requests.entries[done])
     }
 
-    if harm is some(done) { found.push(Hurt { at, harm: done }) }
+    if harm_to(requests, booked, cover, after, entry) is some(harm) {
+      found.push(Hurt { at, harm })
+    }
+  }
+
+  prove every entry in requests.entries {
+    if is_worse_off(requests, after, entry) { is_hurt(requests, cover, after, entry) }
+  } by {
+    nothing_else_gets_worse(requests, cover, after, entry)
   }
 
   found
+}
+
+fn harm_to(requests: Queue, booked: [Leave], cover: Cover, after: Team, entry: Entry) -> Harm? {
+  proved require booked == requests.booked() and requests.team.is_without(cover, after)
+  proved require entry.request.leave.person < after.people.size
+  claim (result is not none) == is_hurt(requests, cover, after, entry)
+
+  own = try entry.asked_or_booked()
+
+  // Most requests have nothing to do with it, and need no matching.
+  if own.person != cover.person and not own.span.has(cover.day) {
+    proof other_leave_stays_safe(requests.team, booked, own, cover, after)
+    prove not is_hurt(requests, cover, after, entry)
+    return none
+  }
+
+  assessment = leave.assess(after, booked, own)
+  if entry.status is :waiting {
+    is_spoiled = not assessment.is_safe() and leave.assess(requests.team, booked, own).is_safe()
+    prove is_spoiled == is_hurt(requests, cover, after, entry)
+    return if is_spoiled { :not_safe } else { none }
+  }
+
+  is_short = assessment.gaps.any(gap => gap.day == cover.day)
+  prove is_short == leave.falls_short(after, booked, own, cover.day)
+  harm_to_booked(is_short, is_over: own.person == cover.person and assessment.days_over() > 0)
 }
 
 table harm_to_booked(is_short: Bool, is_over: Bool) -> Harm? {

@@ -164,7 +164,15 @@ pub fn staffing_on(team: Team, booked: [Leave], day: Day) -> Staffing {
     if leave.span.has(day) { is_in[leave.person] = false }
   }
 
-  for cover in team.cover {
+  for done, cover in team.cover {
+    invariant is_in.size == team.people.size and every at, person in team.people {
+      is_in[at]
+        == ((team.is_due_in(person, day) and not is_away(booked, at, day))
+          or any one in team.cover[..done] {
+            one.person == at and one.day == day and team.is_live(one)
+          })
+    }
+
     if cover.day == day and not team.is_lapsed(cover) { is_in[cover.person] = true }
   }
 

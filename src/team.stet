@@ -90,11 +90,13 @@ pub fn Team.cover_days(self, person: Size) -> List<Day> {
     .sorted()
 }
 
+pub spec fn Team.is_without(self, cancelled: Cover, after: Team) -> Bool {
+  identical(after, Team { ..self, cover: after.cover })
+    and after.cover == @cover.filter(cover => cover != cancelled)
+}
+
 pub fn Team.without(self, cancelled: Cover) -> Team {
-  claim identical(result, Team { ..self, cover: result.cover })
-  claim every cover: Cover {
-    result.cover.has(cover) == (@cover.has(cover) and cover != cancelled)
-  }
+  claim @is_without(cancelled, result)
 
   Team { ..copy self, cover: @cover.filter(cover => cover != cancelled) }
 }
