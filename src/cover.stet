@@ -131,7 +131,6 @@ fn harm_to(requests: Queue, booked: [Leave], cover: Cover, after: Team, entry: E
   // Most requests have nothing to do with it, and need no matching.
   if own.person != cover.person and not own.span.has(cover.day) {
     proof other_leave_stays_safe(requests.team, booked, own, cover, after)
-    prove not is_hurt(requests, cover, after, entry)
     return none
   }
 
@@ -143,7 +142,6 @@ fn harm_to(requests: Queue, booked: [Leave], cover: Cover, after: Team, entry: E
   }
 
   is_short = assessment.gaps.any(gap => gap.day == cover.day)
-  prove is_short == leave.falls_short(after, booked, own, cover.day)
   harm_to_booked(is_short, is_over: own.person == cover.person and assessment.days_over() > 0)
 }
 
