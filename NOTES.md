@@ -46,10 +46,11 @@ None.
 - Someone can cover a short day if it's their usual day off, they aren't covering it already, no waiting request or booked leave of theirs spans it, fewer people are missing with them in, and they stay within their `max_days`. The days of a request that were left out of its offer are free.
 - `max_days` counts each day from Monday to Sunday that's a usual workday or has cover, lapsed or not. Leave and holidays don't lower the count, and lowering `max_days` cancels nothing.
 - Whoever has earned the fewest days is listed first, and ties follow people.csv. A request that's declined or withdrawn has no list.
+- In that list, ↑ and ↓ pass over a day that has `nobody` if the next person is in view. `y` does nothing on such a day.
 - Booking cover decides no request, and cover stays when any request is declined or undone. Each day of it adds a day to the allowance, even on an open holiday.
 - A waiting request that spans its person's cover is `covering`, ahead of `short` and `over limit`. Its summary and its reply give the first such day, and no offer spans one. The person still counts as in on that day, in that request's own roster and blocked list too.
 - Cover is `spare` if its day can be staffed without it, counting only booked leave and the other cover. So two people can each be spare, though one of them is needed.
 - Cover is `lapsed` while its day is closed or is one of the person's usual workdays. It then earns nothing, and shows in no roster, note or calendar, but it still bars their leave.
-- Cancelling cover first names each booked request that would then be short that day, the coverer's booked requests if they'd be over their allowance, and each waiting request that would stop being safe. A booked one is named even if it's short or over already. `y` only turns the page until all have been in view. Leave stays booked, and the list of cover stays open.
+- Cancelling cover first names each booked request that would then be short that day, the coverer's booked requests if they'd be over their allowance, and each waiting request that would stop being safe. A booked one is named even if it's short or over already. `y` only turns the page until all have been in view. Leave stays booked, and the list of cover stays open unless the save failed.
 - The notes follow the replies, in the order of people.csv. Unlike a reply, a note always gives the cover as it stands now, and it goes when none is left. It names no colleague.
 - If cover.csv has the same cover twice, or cover on a day of that person's booked leave, the folder isn't loaded.

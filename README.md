@@ -1,65 +1,72 @@
 # Time Off Requests
 
-A leave approval queue for the terminal. It shows the requests oldest first on a small calendar. For each one, it matches the remaining people to each day's roles, names the days that would fall short, and shows which waiting requests an approval would block. You approve, decline or offer the longest workable part, and it writes the replies and the leave calendar.
+A leave approval queue for the terminal. It shows the requests oldest first on a small calendar. For each one, it matches the remaining people to each day's roles, names the days that would fall short, and shows which waiting requests an approval would block. You approve, decline, offer the longest workable part or ask a colleague to cover on their day off, and it writes the replies and the leave calendar.
 
     stet build
     cp -r example tmp/bakery
     tmp/main tmp/bakery
 
-Amara's request is safe, but approving it would block four others. Press `a` to approve it and `n` to go on to Dev, whose request now leaves four days short. Press `o` to offer the part that works, and `q` to quit. Then look at replies.txt and calendar.txt in tmp/bakery.
+Amara's request is safe, but approving it would block four others. Press `a` to approve it and `n` to go on to Dev, whose request now leaves four days short. Press `o` to offer the part that works, or `c` to see who could cover those days, and `q` to quit. Then look at replies.txt and calendar.txt in tmp/bakery.
 
 | Key | What it does |
 |-|-|
 | ↑ ↓ | Selects a request. Those that approving it would block are marked `at risk` |
 | ← → | Shows who would cover each role on another of its days |
-| `a` | Approves it, or records that an offer was accepted. If it isn't safe, or blocks more than the summary can name, you have to confirm with `y` |
+| `a` | Approves it, or records that an offer was accepted. If it isn't safe, or blocks more than the summary can name, you have to confirm with `y`. If it spans its person's cover, you have to cancel that first |
 | `d` | Declines it, or records that an offer was turned down |
 | `o` | Offers its longest workable part, and holds those days. It too asks first if the summary can't name all that it blocks |
 | `u` | Undoes its decision |
 | `n` | Goes to the next request that's waiting |
+| `c` | Lists its short days, and who could cover each on their day off. ↑ and ↓ choose, `y` books that cover, and Escape books nothing. Each day of cover adds a day to their allowance |
+| `v` | Lists all cover, and marks what's `spare` or `lapsed`. There, `u` names the requests that cancelling the chosen one would hurt, and `y` cancels it |
 | Enter | Shows the details in full, if the panels cut them off, and every skill that isn't a role |
 | `r` | Reloads the files, and keeps the same request selected. If that has left the queue, a dialog says so |
-| `q` | Quits. Each decision was saved when you made it |
+| `q` | Quits. Each decision and each day of cover was saved when you made it |
 
 ## The folder
-You keep four CSV files in UTF-8, as in example/. Each needs all of its headings, in any order, and other columns are ignored. Dates are written as 2027-07-05, and a period includes both `first` and `last`.
+You keep four CSV files in UTF-8, as in example/. Each needs all of its headings but `max_days`, in any order, and other columns are ignored. Dates are written as 2027-07-05, and a period includes both `first` and `last`.
 
 | File | Columns | For example | |
 |-|-|-|-|
-| people.csv | name, skills, works, allowance | `Ben,Baker; Driver,Mon-Wed Sat,12` | Skills are the names of roles. The allowance is in whole days |
+| people.csv | name, skills, works, allowance, max_days | `Ben,Baker; Driver,Mon-Wed Sat,12,5` | Skills are the names of roles. The allowance is in whole days. `max_days` is the most that cover may bring their week to, from 0 to 7, and is 6 if it's blank or absent |
 | roles.csv | role, needed, days, first, last | `Baker,2,Mon-Sat,,` | Rows for one role add up. Give `first` and `last` for a need that only lasts a while |
 | holidays.csv | date, name, workplace | `2027-07-14,Town fair,open` | An `open` holiday needs its usual roles, and a `closed` one needs nobody |
 | requests.csv | name, first, last, received | `Ben,2027-07-15,2027-07-27,2027-03-22` | A row may span 366 days at most. A longer request that's already in decisions.csv still loads from there, and can be undone |
 
 A skill that matches no role is ignored, and the screen warns of it, as in `Not a role: Bakr (Dev).` If it isn't a slip, quiet the warning by adding a role that needs nobody to roles.csv, such as `First aid,0,Mon,,`.
 
-The program keeps its record in decisions.csv. It writes replies.txt and calendar.txt afresh at each start and each decision, so don't edit those two. It doesn't send the replies.
+The program keeps its record in decisions.csv and cover.csv. It writes replies.txt and calendar.txt afresh at each start and each change, so don't edit those two. replies.txt ends with a note to each person who covers, and calendar.txt marks their days `+`. It doesn't send the replies.
 
 ## What's proved
-The proofs start from the people, needs, holidays and requests as they were loaded, and cover the calls that finish without a panic.
+The proofs start from the people, needs, holidays, requests and cover as they were loaded, and cover the calls that finish without a panic.
 
-- A roster gives each person at most one role, which they have the skill for, on a day when they're due in and not on leave. Who is due in, and how many each role needs, follow from the weekday, the work patterns, the dated needs and the closed holidays.
-- A request is found safe exactly when its allowance covers it and a full roster exists for each day that the person would have worked. The days found short are exactly those with no full roster at all, for booked leave too.
-- Holidays and usual days off use no allowance, and no day is charged twice.
+- A roster gives each person at most one role, which they have the skill for, on a day when they're due in and not on leave, or have cover that hasn't lapsed. Who is due in, and how many each role needs, follow from the weekday, the work patterns, the dated needs and the closed holidays.
+- A request is found safe exactly when its allowance covers it, it spans none of its person's cover, and a full roster exists for each day that the person would usually have worked. The days found short are exactly those with no full roster at all, for booked leave too.
+- Holidays and usual days off use no allowance, and no day is charged twice. Each day of cover adds one to it, unless that day is closed or is a usual workday.
 - The requests found to be blocked are exactly the waiting ones that are safe now and wouldn't be afterward. That holds for the selected request, safe or not, and separately for the part on offer.
 - An offer is safe, and no safe part gives more days off work. It begins and ends on a workday, and the earliest wins a tie. The part that's booked is the one found for the screen, and accepting it books no other.
-- The verdicts, blocked lists and offer that the screen is drawn from always belong to the current queue. A request's status word is `safe` only if it's waiting and safe, and ends in `!` exactly if it's booked and either a day falls short or its person is over their allowance.
+- The verdicts, blocked lists and offer that the screen is drawn from always belong to the current queue. A request's status word is `safe` only if it's waiting and safe, is `covering` exactly if it's waiting and spans its person's cover, and ends in `!` exactly if it's booked and either a day falls short or its person is over their allowance.
 - Unless you overrule the warning, no decision leaves a day short that could be staffed before, or takes anyone further over their allowance. Only `y`, in the dialog that asks you to confirm, overrules. A decision changes only the selected request.
+- Nobody is booked both to cover and to be on leave on one day, even by overruling.
+- Someone is found free to cover exactly if it's their usual day off, they aren't covering it already, no waiting request or booked leave of theirs spans it, and their week has room for it. That's checked again each time that cover is booked. Booking it then takes nobody over their `max_days`, and makes no waiting or booked request unsafe.
+- Cover is found spare exactly if a full roster exists without it.
+- The requests found to be hurt by cancelling cover are exactly the booked ones that would be short that day, the coverer's booked ones if they'd be over their allowance, and the waiting ones that would stop being safe. No other booked leave gains a short day or goes over the allowance. Only `y`, in the dialog that lists them, cancels.
+- Booking or cancelling cover changes no decision, and a decision changes no cover.
 - Sorting the queue by the dates received loses no request, and keeps ties in their order.
-- A decision reaches the screen, the replies and the calendar only after decisions.csv has been saved. It's saved only if what was just read of the five files is what the queue was loaded from, apart from the program's own saves. A decision that the rules allow is passed on to be saved, and is shown if that succeeds.
+- A decision or a change to cover reaches the screen, the replies and the calendar only after decisions.csv or cover.csv has been saved. It's saved only if what was just read of the six files is what the queue was loaded from, apart from the program's own saves. A decision that the rules allow is passed on to be saved, and is shown if that succeeds.
 - Starting or reloading takes the whole queue from one reading of the files, and a reload that fails doesn't change the queue, the selection or what's known of the files.
 - A reload selects another request only if none in the queue matches the one that was selected, and then it opens the dialog that says so.
 
-As the queue is built, it's checked at run time that each request is someone's, and that each offer lies within its request.
+As the queue is built, it's checked at run time that each request and each day of cover is someone's, that each offer lies within its request, and that no booked leave spans its person's cover.
 
 ## What's only tested
-- **From the files to the proofs:** reading the CSV files, including that every row becomes a request, and that decisions.csv reads back as it was written.
-- **From the proofs to you:** drawing the screen and its roster, what the other keys do, and the words in the replies and the calendar.
-- **How many people a day is short of, and in which roles.**
+- **From the files to the proofs:** reading the CSV files, including that every row becomes a request, and that decisions.csv and cover.csv read back as they were written.
+- **From the proofs to you:** drawing the screen and its roster, what the other keys do, and the words in the replies, the notes and the calendar.
+- **How many people a day is short of, and in which roles,** and so which of the people who are free would help. Their order in the list is only tested too.
 - **A reload:** that requests are matched by their name and three dates, what the dialog says of one that has gone, that it holds back other keys, and what's selected after it.
 - **Slips in the files:** that each skill that matches no role is shown, on screens of at least 20 by 8, and that a row of more than 366 days is refused.
-- **The disk:** that each file is read or written under its own name, that a change to any of the five files is noticed, and that decisions survive a restart, a power cut, a failing disk and two copies running at once.
+- **The disk:** that each file is read or written under its own name, that a change to any of the six files is noticed, and that decisions and cover survive a restart, a power cut, a failing disk and two copies running at once.
 
-The first three are compared with a plain model that tries every roster (src/model*.tests). It has six people, three roles, needs with dates and a fortnight that spans New Year. A test presses keys in both, changes the files and restarts, and after each key compares the screen's text, replies.txt and calendar.txt. That screen is large enough to cut nothing off, so smaller ones have only examples, a test that nothing panics, and a test that nothing is booked until each request that it blocks has been named. One example checks the colors of the verdicts and the warnings.
+The first three are compared with a plain model that tries every roster (src/model*.tests). It has six people, three roles, needs with dates and a fortnight that spans New Year. A test presses keys in both, changes the files and restarts, and after each key compares the screen's text, replies.txt and calendar.txt. That screen is large enough to cut nothing off, so smaller ones have only examples, a test that nothing panics, a test that nothing is booked until each request that it blocks has been named, and one that no cover is cancelled until each request that it hurts has been. One example checks the colors of the verdicts and the warnings.
 
-With 200 people and 1,000 requests of up to a fortnight, the slowest key takes about a second. If every request spans 366 days, it takes about 11.
+With 200 people and 1,000 requests of up to a fortnight, the slowest key takes about a second, or one and a half with 2,500 days of cover. If every request spans 366 days, it takes about 11, and can take a minute if many of those days are short.
