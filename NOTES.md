@@ -1,7 +1,7 @@
 # Notes
 
 ## Open questions
-None.
+- Should `s` hold back spare cover that something still depends on? Two people can each be `spare` on a day that needs one of them, and a waiting request or the coverer's own allowance can rest on a spare day. For now `s` cancels all that's marked, as you asked, and because of rule 13 its one question also names what that would hurt.
 
 ## Rules that must always hold
 1. Nobody covers two roles on one day, a role that they can't do, or any role on a day when they're off. Someone who is booked to cover isn't off.
@@ -17,6 +17,8 @@ None.
 11. Nobody is ever booked both to cover and to be on leave on one day.
 12. Booking cover never takes anyone over their `max_days`, or makes any request unsafe.
 13. Before cover is cancelled, I'm shown every request that it would hurt.
+14. `s` never cancels cover that wasn't marked `spare`.
+15. The days that `s` lists are cancelled all together or not at all, even if saving fails.
 
 ## Other rules
 - Each holiday says whether the workplace is `open` or `closed`.
@@ -52,5 +54,7 @@ None.
 - Cover is `spare` if its day can be staffed without it, counting only booked leave and the other cover. So two people can each be spare, though one of them is needed.
 - Cover is `lapsed` while its day is closed or is one of the person's usual workdays. It then earns nothing, and shows in no roster, note or calendar, but it still bars their leave.
 - Cancelling cover first names each booked request that would then be short that day, the coverer's booked requests if they'd be over their allowance, and each waiting request that would stop being safe. A booked one is named even if it's short or over already. `y` only turns the page until all have been in view. Leave stays booked, and the list of cover stays open unless the save failed.
+- After its days, `s` names the requests that cancelling them all together would hurt, by that same rule, and each day that would then be short, even if nobody has leave on it. If there are none, it gives just the days.
+- After `s`, the same cover is still chosen in the list. If that was cancelled, the next that's left is, or else the last.
 - The notes follow the replies, in the order of people.csv. Unlike a reply, a note always gives the cover as it stands now, and it goes when none is left. It names no colleague.
 - If cover.csv has the same cover twice, or cover on a day of that person's booked leave, the folder isn't loaded.
