@@ -262,11 +262,12 @@ pub fn App.list_cover(edit self) {
 }
 
 pub fn App.ask_to_cancel(edit self, chosen: Cover) {
-  @dialog = :cancel_cover(chosen, Frozen.of(cover.hurt_by_cancelling(@queue, chosen)))
+  @dialog = :cancel_cover(chosen, Frozen.of(cover.hurt_by_cancelling(@queue, [chosen])))
   @notice = none
 }
 
-pub fn App.cancel_cover(edit self, cancelled: Cover) {
+// `done` is what the screen says if that succeeds.
+pub fn App.cancel_cover(edit self, cancelled: [Cover], take done: Text) {
   // The screen drops cover exactly if that was saved.
   claim identical(@queue.value, (old @queue).value)
     or any Folder.save(_, saved, record) returned _ {
@@ -288,10 +289,7 @@ pub fn App.cancel_cover(edit self, cancelled: Cover) {
 
   // The list stays open, so that another u can't undo a decision by mistake.
   @dialog = :all_cover
-  name = @queue.team.people[cancelled.person].name
-  @notice = Notice {
-    text: "{name}'s cover on {days.text(cancelled.day)} is cancelled. Let them know.",
-  }
+  @notice = Notice { text: done }
 }
 
 // Assesses everything again, and keeps the selection.

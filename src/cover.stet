@@ -1,7 +1,7 @@
 // Finds who could cover a short day, and what cancelling cover would do.
 part proofs/cover
 
-import ./days
+import ./days { Day }
 import ./leave { Gap, Leave }
 import ./queue { Entry, Queue }
 import ./team { Cover, Person, Team }
@@ -44,25 +44,27 @@ fn would_help(person: Person, gap: Gap) -> Bool { person.skills.any(role => gap.
 
 // Whether its day can be staffed without it, counting only the leave that's booked.
 pub fn is_spare(requests: Queue, cover: Cover) -> Bool {
-  claim result == leave.can_be_staffed(requests.team.without(cover), requests.booked(), cover.day)
+  claim result == leave.can_be_staffed(requests.team.without([cover]), requests.booked(), cover.day)
 
-  leave.staffing_on(requests.team.without(cover), requests.booked(), cover.day).missing == 0
+  leave.staffing_on(requests.team.without([cover]), requests.booked(), cover.day).missing == 0
 }
 
-// Booked leave would be short on the day, over the coverer's allowance or both, and a waiting
+// Booked leave would be short on these days, over the coverer's allowance or both, and a waiting
 // request would stop being safe.
-pub type Harm = short | over | short_and_over | not_safe
+pub type Harm = short(List<Day>) | over | short_and_over(List<Day>) | not_safe
 
 // `at` is a position in `Queue.entries`.
 pub data Hurt { at: Size, harm: Harm }
 
 // `after` is the team without that cover.
-pub spec fn is_hurt(requests: Queue, cover: Cover, after: Team, entry: Entry) -> Bool {
+pub spec fn is_hurt(requests: Queue, cancelled: [Cover], after: Team, entry: Entry) -> Bool {
   booked = requests.booked()
   if entry.booking() is some(granted) {
-    leave.falls_short(after, booked, granted, cover.day)
-      or (granted.person == cover.person
-        and leave.days_used(after, booked, cover.person) > after.full_allowance(cover.person))
+    any cover in cancelled {
+      leave.falls_short(after, booked, granted, cover.day)
+        or (granted.person == cover.person
+          and leave.days_used(after, booked, cover.person) > after.full_allowance(cover.person))
+    }
   } else {
     entry.status is :waiting
       and leave.is_safe(requests.team, booked, entry.request.leave)
@@ -77,7 +79,7 @@ pub spec fn is_worse_off(requests: Queue, after: Team, entry: Entry) -> Bool {
   if entry.status is :waiting {
     leave.is_safe(before, booked, own) and not leave.is_safe(after, booked, own)
   } else {
-    (any day: days.Day {
+    (any day: Day {
       leave.falls_short(after, booked, own, day) and not leave.falls_short(before, booked, own, day)
     })
       or (leave.days_used(after, booked, own.person) > after.full_allowance(own.person)
@@ -85,69 +87,81 @@ pub spec fn is_worse_off(requests: Queue, after: Team, entry: Entry) -> Bool {
   }
 }
 
-// The requests to name before this cover is cancelled, oldest first.
-pub fn hurt_by_cancelling(requests: Queue, cover: Cover) -> List<Hurt> {
+// The requests to name before all this cover is cancelled at once, oldest first. That can hurt a
+// request that no one day of it would.
+pub fn hurt_by_cancelling(requests: Queue, cancelled: [Cover]) -> List<Hurt> {
   claim every at, entry in requests.entries {
     result.any(hurt => hurt.at == at)
-      == is_hurt(requests, cover, requests.team.without(cover), entry)
+      == is_hurt(requests, cancelled, requests.team.without(cancelled), entry)
   }
 
   claim every at, entry in requests.entries {
-    if is_worse_off(requests, requests.team.without(cover), entry) {
+    if is_worse_off(requests, requests.team.without(cancelled), entry) {
       result.any(hurt => hurt.at == at)
     }
   }
 
-  after = requests.team.without(cover)
+  after = requests.team.without(cancelled)
   booked = requests.booked()
   var found = List<Hurt>()
   for at, entry in requests.entries {
     invariant every hurt in found { hurt.at < at }
     invariant every done in 0..at {
-      found.any(hurt => hurt.at == done) == is_hurt(requests, cover, after, requests.entries[done])
+      found.any(hurt => hurt.at == done)
+        == is_hurt(requests, cancelled, after, requests.entries[done])
     }
 
-    if harm_to(requests, booked, cover, after, entry) is some(harm) {
+    if harm_to(requests, booked, cancelled, after, entry) is some(harm) {
       found.push(Hurt { at, harm })
     }
   }
 
   prove every entry in requests.entries {
-    if is_worse_off(requests, after, entry) { is_hurt(requests, cover, after, entry) }
+    if is_worse_off(requests, after, entry) { is_hurt(requests, cancelled, after, entry) }
   } by {
-    nothing_else_gets_worse(requests, cover, after, entry)
+    nothing_else_gets_worse(requests, cancelled, after, entry)
   }
 
   found
 }
 
-fn harm_to(requests: Queue, booked: [Leave], cover: Cover, after: Team, entry: Entry) -> Harm? {
-  proved require booked == requests.booked() and requests.team.is_without(cover, after)
+fn harm_to(
+  requests: Queue,
+  booked: [Leave],
+  cancelled: [Cover],
+  after: Team,
+  entry: Entry,
+) -> Harm? {
+  proved require booked == requests.booked() and requests.team.is_without(cancelled, after)
   proved require entry.request.leave.person < after.people.size
-  claim (result is not none) == is_hurt(requests, cover, after, entry)
+  claim (result is not none) == is_hurt(requests, cancelled, after, entry)
 
   own = try entry.asked_or_booked()
+  is_coverer = cancelled.any(cover => cover.person == own.person)
 
   // Most requests have nothing to do with it, and need no matching.
-  if own.person != cover.person and not own.span.has(cover.day) {
-    proof other_leave_stays_safe(requests.team, booked, own, cover, after)
+  if not is_coverer and not cancelled.any(cover => own.span.has(cover.day)) {
+    proof other_leave_stays_safe(requests.team, booked, own, cancelled, after)
     return none
   }
 
   assessment = leave.assess(after, booked, own)
   if entry.status is :waiting {
     is_spoiled = not assessment.is_safe() and leave.assess(requests.team, booked, own).is_safe()
-    prove is_spoiled == is_hurt(requests, cover, after, entry)
+    prove is_spoiled == is_hurt(requests, cancelled, after, entry)
     return if is_spoiled { :not_safe } else { none }
   }
 
-  is_short = assessment.gaps.any(gap => gap.day == cover.day)
-  harm_to_booked(is_short, is_over: own.person == cover.person and assessment.days_over() > 0)
+  short =
+    assessment.gaps.map(gap => gap.day).filter(day => cancelled.any(cover => cover.day == day))
+  harm_to_booked(short, is_over: is_coverer and assessment.days_over() > 0)
 }
 
-table harm_to_booked(is_short: Bool, is_over: Bool) -> Harm? {
-  true  | true  => :short_and_over
-  true  | false => :short
-  false | true  => :over
-  false | false => none
+fn harm_to_booked(take short: List<Day>, is_over: Bool) -> Harm? {
+  match (not short.is_empty(), is_over) {
+    (true, true) => :short_and_over(short)
+    (true, false) => :short(short)
+    (false, true) => :over
+    (false, false) => none
+  }
 }

@@ -79,25 +79,41 @@ test "cover is spare if only waiting requests need it" {
   expect not is_spare(requests, ana_covers(10))
 }
 
-fn hurt(requests: Queue, cover: Cover) -> List<(Size, Harm)> {
-  hurt_by_cancelling(requests, cover).map(one => (one.at, one.harm))
+fn hurt(requests: Queue, cancelled: [Cover]) -> List<(Size, Harm)> {
+  hurt_by_cancelling(requests, cancelled).map(one => (one.at, one.harm))
 }
 
 test "cancelling hurts booked leave that needs the day, but not a request that's unsafe already" {
   var requests = at_weekends([cy(10, 10), bo(10, 10), bo(9, 10)], [ana_covers(10)])
-  expect hurt(requests, ana_covers(10)) == [(0, :not_safe), (1, :not_safe), (2, :not_safe)]
+  expect hurt(requests, [ana_covers(10)]) == [(0, :not_safe), (1, :not_safe), (2, :not_safe)]
   requests.decide(0, :approve)
   requests.decide(2, :decline)
-  expect hurt(requests, ana_covers(10)) == [(0, :short)]
+  expect hurt(requests, [ana_covers(10)]) == [(0, :short([july(10)]))]
 
-  requests.cancel_cover(ana_covers(10))
+  requests.cancel_cover([ana_covers(10)])
   expect requests.team.cover == [] and requests.booked() == [cy(10, 10)]
 }
 
 test "it hurts all the coverer's booked leave, or a waiting request, that needs the day earned" {
   var requests = waiting([cy(5, 7), cy(8, 8), cy(21, 21), ana(12, 12)], [cy_covers(11)])
   for at in [0, 2, 3] { requests.decide(at, :approve) }
-  expect hurt(requests, cy_covers(11)) == [(1, :not_safe)]
+  expect hurt(requests, [cy_covers(11)]) == [(1, :not_safe)]
   requests.decide(1, :approve)
-  expect hurt(requests, cy_covers(11)) == [(0, :over), (1, :over), (2, :over)]
+  expect hurt(requests, [cy_covers(11)]) == [(0, :over), (1, :over), (2, :over)]
+}
+
+test "days that are cancelled together can hurt a request that neither would alone" {
+  both = [cy_covers(11), cy_covers(18)]
+  var requests = waiting([cy(5, 8)], both)
+  for one in both { expect hurt(requests, [one]) == [] }
+  expect hurt(requests, both) == [(0, :not_safe)]
+  requests.decide(0, :approve)
+  expect hurt(requests, both) == [(0, :over)] and hurt(requests, []) == []
+}
+
+test "a request is named once, with each of those days that it would be short on" {
+  both = [ana_covers(17), ana_covers(10)]
+  var requests = at_weekends([bo(10, 24)], both)
+  requests.decide(0, :overrule)
+  expect hurt(requests, both) == [(0, :short([july(10), july(17)]))]
 }

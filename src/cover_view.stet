@@ -4,7 +4,7 @@ import extra/term_ui as ui
 import extra/tui { Style }
 import ./app { App, Review }
 import ./cover { Choice, Harm, Hurt }
-import ./days
+import ./days { Day }
 import ./details { Line }
 import ./queue { Queue }
 import ./strip
@@ -102,21 +102,22 @@ fn mark(requests: Queue, one: Cover) -> Str {
 
 pub fn cancel_dialog(edit app: App, chosen: Cover, hurt: [Hurt]) {
   // Only y cancels, and only once the requests that it hurts are drawn.
-  claim before App.cancel_cover(_, cancelled) {
-    cancelled == chosen and hurt_list called and ui.is_pressed(:char('y')) returned true
+  claim before App.cancel_cover(_, cancelled, _) {
+    cancelled == [chosen] and hurt_list called and ui.is_pressed(:char('y')) returned true
   }
 
   ui.dialog("cancel", "Cancel this cover?", width: :percent(95), height: :percent(75), () => {
     name = app.queue.team.people[chosen.person].name
     ui.label("{name}, {days.long_text(chosen.day)}", style: Style { bold: true })
-    (list, count) = hurt_list(app.queue, chosen, hurt)
+    (list, count) = hurt_list(app.queue, hurt)
     ui.separator()
 
     (first, end) = ui.visible_items(list)
     if not hurt.is_empty() and end < count {
       if ui.is_pressed(:char('y'), help: "more") { ui.scroll_by(list, end - first) }
     } else if ui.is_pressed(:char('y'), help: "cancel it") {
-      app.cancel_cover(chosen)
+      done = "{name}'s cover on {days.text(chosen.day)} is cancelled. Let them know."
+      app.cancel_cover([chosen], done)
     }
 
     if ui.is_pressed(:up) { ui.scroll_by(list, -1) }
@@ -132,8 +133,8 @@ pub fn cancel_dialog(edit app: App, chosen: Cover, hurt: [Hurt]) {
 
 // Draws the requests in a list that scrolls, and returns its name and how many rows it has. No row
 // can be skipped: the list doesn't take End, and it starts again if the window is resized.
-fn hurt_list(requests: Queue, chosen: Cover, hurt: [Hurt]) -> (Text, Size) {
-  var rows = hurt.map(one => hurt_line(requests, chosen, one)), name = ""
+fn hurt_list(requests: Queue, hurt: [Hurt]) -> (Text, Size) {
+  var rows = hurt.map(one => hurt_line(requests, one)), name = ""
   if rows.is_empty() { rows.push(Line { text: "That would hurt no request." }) }
   ui.with_size((columns, room) => {
     name = "hurt {columns} {room}"
@@ -149,23 +150,26 @@ fn hurt_list(requests: Queue, chosen: Cover, hurt: [Hurt]) -> (Text, Size) {
   (name, rows.size)
 }
 
-fn hurt_line(requests: Queue, chosen: Cover, hurt: Hurt) -> Line {
+fn hurt_line(requests: Queue, hurt: Hurt) -> Line {
   asked = requests.entries[hurt.at].request.leave
   request = "{requests.team.people[asked.person].name} ({asked.span.short_text()})"
   Line {
-    text: "{request} {effect(hurt.harm, days.short_text(chosen.day))}.",
+    text: "{request} {effect(hurt.harm)}.",
     style: Style { color: if hurt.harm is :not_safe { :yellow } else { :red } },
   }
 }
 
-fn effect(harm: Harm, date: Str) -> Text {
+fn effect(harm: Harm) -> Text {
   match harm {
-    :short => "is booked, and would be short on {date}"
+    :short(dates) => "is booked, and would be short on {date_list(dates)}"
     :over => "is booked, and would be over the allowance"
-    :short_and_over => "is booked, and would be short on {date} and over the allowance"
+    :short_and_over(dates) =>
+      "is booked, and would be short on {date_list(dates)} and over the allowance"
     :not_safe => "is waiting, and would stop being safe"
   }
 }
+
+fn date_list(dates: [Day]) -> Text { dates.map(day => days.short_text(day)).join(", ") }
 
 // A longer name is shown whole, but doesn't push the other rows over.
 fn name_width(team: Team) -> Int {

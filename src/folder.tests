@@ -53,7 +53,7 @@ test "cover that was shown as booked or cancelled survives a power cut or a fail
   requests.book_cover(ana_covers(17))
   if not is_booking {
     opened.save(requests, :cover)
-    requests.cancel_cover(ana_covers(17))
+    requests.cancel_cover([ana_covers(17)])
   }
 
   if is_cut { Disk.power_loss_after = step } else { Fs.failing_changes = [step] }

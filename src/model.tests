@@ -226,8 +226,8 @@ pub fn Desk.helpers(self, at: Int, day: Int) -> List<Int> {
     .sorted_by(who => (@shop.earned(who), who))
 }
 
-pub fn Desk.without(self, extra: Extra) -> Desk {
-  Desk { ..self, shop: Shop { ..@shop, extras: @shop.extras.filter(other => other != extra) } }
+pub fn Desk.without(self, gone: [Extra]) -> Desk {
+  Desk { ..self, shop: Shop { ..@shop, extras: @shop.extras.filter(other => not gone.has(other)) } }
 }
 
 pub fn Shop.with_cover(self, who: Int, day: Int) -> Shop {
@@ -235,18 +235,18 @@ pub fn Shop.with_cover(self, who: Int, day: Int) -> Shop {
 }
 
 // The requests that are named before this cover is cancelled.
-pub fn Desk.hurt_by(self, extra: Extra) -> List<Int> {
-  after = @without(extra)
+pub fn Desk.hurt_by(self, gone: [Extra]) -> List<Int> {
+  after = @without(gone)
   numbers(@asked.size).filter(at => match @states[at] {
     :declined => false
     :waiting => @shop.is_safe(@away(), @asked[at]) and not after.shop.is_safe(@away(), @asked[at])
-    else => after.short_days(at).has(extra.day)
-      or (@asked[at].who == extra.who and after.shop.left(@away(), extra.who) < 0)
+    else => after.short_days(at).any(day => gone.any(extra => extra.day == day))
+      or gone.any(extra => @asked[at].who == extra.who and after.shop.left(@away(), extra.who) < 0)
   })
 }
 
 pub fn Desk.is_spare(self, extra: Extra) -> Bool {
-  @without(extra).shop.missing(@away(), extra.day) == 0
+  @without([extra]).shop.missing(@away(), extra.day) == 0
 }
 
 // What becomes of a request, which is nothing if the choice isn't allowed.

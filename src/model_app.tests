@@ -130,7 +130,7 @@ fn Sitting.book_cover(edit self) {
 
 fn Sitting.cancel_cover(edit self) {
   extra = extras_in_order(@desk)[@chosen]
-  @desk = @desk.without(extra)
+  @desk = @desk.without([extra])
   @notice = "{model.names[extra.who]}'s cover on {model_text.named_day(extra.day)} is cancelled."
   @dialog = :all_cover
   @move_in_cover(0)

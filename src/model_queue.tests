@@ -33,9 +33,14 @@ fn expect_agreement(shop: Shop, wishes: [Wish], steps: [(u8, Choice)]) {
     for at, extra in shop.extras {
       one = requests.team.cover[at]
       expect cover.is_spare(requests, one) == desk.is_spare(extra)
-      expect cover.hurt_by_cancelling(requests, one).map(hurt => Int(hurt.at))
-        == desk.hurt_by(extra)
+      expect cover.hurt_by_cancelling(requests, [one]).map(hurt => Int(hurt.at))
+        == desk.hurt_by([extra])
     }
+
+    several = position % (shop.extras.size + 1)
+    expect cover.hurt_by_cancelling(requests, requests.team.cover[..several])
+        .map(hurt => Int(hurt.at))
+      == desk.hurt_by(shop.extras[..several])
 
     for at, found in requests.assess_all() {
       wish = desk.held(at) else desk.asked[at]

@@ -254,8 +254,8 @@ pub fn cover_rows(desk: Desk, chosen: Int) -> List<Text> {
 }
 
 pub fn hurt_rows(desk: Desk, extra: Extra) -> List<Text> {
-  after = desk.without(extra)
-  var rows = desk.hurt_by(extra).map(at => {
+  after = desk.without([extra])
+  var rows = desk.hurt_by([extra]).map(at => {
     wish = desk.asked[at]
     var harms = List<Text>()
     if after.short_days(at).has(extra.day) {

@@ -331,10 +331,10 @@ pub fn Queue.book_cover(edit self, cover: Cover) {
 }
 
 // Leave stays booked, whatever that does to it.
-pub fn Queue.cancel_cover(edit self, cover: Cover) {
-  claim @entries == old @entries and identical(@team, (old @team).without(cover))
+pub fn Queue.cancel_cover(edit self, cancelled: [Cover]) {
+  claim @entries == old @entries and identical(@team, (old @team).without(cancelled))
 
-  @team = @team.without(cover)
+  @team = @team.without(cancelled)
 }
 
 // The reply that tells someone of a change to their entry.

@@ -90,15 +90,15 @@ pub fn Team.cover_days(self, person: Size) -> List<Day> {
     .sorted()
 }
 
-pub spec fn Team.is_without(self, cancelled: Cover, after: Team) -> Bool {
+pub spec fn Team.is_without(self, cancelled: [Cover], after: Team) -> Bool {
   identical(after, Team { ..self, cover: after.cover })
-    and after.cover == @cover.filter(cover => cover != cancelled)
+    and after.cover == @cover.filter(cover => not cancelled.has(cover))
 }
 
-pub fn Team.without(self, cancelled: Cover) -> Team {
+pub fn Team.without(self, cancelled: [Cover]) -> Team {
   claim @is_without(cancelled, result)
 
-  Team { ..copy self, cover: @cover.filter(cover => cover != cancelled) }
+  Team { ..copy self, cover: @cover.filter(cover => not cancelled.has(cover)) }
 }
 
 // All of it, by date and then in the order of the people.
