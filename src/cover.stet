@@ -49,6 +49,57 @@ pub fn is_spare(requests: Queue, cover: Cover) -> Bool {
   leave.staffing_on(requests.team.without([cover]), requests.booked(), cover.day).missing == 0
 }
 
+// What the list of cover says of each day.
+pub table Mark | word: Str {
+  lapsed       | "lapsed"
+  spare        | "spare"
+  needed       | ""
+}
+
+pub fn mark(requests: Queue, cover: Cover) -> Mark {
+  claim (result is :lapsed) == not requests.team.is_live(cover)
+  claim (result is :spare) == (requests.team.is_live(cover) and is_spare(requests, cover))
+
+  if requests.team.is_lapsed(cover) {
+    :lapsed
+  } else if is_spare(requests, cover) {
+    :spare
+  } else {
+    :needed
+  }
+}
+
+// The cover that's marked spare, in the list's order.
+pub fn all_spare(requests: Queue) -> List<Cover> {
+  claim every cover: Cover {
+    result.has(cover) == (requests.team.cover.has(cover) and mark(requests, cover) is :spare)
+  }
+
+  requests.team.sorted_cover().filter(cover => mark(requests, cover) is :spare)
+}
+
+// The days of this cover that can't be staffed once all of it has gone. Two people can each be
+// spare though one of them is needed, and if nobody has leave that day, no request is hurt.
+pub fn days_left_short(requests: Queue, cancelled: [Cover]) -> List<Day> {
+  claim every day: Day {
+    result.has(day)
+      == (cancelled.any(cover => cover.day == day)
+        and not leave.can_be_staffed(requests.team.without(cancelled), requests.booked(), day))
+  }
+
+  // The harm: no day at all goes short without being named.
+  claim every day: Day {
+    if leave.can_be_staffed(requests.team, requests.booked(), day) and not result.has(day) {
+      leave.can_be_staffed(requests.team.without(cancelled), requests.booked(), day)
+    }
+  }
+
+  after = requests.team.without(cancelled)
+  booked = requests.booked()
+  dates = Set.of(cancelled.map(cover => cover.day)).keys()
+  dates.filter(day => leave.staffing_on(after, booked, day).missing != 0)
+}
+
 // Booked leave would be short on these days, over the coverer's allowance or both, and a waiting
 // request would stop being safe.
 pub type Harm = short(List<Day>) | over | short_and_over(List<Day>) | not_safe

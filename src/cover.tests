@@ -1,4 +1,4 @@
-import ./fixtures { ana, ana_covers, bo, cy, cy_covers, july, waiting }
+import ./fixtures { ana, ana_covers, bo, bo_covers, cy, cy_covers, july, waiting }
 import ./leave { Leave }
 import ./team { Holiday }
 
@@ -77,6 +77,19 @@ test "cover is spare if only waiting requests need it" {
   expect is_spare(requests, ana_covers(10))
   requests.decide(0, :approve)
   expect not is_spare(requests, ana_covers(10))
+}
+
+test "all the spare cover is found by date and person, without any that's needed or has lapsed" {
+  booked = [cy_covers(18), ana_covers(10), bo_covers(18), ana_covers(12), ana_covers(17)]
+  var requests = at_weekends([cy(10, 10)], booked)
+  requests.decide(0, :approve)
+  expect all_spare(requests) == [ana_covers(17), bo_covers(18), cy_covers(18)]
+}
+
+test "two people can each be spare on a day that's left short without both" {
+  requests = at_weekends([], [ana_covers(17), bo_covers(18), cy_covers(18)])
+  expect days_left_short(requests, [bo_covers(18)]) == []
+  expect days_left_short(requests, all_spare(requests)) == [july(18)]
 }
 
 fn hurt(requests: Queue, cancelled: [Cover]) -> List<(Size, Harm)> {

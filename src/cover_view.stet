@@ -76,7 +76,7 @@ pub fn all_cover(edit app: App) {
     moved = ui.list("booked", listed.size, chosen, at => {
       one = listed[at]
       name = unicode.pad_end(app.queue.team.people[one.person].name, width)
-      row(days.long_text(one.day).pad_end(15), name, mark(app.queue, one), at == chosen)
+      row(days.long_text(one.day).pad_end(15), name, cover.mark(app.queue, one).word, at == chosen)
     })
 
     if moved != chosen { app.chosen = moved }
@@ -88,16 +88,6 @@ pub fn all_cover(edit app: App) {
     if ui.is_pressed(:escape, help: "close") { app.dialog = none }
     ui.key_help()
   })
-}
-
-fn mark(requests: Queue, one: Cover) -> Str {
-  if requests.team.is_lapsed(one) {
-    "lapsed"
-  } else if cover.is_spare(requests, one) {
-    "spare"
-  } else {
-    ""
-  }
 }
 
 pub fn cancel_dialog(edit app: App, chosen: Cover, hurt: [Hurt]) {
