@@ -93,42 +93,49 @@ pub fn all_cover(edit app: App) {
 pub fn cancel_dialog(edit app: App, chosen: Cover, hurt: [Hurt]) {
   // Only y cancels, and only once the requests that it hurts are drawn.
   claim before App.cancel_cover(_, cancelled, _) {
-    cancelled == [chosen] and hurt_list called and ui.is_pressed(:char('y')) returned true
+    cancelled == [chosen] and paged_list called and ui.is_pressed(:char('y')) returned true
   }
 
   ui.dialog("cancel", "Cancel this cover?", width: :percent(95), height: :percent(75), () => {
     name = app.queue.team.people[chosen.person].name
     ui.label("{name}, {days.long_text(chosen.day)}", style: Style { bold: true })
-    (list, count) = hurt_list(app.queue, hurt)
-    ui.separator()
-
-    (first, end) = ui.visible_items(list)
-    if not hurt.is_empty() and end < count {
-      if ui.is_pressed(:char('y'), help: "more") { ui.scroll_by(list, end - first) }
-    } else if ui.is_pressed(:char('y'), help: "cancel it") {
+    var lines = hurt.map(one => hurt_line(app.queue, one))
+    if lines.is_empty() { lines.push(Line { text: "That would hurt no request." }) }
+    if is_confirmed(edit app, lines, help: "cancel it", must_be_seen: not hurt.is_empty()) {
       done = "{name}'s cover on {days.text(chosen.day)} is cancelled. Let them know."
       app.cancel_cover([chosen], done)
     }
-
-    if ui.is_pressed(:up) { ui.scroll_by(list, -1) }
-    if ui.is_pressed(:down) { ui.scroll_by(list, 1) }
-    if ui.is_pressed(:char('n'), help: "go back") or ui.is_pressed(:escape) {
-      app.dialog = :all_cover
-    }
-
-    // If the help could wrap, rewording it would hide a row that was just found to be in view.
-    ui.column(height: :fixed(1), () => ui.key_help())
   })
 }
 
-// Draws the requests in a list that scrolls, and returns its name and how many rows it has. No row
+// Draws these lines and the keys that answer them. If they `must_be_seen`, y only turns the page
+// until the last is in view.
+fn is_confirmed(edit app: App, lines: [Line], help: Str, must_be_seen: Bool) -> Bool {
+  (list, count) = paged_list(lines)
+  ui.separator()
+
+  (first, end) = ui.visible_items(list)
+  has_more = must_be_seen and end < count
+  is_yes = ui.is_pressed(:char('y'), help: if has_more { "more" } else { help })
+  if is_yes and has_more { ui.scroll_by(list, end - first) }
+  if ui.is_pressed(:up) { ui.scroll_by(list, -1) }
+  if ui.is_pressed(:down) { ui.scroll_by(list, 1) }
+  if ui.is_pressed(:char('n'), help: "go back") or ui.is_pressed(:escape) {
+    app.dialog = :all_cover
+  }
+
+  // If the help could wrap, rewording it would hide a row that was just found to be in view.
+  ui.column(height: :fixed(1), () => ui.key_help())
+  is_yes and not has_more
+}
+
+// Draws the lines in a list that scrolls, and returns its name and how many rows it has. No row
 // can be skipped: the list doesn't take End, and it starts again if the window is resized.
-fn hurt_list(requests: Queue, hurt: [Hurt]) -> (Text, Size) {
-  var rows = hurt.map(one => hurt_line(requests, one)), name = ""
-  if rows.is_empty() { rows.push(Line { text: "That would hurt no request." }) }
+fn paged_list(lines: [Line]) -> (Text, Size) {
+  var count = lines.size, name = ""
   ui.with_size((columns, room) => {
-    name = "hurt {columns} {room}"
-    rows = details.wrap(rows, max(columns - details.scroll_bar_width, 1))
+    rows = details.wrap(lines, max(columns - details.scroll_bar_width, 1))
+    (name, count) = ("lines {columns} {room}", rows.size)
     ui.scroll_list(
       name,
       rows.size,
@@ -137,7 +144,7 @@ fn hurt_list(requests: Queue, hurt: [Hurt]) -> (Text, Size) {
     )
   })
 
-  (name, rows.size)
+  (name, count)
 }
 
 fn hurt_line(requests: Queue, hurt: Hurt) -> Line {
