@@ -66,6 +66,10 @@ pub type Dialog =
   | find_cover(Frozen<List<Choice>>)
   | all_cover
   | cancel_cover(Cover, Frozen<List<Hurt>>)
+  | cancel_spare(Frozen<SpareCover>)
+
+// All the cover that's marked spare, and what cancelling it together would do.
+pub data SpareCover { listed: List<Cover>, short_days: List<Day>, hurt: List<Hurt> }
 
 // What came of the last action.
 pub data Notice { text: Text, is_problem: Bool = false }
@@ -266,6 +270,19 @@ pub fn App.ask_to_cancel(edit self, chosen: Cover) {
   @notice = none
 }
 
+pub fn App.ask_to_cancel_spare(edit self) {
+  listed = cover.all_spare(@queue)
+  if listed.is_empty() {
+    @notice = Notice { text: "No cover is spare." }
+    return
+  }
+
+  short_days = cover.days_left_short(@queue, listed)
+  hurt = cover.hurt_by_cancelling(@queue, listed)
+  @dialog = :cancel_spare(Frozen.of(SpareCover { listed, short_days, hurt }))
+  @notice = none
+}
+
 // `done` is what the screen says if that succeeds.
 pub fn App.cancel_cover(edit self, cancelled: [Cover], take done: Text) {
   // The screen drops cover exactly if that was saved.
@@ -285,6 +302,9 @@ pub fn App.cancel_cover(edit self, cancelled: [Cover], take done: Text) {
   var next: Queue = copy @queue
   next.cancel_cover(cancelled)
   @folder.save(next, :cover) catch e { return @warn("Couldn't save: {e.message}") }
+
+  // The chosen row moves up, past those above it that have gone.
+  @chosen = @queue.team.sorted_cover().first_items(@chosen).count(one => not cancelled.has(one))
   @show_saved(next)
 
   // The list stays open, so that another u can't undo a decision by mistake.

@@ -2,7 +2,7 @@
 import unicode
 import extra/term_ui as ui
 import extra/tui { Style }
-import ./app { App, Review }
+import ./app { App, Review, SpareCover }
 import ./cover { Choice, Harm, Hurt }
 import ./days { Day }
 import ./details { Line }
@@ -85,6 +85,7 @@ pub fn all_cover(edit app: App) {
       app.ask_to_cancel(one)
     }
 
+    if ui.is_pressed(:char('s'), help: "cancel all spare") { app.ask_to_cancel_spare() }
     if ui.is_pressed(:escape, help: "close") { app.dialog = none }
     ui.key_help()
   })
@@ -106,6 +107,41 @@ pub fn cancel_dialog(edit app: App, chosen: Cover, hurt: [Hurt]) {
       app.cancel_cover([chosen], done)
     }
   })
+}
+
+pub fn spare_dialog(edit app: App, spare: SpareCover) {
+  // Only y cancels, only what's listed, and only once that's drawn.
+  claim before App.cancel_cover(_, cancelled, _) {
+    cancelled == spare.listed and paged_list called and ui.is_pressed(:char('y')) returned true
+  }
+
+  count = wording.day_count(spare.listed.size)
+  ui.dialog(
+    "spare",
+    "Cancel {count} of spare cover?",
+    width: :percent(95),
+    height: :percent(75),
+    () => {
+      lines = spare_lines(app.queue, spare)
+      if is_confirmed(edit app, lines, help: "cancel {count}", must_be_seen: true) {
+        app.cancel_cover(spare.listed, "Cancelled {count} of cover. Let them know.")
+      }
+    },
+  )
+}
+
+// Any harm comes last, so that it's on the page where y cancels.
+fn spare_lines(requests: Queue, spare: SpareCover) -> List<Line> {
+  var lines = spare.listed.map(one => Line {
+    text: "{days.long_text(one.day).pad_end(15)}  {requests.team.people[one.person].name}",
+  })
+
+  for day in spare.short_days {
+    text = "{days.short_text(day)} would be short: it needs some of this cover."
+    lines.push(Line { text, style: Style { color: :red } })
+  }
+
+  lines + spare.hurt.map(one => hurt_line(requests, one))
 }
 
 // Draws these lines and the keys that answer them. If they `must_be_seen`, y only turns the page

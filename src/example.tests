@@ -3,6 +3,7 @@ import io
 import system { FakeDisk }
 import extra/term_ui as ui
 import ./app { App }
+import ./leave
 import ./model_screen { boxed }
 import ./view
 
@@ -205,13 +206,13 @@ fn Program.book(edit self, choice: Str) -> Text {
 
 const for_dev: List<Text> = ["12 Jul Ben", "13 Jul Femi", "14 Jul Femi", "15 Jul Grace"]
 
-// Approves Amara, books cover for Dev and approves him.
-fn with_dev_covered() -> Program {
+// Approves Amara, books cover for Dev, and decides his request with this key.
+fn with_dev_covered(decision: Str = "a") -> Program {
   copy_example()
   var program = start()
   _ = program.press("an")
   for choice in for_dev { _ = program.book(choice) }
-  _ = program.press("a")
+  _ = program.press(decision)
   program
 }
 
@@ -445,4 +446,127 @@ test "v works even if the queue is empty" {
   expect program.press("{down}{down}uy").contains("> Mon 5 Jul 2027   Hugo")
   expect all_cover(program.press("uyuyuy")) == ["No cover is booked."]
   expect start().app.queue.team.cover == []
+}
+
+fn with_dev_and_ben_declined() -> Program {
+  var program = with_dev_covered("d")
+  _ = program.go_to("Ben")
+  _ = program.press("d")
+  program
+}
+
+const dev_rows: List<Text> = [
+  "Mon 12 Jul 2027 Ben",
+  "Tue 13 Jul 2027 Femi",
+  "Wed 14 Jul 2027 Femi",
+  "Thu 15 Jul 2027 Grace",
+]
+
+test "s gives each day of spare cover with its person, and y cancels them all" {
+  var program = with_dev_and_ben_declined()
+  expect program.press("v").contains("s cancel all spare")
+  expect rows_of(program.press("s"), "Cancel 4 days of spare cover?") == dev_rows
+  screen = program.press("y")
+  expect all_cover(screen) == ["No cover is booked."]
+  expect screen.contains("Cancelled 4 days of cover. Let them know.")
+
+  expect program.press(escape).contains("5–16 Jul      approved ")
+  for (name, left) in [("Ben", 12), ("Femi", 6), ("Grace", 15)] {
+    at = program.app.queue.team.people.find_where(person => person.name == name)
+      else panic("they work here")
+    expect leave.allowance_left(program.app.queue.team, program.app.queue.booked(), at) == left
+  }
+
+  expect addressees() == ["Amara", "Dev", "Ben"] and days_marked() == 0
+  program = start()
+  expect all_cover(program.press("v")) == ["No cover is booked."]
+}
+
+test "n or Escape goes back to the list, and outside that s does nothing" {
+  var program = with_dev_and_ben_declined()
+  files = copy Fs.files
+  list = program.press("v")
+  expect all_cover(list).size == 4
+  for key in ["n", escape] {
+    expect program.press("s").contains("Cancel 4 days of spare cover?")
+    expect program.press(key) == list
+  }
+
+  closed = program.press(escape)
+  expect program.press("s") == closed and program.press("y") == closed and Fs.files == files
+}
+
+test "s leaves the cover that's needed, even if its row is chosen" {
+  var program = with_dev_covered()
+  _ = program.go_to("Elin")
+  for choice in ["5 Jul Hugo", "6 Jul Hugo"] { _ = program.book(choice) }
+  expect program.press("dv{down}{down}").contains("> Mon 12 Jul 2027  Ben")
+  expect rows_of(program.press("s"), "Cancel 2 days of spare cover?")
+    == ["Mon 5 Jul 2027 Hugo", "Tue 6 Jul 2027 Hugo"]
+  var screen = program.press("y")
+  expect all_cover(screen) == dev_rows and screen.contains("> Mon 12 Jul 2027  Ben")
+
+  screen = program.press(escape)
+  expect screen.contains("5–16 Jul      approved ") and screen.contains("12–24 Jul     approved ")
+  program.expect_left("Hugo", 9)
+  expect not addressees().has("Hugo") and days_marked() == 4
+}
+
+test "for one day, both messages say 1 day" {
+  copy_example()
+  var program = start()
+  expect rows_of(program.press("ancydvs"), "Cancel 1 day of spare cover?") == dev_rows[..1]
+  expect program.press("y").contains("Cancelled 1 day of cover. Let them know.")
+}
+
+test "if no cover is spare, s says so and asks nothing" {
+  copy_example()
+  var program = if each(false, true) { with_dev_covered() } else { start() }
+  files = copy Fs.files
+  listed = all_cover(program.press("v"))
+  screen = program.press("s")
+  expect screen.contains("No cover is spare.") and all_cover(screen) == listed
+  expect all_cover(program.press("y")) == listed and Fs.files == files
+}
+
+test "s leaves cover that has lapsed" {
+  var program = with_dev_and_ben_declined()
+  change("holidays.csv", "open", "closed")
+  expect rows_of(program.press("rvs"), "Cancel 3 days of spare cover?")
+    == dev_rows[..2] + dev_rows[3..]
+  expect all_cover(program.press("y")) == ["Wed 14 Jul 2027 Femi lapsed"]
+  expect program.press("s").contains("No cover is spare.")
+}
+
+test "s cancels nothing once the files have changed, until they're reloaded" {
+  var program = with_dev_and_ben_declined()
+  add_row("holidays.csv", "2027-12-25,Christmas,closed")
+  files = copy Fs.files
+  expect program.press("vsy").contains("press r to reload") and Fs.files == files
+  expect all_cover(program.press("rv")).size == 4
+  expect all_cover(program.press("sy")) == ["No cover is booked."]
+}
+
+test "s names a waiting request that depends on spare cover" {
+  var program = with_dev_covered("d")
+  expect rows_of(program.press("vs"), "Cancel 4 days of spare cover?")
+    == dev_rows + ["Ben (15–27 Jul) is waiting, and would stop being safe."]
+}
+
+test "s says so if two people are each spare, but one of them is needed" {
+  copy_example()
+  io.save("bakery/cover.csv", "name,date\nHugo,2027-07-05\nBen,2027-07-05\n")
+  change("requests.csv", "2027-07-05,2027-07-10", "2027-07-05,2027-07-05")
+  var program = start()
+  screen = program.press("anna")
+  expect screen.contains("5–16 Jul      approved ") and screen.contains("5 Jul         approved ")
+  expect rows_of(program.press("vs"), "Cancel 2 days of spare cover?") == [
+    "Mon 5 Jul 2027 Ben",
+    "Mon 5 Jul 2027 Hugo",
+    "5 Jul would be short: it needs some of this cover.",
+    "Amara (5–16 Jul) is booked, and would be short on 5 Jul.",
+    "Elin (5 Jul) is booked, and would be short on 5 Jul.",
+  ]
+  expect all_cover(program.press("y")) == ["No cover is booked."]
+  expect program.press(escape).count("approved!") == 2
 }

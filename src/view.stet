@@ -44,6 +44,10 @@ pub fn show(edit app: App) {
     cover_view.cancel_dialog(edit app, cover, hurt.value)
   }
 
+  if copy app.dialog is some(:cancel_spare(spare)) {
+    cover_view.spare_dialog(edit app, spare.value)
+  }
+
   // These two dialogs may have something to say even if the queue is empty.
   has_ignored_skills = not app.queue.team.ignored_skills.is_empty()
   if (app.review is not none or has_ignored_skills) and ui.is_pressed(:enter, help: "details") {
