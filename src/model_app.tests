@@ -6,7 +6,7 @@ import system { FakeDisk }
 import extra/term_ui as ui
 import ./app { App }
 import ./model { Choice, Desk, Shop, numbers }
-import ./model_screen { boxed, dialog_rows, extras_in_order, options }
+import ./model_screen { boxed, dialog_rows, extras_in_order, marked_spare, options }
 import ./model_text
 import ./view
 
@@ -28,12 +28,13 @@ table Step     | key: Str {
   escape       | "\x1b"
   find_cover   | "c"
   view_cover   | "v"
+  cancel_spare | "s"
   reload       | "r"
   change_files | "r"
   restart      | ""
 }
 
-type Dialog = warning | details | finder | all_cover | cancel
+type Dialog = warning | details | finder | all_cover | cancel | spare
 
 data Sitting {
   desk: Desk,
@@ -137,6 +138,21 @@ fn Sitting.cancel_cover(edit self) {
   @select(@at)
 }
 
+fn Sitting.ask_about_spare(edit self) {
+  if marked_spare(@desk).is_empty() { @notice = "No cover is spare." } else { @dialog = :spare }
+}
+
+fn Sitting.cancel_spare(edit self) {
+  gone = marked_spare(@desk)
+  next = copy extras_in_order(@desk)[@chosen..].first_where(extra => not gone.has(extra))
+  @desk = @desk.without(gone)
+  @chosen = extras_in_order(@desk).find_where(extra => next == extra) else @desk.shop.extras.size
+  @notice = "Cancelled {model_text.days(gone.size)} of cover. Let them know."
+  @dialog = :all_cover
+  @move_in_cover(0)
+  @select(@at)
+}
+
 fn Sitting.move_in_cover(edit self, step: Int) {
   @chosen = max(min(@chosen + step, @desk.shop.extras.size - 1), 0)
 }
@@ -155,7 +171,9 @@ fn Sitting.take_step(edit self, step: Step) {
     (some(:all_cover), :down) => @move_in_cover(1)
     (some(:all_cover), :undo) if not @desk.shop.extras.is_empty() => @dialog = :cancel
     (some(:cancel), :yes) => @cancel_cover()
-    (some(:cancel), :next | :escape) => @dialog = :all_cover
+    (some(:all_cover), :cancel_spare) => @ask_about_spare()
+    (some(:spare), :yes) => @cancel_spare()
+    (some(:cancel | :spare), :next | :escape) => @dialog = :all_cover
     else => {}
   }
 }
@@ -166,7 +184,7 @@ fn Sitting.use_key(edit self, step: Step) {
     :decline => @decide(:decline)
     :offer => @decide(:offer_part)
     :undo => @decide(:reopen)
-    :yes | :escape => {}
+    :yes | :escape | :cancel_spare => {}
     :enter => @dialog = :details
     :find_cover => @find_cover()
     :view_cover => (@dialog, @chosen) = (:all_cover, 0)
@@ -210,6 +228,10 @@ fn Sitting.expect_screen(self, screen: Str) {
       expect dialog_rows(lines, "Cover") == model_screen.cover_rows(@desk, @chosen)
     some(:cancel) => expect dialog_rows(lines, "Cancel this cover?")
       == model_screen.hurt_rows(@desk, extras_in_order(@desk)[@chosen])
+    some(:spare) => {
+      question = "Cancel {model_text.days(marked_spare(@desk).size)} of spare cover?"
+      expect dialog_rows(lines, question) == model_screen.spare_rows(@desk)
+    }
   }
 }
 
@@ -238,6 +260,7 @@ fn draw_steps(edit rng: random.Rng, uses_cover: Bool) -> List<Step> {
       [:find_cover, :down, :down, :up, :yes, :escape, :down],
       [:view_cover, :down, :undo, :yes, :escape],
       [:view_cover, :undo, :next, :down, :undo, :escape, :escape],
+      [:view_cover, :cancel_spare, :next, :down, :down, :cancel_spare, :yes, :escape],
     ]
   }
 

@@ -253,16 +253,17 @@ pub fn cover_rows(desk: Desk, chosen: Int) -> List<Text> {
   if rows.is_empty() { ["No cover is booked."] } else { rows }
 }
 
-pub fn hurt_rows(desk: Desk, extra: Extra) -> List<Text> {
-  after = desk.without([extra])
-  var rows = desk.hurt_by([extra]).map(at => {
+fn harm_rows(desk: Desk, gone: [Extra]) -> List<Text> {
+  after = desk.without(gone)
+  desk.hurt_by(gone).map(at => {
     wish = desk.asked[at]
     var harms = List<Text>()
-    if after.short_days(at).has(extra.day) {
-      harms.push("short on {short_dates(extra.day, extra.day)}")
+    short = after.short_days(at).filter(day => gone.any(extra => extra.day == day))
+    if not short.is_empty() {
+      harms.push("short on {short.map(day => short_dates(day, day)).join(", ")}")
     }
 
-    if wish.who == extra.who and after.shop.left(desk.away(), wish.who) < 0 {
+    if gone.any(extra => extra.who == wish.who) and after.shop.left(desk.away(), wish.who) < 0 {
       harms.push("over the allowance")
     }
 
@@ -274,7 +275,28 @@ pub fn hurt_rows(desk: Desk, extra: Extra) -> List<Text> {
 
     "{names[wish.who]} ({short_dates(wish.first, wish.last)}) is {effect}."
   })
+}
 
+pub fn hurt_rows(desk: Desk, extra: Extra) -> List<Text> {
+  var rows = harm_rows(desk, [extra])
   if rows.is_empty() { rows.push("That would hurt no request.") }
   ["{names[extra.who]}, {model_text.long_dates(extra.day, extra.day)}"] + rows
+}
+
+// The cover whose row in the list ends in "spare".
+pub fn marked_spare(desk: Desk) -> List<Extra> {
+  (extras, rows) = (extras_in_order(desk), cover_rows(desk, 0))
+  numbers(extras.size).filter(at => rows[at].ends_with(" spare")).map(at => extras[at])
+}
+
+pub fn spare_rows(desk: Desk) -> List<Text> {
+  gone = marked_spare(desk)
+  var rows = gone.map(extra => "{model_text.long_dates(extra.day, extra.day)} {names[extra.who]}")
+  for day in model.fortnight() {
+    if desk.without(gone).shop.missing(desk.away(), day) > desk.shop.missing(desk.away(), day) {
+      rows.push("{short_dates(day, day)} would be short: it needs some of this cover.")
+    }
+  }
+
+  rows + harm_rows(desk, gone)
 }
