@@ -89,3 +89,29 @@ test "two copies at once can't book someone both to cover and to be on leave" wi
     expect is_approved != (scenarios.read_file("shop/cover.csv") is not none)
   })
 }
+
+test "s can't cancel cover that another copy has just come to need" with scenarios {
+  in_shop(() => {
+    scenarios.write_file("shop/roles.csv", "{fixtures.roles_csv}\nBaker,1,Sat,,")
+    scenarios.write_file("shop/cover.csv", "name,date\nAna,2027-07-10\nAna,2027-07-17\n")
+    first = open_shop()
+    first.type_text("vs")
+    expect shows(first, "Cancel 2 days of spare cover?")
+    second = open_shop()
+    second.type_text("n")
+    expect shows(second, "Bo, Fri 9 Jul")
+    for (process, keys) in each([(0, "y"), (1, "a")], [(1, "a"), (0, "y")]) {
+      (if process == 0 { first } else { second }).type_text(keys)
+      _ = tasks.sleep(each(0s, 1s))
+    }
+
+    expect becomes_true(2s, () => [first, second].any(one => screen(one).contains("press r")))
+    for process in [first, second] {
+      process.type_text("\x03")
+      expect process.wait_for_exit(1s) == 130
+    }
+
+    is_approved = scenarios.read_file("shop/decisions.csv") is not none
+    expect scenarios.read_file("shop/cover.csv")?.count("Ana") == if is_approved { 2 } else { 0 }
+  })
+}

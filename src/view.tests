@@ -341,6 +341,39 @@ test "on any screen, no cover is cancelled until each request that it hurts has 
   }
 }
 
+test "on any screen, s cancels nothing until each day and each request that it hurts has been named" (
+  columns: Columns,
+  rows: Rows,
+  count: CrowdSize,
+  seed: u32,
+) {
+  set_time_limit(120s)
+  var rng = random.new(seed), session = ui.Session.new((columns, rows)), seen = ""
+  _ = open_covered_crowd(crowd(count), is_booked: false)
+  helpers = crowd(count).map(name => name.replace("P", "Q"))
+  io.append_lines("crowd/people.csv", helpers.map(name => "{name},Till,Tue,9\n").join(""))
+  io.append_lines("crowd/cover.csv", helpers.map(name => "{name},2027-07-11\n").join(""))
+  var app = App.open("crowd")
+  session.send_keys("vs")
+  for presses in 0..600 {
+    frame = session.render((edit provider) => with ui.View = edit provider { show(edit app) })
+    if app.queue.team.cover.size <= count { break }
+    for line in frame.text().lines() { seen += line.cut_text("│").1 else "" }
+    if presses == 3 and rng.below(2) == 0 {
+      session.resize((130, rows))
+    } else {
+      session.send_keys(["y", "y", "y", "y", end_key, page_down, down, up][rng.below(8)])
+    }
+  }
+
+  if app.queue.team.cover.is_empty() {
+    expect helpers.filter(name => not seen.contains(name)) == []
+    expect crowd(count).filter(name => not seen.contains("{name} (")) == []
+  } else {
+    expect rows < 8 and app.queue.team.cover.size == count + 1  // There may be no room for a row.
+  }
+}
+
 test "Enter shows what the summary has no room for" {
   var requests = waiting([ana(1, 31), bo(1, 31)])
   requests.decide(0, :overrule)
@@ -408,6 +441,27 @@ test "cover that can't be saved isn't booked, and isn't cancelled" {
     Fs.free_bytes = free
     _ = screen_after(edit app, keys)
     expect app.queue.team.cover.size == after and App.open("shop").queue.team.cover.size == after
+  }
+}
+
+test "s cancels all the days or none, wherever the disk fails or the power is cut" {
+  last_step = 25
+  (step, is_cut) = (each(0..=last_step), each(true, false))
+  _ = open_with(waiting([]))
+  io.save("shop/cover.csv", "name,date\nAna,2027-07-10\nBo,2027-07-11\nAna,2027-07-17\n")
+  var app = App.open("shop")
+  if is_cut { Disk.power_loss_after = step } else { Fs.failing_changes = [step] }
+  screen = screen_after(edit app, "vsy")
+  Fs.failing_changes = []
+  if is_cut { Disk.restart(each(0..5)) }
+
+  was_saved = screen.contains("Cancelled 3 days")
+  if step == 0 or step == last_step { expect was_saved == (step == last_step) }
+  (shown, kept) = (app.queue.team.cover.size, App.open("shop").queue.team.cover.size)
+  if was_saved {
+    expect shown == 0 and kept == 0
+  } else {
+    expect screen.contains("Couldn't save") and shown == 3 and kept is 0 | 3
   }
 }
 
