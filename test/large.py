@@ -78,3 +78,21 @@ timed("cancel", "y" * 50, "cancelled")
 timed("close", "\x1b", "approve")
 assert program.quit() == 0
 assert len(pathlib.Path("cover.csv").read_text().splitlines()) == 1 + len(cover)
+
+# Now few are needed, so all the cover that hasn't lapsed is spare.
+write("roles.csv", ["role,needed,days,first,last"] + [f"R{role},10,Mon-Fri,," for role in range(ROLES)])
+day_off = {"Mon-Fri": 4, "Tue-Sat": 6, "Thu-Mon": 0}
+cover = [
+    f"P{person},{day + datetime.timedelta(day_off[people[1 + person].split(',')[2]])}"
+    for day in tuesdays
+    for person in range(PEOPLE)
+]
+write("cover.csv", ["name,date"] + cover)
+program = Terminal(".")
+timed("start with spare cover", "", "Not safe")
+timed("view spare cover", "v", "spare")
+timed("ask to cancel it all", "s", f"{len(cover):,} days of spare cover?")
+timed("page through it and cancel", "y" * 300, f"Cancelled {len(cover):,} days")
+timed("close", "\x1b", "approve")
+assert program.quit() == 0
+assert len(pathlib.Path("cover.csv").read_text().splitlines()) == 1
