@@ -271,6 +271,17 @@ pub fn App.ask_to_cancel(edit self, chosen: Cover) {
 }
 
 pub fn App.ask_to_cancel_spare(edit self) {
+  // It asks about just the cover that's marked spare, and all that cancelling it together would do.
+  claim identical(@queue.value, (old @queue).value)
+  claim if cover.all_spare(@queue).is_empty() {
+    @dialog == old @dialog
+  } else {
+    @dialog is some(:cancel_spare(spare))
+      and spare.listed == cover.all_spare(@queue)
+      and spare.short_days == cover.days_left_short(@queue, spare.listed)
+      and spare.hurt == cover.hurt_by_cancelling(@queue, spare.listed)
+  }
+
   listed = cover.all_spare(@queue)
   if listed.is_empty() {
     @notice = Notice { text: "No cover is spare." }
@@ -293,6 +304,10 @@ pub fn App.cancel_cover(edit self, cancelled: [Cover], take done: Text) {
 
   claim every Folder.save(_, saved, _) returned _ { identical(saved, @queue.value) }
   claim Queue.cancel_cover(_, cancelled) called and Folder.save called
+
+  // It all goes together, in one save, and no other cover does.
+  claim Folder.save.calls.size == 1
+  claim before Folder.save(_, saved, _) { (old @queue).team.is_without(cancelled, saved.team) }
 
   // Leave stays booked.
   claim @queue.entries == (old @queue).entries

@@ -96,6 +96,7 @@ pub fn days_left_short(requests: Queue, cancelled: [Cover]) -> List<Day> {
 
   after = requests.team.without(cancelled)
   booked = requests.booked()
+  proof the_rest_is_unchanged(requests.team, booked, cancelled, after)
   dates = Set.of(cancelled.map(cover => cover.day)).keys()
   dates.filter(day => leave.staffing_on(after, booked, day).missing != 0)
 }

@@ -28,6 +28,13 @@ proof fn other_leave_stays_safe(
   claim if leave.is_safe(before, booked, own) { leave.is_safe(after, booked, own) }
 
   the_rest_is_unchanged(before, booked + [own], cancelled, after)
+  prove every day: Day {
+    if own.span.has(day) { not cancelled.any(cover => cover.day == day) }
+  }
+
+  prove every day: Day {
+    if leave.falls_short(after, booked, own, day) { leave.falls_short(before, booked, own, day) }
+  }
 }
 
 proof fn nothing_else_gets_worse(requests: Queue, cancelled: [Cover], after: Team, entry: Entry) {
