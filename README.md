@@ -18,7 +18,7 @@ Amara's request is safe, but approving it would block four others. Press `a` to 
 | `u` | Undoes its decision |
 | `n` | Goes to the next request that's waiting |
 | `c` | Lists its short days, and who could cover each on their day off. ↑ and ↓ choose, `y` books that cover, and Escape books nothing. Each day of cover adds a day to their allowance |
-| `v` | Lists all cover, and marks what's `spare` or `lapsed`. There, `u` names the requests that cancelling the chosen one would hurt, and `y` cancels it |
+| `v` | Lists all cover, and marks what's `spare` or `lapsed`. There, `u` names the requests that cancelling the chosen one would hurt, and `y` cancels it. `s` gives every day that's marked `spare`, and any day or request that cancelling them all would hurt, and `y` cancels them together |
 | Enter | Shows the details in full, if the panels cut them off, and every skill that isn't a role |
 | `r` | Reloads the files, and keeps the same request selected. If that has left the queue, a dialog says so |
 | `q` | Quits. Each decision and each day of cover was saved when you made it |
@@ -49,8 +49,8 @@ The proofs start from the people, needs, holidays, requests and cover as they we
 - Unless you overrule the warning, no decision leaves a day short that could be staffed before, or takes anyone further over their allowance. Only `y`, in the dialog that asks you to confirm, overrules. A decision changes only the selected request.
 - Nobody is booked both to cover and to be on leave on one day, even by overruling.
 - Someone is found free to cover exactly if it's their usual day off, they aren't covering it already, no waiting request or booked leave of theirs spans it, and their week has room for it. That's checked again each time that cover is booked. Booking it then takes nobody over their `max_days`, and makes no waiting or booked request unsafe.
-- Cover is found spare exactly if a full roster exists without it.
-- The requests found to be hurt by cancelling cover are exactly the booked ones that would be short that day, the coverer's booked ones if they'd be over their allowance, and the waiting ones that would stop being safe. No other booked leave gains a short day or goes over the allowance. Only `y`, in the dialog that lists them, cancels.
+- Cover is found spare exactly if it hasn't lapsed and a full roster exists without it. `s` asks about all of that cover and no other, and what it lists is cancelled in one save. The days that it warns of are exactly those of its days that would have no full roster, and no other day goes short.
+- The requests found to be hurt by cancelling cover, whether one day or several together, are exactly the booked ones that would be short on one of those days, each coverer's booked ones if they'd be over their allowance, and the waiting ones that would stop being safe. No other booked leave gains a short day or goes over the allowance. Only `y`, in the dialog that lists them, cancels.
 - Booking or cancelling cover changes no decision, and a decision changes no cover.
 - Sorting the queue by the dates received loses no request, and keeps ties in their order.
 - A decision or a change to cover reaches the screen, the replies and the calendar only after decisions.csv or cover.csv has been saved. It's saved only if what was just read of the six files is what the queue was loaded from, apart from the program's own saves. A decision that the rules allow is passed on to be saved, and is shown if that succeeds.
@@ -62,11 +62,11 @@ As the queue is built, it's checked at run time that each request and each day o
 ## What's only tested
 - **From the files to the proofs:** reading the CSV files, including that every row becomes a request, and that decisions.csv and cover.csv read back as they were written.
 - **From the proofs to you:** drawing the screen and its roster, what the other keys do, and the words in the replies, the notes and the calendar.
-- **How many people a day is short of, and in which roles,** and so which of the people who are free would help. Their order in the list is only tested too.
+- **How many people a day is short of, and in which roles,** and so which of the people who are free would help. Their order in the list is only tested too, as is the order of the cover in `v` and `s`.
 - **A reload:** that requests are matched by their name and three dates, what the dialog says of one that has gone, that it holds back other keys, and what's selected after it.
 - **Slips in the files:** that each skill that matches no role is shown, on screens of at least 20 by 8, and that a row of more than 366 days is refused.
-- **The disk:** that each file is read or written under its own name, that a change to any of the six files is noticed, and that decisions and cover survive a restart, a power cut, a failing disk and two copies running at once.
+- **The disk:** that each file is read or written under its own name, that a change to any of the six files is noticed, and that decisions and cover survive a restart, a power cut, a failing disk and two copies running at once. That includes `s` leaving cover.csv with all of its days or none.
 
-The first three are compared with a plain model that tries every roster (src/model*.tests). It has six people, three roles, needs with dates and a fortnight that spans New Year. A test presses keys in both, changes the files and restarts, and after each key compares the screen's text, replies.txt and calendar.txt. That screen is large enough to cut nothing off, so smaller ones have only examples, a test that nothing panics, a test that nothing is booked until each request that it blocks has been named, and one that no cover is cancelled until each request that it hurts has been. One example checks the colors of the verdicts and the warnings.
+The first three are compared with a plain model that tries every roster (src/model*.tests). It has six people, three roles, needs with dates and a fortnight that spans New Year. A test presses keys in both, changes the files and restarts, and after each key compares the screen's text, replies.txt and calendar.txt. That screen is large enough to cut nothing off, so smaller ones have only examples, a test that nothing panics, a test that nothing is booked until each request that it blocks has been named, and two that no cover is cancelled until each request that it hurts has been, and for `s` each person who covers. One example checks the colors of the verdicts and the warnings.
 
 With 200 people and 1,000 requests of up to a fortnight, the slowest key takes about a second, or one and a half with 2,500 days of cover. If every request spans 366 days, it takes about 11, and can take a minute if many of those days are short.
