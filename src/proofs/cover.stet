@@ -35,6 +35,12 @@ proof fn other_leave_stays_safe(
   prove every day: Day {
     if leave.falls_short(after, booked, own, day) { leave.falls_short(before, booked, own, day) }
   }
+
+  // Its person has the same allowance, and uses as much of it.
+  prove leave.is_affordable(after, booked, own) == leave.is_affordable(before, booked, own)
+
+  // There's no new cover for it to span.
+  prove if leave.spans_cover(after, own) { leave.spans_cover(before, own) }
 }
 
 proof fn nothing_else_gets_worse(requests: Queue, cancelled: [Cover], after: Team, entry: Entry) {

@@ -41,9 +41,11 @@ proof fn more_by_role(ours: [Role?], theirs: [Role?], group: [Bool], short: Int,
 
   if end > 0 {
     more_by_role(ours, theirs, group, short, end - 1)
+
+    // Our roster's count grows by its people in that role.
     count_one_more_role(ours, group, end - 1)
 
-    // Both rosters' counts grow by their people in that role.
+    // So does theirs.
     count_one_more_role(theirs, group, end - 1)
   }
 }
