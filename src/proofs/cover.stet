@@ -28,19 +28,30 @@ proof fn other_leave_stays_safe(
   claim if leave.is_safe(before, booked, own) { leave.is_safe(after, booked, own) }
 
   the_rest_is_unchanged(before, booked + [own], cancelled, after)
-  prove every day: Day {
-    if own.span.has(day) { not cancelled.any(cover => cover.day == day) }
-  }
 
+  // The prover finds this by itself, but only slowly.
   prove every day: Day {
     if leave.falls_short(after, booked, own, day) { leave.falls_short(before, booked, own, day) }
+  } by {
+    other_day_stays_staffed(before, booked, own, cancelled, after, day)
+  }
+}
+
+proof fn other_day_stays_staffed(
+  before: Team,
+  booked: [Leave],
+  own: Leave,
+  cancelled: [Cover],
+  after: Team,
+  day: Day,
+) {
+  require before.is_without(cancelled, after)
+  require every cover in cancelled { not own.span.has(cover.day) }
+  claim if leave.falls_short(after, booked, own, day) {
+    leave.falls_short(before, booked, own, day)
   }
 
-  // Its person has the same allowance, and uses as much of it.
-  prove leave.is_affordable(after, booked, own) == leave.is_affordable(before, booked, own)
-
-  // There's no new cover for it to span.
-  prove if leave.spans_cover(after, own) { leave.spans_cover(before, own) }
+  the_rest_is_unchanged(before, booked + [own], cancelled, after)
 }
 
 proof fn nothing_else_gets_worse(requests: Queue, cancelled: [Cover], after: Team, entry: Entry) {
