@@ -51,6 +51,7 @@ proof fn other_day_stays_staffed(
     leave.falls_short(before, booked, own, day)
   }
 
+  // No day of this leave loses any cover, so each has the same rosters as before.
   the_rest_is_unchanged(before, booked + [own], cancelled, after)
 }
 
