@@ -38,30 +38,42 @@ A skill that matches no role is ignored, and the screen warns of it, as in `Not 
 The program keeps its record in decisions.csv and cover.csv. It writes replies.txt and calendar.txt afresh at each start and each change, so don't edit those two. replies.txt ends with a note to each person who covers, and calendar.txt marks their days `+`. It doesn't send the replies.
 
 ## What's proved
-The proofs start from the people, needs, holidays, requests and cover as they were loaded, and cover the calls that finish without a panic.
+The proofs start from the people, needs, holidays, requests and cover as they were loaded, and cover the calls that finish without a panic. They show that the program finds the right answers. That a key acts on what you chose, and that you're shown each answer in full, is only tested, except where a line below says more.
 
-- A roster gives each person at most one role, which they have the skill for, on a day when they're due in and not on leave, or have cover that hasn't lapsed. Who is due in, and how many each role needs, follow from the weekday, the work patterns, the dated needs and the closed holidays.
-- A request is found safe exactly when its allowance covers it, it spans none of its person's cover, and a full roster exists for each day that the person would usually have worked. The days found short are exactly those with no full roster at all, for booked leave too.
-- Holidays and usual days off use no allowance, and no day is charged twice. Each day of cover adds one to it, unless that day is closed or is a usual workday.
-- The requests found to be blocked are exactly the waiting ones that are safe now and wouldn't be afterward. That holds for the selected request, safe or not, and separately for the part on offer.
+**Leave**
+- A roster gives each person at most one role, and only one that they have the skill for. It uses only those who are due in and not on leave, or whose cover hasn't lapsed.
+- Who is due in, and how many each role needs, follow from the weekday, the work patterns, the dated needs and the closed holidays.
+- A request is found safe exactly when three things hold: the allowance covers it, it spans none of its person's cover, and every role can be filled on each day that they'd usually have worked.
+- One of those days is found short exactly when there's no way to fill every role. That holds for booked leave too.
+- Holidays and usual days off use no allowance, and no day is charged twice. Each day of cover adds a day to the allowance, unless it has lapsed: that day is closed, or is now a usual workday.
+- The requests found to be blocked, by an approval or by an offer, are exactly the waiting ones that are safe now and wouldn't be afterward.
 - An offer is safe, and no safe part gives more days off work. It begins and ends on a workday, and the earliest wins a tie. The part that's booked is the one found for the screen, and accepting it books no other.
-- The verdicts, blocked lists and offer that the screen is drawn from always belong to the current queue. A request's status word is `safe` only if it's waiting and safe, is `covering` exactly if it's waiting and spans its person's cover, and ends in `!` exactly if it's booked and either a day falls short or its person is over their allowance.
 - Unless you overrule the warning, no decision leaves a day short that could be staffed before, or takes anyone further over their allowance. Only `y`, in the dialog that asks you to confirm, overrules. A decision changes only the selected request.
+
+**Cover**
 - Nobody is booked both to cover and to be on leave on one day, even by overruling.
-- Someone is found free to cover exactly if it's their usual day off, they aren't covering it already, no waiting request or booked leave of theirs spans it, and their week has room for it. That's checked again each time that cover is booked. Booking it then takes nobody over their `max_days`, and makes no waiting or booked request unsafe.
-- Cover is found spare exactly if it hasn't lapsed and a full roster exists without it. `s` asks about all of that cover and no other, and what it lists is cancelled in one save. The days that it warns of are exactly those of its days that would have no full roster, and no other day goes short.
-- The requests found to be hurt by cancelling cover, whether one day or several together, are exactly the booked ones that would be short on one of those days, each coverer's booked ones if they'd be over their allowance, and the waiting ones that would stop being safe. No other booked leave gains a short day or goes over the allowance. Only `y`, in the dialog that lists them, cancels.
+- Someone is found free to cover exactly if it's their usual day off, they aren't covering it already, no waiting request or booked leave of theirs spans it, and their week has room for it. That's checked again each time that cover is booked.
+- Booking cover takes nobody over their `max_days`, and makes no waiting or booked request unsafe.
+- Cover is found spare exactly if it hasn't lapsed and its day can be staffed without it. Only booked leave counts, so cover for a request that's still waiting can be spare. So can each of two people when one of them is needed.
+- The cover found for `s` is all the spare cover and no other. The days found to warn of are exactly those of its days that would be short once it had all gone, and no other day goes short. `u` doesn't warn of short days, only of requests.
+- The requests found to be hurt by cancelling cover are exactly these: booked leave that would be short on one of those days, a coverer's booked leave if they'd be over their allowance, and waiting requests that would stop being safe. No other booked leave gains a short day or goes over the allowance. The reason that's given for each is only tested.
+- Only `y` cancels cover, and all the days that it cancels go in one save.
 - Booking or cancelling cover changes no decision, and a decision changes no cover.
+
+**The queue and the files**
+- The verdicts, blocked lists and offer that the screen is drawn from always belong to the current queue.
+- A request's status is `safe` only if it's waiting and safe. It's `covering` exactly if it's waiting and spans its person's cover. It ends in `!` exactly if it's booked, and either a day falls short or its person is over their allowance.
 - Sorting the queue by the dates received loses no request, and keeps ties in their order.
-- A decision or a change to cover reaches the screen, the replies and the calendar only after decisions.csv or cover.csv has been saved. It's saved only if what was just read of the six files is what the queue was loaded from, apart from the program's own saves. A decision that the rules allow is passed on to be saved, and is shown if that succeeds.
-- Starting or reloading takes the whole queue from one reading of the files, and a reload that fails doesn't change the queue, the selection or what's known of the files.
+- A decision or a change to cover reaches the screen, the replies and the calendar only after it has been saved, and whatever is saved is shown. That the save includes the decision or the cover that you just made is only tested.
+- Nothing is saved unless the six files have just been read again, and are as the program last loaded or saved them.
+- Starting or reloading takes the whole queue from one reading of the files. A reload that fails doesn't change the queue, the selection or what's known of the files.
 - A reload selects another request only if none in the queue matches the one that was selected, and then it opens the dialog that says so.
 
 As the queue is built, it's checked at run time that each request and each day of cover is someone's, that each offer lies within its request, and that no booked leave spans its person's cover.
 
 ## What's only tested
 - **From the files to the proofs:** reading the CSV files, including that every row becomes a request, and that decisions.csv and cover.csv read back as they were written.
-- **From the proofs to you:** drawing the screen and its roster, what the other keys do, and the words in the replies, the notes and the calendar.
+- **From the proofs to you:** what the keys do, which lists the dialogs show, drawing the screen and its roster, and the words in the replies, the notes and the calendar.
 - **How many people a day is short of, and in which roles,** and so which of the people who are free would help. Their order in the list is only tested too, as is the order of the cover in `v` and `s`.
 - **A reload:** that requests are matched by their name and three dates, what the dialog says of one that has gone, that it holds back other keys, and what's selected after it.
 - **Slips in the files:** that each skill that matches no role is shown, on screens of at least 20 by 8, and that a row of more than 366 days is refused.
