@@ -570,3 +570,37 @@ test "s says so if two people are each spare, but one of them is needed" {
   expect all_cover(program.press("y")) == ["No cover is booked."]
   expect program.press(escape).count("approved!") == 2
 }
+
+test "the folder doesn't load without decisions.csv while replies.txt has a reply" {
+  copy_example()
+  var program = start()
+  _ = program.press("ano")
+  io.rename("bakery/decisions.csv", "moved.csv")
+  files = copy Fs.files
+  expect refusal_to_start()
+    == "decisions.csv is missing. Put it back, or delete replies.txt to go on without it."
+  expect Fs.files == files
+
+  io.rename("moved.csv", "bakery/decisions.csv")
+  program = start()
+  screen = program.press("")
+  expect screen.contains("5–16 Jul      approved ") and screen.contains("12–24 Jul     offered ")
+
+  for name in ["decisions.csv", "replies.txt"] { io.remove("bakery/{name}") }
+  program = start()
+  expect program.press("").contains("8 of 8 waiting")
+}
+
+test "nor does it reload without cover.csv while replies.txt has a note" {
+  copy_example()
+  io.save("bakery/cover.csv", "name,date\nBen,2027-07-12\n")
+  _ = start()
+  var program = start()
+  expect not io.exists("bakery/decisions.csv") and addressees() == ["Ben"]
+
+  io.remove("bakery/cover.csv")
+  files = copy Fs.files
+  expect program.press("r")
+    .contains("Couldn't reload: cover.csv is missing. Put it back, or delete")
+  expect Fs.files == files and all_cover(program.press("v")) == ["Mon 12 Jul 2027 Ben spare"]
+}
