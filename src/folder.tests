@@ -1,5 +1,6 @@
 import system { FakeDisk }
 import ./fixtures { ana, ana_covers, bakery_files }
+import ./queue { Action }
 
 with Fs, Disk, FileInfo, FileControl = FakeDisk.new()
 
@@ -109,6 +110,43 @@ test "decisions or cover that can't be read aren't taken for none" {
 
   expect load("shop") fails Problem { .. }
   expect io.read_text("shop/replies.txt").contains("is approved")
+}
+
+type Position = Int where 0 <= it <= 2
+
+test "whatever was decided and whichever records go, a load loses no reply or note" (
+  steps: [(Position, Action); 2],
+) {
+  var (opened, requests) = open_bakery()
+  for (at, action) in steps {
+    requests.decide(at, action) catch _ {}
+  }
+
+  if each(false, true) { requests.book_cover(ana_covers(17)) }
+  for record in Record.all { opened.save(requests, record) }
+
+  // She may have saved the replies in an editor, and it may not use UTF-8.
+  replies = io.read_text("shop/replies.txt")
+  crlf = replies.replace("\n", "\r\n")
+  io.save("shop/replies.txt", concat([each(replies, "\u{feff}{crlf}")]) + each([], [0xe9]))
+
+  gone = Record.all.filter(_ => each(false, true))
+  for record in gone { io.remove("shop/{record.file}") }
+  lost = gone.filter(record => match record {
+    :decisions => requests.entries.any(entry => entry.status is not :waiting)
+    :cover => not requests.team.cover.is_empty()
+  })
+
+  files = copy Fs.files
+  _ = opened.reload() catch e {
+    expect not lost.is_empty() and Fs.files == files
+    expect Record.all.filter(record => e.message.contains(record.file)) == lost
+    io.remove("shop/replies.txt")
+    _ = load("shop")
+    return
+  }
+
+  expect io.read_text("shop/replies.txt") == replies
 }
 
 test "a decision that a reload shows survives a power cut, even if its save had failed" {
