@@ -19,6 +19,7 @@
 13. Before cover is cancelled, I'm shown every request that it would hurt.
 14. `s` never cancels cover that wasn't marked `spare`.
 15. The days that `s` lists are cancelled all together or not at all, even if saving fails.
+16. Loading never wipes replies or notes whose record is missing.
 
 ## Other rules
 - Each holiday says whether the workplace is `open` or `closed`.
@@ -42,6 +43,7 @@
 - If any of the six CSV files has changed since it was loaded, no decision is saved, and no cover is booked or cancelled, until the files are reloaded.
 - A start selects the oldest request that's waiting, or the oldest of all if none is. So does a reload if the selected request has gone, and then only Enter or Escape closes the dialog that names it. A reload that fails leaves the selection alone.
 - Loading syncs the folder, so that a power cut can't undo a decision that it shows. If that fails, the folder isn't loaded.
+- If decisions.csv or cover.csv is missing and replies.txt can't be read, the folder isn't loaded, since that may hold a reply or a note.
 - If replies.txt or calendar.txt can't be written, the decision stands, and the screen says that they're out of date.
 
 ### Cover

@@ -37,6 +37,8 @@ A skill that matches no role is ignored, and the screen warns of it, as in `Not 
 
 The program keeps its record in decisions.csv and cover.csv. It writes replies.txt and calendar.txt afresh at each start and each change, so don't edit those two. replies.txt ends with a note to each person who covers, and calendar.txt marks their days `+`. It doesn't send the replies.
 
+The folder isn't loaded, and no file changes, if decisions.csv is missing while replies.txt holds a reply, or cover.csv is missing while it holds a note. Put the file back, or delete replies.txt to go on without it.
+
 ## What's proved
 The proofs start from the people, needs, holidays, requests and cover as they were loaded, and cover the calls that finish without a panic. They show that the program finds the right answers. That a key acts on what you chose, and that you're shown each answer in full, is only tested, except where a line below says more.
 
@@ -77,7 +79,7 @@ As the queue is built, it's checked at run time that each request and each day o
 - **How many people a day is short of, and in which roles,** and so which of the people who are free would help. Their order in the list is only tested too, as is the order of the cover in `v` and `s`.
 - **A reload:** that requests are matched by their name and three dates, what the dialog says of one that has gone, that it holds back other keys, and what's selected after it.
 - **Slips in the files:** that each skill that matches no role is shown, on screens of at least 20 by 8, and that a row of more than 366 days is refused.
-- **The disk:** that each file is read or written under its own name, that a change to any of the six files is noticed, and that decisions and cover survive a restart, a power cut, a failing disk and two copies running at once. That includes `s` leaving cover.csv with all of its days or none.
+- **The disk:** that each file is read or written under its own name, that a change to any of the six files is noticed, that a folder whose replies or notes have lost their record is refused, and that decisions and cover survive a restart, a power cut, a failing disk and two copies running at once. That includes `s` leaving cover.csv with all of its days or none.
 
 The first three are compared with a plain model that tries every roster (src/model*.tests). It has six people, three roles, needs with dates and a fortnight that spans New Year. A test presses keys in both, changes the files and restarts, and after each key compares the screen's text, replies.txt and calendar.txt. That screen is large enough to cut nothing off, so smaller ones have only examples, a test that nothing panics, a test that nothing is booked until each request that it blocks has been named, and two that no cover is cancelled until each request that it hurts has been, and for `s` each person who covers. One example checks the colors of the verdicts and the warnings.
 

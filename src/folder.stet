@@ -19,9 +19,10 @@ data Contents {
 }
 
 // The files that the program keeps. A key changes only one of them, so it's never half saved.
-pub table Record | file: Str {
-  decisions      | "decisions.csv"
-  cover          | "cover.csv"
+// `subject` is that of the letters in replies.txt that are written from it.
+pub table Record | file: Str       | subject: Str {
+  decisions      | "decisions.csv" | reports.reply_subject
+  cover          | "cover.csv"     | reports.note_subject
 }
 
 pub type Folder {
@@ -51,6 +52,11 @@ fn read_queue(path: Path) -> (Folder, Queue) {
     io.sync returned _ and any parse(_) returned parsed { identical(parsed, reported) }
   }
 
+  // The replies aren't written over until it's known that none has lost its record.
+  claim before write_reports(_, _) {
+    any parse(source) returned _ { check_missing_records(_, source) returned _ }
+  }
+
   // Saving compares the files with `known`, so that has to be what the queue was made from.
   claim if succeeds {
     any parse(source) returned parsed {
@@ -60,6 +66,7 @@ fn read_queue(path: Path) -> (Folder, Queue) {
 
   _lock = io.lock("{path}/", lock_wait)
   known = read_contents(path)
+  check_missing_records(path, known)
 
   // A save that failed or was killed may have left decisions that a power cut would still undo.
   io.sync(path)
@@ -88,6 +95,28 @@ fn read_contents(path: Path) -> Contents {
 
 fn read_record(path: Path, record: Record) -> Text? {
   io.read_text("{path}/{record.file}") catch io.Error { reason: :missing, .. } { return none }
+}
+
+// A new folder has no records. But if one has gone, its letters are all that's left of it.
+fn check_missing_records(path: Path, contents: Contents) {
+  missing = Record.all.filter(record => match record {
+    :decisions => contents.decisions is none
+    :cover => contents.cover is none
+  })
+
+  if missing.is_empty() { return }
+  replies = io.read("{path}/replies.txt") catch io.Error { reason: :missing | :is_folder, .. } {
+    return
+  }
+
+  text = replies.utf8_lossy()
+  lost = missing.filter(record => reports.has_letter(text, record.subject))
+  if lost.is_empty() { return }
+  files = lost.map(record => record.file).join(" and ")
+  (are, them) = if lost.size == 1 { ("is", "it") } else { ("are", "them") }
+  fail Problem {
+    message: "{files} {are} missing. Put {them} back, or delete replies.txt to go on without {them}.",
+  }
 }
 
 // `record` is the part of `requests` that has changed.

@@ -149,13 +149,31 @@ test "whatever was decided and whichever records go, a load loses no reply or no
   expect io.read_text("shop/replies.txt") == replies
 }
 
+test "replies that can't be read aren't taken for none, if a record is missing" {
+  var (opened, requests) = open_bakery()
+  requests.decide(0, :approve)
+  for record in Record.all { opened.save(requests, record) }
+  Fs.denied = ["shop/replies.txt"]
+  expect load("shop").0.report_problem is not none
+
+  io.remove("shop/decisions.csv")
+  files = copy Fs.files
+  expect load("shop") fails Problem { .. }
+  expect Fs.files == files
+}
+
+test "a folder called replies.txt holds no reply" {
+  io.make_folders("shop/replies.txt")
+  expect open_bakery().0.report_problem is not none
+}
+
 test "a decision that a reload shows survives a power cut, even if its save had failed" {
   step = each(0..=last_step)
   _ = approves_oldest(() => Fs.failing_changes = [step])
   Fs.failing_changes = []
 
   // Writing a report would sync the whole folder.
-  Fs.denied = ["shop/replies.txt"]
+  Fs.free_bytes = 0
   shown = load("shop").1.entries
   Disk.restart(each(0..5))
   expect load("shop").1.entries == shown

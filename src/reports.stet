@@ -6,6 +6,10 @@ import ./queue { Entry, Queue }
 import ./team { Person, Team }
 import ./wording
 
+// How the subject of each kind of letter begins.
+pub const reply_subject = "Your leave request for"
+pub const note_subject = "Your cover"
+
 // Has the latest reply to each request that's been decided, oldest request first, and then a note
 // to each person who covers.
 pub fn replies(requests: Queue) -> Text {
@@ -14,13 +18,13 @@ pub fn replies(requests: Queue) -> Text {
     .map(entry => {
       asked = entry.request.leave
       name = requests.team.people[asked.person].name
-      letter(name, "Your leave request for {asked.span.long_text()}", entry.reply)
+      letter(name, "{reply_subject} {asked.span.long_text()}", entry.reply)
     })
 
   for at, person in requests.team.people {
     dates = requests.team.cover_days(at)
     if not dates.is_empty() {
-      letters.push(letter(person.name, "Your cover", wording.cover_note(dates)))
+      letters.push(letter(person.name, note_subject, wording.cover_note(dates)))
     }
   }
 
@@ -33,6 +37,11 @@ pub fn replies(requests: Queue) -> Text {
 
 fn letter(name: Str, subject: Str, body: Str) -> Text {
   "To: {name}\nSubject: {subject}\n\nHi {name},\n\n{body}\n"
+}
+
+// Whether the text of replies.txt has a letter with such a subject.
+pub fn has_letter(text: Str, subject: Str) -> Bool {
+  text.lines().any(line => line.starts_with("Subject: {subject}"))
 }
 
 table Kind | note: Str {
