@@ -604,3 +604,32 @@ test "nor does it reload without cover.csv while replies.txt has a note" {
     .contains("Couldn't reload: cover.csv is missing. Put it back, or delete")
   expect Fs.files == files and all_cover(program.press("v")) == ["Mon 12 Jul 2027 Ben spare"]
 }
+
+// Gives everyone 5 under each of these headings.
+fn add_limits(headings: [Str]) {
+  var text = ""
+  for at, line in io.read_text("bakery/people.csv").lines() {
+    text += "{line},{headings.map(heading => if at == 0 { heading } else { "5" }).join(",")}\n"
+  }
+
+  io.save("bakery/people.csv", text)
+}
+
+test "a limit counts however max_days is spelled, but not under another heading" {
+  copy_example()
+  heading = each("Max days", "max-days", "MaxDays", "Most days")
+  add_limits([heading])
+  var program = start()
+  expect choices(program.press("anc"))
+    == if heading == "Most days" {
+      for_dev
+    } else {
+      ["12 Jul nobody", "13 Jul Femi", "14 Jul Femi", "15 Jul nobody"]
+    }
+}
+
+test "two spellings of max_days are refused" {
+  copy_example()
+  add_limits(["max_days", "Max days"])
+  expect refusal_to_start() == "people.csv: two columns have the same name, on line 1"
+}
