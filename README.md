@@ -24,7 +24,7 @@ Amara's request is safe, but approving it would block four others. Press `a` to 
 | `q` | Quits. Each decision and each day of cover was saved when you made it |
 
 ## The folder
-You keep four CSV files in UTF-8, as in example/. Each needs all of its headings but `max_days`, in any order, and other columns are ignored. Dates are written as 2027-07-05, and a period includes both `first` and `last`.
+You keep four CSV files in UTF-8, as in example/. Each needs all of its headings but `max_days`, in any order. In every file, a heading matches whatever its case, spaces, hyphens and underscores, so `Max days` will do, and two that match the same column are refused. Any other heading is ignored: if you head the limit `Most days`, everyone's is 6. Dates are written as 2027-07-05, and a period includes both `first` and `last`.
 
 | File | Columns | For example | |
 |-|-|-|-|
@@ -74,7 +74,7 @@ The proofs start from the people, needs, holidays, requests and cover as they we
 As the queue is built, it's checked at run time that each request and each day of cover is someone's, that each offer lies within its request, and that no booked leave spans its person's cover.
 
 ## What's only tested
-- **From the files to the proofs:** reading the CSV files, including that every row becomes a request, and that decisions.csv and cover.csv read back as they were written.
+- **From the files to the proofs:** reading the CSV files, including that headings are matched, that every row becomes a request, and that decisions.csv and cover.csv read back as they were written.
 - **From the proofs to you:** what the keys do, which lists the dialogs show, drawing the screen and its roster, and the words in the replies, the notes and the calendar.
 - **How many people a day is short of, and in which roles,** and so which of the people who are free would help. Their order in the list is only tested too, as is the order of the cover in `v` and `s`.
 - **A reload:** that requests are matched by their name and three dates, what the dialog says of one that has gone, that it holds back other keys, and what's selected after it.

@@ -10,8 +10,8 @@ pub data BadRow { message: Text }
 // What's wrong with a file, in words for the supervisor.
 pub data Problem { message: Text }
 
-// Calls `handle` with each row that isn't blank. Headings may be in any case and any order, and
-// columns that T doesn't have are ignored. Only the `optional` ones may be left out.
+// Calls `handle` with each row that isn't blank. Headings may be in any order, and match by
+// `heading_key`. Columns that T doesn't have are ignored. Only the `optional` ones may be left out.
 pub fn each_row<T: csv.Csv + Owned>(
   file: Str,
   text: Str,
@@ -29,8 +29,12 @@ fn read_rows<T: csv.Csv + Owned>(
   optional: [Str],
   handle: fn(T) fails BadRow,
 ) {
-  renamed = rename_headings(text, csv.column_names<T>())
-  var reader = csv.named_reader(renamed, ',')
+  numbered = number_headings(text)
+  var reader = csv.named_reader(numbered, ',')
+  reader.rename_columns(name => {
+    key = heading_key(name.cut(' ').1 else "")
+    csv.column_names<T>().first_where(column => heading_key(column) == key) else name
+  })
 
   // Otherwise a file of one row with no headings would pass for an empty one.
   for column in csv.column_names<T>() {
@@ -50,16 +54,24 @@ fn read_rows<T: csv.Csv + Owned>(
   }
 }
 
-// Spells the wanted headings as they're given, and numbers the others, since the reader would
-// refuse two that were the same. Those keep their text, in case it has a line break that lines are
-// counted by.
-fn rename_headings(text: Str, wanted: [Text]) -> Text {
+// Headings are the same if they differ only in case, spaces, hyphens and underscores.
+fn heading_key(heading: Str) -> Text {
+  var key = ""
+  for char in unicode.name_key(heading).chars {
+    if not char.is_space() and char is not '-' | '\u{2010}' | '\u{2011}' | '_' {
+      key.push_char(char)
+    }
+  }
+
+  key
+}
+
+// Puts a number and a space before each heading, since the reader would refuse two that were the
+// same. They keep their text, in case it has a line break that lines are counted by.
+fn number_headings(text: Str) -> Text {
   var reader = csv.reader(text, ','), changes = List<csv.Change>()
   if not reader.next() { return text }
-  for at, heading in reader.row {
-    key = unicode.name_key(heading)
-    changes.push(:set(reader.row_number, at, if wanted.has(key) { key } else { "{at} {heading}" }))
-  }
+  for at, heading in reader.row { changes.push(:set(reader.row_number, at, "{at} {heading}")) }
 
   csv.with_changes(text, csv.Writer.for_programs(','), changes) catch csv.MissingRow(_) {
     panic("the headings were just read from that row")
