@@ -472,9 +472,7 @@ test "s gives each day of spare cover with its person, and y cancels them all" {
 
   expect program.press(escape).contains("5–16 Jul      approved ")
   for (name, left) in [("Ben", 12), ("Femi", 6), ("Grace", 15)] {
-    at = program.app.queue.team.people.find_where(person => person.name == name)
-      else panic("they work here")
-    expect leave.allowance_left(program.app.queue.team, program.app.queue.booked(), at) == left
+    expect program.days_left(name) == left
   }
 
   expect addressees() == ["Amara", "Dev", "Ben"] and days_marked() == 0
@@ -632,4 +630,46 @@ test "two spellings of max_days are refused" {
   copy_example()
   add_limits(["max_days", "Max days"])
   expect refusal_to_start() == "people.csv: two columns have the same name, on line 1"
+}
+
+// The days that someone has left, even if no waiting request of theirs shows them.
+fn Program.days_left(self, name: Str) -> Int {
+  team = @app.queue.team
+  at = team.people.find_where(person => person.name == name) else panic("they work here")
+  leave.allowance_left(team, @app.queue.booked(), at)
+}
+
+test "if two people are each spare, but one of them is needed, s keeps the second" {
+  copy_example()
+  (first, second) = each(("Ben", "Hugo"), ("Hugo", "Ben"))
+  io.save("bakery/cover.csv", "name,date\n{first},2027-07-05\n{second},2027-07-05\n")
+  var program = start()
+  expect program.press("anno").contains("I can offer you Mon 5 Jul 2027.")
+  expect rows_of(program.press("vs"), "Cancel 1 day of spare cover?")
+    == ["Mon 5 Jul 2027 Ben", "Kept: Hugo, Mon 5 Jul 2027"]
+  expect all_cover(program.press("y")) == ["Mon 5 Jul 2027 Hugo"]
+  expect program.press("s").contains("No cover is spare.")
+
+  screen = program.press(escape)
+  expect screen.contains("5–16 Jul      approved ") and screen.contains("5–10 Jul      offered ")
+  expect program.days_left("Ben") == 12 and program.days_left("Hugo") == 10
+}
+
+test "s keeps a spare day that its person's booked leave has used" {
+  var program = with_dev_and_ben_declined()
+  change("people.csv", "Mon Thu-Sat,6", "Mon Thu-Sat,9")
+  _ = program.press("r")
+  _ = program.go_to("Femi")
+  expect rows_of(program.press("avs"), "Cancel 3 days of spare cover?")
+    == dev_rows[..2] + dev_rows[3..] + ["Kept: Femi, Wed 14 Jul 2027"]
+  var screen = program.press("y")
+  expect screen.contains("Cancelled 3 days of cover. Let them know.")
+  expect all_cover(screen) == ["Wed 14 Jul 2027 Femi spare"]
+
+  files = copy Fs.files
+  screen = program.press("s")
+  expect screen.contains("The spare cover is still needed.")
+  expect program.press("y") == screen and Fs.files == files
+  expect selected_row(program.press(escape)).contains("Femi   29 Jul–14 Aug approved ")
+  expect program.days_left("Femi") == 0
 }
