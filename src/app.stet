@@ -282,6 +282,11 @@ pub fn App.ask_to_cancel_spare(edit self) {
       and spare.hurt == cover.hurt_by_cancelling(@queue, spare.listed)
   }
 
+  // The harm: what it asks to cancel makes no day short, and takes nobody over their allowance.
+  claim if @dialog != old @dialog and @dialog is some(:cancel_spare(spare)) {
+    cover.is_harmless(@queue, spare.listed)
+  }
+
   listed = cover.all_spare(@queue)
   if listed.is_empty() {
     @notice = Notice { text: "No cover is spare." }

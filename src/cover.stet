@@ -78,6 +78,19 @@ pub fn all_spare(requests: Queue) -> List<Cover> {
   requests.team.sorted_cover().filter(cover => mark(requests, cover) is :spare)
 }
 
+// With all of this cover gone, no day has become short, and nobody has lost a day that their booked
+// leave uses.
+pub spec fn is_harmless(requests: Queue, cancelled: [Cover]) -> Bool {
+  (before, after, booked) = (requests.team, requests.team.without(cancelled), requests.booked())
+  (every day: Day {
+    if leave.can_be_staffed(before, booked, day) { leave.can_be_staffed(after, booked, day) }
+  })
+    and every person in 0..before.people.size {
+      after.full_allowance(person)
+        >= min(before.full_allowance(person), leave.days_used(after, booked, person))
+    }
+}
+
 // The days of this cover that can't be staffed once all of it has gone. Two people can each be
 // spare though one of them is needed, and if nobody has leave that day, no request is hurt.
 pub fn days_left_short(requests: Queue, cancelled: [Cover]) -> List<Day> {
