@@ -1,7 +1,7 @@
 # Notes
 
 ## Open questions
-- Should `s` hold back spare cover that something still depends on? Two people can each be `spare` on a day that needs one of them, and a waiting request or the coverer's own allowance can rest on a spare day. For now `s` cancels all that's marked, as you asked, and because of rule 13 its one question also names what that would hurt.
+None.
 
 ## Rules that must always hold
 1. Nobody covers two roles on one day, a role that they can't do, or any role on a day when they're off. Someone who is booked to cover isn't off.
@@ -18,8 +18,9 @@
 12. Booking cover never takes anyone over their `max_days`, or makes any request unsafe.
 13. Before cover is cancelled, I'm shown every request that it would hurt.
 14. `s` never cancels cover that wasn't marked `spare`.
-15. The days that `s` lists are cancelled all together or not at all, even if saving fails.
+15. The days that `s` lists as going are cancelled all together or not at all, even if saving fails.
 16. Loading never wipes replies or notes whose record is missing.
+17. `s` never makes a day short, or takes anyone over their allowance.
 
 ## Other rules
 - Each holiday says whether the workplace is `open` or `closed`.
@@ -56,7 +57,8 @@
 - Cover is `spare` if its day can be staffed without it, counting only booked leave and the other cover. So two people can each be spare, though one of them is needed.
 - Cover is `lapsed` while its day is closed or is one of the person's usual workdays. It then earns nothing, and shows in no roster, note or calendar, but it still bars their leave.
 - Cancelling cover first names each booked request that would then be short that day, the coverer's booked requests if they'd be over their allowance, and each waiting request that would stop being safe. A booked one is named even if it's short or over already. `y` only turns the page until all have been in view. Leave stays booked, and the list of cover stays open unless the save failed.
-- After its days, `s` names the requests that cancelling them all together would hurt, by that same rule, and each day that would then be short, even if nobody has leave on it. If there are none, it gives just the days.
+- `s` takes the spare cover in the list's order. It keeps a day if cancelling that, with those already taken, would leave the date short or the coverer over their allowance, even if they're over already. A waiting request keeps nothing back. If all would stay, it says `The spare cover is still needed.` and asks nothing.
+- The question that `s` asks, and the message afterward, count only the days that go. After those it gives each that's kept, and then each waiting request that would stop being safe.
 - After `s`, the same cover is still chosen in the list. If that was cancelled, the next that's left is, or else the last.
 - The notes follow the replies, in the order of people.csv. Unlike a reply, a note always gives the cover as it stands now, and it goes when none is left. It names no colleague.
 - If cover.csv has the same cover twice, or cover on a day of that person's booked leave, the folder isn't loaded.

@@ -18,7 +18,7 @@ Amara's request is safe, but approving it would block four others. Press `a` to 
 | `u` | Undoes its decision |
 | `n` | Goes to the next request that's waiting |
 | `c` | Lists its short days, and who could cover each on their day off. ↑ and ↓ choose, `y` books that cover, and Escape books nothing. Each day of cover adds a day to their allowance |
-| `v` | Lists all cover, and marks what's `spare` or `lapsed`. There, `u` names the requests that cancelling the chosen one would hurt, and `y` cancels it. `s` gives every day that's marked `spare`, and any day or request that cancelling them all would hurt, and `y` cancels them together |
+| `v` | Lists all cover, and marks what's `spare` or `lapsed`. There, `u` names the requests that cancelling the chosen one would hurt, and `y` cancels it. `s` gives the `spare` days that can go, those that it keeps because a day or an allowance would still need them, and any waiting request that would stop being safe. `y` cancels together those that can go |
 | Enter | Shows the details in full, if the panels cut them off, and every skill that isn't a role |
 | `r` | Reloads the files, and keeps the same request selected. If that has left the queue, a dialog says so |
 | `q` | Quits. Each decision and each day of cover was saved when you made it |
@@ -57,7 +57,7 @@ The proofs start from the people, needs, holidays, requests and cover as they we
 - Someone is found free to cover exactly if it's their usual day off, they aren't covering it already, no waiting request or booked leave of theirs spans it, and their week has room for it. That's checked again each time that cover is booked.
 - Booking cover takes nobody over their `max_days`, and makes no waiting or booked request unsafe.
 - Cover is found spare exactly if it hasn't lapsed and its day can be staffed without it. Only booked leave counts, so cover for a request that's still waiting can be spare. So can each of two people when one of them is needed.
-- The cover found for `s` is all the spare cover and no other. The days found to warn of are exactly those of its days that would be short once it had all gone, and no other day goes short. `u` doesn't warn of short days, only of requests.
+- The cover found for `s` to cancel is all spare. Cancelling it together makes no day short, and takes nobody over their allowance, or further over. The rest of the spare cover is kept, and cancelling any of that as well would leave its day short or its person over. Which of two days is the one that's kept is only tested. `u` doesn't warn of short days, only of requests.
 - The requests found to be hurt by cancelling cover are exactly these: booked leave that would be short on one of those days, a coverer's booked leave if they'd be over their allowance, and waiting requests that would stop being safe. No other booked leave gains a short day or goes over the allowance. The reason that's given for each is only tested.
 - Only `y` cancels cover, and all the days that it cancels go in one save.
 - Booking or cancelling cover changes no decision, and a decision changes no cover.

@@ -68,8 +68,8 @@ pub type Dialog =
   | cancel_cover(Cover, Frozen<List<Hurt>>)
   | cancel_spare(Frozen<SpareCover>)
 
-// All the cover that's marked spare, and what cancelling it together would do.
-pub data SpareCover { listed: List<Cover>, short_days: List<Day>, hurt: List<Hurt> }
+// The spare cover that s would cancel, what it would keep, and the requests that would be hurt.
+pub data SpareCover { going: List<Cover>, kept: List<Cover>, hurt: List<Hurt> }
 
 // What came of the last action.
 pub data Notice { text: Text, is_problem: Bool = false }
@@ -271,31 +271,31 @@ pub fn App.ask_to_cancel(edit self, chosen: Cover) {
 }
 
 pub fn App.ask_to_cancel_spare(edit self) {
-  // It asks about just the cover that's marked spare, and all that cancelling it together would do.
+  // It asks about just the spare cover that can go, and all that cancelling it together would do.
   claim identical(@queue.value, (old @queue).value)
-  claim if cover.all_spare(@queue).is_empty() {
+  claim if cover.split_spare(@queue).going.is_empty() {
     @dialog == old @dialog
   } else {
     @dialog is some(:cancel_spare(spare))
-      and spare.listed == cover.all_spare(@queue)
-      and spare.short_days == cover.days_left_short(@queue, spare.listed)
-      and spare.hurt == cover.hurt_by_cancelling(@queue, spare.listed)
+      and spare.going == cover.split_spare(@queue).going
+      and spare.kept == cover.split_spare(@queue).kept
+      and spare.hurt == cover.hurt_by_cancelling(@queue, spare.going)
   }
 
   // The harm: what it asks to cancel makes no day short, and takes nobody over their allowance.
   claim if @dialog != old @dialog and @dialog is some(:cancel_spare(spare)) {
-    cover.is_harmless(@queue, spare.listed)
+    cover.is_harmless(@queue, spare.going)
   }
 
-  listed = cover.all_spare(@queue)
-  if listed.is_empty() {
-    @notice = Notice { text: "No cover is spare." }
+  cover.Split { going, kept } = cover.split_spare(@queue)
+  if going.is_empty() {
+    text = if kept.is_empty() { "No cover is spare." } else { "The spare cover is still needed." }
+    @notice = Notice { text }
     return
   }
 
-  short_days = cover.days_left_short(@queue, listed)
-  hurt = cover.hurt_by_cancelling(@queue, listed)
-  @dialog = :cancel_spare(Frozen.of(SpareCover { listed, short_days, hurt }))
+  hurt = cover.hurt_by_cancelling(@queue, going)
+  @dialog = :cancel_spare(Frozen.of(SpareCover { going, kept, hurt }))
   @notice = none
 }
 

@@ -91,27 +91,42 @@ pub spec fn is_harmless(requests: Queue, cancelled: [Cover]) -> Bool {
     }
 }
 
-// The days of this cover that can't be staffed once all of it has gone. Two people can each be
-// spare though one of them is needed, and if nobody has leave that day, no request is hurt.
-pub fn days_left_short(requests: Queue, cancelled: [Cover]) -> List<Day> {
-  claim every day: Day {
-    result.has(day)
-      == (cancelled.any(cover => cover.day == day)
-        and not leave.can_be_staffed(requests.team.without(cancelled), requests.booked(), day))
+// The spare cover that can all be cancelled together, and the rest of it.
+pub data Split { going: List<Cover>, kept: List<Cover> }
+
+// Each day is spare by itself, but may be needed once those before it in the list have gone.
+pub fn split_spare(requests: Queue) -> Split {
+  claim every cover: Cover {
+    all_spare(requests).has(cover) == (result.going.has(cover) or result.kept.has(cover))
   }
 
-  // The harm: no day at all goes short without being named.
-  claim every day: Day {
-    if leave.can_be_staffed(requests.team, requests.booked(), day) and not result.has(day) {
-      leave.can_be_staffed(requests.team.without(cancelled), requests.booked(), day)
+  claim is_harmless(requests, result.going)
+
+  // Nothing is kept that could go too.
+  claim every cover in result.kept {
+    is_missed(requests.team.without(result.going).without([cover]), requests.booked(), cover)
+  }
+
+  booked = requests.booked()
+  var rest = copy requests.team, split = Split { going: [], kept: [] }
+  for cover in all_spare(requests) {
+    after = rest.without([cover])
+    if is_missed(after, booked, cover) {
+      split.kept.push(cover)
+    } else {
+      split.going.push(cover)
+      rest = after
     }
   }
 
-  after = requests.team.without(cancelled)
-  booked = requests.booked()
-  proof the_rest_is_unchanged(requests.team, booked, cancelled, after)
-  dates = Set.of(cancelled.map(cover => cover.day)).keys()
-  dates.filter(day => leave.staffing_on(after, booked, day).missing != 0)
+  split
+}
+
+// Whether a team that has lost this cover is short on its day, or has its person over their
+// allowance.
+fn is_missed(after: Team, booked: [Leave], cover: Cover) -> Bool {
+  leave.staffing_on(after, booked, cover.day).missing != 0
+    or leave.allowance_left(after, booked, cover.person) < 0
 }
 
 // Booked leave would be short on these days, over the coverer's allowance or both, and a waiting

@@ -86,10 +86,25 @@ test "all the spare cover is found by date and person, without any that's needed
   expect all_spare(requests) == [ana_covers(17), bo_covers(18), cy_covers(18)]
 }
 
-test "two people can each be spare on a day that's left short without both" {
-  requests = at_weekends([], [ana_covers(17), bo_covers(18), cy_covers(18)])
-  expect days_left_short(requests, [bo_covers(18)]) == []
-  expect days_left_short(requests, all_spare(requests)) == [july(18)]
+test "of two people who are each spare on a day that needs one, the later in the list is kept" {
+  requests = at_weekends([], [cy_covers(18), ana_covers(17), bo_covers(18)])
+  expect split_spare(requests)
+    == Split { going: [ana_covers(17), bo_covers(18)], kept: [cy_covers(18)] }
+}
+
+test "spare days are kept as far as booked leave uses them, and all of them if that's over" {
+  earned = [cy_covers(11), cy_covers(18)]
+  (last, going) = each((7, 2), (8, 1), (9, 0), (10, 0))
+  var requests = waiting([cy(5, last)], earned)
+  expect split_spare(requests) == Split { going: earned, kept: [] }
+  requests.decide(0, :overrule)
+  expect split_spare(requests) == Split { going: earned[..going], kept: earned[going..] }
+}
+
+test "a day that's kept for its person's allowance lets a colleague's go" {
+  var requests = at_weekends([bo(5, 17)], [bo_covers(18), cy_covers(18)])
+  requests.decide(0, :overrule)
+  expect split_spare(requests) == Split { going: [cy_covers(18)], kept: [bo_covers(18)] }
 }
 
 fn hurt(requests: Queue, cancelled: [Cover]) -> List<(Size, Harm)> {

@@ -110,12 +110,12 @@ pub fn cancel_dialog(edit app: App, chosen: Cover, hurt: [Hurt]) {
 }
 
 pub fn spare_dialog(edit app: App, spare: SpareCover) {
-  // Only y cancels, only what's listed, and only once that's drawn.
+  // Only y cancels, only what's listed as going, and only once that's drawn.
   claim before App.cancel_cover(_, cancelled, _) {
-    cancelled == spare.listed and paged_list called and ui.is_pressed(:char('y')) returned true
+    cancelled == spare.going and paged_list called and ui.is_pressed(:char('y')) returned true
   }
 
-  count = wording.day_count(spare.listed.size)
+  count = wording.day_count(spare.going.size)
   ui.dialog(
     "spare",
     "Cancel {count} of spare cover?",
@@ -124,7 +124,7 @@ pub fn spare_dialog(edit app: App, spare: SpareCover) {
     () => {
       lines = spare_lines(app.queue, spare)
       if is_confirmed(edit app, lines, help: "cancel {count}", must_be_seen: true) {
-        app.cancel_cover(spare.listed, "Cancelled {count} of cover. Let them know.")
+        app.cancel_cover(spare.going, "Cancelled {count} of cover. Let them know.")
       }
     },
   )
@@ -132,13 +132,13 @@ pub fn spare_dialog(edit app: App, spare: SpareCover) {
 
 // Any harm comes last, so that it's on the page where y cancels.
 fn spare_lines(requests: Queue, spare: SpareCover) -> List<Line> {
-  var lines = spare.listed.map(one => Line {
+  var lines = spare.going.map(one => Line {
     text: "{days.long_text(one.day).pad_end(15)}  {requests.team.people[one.person].name}",
   })
 
-  for day in spare.short_days {
-    text = "{days.short_text(day)} would be short: it needs some of this cover."
-    lines.push(Line { text, style: Style { color: :red } })
+  for one in spare.kept {
+    name = requests.team.people[one.person].name
+    lines.push(Line { text: "Kept: {name}, {days.long_text(one.day)}" })
   }
 
   lines + spare.hurt.map(one => hurt_line(requests, one))

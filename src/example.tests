@@ -551,22 +551,17 @@ test "s names a waiting request that depends on spare cover" {
     == dev_rows + ["Ben (15–27 Jul) is waiting, and would stop being safe."]
 }
 
-test "s says so if two people are each spare, but one of them is needed" {
+test "s leaves no approved leave short, though each of two people is spare" {
   copy_example()
   io.save("bakery/cover.csv", "name,date\nHugo,2027-07-05\nBen,2027-07-05\n")
   change("requests.csv", "2027-07-05,2027-07-10", "2027-07-05,2027-07-05")
   var program = start()
   screen = program.press("anna")
   expect screen.contains("5–16 Jul      approved ") and screen.contains("5 Jul         approved ")
-  expect rows_of(program.press("vs"), "Cancel 2 days of spare cover?") == [
-    "Mon 5 Jul 2027 Ben",
-    "Mon 5 Jul 2027 Hugo",
-    "5 Jul would be short: it needs some of this cover.",
-    "Amara (5–16 Jul) is booked, and would be short on 5 Jul.",
-    "Elin (5 Jul) is booked, and would be short on 5 Jul.",
-  ]
-  expect all_cover(program.press("y")) == ["No cover is booked."]
-  expect program.press(escape).count("approved!") == 2
+  expect rows_of(program.press("vs"), "Cancel 1 day of spare cover?")
+    == ["Mon 5 Jul 2027 Ben", "Kept: Hugo, Mon 5 Jul 2027"]
+  expect all_cover(program.press("y")) == ["Mon 5 Jul 2027 Hugo"]
+  expect program.press(escape).count("approved!") == 0
 }
 
 test "the folder doesn't load without decisions.csv while replies.txt has a reply" {

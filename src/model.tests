@@ -249,6 +249,19 @@ pub fn Desk.is_spare(self, extra: Extra) -> Bool {
   @without([extra]).shop.missing(@away(), extra.day) == 0
 }
 
+// What s cancels, of the spare cover in the list's order.
+pub fn Desk.taken_by_s(self, spare: [Extra]) -> List<Extra> {
+  var taken = List<Extra>()
+  for extra in spare {
+    shop = @without(taken + [extra]).shop
+    if shop.missing(@away(), extra.day) == 0 and shop.left(@away(), extra.who) >= 0 {
+      taken.push(extra)
+    }
+  }
+
+  taken
+}
+
 // What becomes of a request, which is nothing if the choice isn't allowed.
 pub fn Desk.after(self, at: Int, choice: Choice) -> State {
   match (@states[at], choice) {

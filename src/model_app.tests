@@ -6,7 +6,7 @@ import system { FakeDisk }
 import extra/term_ui as ui
 import ./app { App }
 import ./model { Choice, Desk, Shop, numbers }
-import ./model_screen { boxed, dialog_rows, extras_in_order, marked_spare, options }
+import ./model_screen { boxed, dialog_rows, extras_in_order, going, marked_spare, options }
 import ./model_text
 import ./view
 
@@ -139,11 +139,17 @@ fn Sitting.cancel_cover(edit self) {
 }
 
 fn Sitting.ask_about_spare(edit self) {
-  if marked_spare(@desk).is_empty() { @notice = "No cover is spare." } else { @dialog = :spare }
+  if marked_spare(@desk).is_empty() {
+    @notice = "No cover is spare."
+  } else if going(@desk).is_empty() {
+    @notice = "The spare cover is still needed."
+  } else {
+    @dialog = :spare
+  }
 }
 
 fn Sitting.cancel_spare(edit self) {
-  gone = marked_spare(@desk)
+  gone = going(@desk)
   next = copy extras_in_order(@desk)[@chosen..].first_where(extra => not gone.has(extra))
   @desk = @desk.without(gone)
   @chosen = extras_in_order(@desk).find_where(extra => next == extra) else @desk.shop.extras.size
@@ -229,7 +235,7 @@ fn Sitting.expect_screen(self, screen: Str) {
     some(:cancel) => expect dialog_rows(lines, "Cancel this cover?")
       == model_screen.hurt_rows(@desk, extras_in_order(@desk)[@chosen])
     some(:spare) => {
-      question = "Cancel {model_text.days(marked_spare(@desk).size)} of spare cover?"
+      question = "Cancel {model_text.days(going(@desk).size)} of spare cover?"
       expect dialog_rows(lines, question) == model_screen.spare_rows(@desk)
     }
   }

@@ -4,6 +4,7 @@ import ./cover
 import ./fixtures
 import ./leave { Leave }
 import ./model { Away, Choice, Desk, Shop, Wish }
+import ./model_screen
 import ./queue { Action }
 import ./queue_files
 import ./team_files
@@ -36,6 +37,9 @@ fn expect_agreement(shop: Shop, wishes: [Wish], steps: [(u8, Choice)]) {
       expect cover.hurt_by_cancelling(requests, [one]).map(hurt => Int(hurt.at))
         == desk.hurt_by([extra])
     }
+
+    expect cover.split_spare(requests).going.map(one => (model_day(one.day), Int(one.person)))
+      == model_screen.going(desk).map(extra => (Int(extra.day), Int(extra.who)))
 
     several = position % (shop.extras.size + 1)
     expect cover.hurt_by_cancelling(requests, requests.team.cover[..several])

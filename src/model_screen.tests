@@ -289,13 +289,13 @@ pub fn marked_spare(desk: Desk) -> List<Extra> {
   numbers(extras.size).filter(at => rows[at].ends_with(" spare")).map(at => extras[at])
 }
 
+pub fn going(desk: Desk) -> List<Extra> { desk.taken_by_s(marked_spare(desk)) }
+
 pub fn spare_rows(desk: Desk) -> List<Text> {
-  gone = marked_spare(desk)
+  gone = going(desk)
   var rows = gone.map(extra => "{model_text.long_dates(extra.day, extra.day)} {names[extra.who]}")
-  for day in model.fortnight() {
-    if desk.without(gone).shop.missing(desk.away(), day) > desk.shop.missing(desk.away(), day) {
-      rows.push("{short_dates(day, day)} would be short: it needs some of this cover.")
-    }
+  for extra in marked_spare(desk).filter(one => not gone.has(one)) {
+    rows.push("Kept: {names[extra.who]}, {model_text.long_dates(extra.day, extra.day)}")
   }
 
   rows + harm_rows(desk, gone)
