@@ -668,3 +668,30 @@ test "s keeps a spare day that its person's booked leave has used" {
   expect selected_row(program.press(escape)).contains("Femi   29 Jul–14 Aug approved ")
   expect program.days_left("Femi") == 0
 }
+
+// The lines of replies.txt that give what leave uses.
+fn charges() -> List<Text> {
+  io.read_text("bakery/replies.txt")
+    .lines()
+    .filter(line => line.starts_with("That uses"))
+    .map(line => "{line}")
+}
+
+test "undoing leave gives the person's other replies new figures" {
+  copy_example()
+  add_row("requests.csv", "Amara,2027-07-05,2027-07-09,2027-03-02")
+  add_row("requests.csv", "Amara,2027-09-06,2027-09-07,2027-03-03")
+  var program = start()
+  _ = program.press("anana")
+  news = "Their other replies have new figures."
+  expect program.press("{up}{up}u").contains(news)
+
+  july = "That uses 5 days of your allowance, and leaves 10 days."
+  september = "That uses 2 days of your allowance, and leaves 8 days."
+  expect charges() == [july, september]
+  program = start()
+  expect charges() == [july, september]
+
+  _ = program.go_to("6–7 Sep")
+  expect not program.press("u").contains("new figures") and charges() == [july]
+}
