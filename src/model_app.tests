@@ -5,7 +5,7 @@ import random
 import system { FakeDisk }
 import extra/term_ui as ui
 import ./app { App }
-import ./model { Choice, Desk, Shop, numbers }
+import ./model { Choice, Desk, Shop, Wish, numbers }
 import ./model_screen { boxed, dialog_rows, extras_in_order, going, marked_spare, options }
 import ./model_text
 import ./view
@@ -44,6 +44,7 @@ data Sitting {
   dialog: Dialog? = none,
   chosen: Int = 0,
   notice: Text = "",  // how the answer to the last key begins, if that was a decision
+  has_new_figures: Bool = false,
 }
 
 fn Sitting.select(edit self, at: Int) {
@@ -74,7 +75,14 @@ fn Sitting.decide(edit self, choice: Choice) {
   }
 
   @replies[@at] = model_text.reply(@desk, @at, state)
+  was_held = @desk.held(@at) is not none
   @desk.states[@at] = state
+  if was_held and @desk.held(@at) is none {
+    updated = model_text.with_new_figures(@desk, @replies, @desk.asked[@at].who)
+    @has_new_figures = updated != @replies
+    @replies = updated
+  }
+
   @select(@at)
 }
 
@@ -164,7 +172,7 @@ fn Sitting.move_in_cover(edit self, step: Int) {
 }
 
 fn Sitting.take_step(edit self, step: Step) {
-  @notice = ""
+  (@notice, @has_new_figures) = ("", false)
   match (@dialog, step) {
     (none, _) | (_, :restart) | (some(:details), :left | :right) => @use_key(step)
     (some(:warning), :yes) => @decide(:overrule)
@@ -208,7 +216,9 @@ fn Sitting.expect_screen(self, screen: Str) {
   lines = screen.lines()
   title = model_screen.title(@desk.asked[@at])
   verdict = model_screen.verdict(@desk, @at, @replies[@at])
-  expect lines[lines.size - 2].starts_with(@notice)
+  expect (lines[lines.size - 2].trim() == "Their other replies have new figures.")
+    == @has_new_figures
+  expect lines[lines.size - 2 - Int(@has_new_figures)].starts_with(@notice)
   expect screen.contains("Approve it anyway?") == (@dialog == :warning)
   if @dialog != :details { model_screen.expect_rows(lines, @desk, @at) }
 
@@ -284,24 +294,15 @@ fn draw_steps(edit rng: random.Rng, uses_cover: Bool) -> List<Step> {
   steps
 }
 
-test "after every key, the screen, the replies and the calendar are the model's" (seed: u32) {
-  set_time_limit(120s)
-  var rng = random.new(seed)
-  var shop = model.draw_shop(edit rng)
-  wishes = model.draw_wishes(edit rng)
+fn expect_agreement(edit rng: random.Rng, shop: Shop, wishes: [Wish], steps: [Step]) {
   write_shop(shop)
-  uses_cover = each(false, true)
-  if uses_cover and rng.below(2) == 0 {
-    shop.extras = model.draw_extras(edit rng, shop)
-    io.save("shop/cover.csv", shop.cover_csv())
-  }
-
+  if not shop.extras.is_empty() { io.save("shop/cover.csv", shop.cover_csv()) }
   io.save("shop/requests.csv", model.requests_csv(wishes))
 
   var app = App.open("shop"), session = ui.Session.new((170, 100))
   var sitting = Sitting { desk: Desk(shop, wishes), replies: wishes.map(_ => List<Text>()) }
   sitting.start()
-  for step in draw_steps(edit rng, uses_cover) {
+  for step in steps {
     if step is :restart { app = App.open("shop") }
     if step is :change_files and sitting.dialog is none {
       sitting.desk.shop = Shop { ..model.draw_shop(edit rng), extras: sitting.desk.shop.extras }
@@ -315,4 +316,38 @@ test "after every key, the screen, the replies and the calendar are the model's"
     expect io.read_text("shop/replies.txt") == model_text.replies_txt(sitting.desk, sitting.replies)
     expect io.read_text("shop/calendar.txt") == model_text.calendar_txt(sitting.desk)
   }
+}
+
+test "after every key, the screen, the replies and the calendar are the model's" (seed: u32) {
+  set_time_limit(120s)
+  var rng = random.new(seed)
+  var shop = model.draw_shop(edit rng)
+  wishes = model.draw_wishes(edit rng)
+  uses_cover = each(false, true)
+  if uses_cover and rng.below(2) == 0 { shop.extras = model.draw_extras(edit rng, shop) }
+  steps = draw_steps(edit rng, uses_cover)
+  expect_agreement(edit rng, shop, wishes, steps)
+}
+
+test "and when two people have all the requests, and their leave is booked and then undone" (
+  seed: u32,
+) {
+  set_time_limit(120s)
+  var rng = random.new(seed)
+  var shop = model.draw_shop(edit rng)
+  wishes = model.draw_wishes(edit rng).map(wish => Wish { ..wish, who: wish.who % 2 })
+  if rng.below(3) == 0 { shop.extras = model.draw_extras(edit rng, shop) }
+
+  var steps = List<Step>()
+  for _ in wishes {
+    steps.push(if rng.below(2) == 0 { :offer } else { :approve })
+    steps.extend([if rng.below(4) == 0 { Step.approve } else { :yes }, :down])
+  }
+
+  if rng.below(2) == 0 { steps.push(:change_files) }
+  for _ in wishes {
+    steps.extend([[Step.undo, :decline, :escape][rng.below(3)], :up])
+  }
+
+  expect_agreement(edit rng, shop, wishes, steps)
 }

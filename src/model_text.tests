@@ -68,12 +68,14 @@ fn reasons(shop: Shop, away: [Away], wish: Away) -> List<Text> {
     lines.insert(0, "You're covering on {long_dates(day, day)}.")
   }
 
-  if not shop.is_affordable(away, wish) {
-    left = max(shop.left(away, wish.who), 0)
-    lines.push("It needs {days(shop.cost(away, wish))} of allowance, and you have {left} left.")
-  }
+  if not shop.is_affordable(away, wish) { lines.push(need(shop, away, wish)) }
 
   lines
+}
+
+fn need(shop: Shop, away: [Away], wish: Away) -> Text {
+  left = max(shop.left(away, wish.who), 0)
+  "It needs {days(shop.cost(away, wish))} of allowance, and you have {left} left."
 }
 
 fn charge(shop: Shop, away: [Away], granted: Away) -> Text {
@@ -113,7 +115,23 @@ pub fn reply(desk: Desk, at: Int, state: State) -> List<Text> {
   lines
 }
 
-// `replies` has each request's lines, as they were worded when it was decided.
+// The replies once some of this person's booked leave has been undone or turned down.
+pub fn with_new_figures(desk: Desk, replies: [List<Text>], who: Int) -> List<List<Text>> {
+  var updated = copy replies
+  for at, wish in desk.asked {
+    held = desk.held(at) else continue
+    if wish.who != who { continue }
+    above = numbers(at).filter_map(other => desk.held(other))
+    for edit line in updated[at] {
+      if line.starts_with("That uses") { line = charge(desk.shop, above, held) }
+      if line.starts_with("It needs") { line = need(desk.shop, above, wish) }
+    }
+  }
+
+  updated
+}
+
+// `replies` has each request's lines.
 pub fn replies_txt(desk: Desk, replies: [List<Text>]) -> Text {
   var letters = numbers(desk.asked.size).filter(at => desk.states[at] is not :waiting).map(at => {
     name = names[desk.asked[at].who]

@@ -72,3 +72,34 @@ test "three or more roles are listed with commas" {
   shop = Team { ..fixtures.bakery(), roles: ["Baker", "Till", "Driver"] }
   expect shortage(shop, 2, [0, 1, 2]) == "2 short of Baker, Till or Driver"
 }
+
+type Date = Int where 1 <= it <= 24
+type Length = Int where 0 <= it <= 6
+type Position = Int where 0 <= it <= 3
+
+// The number that follows these words in a reply.
+fn figure(reply: Str, words: Str) -> Int? {
+  rest = try reply.cut_text(words).1
+  rest.cut(' ').0.to_int()
+}
+
+test "after an undo, the days in someone's replies add up, and the last gives their balance" (
+  asked: [(Date, Length); 4],
+  order: [Position; 4],
+  undone: Position,
+) {
+  var requests = waiting(asked.map(((first, length)) => ana(first, first + length)))
+  for at in order[..] + [undone] {
+    requests.decide(at, :overrule) catch _ {}
+  }
+
+  requests.decide(undone, :reopen)
+  var left = 10
+  for entry in requests.entries.filter(one => one.status is :approved) {
+    left -= figure(entry.reply, "That uses ") else panic("an approval gives its cost")
+    said = if left < 0 { figure(entry.reply, "puts you ") } else { figure(entry.reply, "leaves ") }
+    expect said == left.abs()
+  }
+
+  expect left == leave.allowance_left(requests.team, requests.booked(), 0)
+}
