@@ -1,7 +1,7 @@
 # Notes
 
 ## Open questions
-None.
+- Should an offer keep its reason `It needs 5 days of allowance, and you have 2 left.` once other leave is undone? You asked for fresh figures and no other change of words, so for now it stays, with new figures. It can then say that they have enough, as in `you have 10 left`.
 
 ## Rules that must always hold
 1. Nobody covers two roles on one day, a role that they can't do, or any role on a day when they're off. Someone who is booked to cover isn't off.
@@ -35,7 +35,8 @@ None.
 - An offer is one unbroken run, which begins and ends on a day that would have been worked. The earliest wins a tie. There's no offer for a request that's safe as a whole.
 - An offer counts as leave, for staffing and allowance, until it's turned down or undone. Accepting it doesn't ask again, even if its days have since fallen short. They were promised, and the screen already flags them.
 - Leave stays booked if its days later fall short or its person goes over their allowance, through an overruling or a change to the files. While they're over, the summary and the details of each of their booked requests begin by saying how far, even for one that uses no allowance. Being over doesn't change the marks for its days, its reply or calendar.txt.
-- A reply is worded when its decision is made, and later decisions don't change its figures. It names no colleague. Undoing a decision removes its reply.
+- A reply is worded when its decision is made, and names no colleague. Undoing a decision removes its reply.
+- When booked leave is undone or an offer is turned down, the figures for the allowance are worked out afresh in the replies to that person's other booked leave. Each counts their allowance as it stands, and only their booked leave that's above it in the queue. If one changed, the screen says so. No other words change, and at all other times figures stay as they are.
 - A request is known by its name and its three dates, and two identical rows are refused. Changing or deleting its row doesn't cancel its decision, which stays in the queue until it's undone. It's then shown as `withdrawn` until the next reload, and can't be decided again unless its row is put back.
 - A row of requests.csv that spans more than 366 days is refused even if it has been decided. Once the row is corrected or deleted, the decision loads from decisions.csv.
 - A name in requests.csv, decisions.csv or cover.csv has to be in people.csv, or the folder isn't loaded. Names and skills are matched whatever their case.

@@ -15,7 +15,7 @@ Amara's request is safe, but approving it would block four others. Press `a` to 
 | `a` | Approves it, or records that an offer was accepted. If it isn't safe, or blocks more than the summary can name, you have to confirm with `y`. If it spans its person's cover, you have to cancel that first |
 | `d` | Declines it, or records that an offer was turned down |
 | `o` | Offers its longest workable part, and holds those days. It too asks first if the summary can't name all that it blocks |
-| `u` | Undoes its decision |
+| `u` | Undoes its decision. If that frees booked leave, as turning down an offer also does, the replies to that person's other booked leave get new figures |
 | `n` | Goes to the next request that's waiting |
 | `c` | Lists its short days, and who could cover each on their day off. ↑ and ↓ choose, `y` books that cover, and Escape books nothing. Each day of cover adds a day to their allowance |
 | `v` | Lists all cover, and marks what's `spare` or `lapsed`. There, `u` names the requests that cancelling the chosen one would hurt, and `y` cancels it. `s` gives the `spare` days that can go, those that it keeps because a day or an allowance would still need them, and any waiting request that would stop being safe. `y` cancels together those that can go |
@@ -50,7 +50,7 @@ The proofs start from the people, needs, holidays, requests and cover as they we
 - Holidays and usual days off use no allowance, and no day is charged twice. Each day of cover adds a day to the allowance, unless it has lapsed: that day is closed, or is now a usual workday.
 - The requests found to be blocked, by an approval or by an offer, are exactly the waiting ones that are safe now and wouldn't be afterward.
 - An offer is safe, and no safe part gives more days off work. It begins and ends on a workday, and the earliest wins a tie. The part that's booked is the one found for the screen, and accepting it books no other.
-- Unless you overrule the warning, no decision leaves a day short that could be staffed before, or takes anyone further over their allowance. Only `y`, in the dialog that asks you to confirm, overrules. A decision changes only the selected request.
+- Unless you overrule the warning, no decision leaves a day short that could be staffed before, or takes anyone further over their allowance. Only `y`, in the dialog that asks you to confirm, overrules. A decision changes only the selected request's status. It changes another reply only if it frees booked leave, and that reply is to other booked leave of the same person's. The new figures, and that no other words change, are only tested.
 
 **Cover**
 - Nobody is booked both to cover and to be on leave on one day, even by overruling.

@@ -186,7 +186,7 @@ pub fn App.decide(edit self, action: Action) {
 
   // Only the request on the screen is decided.
   claim @queue.entries.size == (old @queue).entries.size and every at, entry in @queue.entries {
-    entry == (old @queue).entries[at] or (old @review)?.at == at
+    entry.differs_only_in_reply((old @queue).entries[at]) or (old @review)?.at == at
   }
 
   // A new offer is the part that the screen showed.
@@ -213,8 +213,13 @@ pub fn App.decide(edit self, action: Action) {
 
   @folder.save(next, :decisions) catch e { return @warn("Couldn't save: {e.message}") }
 
+  var text: Text = confirmation(next.entries[at].status)
+  if other_replies(next, at) != other_replies(@queue, at) {
+    text += "\nTheir other replies have new figures."
+  }
+
   @show_saved(next)
-  @notice = Notice { text: confirmation(@queue.entries[at].status) }
+  @notice = Notice { text }
 }
 
 // Lists who could cover the selected request's short days, starting at the first person.
@@ -358,6 +363,12 @@ fn App.refuse(edit self, refusal: Refusal) {
 }
 
 fn App.warn(edit self, take text: Text) { @notice = Notice { text, is_problem: true } }
+
+fn other_replies(requests: Queue, at: Size) -> List<Text> {
+  var replies = requests.entries.map(entry => entry.reply)
+  _ = replies.remove(at)
+  replies
+}
 
 table confirmation(status: queue.Status) -> Str {
   :waiting     => "It's waiting again. If you've sent its reply, let them know."

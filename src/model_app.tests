@@ -216,9 +216,14 @@ fn Sitting.expect_screen(self, screen: Str) {
   lines = screen.lines()
   title = model_screen.title(@desk.asked[@at])
   verdict = model_screen.verdict(@desk, @at, @replies[@at])
-  expect (lines[lines.size - 2].trim() == "Their other replies have new figures.")
-    == @has_new_figures
-  expect lines[lines.size - 2 - Int(@has_new_figures)].starts_with(@notice)
+
+  // A key that has no answer may leave the last one on the screen.
+  if not @notice.is_empty() {
+    expect (lines[lines.size - 2].trim() == "Their other replies have new figures.")
+      == @has_new_figures
+    expect lines[lines.size - 2 - Int(@has_new_figures)].starts_with(@notice)
+  }
+
   expect screen.contains("Approve it anyway?") == (@dialog == :warning)
   if @dialog != :details { model_screen.expect_rows(lines, @desk, @at) }
 

@@ -13,6 +13,7 @@ pub data Request { leave: Leave, received: Day }
 pub type Status = waiting | withdrawn | approved | declined | offered(Span) | accepted(Span)
 
 // The reply is worded when the decision is made, so that later decisions don't change its reasons.
+// Its figures are worked out again only when other booked leave of its person's is given up.
 pub data Entry {
   request: Request,
   status: Status = :waiting,
@@ -117,6 +118,14 @@ pub fn Entry.is_booked_on(self, cover: Cover) -> Bool {
   @booking() is some(granted) and granted.person == cover.person and granted.span.has(cover.day)
 }
 
+spec fn Entry.is_booked_for(self, person: Size) -> Bool {
+  @booking() is not none and @request.leave.person == person
+}
+
+pub spec fn Entry.differs_only_in_reply(self, other: Entry) -> Bool {
+  @request == other.request and @status == other.status and @is_listed == other.is_listed
+}
+
 pub fn Queue.booked(self) -> List<Leave> {
   claim every granted in result {
     any entry in @entries { entry.booking() == granted }
@@ -188,7 +197,16 @@ pub fn Queue.decide(edit self, at: Size, action: Action) fails Refusal {
       entry.request == (old @entries)[at].request
         and entry.is_listed == (old @entries)[at].is_listed
     } else {
-      entry == (old @entries)[other]
+      entry.differs_only_in_reply((old @entries)[other])
+    }
+  }
+
+  // Another reply changes only if it's to the same person's booked leave, and this was given up.
+  claim every other, entry in @entries {
+    if other != at and entry.reply != (old @entries)[other].reply {
+      entry.is_booked_for(@entries[at].request.leave.person)
+        and (old @entries)[at].booking() is not none
+        and @entries[at].booking() is none
     }
   }
 
@@ -267,14 +285,34 @@ pub fn Queue.decide(edit self, at: Size, action: Action) fails Refusal {
     else => fail Refusal.already_decided
   }
 
+  was_booked = @entries[at].booking() is not none
   @entries[at].reply = reply(@team, booked, @entries[at], status)
   @entries[at].status = status
+  if was_booked and @entries[at].booking() is none { @renew_figures(asked.person) }
   proof if action is not :overrule {
     added = if status is :accepted(_) { none } else { @entries[at].booking() }
     if added is some(granted) {
       leave.safe_leave_does_no_harm(@team, booked, granted, @booked())
     } else {
       leave.less_leave_does_no_harm(@team, booked, @booked())
+    }
+  }
+}
+
+// Each reply to the person's booked leave counts only their booked leave that's above it.
+fn Queue.renew_figures(edit self, person: Size) {
+  claim identical(@team, old @team) and @entries.size == (old @entries).size
+  claim every at, entry in @entries {
+    entry.differs_only_in_reply((old @entries)[at])
+      and (entry.reply == (old @entries)[at].reply or entry.is_booked_for(person))
+  }
+
+  var above = List<Leave>()
+  for edit entry in @entries {
+    if entry.booking() is some(granted) and granted.person == person {
+      entry.reply =
+        wording.with_new_figures(entry.reply, @team, above, entry.request.leave, granted)
+      above.push(granted)
     }
   }
 }

@@ -89,6 +89,34 @@ pub fn cover_note(dates: [Day]) -> Text {
   "{text}\nThat's {day_count(dates.size)} earned, and added to your allowance."
 }
 
+// Works out afresh what a reply says of the allowance, counting only the `booked` leave. The other
+// words stay, since the reasons for a decision can't be found again later.
+pub fn with_new_figures(
+  reply: Str,
+  team: Team,
+  booked: [Leave],
+  asked: Leave,
+  granted: Leave,
+) -> Text {
+  lines = reply.split('\n').map(line => {
+    (sentence, some(rest)) = line.cut('.') else return "{line}"
+    if sentence.starts_with("That uses ") and sentence.contains(" of your allowance, and ") {
+      charge(team, booked, granted) + rest
+    } else if sentence.starts_with("It needs ")
+        and sentence.contains(" of allowance, and you have ") {
+      need(leave.cost(team, booked, asked), leave.allowance_left(team, booked, asked.person)) + rest
+    } else {
+      "{line}"
+    }
+  })
+
+  lines.join("\n")
+}
+
+fn need(cost: Int, left: Int) -> Text {
+  "It needs {day_count(cost)} of allowance, and you have {max(left, 0)} left."
+}
+
 fn charge(team: Team, booked: [Leave], granted: Leave) -> Text {
   cost = leave.cost(team, booked, granted)
   left = leave.allowance_left(team, booked, granted.person) - cost
@@ -105,9 +133,7 @@ fn reasons(team: Team, assessment: Assessment) -> Text {
     text += "\n  {run.span.long_text()} ({shortage(team, run.gap.missing, run.gap.scarce)})"
   }
 
-  if not assessment.is_affordable() {
-    text += "\nIt needs {day_count(assessment.cost)} of allowance, and you have {max(assessment.left, 0)} left."
-  }
+  if not assessment.is_affordable() { text += "\n{need(assessment.cost, assessment.left)}" }
 
   text
 }

@@ -103,3 +103,22 @@ test "after an undo, the days in someone's replies add up, and the last gives th
 
   expect left == leave.allowance_left(requests.team, requests.booked(), 0)
 }
+
+test "an offer gets new figures in both places, and keeps its reasons and any words of hers" {
+  var requests = waiting([ana(19, 29), bo(5, 5), ana(5, 9)])
+  for at in [0, 1] { requests.decide(at, :approve) }
+  requests.decide(2, :offer_part)
+  before = requests.entries[2].reply
+  expect before.contains("It needs 5 days of allowance, and you have 2 left.")
+  expect before.contains("That uses 2 days of your allowance, and leaves 0 days.")
+
+  requests.decide(1, :reopen)
+  requests.decide(0, :reopen)
+  after = before.replace("have 2 left", "have 10 left").replace("leaves 0 days", "leaves 8 days")
+  expect requests.entries[2].reply == after and after.contains("Mon 5 Jul 2027 (1 short of Baker)")
+
+  // As a spreadsheet might save decisions.csv, once she has added to the reply.
+  edited = before.replace(".\n", ". Sorry.\r\n")
+  expect with_new_figures(edited, requests.team, [], ana(5, 9), ana(6, 7))
+    == after.replace(".\n", ". Sorry.\r\n")
+}
