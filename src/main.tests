@@ -115,3 +115,18 @@ test "s can't cancel cover that another copy has just come to need" with scenari
     expect scenarios.read_file("shop/cover.csv")?.count("Ana") == if is_approved { 2 } else { 0 }
   })
 }
+
+test "each page of names reaches the terminal, even if the keys all arrive at once" with scenarios {
+  in_shop(() => {
+    names = fixtures.numbered(200, 3)
+    for (file, text) in fixtures.till_files(names) { scenarios.write_file("shop/{file}", text) }
+    process = start_command("shop", has_terminal: true)
+    expect shows(process, "Safe:")
+    process.type_text("a{"y".repeat(20)}")
+    expect shows(process, "Approved.")
+    drawn = process.terminal_output()
+    expect names.filter(name => not drawn.contains(name)) == []
+    process.type_text("q")
+    expect process.wait_for_exit(1s) == 0
+  })
+}

@@ -374,6 +374,63 @@ test "on any screen, s cancels nothing until each day and each request that it h
   }
 }
 
+// The program, and all that has been inside a panel or a dialog on its screen.
+data Watched { app: App, session: ui.Session, seen: Text = "" }
+
+fn Watched.draw(edit self) -> Text {
+  frame = @session.render((edit provider) => with ui.View = edit provider { show(edit @app) })
+  screen = frame.text()
+  for line in screen.lines() { @seen += line.cut_text("│").1 else "" }
+  screen
+}
+
+fn Watched.press(edit self, keys: Str) -> Text {
+  @session.send_keys(keys)
+  @draw()
+}
+
+fn Watched.resize(edit self, size: (Int, Int)) {
+  @session.resize(size)
+  _ = @draw()
+}
+
+// Presses y until leave is booked, and returns how many times that took.
+fn Watched.book(edit self) -> Int {
+  for presses in 1..50 {
+    _ = @press("y")
+    if not @app.queue.booked().is_empty() { return presses }
+  }
+
+  panic("y never booked it")
+}
+
+fn open_till(names: [Text], first_allowance: Int = 20) -> Watched {
+  io.make_folders("till")
+  for (file, text) in fixtures.till_files(names.map(name => "Colleague {name}"), first_allowance) {
+    io.save("till/{file}", text)
+  }
+
+  Watched { app: App.open("till"), session: ui.Session.new((80, 24)) }
+}
+
+test "End doesn't let an approval, an overruling or an offer skip any name" {
+  (allowance, key) = each((20, "a"), (2, "a"), (2, "o"))
+  names = fixtures.numbered(60, 2)
+  var program = open_till(names, allowance)
+  for one in [key, end_key] { _ = program.press(one) }
+  _ = program.book()
+  expect names[1..].filter(name => not program.seen.contains(name)) == []
+}
+
+test "nor does widening the window between pages" {
+  names = fixtures.numbered(200, 3)
+  var program = open_till(names)
+  for key in ["a", "y", "y"] { _ = program.press(key) }
+  program.resize((160, 24))
+  _ = program.book()
+  expect names[1..].filter(name => not program.seen.contains(name)) == []
+}
+
 test "Enter shows what the summary has no room for" {
   var requests = waiting([ana(1, 31), bo(1, 31)])
   requests.decide(0, :overrule)
