@@ -431,6 +431,82 @@ test "nor does widening the window between pages" {
   expect names[1..].filter(name => not program.seen.contains(name)) == []
 }
 
+table Question | keys: Str {
+  approve      | "a"
+  overrule     | "a"
+  offer        | "o"
+  cancel       | "vu"
+  spare        | "vs"
+}
+
+fn open_to_ask(question: Question, names: [Text]) -> App {
+  match question {
+    :approve => open_crowd(names, "2027-07-09")
+    :overrule | :offer => open_crowd(names, "2027-09-30")
+    :cancel | :spare => open_covered_crowd(names, is_booked: false)
+  }
+}
+
+// Half the time, it's one that has hardly any room.
+fn draw_size(edit rng: random.Rng) -> (Int, Int) {
+  (1 + rng.below([12, 160][rng.below(2)]), 1 + rng.below([12, 40][rng.below(2)]))
+}
+
+test "whatever keys, wheel and sizes she uses, no question is answered until every name was shown" (
+  seed: u32,
+  count: CrowdSize,
+) {
+  set_time_limit(120s)
+  var rng = random.new(seed)
+  question = each(Question.all)
+
+  // Each name has a letter of its own, which can be found however narrow the rows are.
+  letters = List.filled_by(count, at => "{Char.of(u32(0x4e00 + at)) else panic("that's a letter")}")
+  names = letters.map(letter => ["", "Jo ", "Mary-Jo\u{3000}de la "][rng.below(3)] + letter)
+  var program = Watched {
+    app: open_to_ask(question, names),
+    session: ui.Session.new(draw_size(edit rng)),
+  }
+
+  before = copy program.app.queue
+  _ = program.draw()
+  for key in question.keys.chars { _ = program.press("{key}") }
+
+  for step in 0..100 {
+    if program.app.queue != before { break }
+    others =
+      program.session.active_events().filter(event => event is not :key(:char('n') | :escape, _))
+    if step == 50 {
+      program.resize((80, 24))  // From here on, y has to get to the end.
+    } else if step > 50 or rng.below(3) == 0 {
+      _ = program.press("y")
+    } else if rng.below(6) == 0 {
+      program.resize(draw_size(edit rng))
+    } else {
+      program.session.send_event(others[rng.below(others.size)])
+      _ = program.draw()
+    }
+  }
+
+  expect program.app.queue != before
+  expect letters.filter(letter => not program.seen.contains(letter)) == []
+}
+
+test "the wheel skips no name, even if a turn of it is longer than a page" {
+  (question, row) = (each(Question.all), each(3..=6))
+  var program = Watched { app: open_to_ask(question, crowd(20)), session: ui.Session.new((40, 9)) }
+  before = copy program.app.queue
+  _ = program.press(question.keys)
+  for step in 0..60 {
+    if program.app.queue == before {
+      _ = program.press(if step < 20 { "\x1b[<65;20;{row}M" } else { "y" })
+    }
+  }
+
+  expect program.app.queue != before
+  expect crowd(20).filter(name => not program.seen.contains(name)) == []
+}
+
 test "Enter shows what the summary has no room for" {
   var requests = waiting([ana(1, 31), bo(1, 31)])
   requests.decide(0, :overrule)
