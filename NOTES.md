@@ -21,6 +21,7 @@
 15. The days that `s` lists as going are cancelled all together or not at all, even if saving fails.
 16. Loading never wipes replies or notes whose record is missing.
 17. `s` never makes a day short, or takes anyone over their allowance.
+18. Nothing is booked until each request that it blocks has been on the screen.
 
 ## Other rules
 - Each holiday says whether the workplace is `open` or `closed`.
@@ -31,7 +32,9 @@
 - Leave on an open holiday is free, but the others still have to cover that day.
 - A request that uses no allowance is never refused for its allowance, even if the person is over theirs.
 - Requests received on the same day keep the order of requests.csv. They may be decided in any order, and dates in the past are treated like any others.
-- If the summary has no room to name all that `a` or `o` would block, a dialog names them and asks first. In that dialog and in the warning, `y` only turns the page until the last of them is in view.
+- If the summary has no room to name all that `a` or `o` would block, a dialog names them and asks first.
+- In that dialog, in the warning and in the questions about cancelling cover, `y` only turns to the first row that hasn't been on the screen, until every name has been. A page counts however it was reached, and at any size that has room for two columns of text. Going back and asking again starts afresh.
+- The screen is drawn after every key, even if several arrive together. Keys typed after `q` are left for the shell, and Ctrl-J counts as Enter.
 - An offer is one unbroken run, which begins and ends on a day that would have been worked. The earliest wins a tie. There's no offer for a request that's safe as a whole.
 - An offer counts as leave, for staffing and allowance, until it's turned down or undone. Accepting it doesn't ask again, even if its days have since fallen short. They were promised, and the screen already flags them.
 - Leave stays booked if its days later fall short or its person goes over their allowance, through an overruling or a change to the files. While they're over, the summary and the details of each of their booked requests begin by saying how far, even for one that uses no allowance. Being over doesn't change the marks for its days, its reply or calendar.txt.
@@ -57,7 +60,7 @@
 - A waiting request that spans its person's cover is `covering`, ahead of `short` and `over limit`. Its summary and its reply give the first such day, and no offer spans one. The person still counts as in on that day, in that request's own roster and blocked list too.
 - Cover is `spare` if its day can be staffed without it, counting only booked leave and the other cover. So two people can each be spare, though one of them is needed.
 - Cover is `lapsed` while its day is closed or is one of the person's usual workdays. It then earns nothing, and shows in no roster, note or calendar, but it still bars their leave.
-- Cancelling cover first names each booked request that would then be short that day, the coverer's booked requests if they'd be over their allowance, and each waiting request that would stop being safe. A booked one is named even if it's short or over already. `y` only turns the page until all have been in view. Leave stays booked, and the list of cover stays open unless the save failed.
+- Cancelling cover first names each booked request that would then be short that day, the coverer's booked requests if they'd be over their allowance, and each waiting request that would stop being safe. A booked one is named even if it's short or over already. Leave stays booked, and the list of cover stays open unless the save failed.
 - `s` takes the spare cover in the list's order. It keeps a day if cancelling that, with those already taken, would leave the date short or the coverer over their allowance, even if they're over already. A waiting request keeps nothing back. If all would stay, it says `The spare cover is still needed.` and asks nothing.
 - The question that `s` asks, and the message afterward, count only the days that go. After those it gives each that's kept, and then each waiting request that would stop being safe.
 - After `s`, the same cover is still chosen in the list. If that was cancelled, the next that's left is, or else the last.

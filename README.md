@@ -81,6 +81,6 @@ As the queue is built, it's checked at run time that each request and each day o
 - **Slips in the files:** that each skill that matches no role is shown, on screens of at least 20 by 8, and that a row of more than 366 days is refused.
 - **The disk:** that each file is read or written under its own name, that a change to any of the six files is noticed, that a folder whose replies or notes have lost their record is refused, and that decisions and cover survive a restart, a power cut, a failing disk and two copies running at once. That includes `s` leaving cover.csv with all of its days or none.
 
-The first three are compared with a plain model that tries every roster (src/model*.tests). It has six people, three roles, needs with dates and a fortnight that spans New Year. A test presses keys in both, changes the files and restarts, and after each key compares the screen's text, replies.txt and calendar.txt. That screen is large enough to cut nothing off, so smaller ones have only examples, a test that nothing panics, a test that nothing is booked until each request that it blocks has been named, and two that no cover is cancelled until each request that it hurts has been, and for `s` each person who covers. One example checks the colors of the verdicts and the warnings.
+The first three are compared with a plain model that tries every roster (src/model*.tests). It has six people, three roles, needs with dates and a fortnight that spans New Year. A test presses keys in both, changes the files and restarts, and after each key compares the screen's text, replies.txt and calendar.txt. That screen is large enough to cut nothing off, so smaller ones have only examples, a test that nothing panics, and tests that nothing is booked until each request that it blocks has been on the screen, and no cover is cancelled until each request that it hurts has been, and for `s` each person who covers. Those draw the keys, the wheel and changes of size, and one example types all its keys at once. One example checks the colors of the verdicts and the warnings.
 
 With 200 people and 1,000 requests of up to a fortnight, the slowest key takes about a second, or one and a half with 2,500 days of cover. If every request spans 366 days, it takes about 11, and can take a minute if many of those days are short.

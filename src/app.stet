@@ -83,6 +83,7 @@ pub type App {
   pub readonly notice: Notice? = none,
   pub dialog: Dialog? = none,
   pub chosen: Size = 0,  // the row that's chosen in a dialog about cover
+  pub seen: List<Bool> = [],  // how much of the open question has been on the screen
   pub window_start: Int = days.monday(days.latest),  // the Monday at the left of the calendar
 }
   // What the screen is drawn from is never wrong, or left over from before a decision.

@@ -6,6 +6,7 @@ import ./app { App, Review, SpareCover }
 import ./cover { Choice, Harm, Hurt }
 import ./days { Day }
 import ./details { Line }
+import ./pager
 import ./queue { Queue }
 import ./strip
 import ./team { Cover, Team }
@@ -94,7 +95,7 @@ pub fn all_cover(edit app: App) {
 pub fn cancel_dialog(edit app: App, chosen: Cover, hurt: [Hurt]) {
   // Only y cancels, and only once the requests that it hurts are drawn.
   claim before App.cancel_cover(_, cancelled, _) {
-    cancelled == [chosen] and paged_list called and ui.is_pressed(:char('y')) returned true
+    cancelled == [chosen] and pager.ask returned some(:yes)
   }
 
   ui.dialog("cancel", "Cancel this cover?", width: :percent(95), height: :percent(75), () => {
@@ -112,7 +113,7 @@ pub fn cancel_dialog(edit app: App, chosen: Cover, hurt: [Hurt]) {
 pub fn spare_dialog(edit app: App, spare: SpareCover) {
   // Only y cancels, only what's listed as going, and only once that's drawn.
   claim before App.cancel_cover(_, cancelled, _) {
-    cancelled == spare.going and paged_list called and ui.is_pressed(:char('y')) returned true
+    cancelled == spare.going and pager.ask returned some(:yes)
   }
 
   count = wording.day_count(spare.going.size)
@@ -130,7 +131,7 @@ pub fn spare_dialog(edit app: App, spare: SpareCover) {
   )
 }
 
-// Any harm comes last, so that it's on the page where y cancels.
+// Any harm comes last, so that y turns to it just before it cancels.
 fn spare_lines(requests: Queue, spare: SpareCover) -> List<Line> {
   var lines = spare.going.map(one => Line {
     text: "{days.long_text(one.day).pad_end(15)}  {requests.team.people[one.person].name}",
@@ -144,43 +145,11 @@ fn spare_lines(requests: Queue, spare: SpareCover) -> List<Line> {
   lines + spare.hurt.map(one => hurt_line(requests, one))
 }
 
-// Draws these lines and the keys that answer them. If they `must_be_seen`, y only turns the page
-// until the last is in view.
+// Any other answer goes back to the list.
 fn is_confirmed(edit app: App, lines: [Line], help: Str, must_be_seen: Bool) -> Bool {
-  (list, count) = paged_list(lines)
-  ui.separator()
-
-  (first, end) = ui.visible_items(list)
-  has_more = must_be_seen and end < count
-  is_yes = ui.is_pressed(:char('y'), help: if has_more { "more" } else { help })
-  if is_yes and has_more { ui.scroll_by(list, end - first) }
-  if ui.is_pressed(:up) { ui.scroll_by(list, -1) }
-  if ui.is_pressed(:down) { ui.scroll_by(list, 1) }
-  if ui.is_pressed(:char('n'), help: "go back") or ui.is_pressed(:escape) {
-    app.dialog = :all_cover
-  }
-
-  // If the help could wrap, rewording it would hide a row that was just found to be in view.
-  ui.column(height: :fixed(1), () => ui.key_help())
-  is_yes and not has_more
-}
-
-// Draws the lines in a list that scrolls, and returns its name and how many rows it has. No row
-// can be skipped: the list doesn't take End, and it starts again if the window is resized.
-fn paged_list(lines: [Line]) -> (Text, Size) {
-  var count = lines.size, name = ""
-  ui.with_size((columns, room) => {
-    rows = details.wrap(lines, max(columns - details.scroll_bar_width, 1))
-    (name, count) = ("lines {columns} {room}", rows.size)
-    ui.scroll_list(
-      name,
-      rows.size,
-      takes_focus: false,
-      at => ui.label(rows[at].text, style: rows[at].style),
-    )
-  })
-
-  (name, count)
+  answer = pager.ask(edit app.seen, lines, help, must_be_seen: _ => must_be_seen)
+  if answer is some(:no) { app.dialog = :all_cover }
+  answer is some(:yes)
 }
 
 fn hurt_line(requests: Queue, hurt: Hurt) -> Line {

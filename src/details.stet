@@ -1,4 +1,5 @@
 // What the selected request would mean, and who would cover each role on one of its days.
+import unicode
 import extra/term_ui as ui
 import extra/tui { Run, Style }
 import ./app { App, Review }
@@ -107,8 +108,12 @@ fn short_days(team: Team, gaps: [Gap], max_lines: Size, shows_cause: Bool) -> Li
 
 // Breaks the lines into rows, so that the caller knows which of them are on the screen.
 pub fn wrap(lines: [Line], columns: Size) -> List<Line> {
-  lines.flat_map(line => tui.wrap([Run { text: line.text }], columns)
-    .map(runs => Line { ..line, text: runs.map(run => run.text).join("").trim_end() }))
+  lines.flat_map(line => tui.wrap([Run { text: line.text }], columns).map(runs => {
+    row = runs.map(run => run.text).join("")
+
+    // A space of any kind may pass the edge, and would bring an ellipsis over the last letter.
+    Line { ..line, text: unicode.split_suffix_where(row, char => char.is_space()).0 }
+  }))
 }
 
 // Shows the day as it would be if the request were approved, or as it is once that's decided.

@@ -32,12 +32,13 @@ const time_to_stop = 5s
 
 // Takes over the terminal, runs the view until it ends, and then puts the terminal back.
 fn run_on_screen(edit app: App) -> ui.Ending {
+  // This reads one key at a time, and draws after each. Otherwise keys that came together could
+  // turn pages that never reached the terminal.
+  options = ui.Options { theme: view.theme, leaves_type_ahead: true }
   (ending, received) = terminal.full_screen(time_to_stop, screen => with ScreenIo = screen.io() {
-    ui.run(
-      edit app,
-      ui.Options { theme: view.theme },
-      (edit draft, edit provider) => with ui.View = edit provider { view.show(edit draft) },
-    )
+    ui.run(edit app, options, (edit draft, edit provider) => with ui.View = edit provider {
+      view.show(edit draft)
+    })
   })
 
   // If a signal stopped the program, it exits by that signal once main has returned.

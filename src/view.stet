@@ -5,6 +5,7 @@ import ./app { App, Review }
 import ./cover_view
 import ./days { Span }
 import ./details { Line }
+import ./pager
 import ./queue { Action, Status }
 import ./skills
 import ./strip
@@ -104,9 +105,9 @@ fn short_verdict(app: App, review: Review, columns: Size, room: Size) -> List<Li
   if rows.size <= room { [] } else { copy rows[max(room - 1, 0)..] }
 }
 
-// Whether any of these rows names a request that the action would block.
-fn warns_of(rows: [Line], action: Action) -> Bool {
-  rows.any(row => row.warns_of == if action is :overrule { Action.approve } else { action })
+// Whether this row names requests that the action would block.
+fn warns_of(row: Line, action: Action) -> Bool {
+  row.warns_of == if action is :overrule { Action.approve } else { action }
 }
 
 // Every key always answers, but the help lists only those that suit the request.
@@ -116,7 +117,7 @@ fn review_keys(edit app: App, review: Review, cut_off: [Line]) {
   (approve, decline, offer, undo) = key_names(app.queue.entries[review.at].status)
   if ui.is_pressed(:char('a'), help: approve) {
     // One that isn't safe has a dialog of its own.
-    if warns_of(cut_off, :approve) and app.assessments[review.at].is_safe() {
+    if cut_off.any(row => warns_of(row, :approve)) and app.assessments[review.at].is_safe() {
       app.dialog = :confirm(:approve)
     } else {
       app.decide(:approve)
@@ -125,7 +126,7 @@ fn review_keys(edit app: App, review: Review, cut_off: [Line]) {
 
   if ui.is_pressed(:char('d'), help: decline) { app.decide(:decline) }
   if ui.is_pressed(:char('o'), help: offer) {
-    if warns_of(cut_off, :offer_part) {
+    if cut_off.any(row => warns_of(row, :offer_part)) {
       app.dialog = :confirm(:offer_part)
     } else {
       app.decide(:offer_part)
@@ -149,41 +150,16 @@ table key_names(status: Status) -> (Str, Str, Str, Str) {
 // Asks before leave is booked that isn't safe, or that blocks more than the summary could name.
 fn confirm_dialog(edit app: App, review: Review, action: Action) {
   // Only y overrules, and only once the warning is drawn.
-  claim before App.decide(_, taken) {
-    taken == action and warning called and ui.is_pressed(:char('y')) returned true
-  }
+  claim before App.decide(_, taken) { taken == action and pager.ask returned some(:yes) }
 
   (title, help) = question(action)
   ui.dialog("confirm", title, width: :percent(80), height: :percent(75), () => {
     ui.label(details.title(app, review), style: Style { bold: true })
-    rows = warning(app, review)
-    ui.separator()
-
-    // Until the last of the blocked requests is in view, y only turns the page.
-    (first, end) = ui.visible_items("warning")
-    if warns_of(rows[min(end, rows.size)..], action) {
-      if ui.is_pressed(:char('y'), help: "more") { ui.scroll_by("warning", end - first) }
-    } else if ui.is_pressed(:char('y'), help: help) {
-      app.dialog = none
-      app.decide(action)
-    }
-
-    if ui.is_pressed(:char('n'), help: "go back") or ui.is_pressed(:escape) { app.dialog = none }
-
-    // If the help could wrap, rewording it would hide a row that was just found to be in view.
-    ui.column(height: :fixed(1), () => ui.key_help())
+    lines = details.verdict(app, review)
+    answer = pager.ask(edit app.seen, lines, help, must_be_seen: row => warns_of(row, action))
+    if answer is not none { app.dialog = none }
+    if answer is some(:yes) { app.decide(action) }
   })
-}
-
-// Draws the verdict in a list that scrolls, and returns its rows.
-fn warning(app: App, review: Review) -> List<Line> {
-  var rows = details.verdict(app, review)
-  ui.with_size((columns, _) => {
-    rows = details.wrap(rows, max(columns - details.scroll_bar_width, 1))
-    ui.scroll_list("warning", rows.size, at => ui.label(rows[at].text, style: rows[at].style))
-  })
-
-  rows
 }
 
 table question(action: Action) -> (Str, Str) {

@@ -431,6 +431,19 @@ test "nor does widening the window between pages" {
   expect names[1..].filter(name => not program.seen.contains(name)) == []
 }
 
+test "a page counts however she came to it, and only for the question that's open" {
+  var program = open_till(fixtures.numbered(60, 2))
+  for key in ["a", end_key] { expect program.press(key).contains("y more") }
+  expect program.press("y").contains("y approve")
+  expect program.press("\x1b[H").contains("y approve")
+  program.resize((60, 20))
+  expect program.draw().contains("y approve")
+
+  program.resize((80, 24))
+  for key in ["n", down] { _ = program.press(key) }
+  expect program.press("a").contains("y more") and program.book() == 3
+}
+
 table Question | keys: Str {
   approve      | "a"
   overrule     | "a"
@@ -490,6 +503,14 @@ test "whatever keys, wheel and sizes she uses, no question is answered until eve
 
   expect program.app.queue != before
   expect letters.filter(letter => not program.seen.contains(letter)) == []
+}
+
+test "a wide space at the end of a row doesn't put an ellipsis over a name" {
+  var app = open_crowd(crowd(9).map(name => "Jo\u{3000}{name}"), "2027-07-09")
+  for columns in 40..60 {
+    rows = details.wrap(details.verdict(app, app.review else panic("there are requests")), columns)
+    expect rows.all(row => tui.display_width(row.text) <= columns)
+  }
 }
 
 test "the wheel skips no name, even if a turn of it is longer than a page" {
