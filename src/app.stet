@@ -290,7 +290,7 @@ pub fn App.ask_to_cancel_spare(edit self) {
 
   // The harm: what it asks to cancel makes no day short, and takes nobody over their allowance.
   claim if @dialog != old @dialog and @dialog is some(:cancel_spare(spare)) {
-    cover.is_harmless(@queue, spare.going)
+    cover.is_harmless(@queue.team, @queue.team.without(spare.going), @queue.booked())
   }
 
   cover.Split { going, kept } = cover.split_spare(@queue)

@@ -78,10 +78,9 @@ pub fn all_spare(requests: Queue) -> List<Cover> {
   requests.team.sorted_cover().filter(cover => mark(requests, cover) is :spare)
 }
 
-// With all of this cover gone, no day has become short, and nobody has lost a day that their booked
-// leave uses.
-pub spec fn is_harmless(requests: Queue, cancelled: [Cover]) -> Bool {
-  (before, after, booked) = (requests.team, requests.team.without(cancelled), requests.booked())
+// With some cover gone, no day has become short, and nobody has lost a day that their booked leave
+// uses.
+pub spec fn is_harmless(before: Team, after: Team, booked: [Leave]) -> Bool {
   (every day: Day {
     if leave.can_be_staffed(before, booked, day) { leave.can_be_staffed(after, booked, day) }
   })
@@ -89,6 +88,12 @@ pub spec fn is_harmless(requests: Queue, cancelled: [Cover]) -> Bool {
       after.full_allowance(person)
         >= min(before.full_allowance(person), leave.days_used(after, booked, person))
     }
+}
+
+// A team that has lost this cover is short on its day, or has its person over their allowance.
+spec fn is_missed(after: Team, booked: [Leave], cover: Cover) -> Bool {
+  not leave.can_be_staffed(after, booked, cover.day)
+    or leave.days_used(after, booked, cover.person) > after.full_allowance(cover.person)
 }
 
 // The spare cover that can all be cancelled together, and the rest of it.
@@ -100,7 +105,7 @@ pub fn split_spare(requests: Queue) -> Split {
     all_spare(requests).has(cover) == (result.going.has(cover) or result.kept.has(cover))
   }
 
-  claim is_harmless(requests, result.going)
+  claim is_harmless(requests.team, requests.team.without(result.going), requests.booked())
 
   // Nothing is kept that could go too.
   claim every cover in result.kept {
@@ -110,23 +115,27 @@ pub fn split_spare(requests: Queue) -> Split {
   booked = requests.booked()
   var rest = copy requests.team, split = Split { going: [], kept: [] }
   for cover in all_spare(requests) {
+    invariant requests.team.is_without(split.going, rest)
+    invariant is_harmless(requests.team, rest, booked)
+    invariant every one in split.kept { is_missed(rest.without([one]), booked, one) }
+
     after = rest.without([cover])
-    if is_missed(after, booked, cover) {
+    if leave.staffing_on(after, booked, cover.day).missing != 0
+        or leave.allowance_left(after, booked, cover.person) < 0 {
       split.kept.push(cover)
     } else {
+      proof one_more_is_gone(requests.team, split.going, rest, cover, after)
+      proof one_more_is_harmless(requests.team, split.going, rest, booked, cover, after)
+      prove every one in split.kept { is_missed(after.without([one]), booked, one) } by {
+        it_is_still_missed(rest, booked, cover, after, one)
+      }
+
       split.going.push(cover)
       rest = after
     }
   }
 
   split
-}
-
-// Whether a team that has lost this cover is short on its day, or has its person over their
-// allowance.
-fn is_missed(after: Team, booked: [Leave], cover: Cover) -> Bool {
-  leave.staffing_on(after, booked, cover.day).missing != 0
-    or leave.allowance_left(after, booked, cover.person) < 0
 }
 
 // Booked leave would be short on these days, over the coverer's allowance or both, and a waiting
