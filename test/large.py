@@ -96,3 +96,17 @@ timed("page through it and cancel", "y" * 300, f"Cancelled {len(cover):,} days")
 timed("close", "\x1b", "approve")
 assert program.quit() == 0
 assert len(pathlib.Path("cover.csv").read_text().splitlines()) == 1
+
+# Now one person has all 1,000 requests booked, and undoing the first changes every other reply.
+write("cover.csv", ["name,date"])
+spans = [(tuesdays[0] + datetime.timedelta(7 * number)).isoformat() for number in range(REQUESTS)]
+rows = [f"P0,{day},{day},2027-01-01" for day in spans]
+write("people.csv", people[:1] + ["P0,R0,Mon-Fri,1000"] + people[2:])
+write("requests.csv", requests[:1] + rows)
+reply = '"That uses 0 days of your allowance, and leaves 0 days."'
+write("decisions.csv", ["name,first,last,received,outcome,offer_first,offer_last,reply"] + [f"{row},approved,,,{reply}" for row in rows])
+program = Terminal(".")
+timed("start with one person's leave", "", "That uses")
+timed("undo, with new figures", "u", "Their other replies have new figures.")
+assert program.quit() == 0
+assert pathlib.Path("replies.txt").read_text().endswith("That uses 1 day of your allowance, and leaves 1 day.\n")
