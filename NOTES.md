@@ -8,7 +8,7 @@
 2. A request is called safe only if every day that it affects can still be staffed, the allowance covers it, and it spans no day of its person's cover.
 3. A day is called short only if there's no way at all to staff it.
 4. Holidays and a person's usual days off never use up their allowance, and no day is charged twice.
-5. Before I approve a request or offer a part, I'm shown each waiting request that's safe now and wouldn't be afterward.
+5. Before I approve a request or offer a part, I'm shown each waiting request that's safe now and wouldn't be afterward. Nothing is booked until each of them has been on the screen.
 6. Leave that isn't safe is never booked unless I overrule the warning. An offer is always safe, and no safe part is longer.
 7. A decision or a day of cover that the screen shows is never lost, and no reply or note is written for one that wasn't saved.
 8. A reload never selects a different request without telling me.
@@ -21,7 +21,6 @@
 15. The days that `s` lists as going are cancelled all together or not at all, even if saving fails.
 16. Loading never wipes replies or notes whose record is missing.
 17. `s` never makes a day short, or takes anyone over their allowance.
-18. Nothing is booked until each request that it blocks has been on the screen.
 
 ## Other rules
 - Each holiday says whether the workplace is `open` or `closed`.

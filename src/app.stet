@@ -190,6 +190,8 @@ pub fn App.decide(edit self, action: Action) {
     entry.differs_only_in_reply((old @queue).entries[at]) or (old @review)?.at == at
   }
 
+  claim if old @review is some(review) { @queue.keeps_other_replies(old @queue, review.at) }
+
   // A new offer is the part that the screen showed.
   claim if old @review is some(review) and @queue.entries[review.at].status is :offered(part) {
     (old @queue).entries[review.at].status == :offered(part) or review.part == part

@@ -188,6 +188,18 @@ pub fn Queue.blocked_by(self, granted: Leave) -> List<Size> {
   blocked
 }
 
+// Once the request `at` is decided, another's reply has changed only if it's to the same person's
+// booked leave, and this request's was given up.
+pub spec fn Queue.keeps_other_replies(self, before: Queue, at: Size) -> Bool {
+  at < @entries.size and @entries.size == before.entries.size and every other, entry in @entries {
+    if other != at and entry.reply != before.entries[other].reply {
+      entry.is_booked_for(@entries[at].request.leave.person)
+        and before.entries[at].booking() is not none
+        and @entries[at].booking() is none
+    }
+  }
+}
+
 pub fn Queue.decide(edit self, at: Size, action: Action) fails Refusal {
   require at < @entries.size
   claim if fails { identical(self, old self) }
@@ -201,14 +213,7 @@ pub fn Queue.decide(edit self, at: Size, action: Action) fails Refusal {
     }
   }
 
-  // Another reply changes only if it's to the same person's booked leave, and this was given up.
-  claim every other, entry in @entries {
-    if other != at and entry.reply != (old @entries)[other].reply {
-      entry.is_booked_for(@entries[at].request.leave.person)
-        and (old @entries)[at].booking() is not none
-        and @entries[at].booking() is none
-    }
-  }
+  claim @keeps_other_replies(old self, at)
 
   // Unless it's overruled, whatever is newly booked was safe.
   claim if action is not :overrule and @entries[at].booking() is some(granted) {
