@@ -1,49 +1,14 @@
 // The owner's cases. Each starts from a fresh copy of example/, on a screen of 80 by 24.
 import io
 import system { FakeDisk }
-import extra/term_ui as ui
-import ./app { App }
 import ./leave
 import ./model_screen { boxed }
-import ./view
+import ./screen_tests/harness {
+  Program, add_row, change, copy_example, down, escape, read, refusal_to_start, selected_row, start,
+  up, write,
+}
 
 with Fs, Disk, FileInfo, FileControl = FakeDisk.new()
-
-const example: [(Str, [u8])] = embed "../example/"
-const up = "\x1b[A"
-const down = "\x1b[B"
-const escape = "\x1b"
-
-data Program { app: App, session: ui.Session }
-
-fn copy_example() {
-  io.make_folders("bakery")
-  for (name, contents) in example { io.save("bakery/{name}", contents) }
-}
-
-fn change(file: Str, from: Str, to: Str) {
-  text = io.read_text("bakery/{file}")
-  expect text.count(from) == 1
-  io.save("bakery/{file}", text.replace(from, to))
-}
-
-fn add_row(file: Str, row: Str) {
-  io.save("bakery/{file}", "{io.read_text("bakery/{file}")}{row}\n")
-}
-
-fn start() -> Program {
-  Program { app: App.open("bakery"), session: ui.Session.new((80, 24)) }
-}
-
-// Returns the screen.
-fn Program.press(edit self, keys: Str) -> Text {
-  @session.send_keys(keys)
-  @session.render((edit provider) => with ui.View = edit provider { view.show(edit @app) }).text()
-}
-
-fn selected_row(screen: Str) -> Text {
-  screen.lines().first_where(line => line.starts_with(">")) else panic("a request is selected")
-}
 
 test "a reload keeps Carmen selected, though she moves in the queue and in people.csv" {
   copy_example()
@@ -55,13 +20,13 @@ test "a reload keeps Carmen selected, though she moves in the queue and in peopl
   change("people.csv", carmen, "")
   change("people.csv", "Amara", "{carmen}Amara")
   expect program.press("a").contains("press r to reload")
-  expect not io.exists("bakery/decisions.csv")
+  expect not io.exists("shop/decisions.csv")
 
   expect selected_row(program.press("r")).contains("Carmen") and program.app.review?.at == 5
   screen = program.press("a")
   expect selected_row(screen).contains("Carmen 26 Jul–6 Aug  approved ")
   expect screen.contains("Amara  5–16 Jul      safe") and screen.contains("8 of 9 waiting")
-  expect io.read_text("bakery/replies.txt").contains("9 days of your allowance, and leaves 5 days.")
+  expect read("replies.txt").contains("9 days of your allowance, and leaves 5 days.")
   expect selected_row(program.press("ru")).contains("Carmen 26 Jul–6 Aug  safe")
 }
 
@@ -79,7 +44,7 @@ test "if Carmen's request has gone, a dialog says so, and no key decides until i
 
   screen = program.press(each(escape, "\r"))
   expect selected_row(screen).contains("Amara") and screen.contains("8 of 8 waiting")
-  expect program.app.dialog is none and not io.exists("bakery/decisions.csv")
+  expect program.app.dialog is none and not io.exists("shop/decisions.csv")
 }
 
 test "a skill that isn't a role is named at the start and after a reload, until it's mended" {
@@ -106,8 +71,7 @@ test "if there are more such skills than fit, the warning says so, and Enter sho
   skills = List.filled_by(12, at => "Spare skill {(at + 1).zero_pad(2)}")
   change("people.csv", "Elin,Counter", "Elin,Counter; {skills.join("; ")}")
   var program = start()
-  expect program.press("")
-    .contains("Not a role: Spare skill 01 (Elin) and 11 more. Enter shows all.")
+  expect program.draw().contains("Not a role: Spare skill 01 (Elin) and 11 more. Enter shows all.")
   screen = program.press("\r")
   expect skills.all(skill => screen.contains("{skill} (Elin)"))
 }
@@ -116,12 +80,7 @@ test "a request of 366 days loads" {
   copy_example()
   change("requests.csv", "2027-07-16", "2028-07-04")
   var program = start()
-  expect program.press("").contains("Amara, Mon 5 Jul 2027 to Tue 4 Jul 2028")
-}
-
-fn refusal_to_start() -> Text? {
-  _ = start() catch e { return e.message }
-  none
+  expect program.draw().contains("Amara, Mon 5 Jul 2027 to Tue 4 Jul 2028")
 }
 
 test "a longer one is refused, and a reload then leaves the queue and the selection alone" {
@@ -140,10 +99,10 @@ test "a longer one is refused, and a reload then leaves the queue and the select
 
 test "a longer one that's in decisions.csv still loads, and can be undone" {
   copy_example()
-  io.save("bakery/decisions.csv", "name,first,last,received,outcome,offer_first,offer_last,reply\n")
+  write("decisions.csv", "name,first,last,received,outcome,offer_first,offer_last,reply\n")
   add_row("decisions.csv", "Amara,2027-07-05,2072-07-16,2027-03-01,declined,,,Sorry.")
   var program = start()
-  expect program.press("").contains("8 of 9 waiting")
+  expect program.draw().contains("8 of 9 waiting")
   expect selected_row(program.press(down)).contains("Amara  5 Jul–16 Jul  declined")
   expect selected_row(program.press("u")).contains("Amara  5 Jul–16 Jul  withdrawn")
   expect program.press("r").contains("That request has gone")
@@ -153,7 +112,7 @@ test "booked leave is flagged while its person is over their allowance" {
   copy_example()
   var program = start()
   _ = program.press("a")
-  calendar = io.read_text("bakery/calendar.txt")
+  calendar = read("calendar.txt")
 
   (allowance, status, opening) = each(
     (5, "approved!", "Amara is 4 days over the allowance."),
@@ -167,8 +126,8 @@ test "booked leave is flagged while its person is over their allowance" {
     expect boxed(screen.lines(), "Amara, Mon 5 Jul to Fri 16 Jul 2027")[0].starts_with(opening)
   }
 
-  expect io.read_text("bakery/replies.txt").contains("leaves 6 days")
-  expect io.read_text("bakery/calendar.txt") == calendar
+  expect read("replies.txt").contains("leaves 6 days")
+  expect read("calendar.txt") == calendar
 }
 
 test "an offer that's both over and short has one !, and is accepted without asking" {
@@ -216,30 +175,15 @@ fn with_dev_covered(decision: Str = "a") -> Program {
   program
 }
 
-// Selects the first request whose row has this text, and returns the screen.
-fn Program.go_to(edit self, text: Str) -> Text {
-  var screen = @press(up.repeat(9))
-  for _ in 0..9 {
-    if not selected_row(screen).contains(text) { screen = @press(down) }
-  }
-
-  expect selected_row(screen).contains(text)
-  screen
-}
-
 fn Program.expect_left(edit self, name: Str, count: Int) {
   expect @go_to(name).contains("({count} days left)")
 }
 
 fn addressees() -> List<Text> {
-  io.read_text("bakery/replies.txt")
-    .lines()
-    .filter_map(line => line.strip_prefix("To: ").map(name => "{name}"))
+  read("replies.txt").lines().filter_map(line => line.strip_prefix("To: ").map(name => "{name}"))
 }
 
-fn days_marked() -> Int {
-  io.read_text("bakery/calendar.txt").replace("+ cover", "").count("+")
-}
+fn days_marked() -> Int { read("calendar.txt").replace("+ cover", "").count("+") }
 
 fn Program.expect_dev_covered(edit self) {
   screen = @go_to("Dev")
@@ -247,7 +191,7 @@ fn Program.expect_dev_covered(edit self) {
   expect screen.contains("← Mon 12 Jul →") and screen.contains("Baker: Ben (cover), Grace")
   for (name, left) in [("Ben", 13), ("Femi", 8), ("Grace", 16)] { @expect_left(name, left) }
 
-  replies = io.read_text("bakery/replies.txt")
+  replies = read("replies.txt")
   expect addressees() == ["Amara", "Dev", "Ben", "Femi", "Grace"] and days_marked() == 4
   expect replies.contains("That uses 11 days of your allowance, and leaves 5 days.")
   expect replies.contains("on:\n  Tue 13 Jul 2027\n  Wed 14 Jul 2027\nThat's 2 days earned")
@@ -256,7 +200,7 @@ fn Program.expect_dev_covered(edit self) {
 test "c lists who could cover each of Dev's short days, and booking them makes his leave safe" {
   copy_example()
   var program = start()
-  expect program.press("").contains("Hugo   8–17 Jul")  // The longer help doesn't crowd him out.
+  expect program.draw().contains("Hugo   8–17 Jul")  // The longer help doesn't crowd him out.
   expect program.press("c").contains("It has no short days") and program.app.dialog is none
   expect rows_of(program.press("anc"), "Who could cover?") == [
     "Dev, Mon 12 Jul to Sat 24 Jul 2027",
@@ -266,10 +210,10 @@ test "c lists who could cover each of Dev's short days, and booking them makes h
     "Thu 15 Jul Grace 1 short of Baker",
   ]
   _ = program.press(escape)
-  expect program.app.dialog is none and not io.exists("bakery/cover.csv")
+  expect program.app.dialog is none and not io.exists("shop/cover.csv")
 
   for choice in for_dev { _ = program.book(choice) }
-  screen = program.press("")
+  screen = program.draw()
   expect selected_row(screen).contains("Dev    12–24 Jul     safe")
     and screen.contains("7 of 8 waiting")
   expect screen.contains("Approving it would block 1: Ben (15–27 Jul).")
@@ -281,11 +225,11 @@ test "c lists who could cover each of Dev's short days, and booking them makes h
 }
 
 fn set_max_days(ben: Int, femi: Int) {
-  lines = example.first_where(((name, _)) => name == "people.csv")?.1.utf8_lossy() else ""
+  lines = harness.example.first_where(((name, _)) => name == "people.csv")?.1.utf8_lossy() else ""
   cells = ["max_days", "", "{ben}", "", "", "", "{femi}", "", ""]
   var text = ""
   for at, line in lines.lines() { text += "{line},{cells[at]}\n" }
-  io.save("bakery/people.csv", text)
+  write("people.csv", text)
 }
 
 test "nobody is listed for a day that would take them over their max_days" {
@@ -438,8 +382,8 @@ test "cover stays when its request is declined, and isn't cancelled once the fil
 
 test "v works even if the queue is empty" {
   copy_example()
-  io.save("bakery/requests.csv", "name,first,last,received\n")
-  io.save("bakery/cover.csv", "name,date\nHugo,2027-07-05\nBen,2027-07-12\nBen,2027-07-05\n")
+  write("requests.csv", "name,first,last,received\n")
+  write("cover.csv", "name,date\nHugo,2027-07-05\nBen,2027-07-12\nBen,2027-07-05\n")
   var program = start()
   expect all_cover(program.press("cv"))
     == ["Mon 5 Jul 2027 Ben spare", "Mon 5 Jul 2027 Hugo spare", "Mon 12 Jul 2027 Ben spare"]
@@ -553,7 +497,7 @@ test "s names a waiting request that depends on spare cover" {
 
 test "s leaves no approved leave short, though each of two people is spare" {
   copy_example()
-  io.save("bakery/cover.csv", "name,date\nHugo,2027-07-05\nBen,2027-07-05\n")
+  write("cover.csv", "name,date\nHugo,2027-07-05\nBen,2027-07-05\n")
   change("requests.csv", "2027-07-05,2027-07-10", "2027-07-05,2027-07-05")
   var program = start()
   screen = program.press("anna")
@@ -568,30 +512,30 @@ test "the folder doesn't load without decisions.csv while replies.txt has a repl
   copy_example()
   var program = start()
   _ = program.press("ano")
-  io.rename("bakery/decisions.csv", "moved.csv")
+  io.rename("shop/decisions.csv", "moved.csv")
   files = copy Fs.files
   expect refusal_to_start()
     == "decisions.csv is missing. Put it back, or delete replies.txt to go on without it."
   expect Fs.files == files
 
-  io.rename("moved.csv", "bakery/decisions.csv")
+  io.rename("moved.csv", "shop/decisions.csv")
   program = start()
-  screen = program.press("")
+  screen = program.draw()
   expect screen.contains("5–16 Jul      approved ") and screen.contains("12–24 Jul     offered ")
 
-  for name in ["decisions.csv", "replies.txt"] { io.remove("bakery/{name}") }
+  for name in ["decisions.csv", "replies.txt"] { io.remove("shop/{name}") }
   program = start()
-  expect program.press("").contains("8 of 8 waiting")
+  expect program.draw().contains("8 of 8 waiting")
 }
 
 test "nor does it reload without cover.csv while replies.txt has a note" {
   copy_example()
-  io.save("bakery/cover.csv", "name,date\nBen,2027-07-12\n")
+  write("cover.csv", "name,date\nBen,2027-07-12\n")
   _ = start()
   var program = start()
-  expect not io.exists("bakery/decisions.csv") and addressees() == ["Ben"]
+  expect not io.exists("shop/decisions.csv") and addressees() == ["Ben"]
 
-  io.remove("bakery/cover.csv")
+  io.remove("shop/cover.csv")
   files = copy Fs.files
   expect program.press("r")
     .contains("Couldn't reload: cover.csv is missing. Put it back, or delete")
@@ -601,11 +545,11 @@ test "nor does it reload without cover.csv while replies.txt has a note" {
 // Gives everyone 5 under each of these headings.
 fn add_limits(headings: [Str]) {
   var text = ""
-  for at, line in io.read_text("bakery/people.csv").lines() {
+  for at, line in read("people.csv").lines() {
     text += "{line},{headings.map(heading => if at == 0 { heading } else { "5" }).join(",")}\n"
   }
 
-  io.save("bakery/people.csv", text)
+  write("people.csv", text)
 }
 
 test "a limit counts however max_days is spelled, but not under another heading" {
@@ -637,7 +581,7 @@ fn Program.days_left(self, name: Str) -> Int {
 test "if two people are each spare, but one of them is needed, s keeps the second" {
   copy_example()
   (first, second) = each(("Ben", "Hugo"), ("Hugo", "Ben"))
-  io.save("bakery/cover.csv", "name,date\n{first},2027-07-05\n{second},2027-07-05\n")
+  write("cover.csv", "name,date\n{first},2027-07-05\n{second},2027-07-05\n")
   var program = start()
   expect program.press("anno").contains("I can offer you Mon 5 Jul 2027.")
   expect rows_of(program.press("vs"), "Cancel 1 day of spare cover?")
@@ -671,10 +615,7 @@ test "s keeps a spare day that its person's booked leave has used" {
 
 // The lines of replies.txt that give what leave uses.
 fn charges() -> List<Text> {
-  io.read_text("bakery/replies.txt")
-    .lines()
-    .filter(line => line.starts_with("That uses"))
-    .map(line => "{line}")
+  read("replies.txt").lines().filter(line => line.starts_with("That uses")).map(line => "{line}")
 }
 
 test "undoing leave gives the person's other replies new figures" {

@@ -1,16 +1,16 @@
 // Presses keys in the program and in the model, and compares what they show and write after each
 // one.
-import io
 import random
 import system { FakeDisk }
-import extra/term_ui as ui
-import ./app { App }
 import ./model { Choice, Desk, Shop, Wish, numbers }
 import ./model_screen { boxed, dialog_rows, extras_in_order, going, marked_spare, options }
 import ./model_text
-import ./view
+import ./screen_tests/harness { read, write }
 
 with Fs, Disk, FileInfo, FileControl = FakeDisk.new()
+
+// A screen that cuts nothing off.
+const roomy = (170, 100)
 
 // `change_files` gives the shop other people, needs and holidays, and then reloads.
 table Step     | key: Str {
@@ -257,10 +257,9 @@ fn Sitting.expect_screen(self, screen: Str) {
 }
 
 fn write_shop(shop: Shop) {
-  io.make_folders("shop")
-  io.save("shop/people.csv", shop.people_csv())
-  io.save("shop/roles.csv", shop.roles_csv())
-  io.save("shop/holidays.csv", shop.holidays_csv())
+  write("people.csv", shop.people_csv())
+  write("roles.csv", shop.roles_csv())
+  write("holidays.csv", shop.holidays_csv())
 }
 
 // Goes through the queue as a supervisor might, with slips of the finger in between.
@@ -301,25 +300,23 @@ fn draw_steps(edit rng: random.Rng, uses_cover: Bool) -> List<Step> {
 
 fn expect_agreement(edit rng: random.Rng, shop: Shop, wishes: [Wish], steps: [Step]) {
   write_shop(shop)
-  if not shop.extras.is_empty() { io.save("shop/cover.csv", shop.cover_csv()) }
-  io.save("shop/requests.csv", model.requests_csv(wishes))
+  if not shop.extras.is_empty() { write("cover.csv", shop.cover_csv()) }
+  write("requests.csv", model.requests_csv(wishes))
 
-  var app = App.open("shop"), session = ui.Session.new((170, 100))
+  var program = harness.start(roomy)
   var sitting = Sitting { desk: Desk(shop, wishes), replies: wishes.map(_ => List<Text>()) }
   sitting.start()
   for step in steps {
-    if step is :restart { app = App.open("shop") }
+    if step is :restart { program = harness.start(roomy) }
     if step is :change_files and sitting.dialog is none {
       sitting.desk.shop = Shop { ..model.draw_shop(edit rng), extras: sitting.desk.shop.extras }
       write_shop(sitting.desk.shop)
     }
 
     sitting.take_step(step)
-    session.send_keys(step.key)
-    frame = session.render((edit provider) => with ui.View = edit provider { view.show(edit app) })
-    sitting.expect_screen(frame.text())
-    expect io.read_text("shop/replies.txt") == model_text.replies_txt(sitting.desk, sitting.replies)
-    expect io.read_text("shop/calendar.txt") == model_text.calendar_txt(sitting.desk)
+    sitting.expect_screen(program.press(step.key))
+    expect read("replies.txt") == model_text.replies_txt(sitting.desk, sitting.replies)
+    expect read("calendar.txt") == model_text.calendar_txt(sitting.desk)
   }
 }
 

@@ -1,0 +1,72 @@
+// Runs the program with no terminal, on the folder "shop" of a fake disk.
+import io
+import extra/term_ui as ui
+import extra/tui
+import ../app { App }
+import ../view
+
+pub const up = "\x1b[A"
+pub const down = "\x1b[B"
+pub const escape = "\x1b"
+
+pub data Program { app: App, session: ui.Session }
+
+pub fn start(size: (Int, Int) = (80, 24)) -> Program {
+  Program { app: App.open("shop"), session: ui.Session.new(size, view.theme) }
+}
+
+// Why the program won't start, if it won't.
+pub fn refusal_to_start() -> Text? {
+  _ = start() catch e { return e.message }
+  none
+}
+
+fn Program.render(edit self) -> tui.Frame {
+  @session.render((edit provider) => with ui.View = edit provider { view.show(edit @app) })
+}
+
+// Returns the screen.
+pub fn Program.draw(edit self) -> Text { @render().text() }
+
+// Returns the screen, which is drawn only after the last of the keys.
+pub fn Program.press(edit self, keys: Str) -> Text {
+  @session.send_keys(keys)
+  @draw()
+}
+
+// Selects the first request whose row has this text, and returns the screen.
+pub fn Program.go_to(edit self, text: Str) -> Text {
+  var screen = @press(up.repeat(9))
+  for _ in 0..9 {
+    if not selected_row(screen).contains(text) { screen = @press(down) }
+  }
+
+  expect selected_row(screen).contains(text)
+  screen
+}
+
+pub fn selected_row(screen: Str) -> Text {
+  screen.lines().first_where(line => line.starts_with(">")) else panic("a request is selected")
+}
+
+pub fn read(file: Str) -> Text { io.read_text("shop/{file}") }
+
+pub fn write(file: Str, text: [u8]) {
+  io.make_folders("shop")
+  io.save("shop/{file}", text)
+}
+
+pub fn add_row(file: Str, row: Str) { write(file, "{read(file)}{row}\n") }
+
+// Replaces text that's in the file just once.
+pub fn change(file: Str, from: Str, to: Str) {
+  text = read(file)
+  expect text.count(from) == 1
+  write(file, text.replace(from, to))
+}
+
+pub const example: [(Str, [u8])] = embed "../../example/"
+
+pub fn copy_example() {
+  for (file, contents) in example { write(file, contents) }
+}
