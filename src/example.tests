@@ -636,3 +636,73 @@ test "undoing leave gives the person's other replies new figures" {
   _ = program.go_to("6–7 Sep")
   expect not program.press("u").contains("new figures") and charges() == [july]
 }
+
+test "an offer's reason gets new figures too, and undoing the offer lets her decide it again" {
+  copy_example()
+  add_row("requests.csv", "Amara,2027-09-06,2027-09-17,2027-03-02")
+  var program = start()
+  expect program.press("ano").contains("I can offer you Mon 6 Sep to Mon 13 Sep 2027.")
+
+  _ = program.press("{up}u")
+  expect read("replies.txt").contains("It needs 10 days of allowance, and you have 15 left.")
+  expect charges() == ["That uses 6 days of your allowance, and leaves 9 days."]
+
+  _ = program.press("{down}ua")
+  expect addressees() == ["Amara"]
+  expect charges() == ["That uses 10 days of your allowance, and leaves 5 days."]
+}
+
+test "a new work pattern recounts booked leave, but doesn't change its reply" {
+  copy_example()
+  var program = start()
+  _ = program.press("a")
+  change("people.csv", "Mon-Fri,15", "Sat,15")
+  add_row("requests.csv", "Amara,2027-09-04,2027-09-04,2027-03-02")
+  expect program.press("rn").contains("Uses 1 day of allowance (14 days left).")
+  expect charges() == ["That uses 9 days of your allowance, and leaves 6 days."]
+}
+
+test "a long name is cut short on the calendar, and is whole wherever it's about cover" {
+  copy_example()
+  femi = "Femi Oluwaseun-Adeyemi"
+  for file in ["people.csv", "requests.csv"] { change(file, "Femi", femi) }
+  var program = start()
+  expect program.draw().contains("Femi Oluwaseu… 29 Jul")
+  screen = program.press("anc")
+  expect screen.contains("Tue 13 Jul  {femi}  1 short")
+  expect screen.contains("Thu 15 Jul  Grace           1 short of Baker")
+
+  expect program.press("ycy").contains("{femi} is booked to cover on Tue 13 Jul.")
+  rows = ["Mon 12 Jul 2027 Ben", "Tue 13 Jul 2027 {femi}"]
+  expect all_cover(program.press("v")) == rows.map(row => "{row} spare")
+  expect rows_of(program.press("{down}u"), "Cancel this cover?")[0] == "{femi}, Tue 13 Jul 2027"
+  expect rows_of(program.press("ns"), "Cancel 2 days of spare cover?")[..2] == rows
+}
+
+test "someone who has a decision has to stay in people.csv, though their skills can be blank" {
+  copy_example()
+  var program = start()
+  _ = program.press("d")
+  change("people.csv", "Amara,Baker; Keyholder,Mon-Fri,15\n", "")
+  change("requests.csv", "Amara,2027-07-05,2027-07-16,2027-03-01\n", "")
+  var screen = program.press("r")
+  problem = `decisions.csv: line 2: there's nobody called "Amara" in people.csv`
+  expect screen.words().list().join(" ").contains("Couldn't reload: {problem}")
+  expect screen.contains("Dev    12–24 Jul     safe")
+
+  add_row("people.csv", "Amara,,Mon-Fri,15")
+  screen = program.press("r")
+  expect selected_row(screen).contains("Amara  5–16 Jul      declined")
+  expect boxed(screen.lines(), "← Mon 5 Jul →").has("Spare: Amara")
+  expect program.press(down).contains("Not safe: 8 days would fall short.")
+}
+
+test "a column that she adds to cover.csv stays until that file is next saved" {
+  copy_example()
+  told = "name,date,told\nBen,2026-12-07,yes\nHugo,2027-07-05,yes\n"
+  write("cover.csv", told)
+  var program = start()
+  expect program.press("d").contains("Declined.") and read("cover.csv") == told
+  expect program.press("vuy").contains("Ben's cover on Mon 7 Dec is cancelled. Let them know.")
+  expect read("cover.csv").lines() == ["name,date", "Hugo,2027-07-05"]
+}

@@ -1,7 +1,9 @@
 #!/usr/bin/env python3
 """Follows the README's walk through the example, and then books cover, on the built program and a pseudo-terminal."""
+import os
 import pathlib
 import shutil
+import subprocess
 
 from terminal import Terminal
 
@@ -51,3 +53,21 @@ program.wait_for("Elin, Mon 5 Jul")
 assert program.quit() == 0
 calendar = pathlib.Path("bakery/calendar.txt").read_text()
 assert "Ben: Mon 5 Jul 2027 (cover)\n" in calendar, calendar
+
+# If both records go, that's all that a start says, even of a folder that has another mistake.
+folder = shutil.copytree(pathlib.Path(__file__).parent.parent / "example", pathlib.Path("lost"))
+program = Terminal(folder)
+program.wait_for("Approving it would block 4")
+program.type("ancy")
+program.wait_for("Ben is booked to cover on Mon 12 Jul.")
+assert program.quit() == 0
+(folder / "decisions.csv").unlink()
+(folder / "cover.csv").unlink()
+people = folder / "people.csv"
+people.write_text(people.read_text().replace("Mon-Fri,15", "Mon-Fri,x"))
+
+files = {file: file.read_bytes() for file in folder.iterdir()}
+refused = subprocess.run([os.environ["PROGRAM"], folder], capture_output=True, text=True, timeout=20)
+message = "timeoff: decisions.csv and cover.csv are missing. Put them back, or delete replies.txt to go on without them.\n"
+assert (refused.returncode, refused.stdout, refused.stderr) == (1, "", message), refused
+assert {file: file.read_bytes() for file in folder.iterdir()} == files
