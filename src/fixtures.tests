@@ -49,28 +49,6 @@ pub const bakery_files: [(Str, [u8])] = [
   ("shop/requests.csv", requests_csv),
 ]
 
-// A shop where they all ask for the same week, and only one can be spared. Returns each file's name
-// and text.
-pub fn till_files(names: [Text], first_allowance: Int = 20) -> List<(Text, Text)> {
-  var people = "name,skills,works,allowance\n", requests = "name,first,last,received\n"
-  for at, name in names {
-    people += "{name},Till,Mon-Fri,{if at == 0 { first_allowance } else { 20 }}\n"
-    requests += "{name},2027-07-05,2027-07-09,2027-03-01\n"
-  }
-
-  [
-    ("people.csv", people),
-    ("requests.csv", requests),
-    ("roles.csv", "role,needed,days,first,last\nTill,{names.size - 1},Mon-Fri,,\n"),
-    ("holidays.csv", "date,name,workplace\n"),
-  ]
-}
-
-// As in "Number07", with this many digits.
-pub fn numbered(count: Size, digits: Size) -> List<Text> {
-  List.filled_by(count, at => "Number{at.zero_pad(digits)}")
-}
-
 pub fn bakery() -> Team { team_files.parse(people_csv, roles_csv, holidays_csv) }
 
 pub fn covered(cover: [Cover]) -> Team { Team { ..bakery(), cover } }

@@ -3,6 +3,7 @@ import tasks
 import extra/tui
 import server/scenarios { CommandResult, HostProcess, becomes_true, run_command, start_command }
 import ./fixtures { bakery_files }
+import ./screen_tests/crowd { Crowd }
 
 fn in_shop(scene: fn()) {
   scenarios.run(main, autostart: false, files: bakery_files, scene)
@@ -118,8 +119,11 @@ test "s can't cancel cover that another copy has just come to need" with scenari
 
 test "each page of names reaches the terminal, even if the keys all arrive at once" with scenarios {
   in_shop(() => {
-    names = fixtures.numbered(200, 3)
-    for (file, text) in fixtures.till_files(names) { scenarios.write_file("shop/{file}", text) }
+    names = crowd.long_names(200)
+    for (file, text) in (Crowd { others: names }).files() {
+      scenarios.write_file("shop/{file}", text)
+    }
+
     process = start_command("shop", has_terminal: true)
     expect shows(process, "Safe:")
     process.type_text("a{"y".repeat(20)}")

@@ -7,6 +7,8 @@ import ./days
 import ./leave { Leave }
 import ./queue { Queue }
 import ./queue_files
+import ./screen_tests/crowd { Crowd, long_names, short_names }
+import ./screen_tests/harness
 
 with Fs, Disk, FileInfo, FileControl = FakeDisk.new()
 
@@ -206,36 +208,13 @@ test "if more are blocked than the summary has room for, it counts them, and Ent
   expect screen_after(edit app, "\r").count("Jul)") == 27
 }
 
-// Ana asks for leave until `last`, and each of the others could have 6 July off only if she were
-// in. They work just on Tuesdays, so Monday's roster doesn't name them. She's the only baker, so
-// any Monday after 5 July would be short.
-fn open_crowd(others: [Text], last: Str, spare_skill: Str = "") -> App {
-  io.make_folders("crowd")
-  var people = "name,skills,works,allowance\nAna,Baker; Till; {spare_skill},Mon-Fri,99\n"
-  var requests = "name,first,last,received\nAna,2027-07-05,{last},2027-05-01\n"
-  for name in others {
-    people += "{name},Till,Tue,9\n"
-    requests += "{name},2027-07-06,2027-07-06,2027-05-02\n"
-  }
-
-  io.save("crowd/people.csv", people)
-  io.save("crowd/requests.csv", requests)
-  io.save("crowd/holidays.csv", "date,name,workplace\n")
-  io.save(
-    "crowd/roles.csv",
-    """
-      role,needed,days,first,last
-      Till,{others.size},Tue,,
-      Baker,1,Mon,2027-07-06,2027-12-31
-      """,
-  )
-  App.open("crowd")
+fn open_crowd(shop: Crowd) -> App {
+  for (file, text) in shop.files() { harness.write(file, text) }
+  App.open("shop")
 }
 
-fn crowd(count: Size) -> List<Text> { List.filled_by(count, at => "P{at + 10}") }
-
 test "a doesn't approve at once if the summary can't name all that it would block" {
-  var app = open_crowd(crowd(30), "2027-07-09")
+  var app = open_crowd(Crowd { others: short_names(30) })
   expect not screen_after(edit app, "").contains("P39 (")
   expect screen_after(edit app, "a").contains("P39")
   expect statuses(app)[0] is :waiting
@@ -245,7 +224,7 @@ test "a doesn't approve at once if the summary can't name all that it would bloc
 }
 
 test "short days don't crowd out the names of those whom an offer would block" {
-  var app = open_crowd(crowd(3), "2027-09-30")
+  var app = open_crowd(Crowd { others: short_names(3), last: "2027-09-30" })
   expect screen_after(edit app, "").count("P12 (") == 2
 }
 
@@ -256,7 +235,8 @@ type CrowdSize = Int where 1 <= it <= 40
 fn expect_all_named(columns: Columns, rows: Rows, count: CrowdSize, warns_of_skill: Bool = false) {
   // A safe request, one that has to be overruled, and its offer.
   (last, key) = each(("2027-07-09", "a"), ("2027-09-30", "a"), ("2027-09-30", "o"))
-  var app = open_crowd(crowd(count), last, if warns_of_skill { "Juggling" } else { "" })
+  extra_skill = if warns_of_skill { "Juggling" } else { "" }
+  var app = open_crowd(Crowd { others: short_names(count), last, extra_skill })
   var session = ui.Session.new((columns, rows))
   var seen = ""
   for presses in 0..200 {
@@ -271,7 +251,7 @@ fn expect_all_named(columns: Columns, rows: Rows, count: CrowdSize, warns_of_ski
   if app.queue.booked().is_empty() {
     expect rows < 8  // There may be no room to name anyone.
   } else {
-    expect crowd(count).filter(name => not seen.contains(name)) == []
+    expect short_names(count).filter(name => not seen.contains(name)) == []
     expect (statuses(app)[0] is :offered(_)) == (key == "o")
   }
 }
@@ -288,26 +268,6 @@ test "on any screen, nothing is booked until each request that it blocks has bee
 
 test "nor on one so narrow that the dialog's help doesn't fit" { expect_all_named(29, 8, 18) }
 
-// Each of the others has a Saturday off, or has asked for it, that depends on Ana's cover.
-fn open_covered_crowd(others: [Text], is_booked: Bool) -> App {
-  _ = open_crowd(others, "2027-07-09")
-  for file in ["people", "requests"] {
-    text = io.read_text("crowd/{file}.csv").replace(",Tue,", ",Sat,").replace("07-06", "07-10")
-    io.save("crowd/{file}.csv", text)
-  }
-
-  needed = if is_booked { 1 } else { others.size }
-  io.save("crowd/roles.csv", "role,needed,days,first,last\nBaker,0,Mon,,\nTill,{needed},Sat,,\n")
-  io.save("crowd/cover.csv", "name,date\nAna,2027-07-10\n")
-  if is_booked {
-    rows = others.map(name => "{name},2027-07-10,2027-07-10,2027-05-02,approved,,,\n")
-    heading = "name,first,last,received,outcome,offer_first,offer_last,reply\n"
-    io.save("crowd/decisions.csv", heading + rows.join(""))
-  }
-
-  App.open("crowd")
-}
-
 const end_key = "\x1b[F"
 const page_down = "\x1b[6~"
 
@@ -319,7 +279,8 @@ test "on any screen, no cover is cancelled until each request that it hurts has 
 ) {
   set_time_limit(120s)
   var rng = random.new(seed), session = ui.Session.new((columns, rows)), seen = ""
-  var app = open_covered_crowd(crowd(count), is_booked: rng.below(2) == 0)
+  depends_on: crowd.Reliance = if rng.below(2) == 0 { :booked_on_cover } else { :her_cover }
+  var app = open_crowd(Crowd { others: short_names(count), depends_on })
   session.send_keys("vu")
   for presses in 0..300 {
     frame = session.render((edit provider) => with ui.View = edit provider { show(edit app) })
@@ -335,7 +296,7 @@ test "on any screen, no cover is cancelled until each request that it hurts has 
   }
 
   if app.queue.team.cover.is_empty() {
-    expect crowd(count).filter(name => not seen.contains("{name} (")) == []
+    expect short_names(count).filter(name => not seen.contains("{name} (")) == []
   } else {
     expect rows < 8  // There may be no room to name anyone.
   }
@@ -349,11 +310,8 @@ test "on any screen, s cancels nothing until each day and each request that it h
 ) {
   set_time_limit(120s)
   var rng = random.new(seed), session = ui.Session.new((columns, rows)), seen = ""
-  _ = open_covered_crowd(crowd(count), is_booked: false)
-  helpers = crowd(count).map(name => name.replace("P", "Q"))
-  io.append_lines("crowd/people.csv", helpers.map(name => "{name},Till,Tue,9\n").join(""))
-  io.append_lines("crowd/cover.csv", helpers.map(name => "{name},2027-07-11\n").join(""))
-  var app = App.open("crowd")
+  helpers = short_names(count, "Q")
+  var app = open_crowd(Crowd { others: short_names(count), depends_on: :her_cover, helpers })
   session.send_keys("vs")
   for presses in 0..600 {
     frame = session.render((edit provider) => with ui.View = edit provider { show(edit app) })
@@ -368,7 +326,7 @@ test "on any screen, s cancels nothing until each day and each request that it h
 
   if app.queue.team.cover.is_empty() {
     expect helpers.filter(name => not seen.contains(name)) == []
-    expect crowd(count).filter(name => not seen.contains("{name} (")) == []
+    expect short_names(count).filter(name => not seen.contains("{name} (")) == []
   } else {
     expect rows < 8 and app.queue.team.cover.size == count + 1  // There may be no room for a row.
   }
@@ -404,35 +362,31 @@ fn Watched.book(edit self) -> Int {
   panic("y never booked it")
 }
 
-fn open_till(names: [Text], first_allowance: Int = 20) -> Watched {
-  io.make_folders("till")
-  for (file, text) in fixtures.till_files(names.map(name => "Colleague {name}"), first_allowance) {
-    io.save("till/{file}", text)
-  }
-
-  Watched { app: App.open("till"), session: ui.Session.new((80, 24)) }
+fn watch_colleagues(names: [Text], allowance: Int = 99) -> Watched {
+  app = open_crowd(Crowd { others: names.map(name => "Colleague {name}"), allowance })
+  Watched { app, session: ui.Session.new((80, 24)) }
 }
 
 test "End doesn't let an approval, an overruling or an offer skip any name" {
   (allowance, key) = each((20, "a"), (2, "a"), (2, "o"))
-  names = fixtures.numbered(60, 2)
-  var program = open_till(names, allowance)
+  names = long_names(59)
+  var program = watch_colleagues(names, allowance)
   for one in [key, end_key] { _ = program.press(one) }
   _ = program.book()
-  expect names[1..].filter(name => not program.seen.contains(name)) == []
+  expect names.filter(name => not program.seen.contains(name)) == []
 }
 
 test "nor does widening the window between pages" {
-  names = fixtures.numbered(200, 3)
-  var program = open_till(names)
+  names = long_names(199)
+  var program = watch_colleagues(names)
   for key in ["a", "y", "y"] { _ = program.press(key) }
   program.resize((160, 24))
   _ = program.book()
-  expect names[1..].filter(name => not program.seen.contains(name)) == []
+  expect names.filter(name => not program.seen.contains(name)) == []
 }
 
 test "a page counts however she came to it, and only for the question that's open" {
-  var program = open_till(fixtures.numbered(60, 2))
+  var program = watch_colleagues(long_names(59))
   for key in ["a", end_key] { expect program.press(key).contains("y more") }
   expect program.press("y").contains("y approve")
   expect program.press("\x1b[H").contains("y approve")
@@ -454,9 +408,9 @@ table Question | keys: Str {
 
 fn open_to_ask(question: Question, names: [Text]) -> App {
   match question {
-    :approve => open_crowd(names, "2027-07-09")
-    :overrule | :offer => open_crowd(names, "2027-09-30")
-    :cancel | :spare => open_covered_crowd(names, is_booked: false)
+    :approve => open_crowd(Crowd { others: names })
+    :overrule | :offer => open_crowd(Crowd { others: names, last: "2027-09-30" })
+    :cancel | :spare => open_crowd(Crowd { others: names, depends_on: :her_cover })
   }
 }
 
@@ -506,7 +460,7 @@ test "whatever keys, wheel and sizes she uses, no question is answered until eve
 }
 
 test "a wide space at the end of a row doesn't put an ellipsis over a name" {
-  var app = open_crowd(crowd(9).map(name => "Jo\u{3000}{name}"), "2027-07-09")
+  var app = open_crowd(Crowd { others: short_names(9).map(name => "Jo\u{3000}{name}") })
   for columns in 40..60 {
     rows = details.wrap(details.verdict(app, app.review else panic("there are requests")), columns)
     expect rows.all(row => tui.display_width(row.text) <= columns)
@@ -515,7 +469,11 @@ test "a wide space at the end of a row doesn't put an ellipsis over a name" {
 
 test "the wheel skips no name, even if a turn of it is longer than a page" {
   (question, row) = (each(Question.all), each(3..=6))
-  var program = Watched { app: open_to_ask(question, crowd(20)), session: ui.Session.new((40, 9)) }
+  var program = Watched {
+    app: open_to_ask(question, short_names(20)),
+    session: ui.Session.new((40, 9)),
+  }
+
   before = copy program.app.queue
   _ = program.press(question.keys)
   for step in 0..60 {
@@ -525,7 +483,7 @@ test "the wheel skips no name, even if a turn of it is longer than a page" {
   }
 
   expect program.app.queue != before
-  expect crowd(20).filter(name => not program.seen.contains(name)) == []
+  expect short_names(20).filter(name => not program.seen.contains(name)) == []
 }
 
 test "Enter shows what the summary has no room for" {
