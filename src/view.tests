@@ -7,7 +7,7 @@ import ./days
 import ./leave { Leave }
 import ./queue { Queue }
 import ./queue_files
-import ./screen_tests/crowd { Crowd, long_names, short_names }
+import ./screen_tests/crowd { Crowd, short_names }
 import ./screen_tests/harness
 
 with Fs, Disk, FileInfo, FileControl = FakeDisk.new()
@@ -213,278 +213,12 @@ fn open_crowd(shop: Crowd) -> App {
   App.open("shop")
 }
 
-test "a doesn't approve at once if the summary can't name all that it would block" {
-  var app = open_crowd(Crowd { others: short_names(30) })
-  expect not screen_after(edit app, "").contains("P39 (")
-  expect screen_after(edit app, "a").contains("P39")
-  expect statuses(app)[0] is :waiting
-  expect not screen_after(edit app, "n").contains("Approve it?")
-  expect statuses(app)[0] is :waiting
-  expect screen_after(edit app, "ay").contains("Approved.")
-}
-
 test "short days don't crowd out the names of those whom an offer would block" {
   var app = open_crowd(Crowd { others: short_names(3), last: "2027-09-30" })
   expect screen_after(edit app, "").count("P12 (") == 2
 }
 
 type Columns = Int where 20 <= it <= 130
-type Rows = Int where 1 <= it <= 50
-type CrowdSize = Int where 1 <= it <= 40
-
-fn expect_all_named(columns: Columns, rows: Rows, count: CrowdSize, warns_of_skill: Bool = false) {
-  // A safe request, one that has to be overruled, and its offer.
-  (last, key) = each(("2027-07-09", "a"), ("2027-09-30", "a"), ("2027-09-30", "o"))
-  extra_skill = if warns_of_skill { "Juggling" } else { "" }
-  var app = open_crowd(Crowd { others: short_names(count), last, extra_skill })
-  var session = ui.Session.new((columns, rows))
-  var seen = ""
-  for presses in 0..200 {
-    frame = session.render((edit provider) => with ui.View = edit provider { show(edit app) })
-    if not app.queue.booked().is_empty() { break }
-
-    // A row of the calendar doesn't count, so this keeps only what follows a border.
-    for line in frame.text().lines() { seen += line.cut_text("│").1 else "" }
-    session.send_keys(if presses == 0 { key } else { "y" })
-  }
-
-  if app.queue.booked().is_empty() {
-    expect rows < 8  // There may be no room to name anyone.
-  } else {
-    expect short_names(count).filter(name => not seen.contains(name)) == []
-    expect (statuses(app)[0] is :offered(_)) == (key == "o")
-  }
-}
-
-test "on any screen, nothing is booked until each request that it blocks has been named" (
-  columns: Columns,
-  rows: Rows,
-  count: CrowdSize,
-  warns_of_skill: Bool,
-) {
-  set_time_limit(120s)
-  expect_all_named(columns, rows, count, warns_of_skill)
-}
-
-test "nor on one so narrow that the dialog's help doesn't fit" { expect_all_named(29, 8, 18) }
-
-const end_key = "\x1b[F"
-const page_down = "\x1b[6~"
-
-test "on any screen, no cover is cancelled until each request that it hurts has been named" (
-  columns: Columns,
-  rows: Rows,
-  count: CrowdSize,
-  seed: u32,
-) {
-  set_time_limit(120s)
-  var rng = random.new(seed), session = ui.Session.new((columns, rows)), seen = ""
-  depends_on: crowd.Reliance = if rng.below(2) == 0 { :booked_on_cover } else { :her_cover }
-  var app = open_crowd(Crowd { others: short_names(count), depends_on })
-  session.send_keys("vu")
-  for presses in 0..300 {
-    frame = session.render((edit provider) => with ui.View = edit provider { show(edit app) })
-    if app.queue.team.cover.is_empty() { break }
-    for line in frame.text().lines() { seen += line.cut_text("│").1 else "" }
-
-    // She may try to skip ahead, or widen the window so that the rows wrap differently.
-    if presses == 3 and rng.below(2) == 0 {
-      session.resize((130, rows))
-    } else {
-      session.send_keys(["y", "y", "y", "y", end_key, page_down, down, up][rng.below(8)])
-    }
-  }
-
-  if app.queue.team.cover.is_empty() {
-    expect short_names(count).filter(name => not seen.contains("{name} (")) == []
-  } else {
-    expect rows < 8  // There may be no room to name anyone.
-  }
-}
-
-test "on any screen, s cancels nothing until each day and each request that it hurts has been named" (
-  columns: Columns,
-  rows: Rows,
-  count: CrowdSize,
-  seed: u32,
-) {
-  set_time_limit(120s)
-  var rng = random.new(seed), session = ui.Session.new((columns, rows)), seen = ""
-  helpers = short_names(count, "Q")
-  var app = open_crowd(Crowd { others: short_names(count), depends_on: :her_cover, helpers })
-  session.send_keys("vs")
-  for presses in 0..600 {
-    frame = session.render((edit provider) => with ui.View = edit provider { show(edit app) })
-    if app.queue.team.cover.size <= count { break }
-    for line in frame.text().lines() { seen += line.cut_text("│").1 else "" }
-    if presses == 3 and rng.below(2) == 0 {
-      session.resize((130, rows))
-    } else {
-      session.send_keys(["y", "y", "y", "y", end_key, page_down, down, up][rng.below(8)])
-    }
-  }
-
-  if app.queue.team.cover.is_empty() {
-    expect helpers.filter(name => not seen.contains(name)) == []
-    expect short_names(count).filter(name => not seen.contains("{name} (")) == []
-  } else {
-    expect rows < 8 and app.queue.team.cover.size == count + 1  // There may be no room for a row.
-  }
-}
-
-// The program, and all that has been inside a panel or a dialog on its screen.
-data Watched { app: App, session: ui.Session, seen: Text = "" }
-
-fn Watched.draw(edit self) -> Text {
-  frame = @session.render((edit provider) => with ui.View = edit provider { show(edit @app) })
-  screen = frame.text()
-  for line in screen.lines() { @seen += line.cut_text("│").1 else "" }
-  screen
-}
-
-fn Watched.press(edit self, keys: Str) -> Text {
-  @session.send_keys(keys)
-  @draw()
-}
-
-fn Watched.resize(edit self, size: (Int, Int)) {
-  @session.resize(size)
-  _ = @draw()
-}
-
-// Presses y until leave is booked, and returns how many times that took.
-fn Watched.book(edit self) -> Int {
-  for presses in 1..50 {
-    _ = @press("y")
-    if not @app.queue.booked().is_empty() { return presses }
-  }
-
-  panic("y never booked it")
-}
-
-fn watch_colleagues(names: [Text], allowance: Int = 99) -> Watched {
-  app = open_crowd(Crowd { others: names.map(name => "Colleague {name}"), allowance })
-  Watched { app, session: ui.Session.new((80, 24)) }
-}
-
-test "End doesn't let an approval, an overruling or an offer skip any name" {
-  (allowance, key) = each((20, "a"), (2, "a"), (2, "o"))
-  names = long_names(59)
-  var program = watch_colleagues(names, allowance)
-  for one in [key, end_key] { _ = program.press(one) }
-  _ = program.book()
-  expect names.filter(name => not program.seen.contains(name)) == []
-}
-
-test "nor does widening the window between pages" {
-  names = long_names(199)
-  var program = watch_colleagues(names)
-  for key in ["a", "y", "y"] { _ = program.press(key) }
-  program.resize((160, 24))
-  _ = program.book()
-  expect names.filter(name => not program.seen.contains(name)) == []
-}
-
-test "a page counts however she came to it, and only for the question that's open" {
-  var program = watch_colleagues(long_names(59))
-  for key in ["a", end_key] { expect program.press(key).contains("y more") }
-  expect program.press("y").contains("y approve")
-  expect program.press("\x1b[H").contains("y approve")
-  program.resize((60, 20))
-  expect program.draw().contains("y approve")
-
-  program.resize((80, 24))
-  for key in ["n", down] { _ = program.press(key) }
-  expect program.press("a").contains("y more") and program.book() == 3
-}
-
-table Question | keys: Str {
-  approve      | "a"
-  overrule     | "a"
-  offer        | "o"
-  cancel       | "vu"
-  spare        | "vs"
-}
-
-fn open_to_ask(question: Question, names: [Text]) -> App {
-  match question {
-    :approve => open_crowd(Crowd { others: names })
-    :overrule | :offer => open_crowd(Crowd { others: names, last: "2027-09-30" })
-    :cancel | :spare => open_crowd(Crowd { others: names, depends_on: :her_cover })
-  }
-}
-
-// Half the time, it's one that has hardly any room.
-fn draw_size(edit rng: random.Rng) -> (Int, Int) {
-  (1 + rng.below([12, 160][rng.below(2)]), 1 + rng.below([12, 40][rng.below(2)]))
-}
-
-test "whatever keys, wheel and sizes she uses, no question is answered until every name was shown" (
-  seed: u32,
-  count: CrowdSize,
-) {
-  set_time_limit(120s)
-  var rng = random.new(seed)
-  question = each(Question.all)
-
-  // Each name has a letter of its own, which can be found however narrow the rows are.
-  letters = List.filled_by(count, at => "{Char.of(u32(0x4e00 + at)) else panic("that's a letter")}")
-  names = letters.map(letter => ["", "Jo ", "Mary-Jo\u{3000}de la "][rng.below(3)] + letter)
-  var program = Watched {
-    app: open_to_ask(question, names),
-    session: ui.Session.new(draw_size(edit rng)),
-  }
-
-  before = copy program.app.queue
-  _ = program.draw()
-  for key in question.keys.chars { _ = program.press("{key}") }
-
-  for step in 0..100 {
-    if program.app.queue != before { break }
-    others =
-      program.session.active_events().filter(event => event is not :key(:char('n') | :escape, _))
-    if step == 50 {
-      program.resize((80, 24))  // From here on, y has to get to the end.
-    } else if step > 50 or rng.below(3) == 0 {
-      _ = program.press("y")
-    } else if rng.below(6) == 0 {
-      program.resize(draw_size(edit rng))
-    } else {
-      program.session.send_event(others[rng.below(others.size)])
-      _ = program.draw()
-    }
-  }
-
-  expect program.app.queue != before
-  expect letters.filter(letter => not program.seen.contains(letter)) == []
-}
-
-test "a wide space at the end of a row doesn't put an ellipsis over a name" {
-  var app = open_crowd(Crowd { others: short_names(9).map(name => "Jo\u{3000}{name}") })
-  for columns in 40..60 {
-    rows = details.wrap(details.verdict(app, app.review else panic("there are requests")), columns)
-    expect rows.all(row => tui.display_width(row.text) <= columns)
-  }
-}
-
-test "the wheel skips no name, even if a turn of it is longer than a page" {
-  (question, row) = (each(Question.all), each(3..=6))
-  var program = Watched {
-    app: open_to_ask(question, short_names(20)),
-    session: ui.Session.new((40, 9)),
-  }
-
-  before = copy program.app.queue
-  _ = program.press(question.keys)
-  for step in 0..60 {
-    if program.app.queue == before {
-      _ = program.press(if step < 20 { "\x1b[<65;20;{row}M" } else { "y" })
-    }
-  }
-
-  expect program.app.queue != before
-  expect short_names(20).filter(name => not program.seen.contains(name)) == []
-}
 
 test "Enter shows what the summary has no room for" {
   var requests = waiting([ana(1, 31), bo(1, 31)])

@@ -3,16 +3,28 @@ import io
 import extra/term_ui as ui
 import extra/tui
 import ../app { App }
+import ../queue { Status }
 import ../view
+import ./crowd { Crowd }
 
 pub const up = "\x1b[A"
 pub const down = "\x1b[B"
 pub const escape = "\x1b"
 
-pub data Program { app: App, session: ui.Session }
+pub data Program {
+  app: App,
+  session: ui.Session,
+  screen: Text = "",
+  seen: Text = "",  // all that was inside a panel or a dialog, on the screens before this one
+}
 
 pub fn start(size: (Int, Int) = (80, 24)) -> Program {
   Program { app: App.open("shop"), session: ui.Session.new(size, view.theme) }
+}
+
+pub fn start_crowd(shop: Crowd, size: (Int, Int) = (80, 24)) -> Program {
+  for (file, text) in shop.files() { write(file, text) }
+  start(size)
 }
 
 // Why the program won't start, if it won't.
@@ -25,16 +37,30 @@ fn Program.render(edit self) -> tui.Frame {
   @session.render((edit provider) => with ui.View = edit provider { view.show(edit @app) })
 }
 
-// Returns the screen.
-pub fn Program.draw(edit self) -> Text { @render().text() }
+// Returns the screen, as do the methods below that act on the program.
+pub fn Program.draw(edit self) -> Text {
+  for line in @screen.lines() { @seen += line.cut_text("│").1 else "" }
+  @screen = @render().text()
+  @screen
+}
 
-// Returns the screen, which is drawn only after the last of the keys.
+// The screen is drawn only after the last of the keys.
 pub fn Program.press(edit self, keys: Str) -> Text {
   @session.send_keys(keys)
   @draw()
 }
 
-// Selects the first request whose row has this text, and returns the screen.
+pub fn Program.send(edit self, event: tui.Event) -> Text {
+  @session.send_event(event)
+  @draw()
+}
+
+pub fn Program.resize(edit self, size: (Int, Int)) -> Text {
+  @session.resize(size)
+  @draw()
+}
+
+// Selects the first request whose row has this text.
 pub fn Program.go_to(edit self, text: Str) -> Text {
   var screen = @press(up.repeat(9))
   for _ in 0..9 {
@@ -44,6 +70,8 @@ pub fn Program.go_to(edit self, text: Str) -> Text {
   expect selected_row(screen).contains(text)
   screen
 }
+
+pub fn Program.statuses(self) -> List<Status> { @app.queue.entries.map(entry => entry.status) }
 
 pub fn selected_row(screen: Str) -> Text {
   screen.lines().first_where(line => line.starts_with(">")) else panic("a request is selected")
