@@ -3,12 +3,17 @@ import io
 import extra/term_ui as ui
 import extra/tui
 import ../app { App }
-import ../queue { Status }
+import ../days
+import ../fixtures
+import ../leave { Leave }
+import ../queue { Queue, Status }
+import ../queue_files
 import ../view
 import ./crowd { Crowd }
 
 pub const up = "\x1b[A"
 pub const down = "\x1b[B"
+pub const right = "\x1b[C"
 pub const escape = "\x1b"
 
 pub data Program {
@@ -20,6 +25,11 @@ pub data Program {
 
 pub fn start(size: (Int, Int) = (80, 24)) -> Program {
   Program { app: App.open("shop"), session: ui.Session.new(size, view.theme) }
+}
+
+pub fn start_bakery(requests: Queue, size: (Int, Int) = (80, 24)) -> Program {
+  write_bakery(requests)
+  start(size)
 }
 
 pub fn start_crowd(shop: Crowd, size: (Int, Int) = (80, 24)) -> Program {
@@ -71,11 +81,19 @@ pub fn Program.go_to(edit self, text: Str) -> Text {
   screen
 }
 
+// The color of the first thing on the screen that has this text.
+pub fn Program.color_of(edit self, text: Str) -> tui.Color {
+  runs = @render().runs().flat_map(row => row)
+  (runs.first_where(run => run.text.contains(text)) else panic("it isn't drawn")).style.color
+}
+
 pub fn Program.statuses(self) -> List<Status> { @app.queue.entries.map(entry => entry.status) }
 
 pub fn selected_row(screen: Str) -> Text {
   screen.lines().first_where(line => line.starts_with(">")) else panic("a request is selected")
 }
+
+pub fn has_all(screen: Str, texts: [Str]) -> Bool { texts.all(text => screen.contains(text)) }
 
 pub fn read(file: Str) -> Text { io.read_text("shop/{file}") }
 
@@ -97,4 +115,17 @@ pub const example: [(Str, [u8])] = embed "../../example/"
 
 pub fn copy_example() {
   for (file, contents) in example { write(file, contents) }
+}
+
+// Writes the three-person bakery of fixtures.tests, with these requests and their decisions.
+pub fn write_bakery(requests: Queue) {
+  for (path, contents) in fixtures.bakery_files { write(path.trim_prefix("shop/"), contents) }
+  var text = "name,first,last,received\n"
+  for entry in requests.entries {
+    Leave { person, span } = entry.request.leave
+    text += "{requests.team.people[person].name},{days.date(span.first)},{days.date(span.last)},2027-05-01\n"
+  }
+
+  write("requests.csv", text)
+  write("decisions.csv", queue_files.decisions_text(requests))
 }
