@@ -1,7 +1,6 @@
 // The owner's cases. Each starts from a fresh copy of example/, on a screen of 80 by 24.
 import io
 import system { FakeDisk }
-import ./leave
 import ./model_screen { boxed }
 import ./screen_tests/harness {
   Program, add_row, change, copy_example, down, escape, read, refusal_to_start, selected_row, start,
@@ -175,6 +174,7 @@ fn with_dev_covered(decision: Str = "a") -> Program {
   program
 }
 
+// Only a waiting request shows the days that its person has left.
 fn Program.expect_left(edit self, name: Str, count: Int) {
   expect @go_to(name).contains("({count} days left)")
 }
@@ -224,17 +224,24 @@ test "c lists who could cover each of Dev's short days, and booking them makes h
   program.expect_dev_covered()
 }
 
-fn set_max_days(ben: Int, femi: Int) {
-  lines = harness.example.first_where(((name, _)) => name == "people.csv")?.1.utf8_lossy() else ""
-  cells = ["max_days", "", "{ben}", "", "", "", "{femi}", "", ""]
+// Adds a column to people.csv. `cell` is given each person's name.
+fn add_column(heading: Str, cell: fn(Str) -> Text) {
   var text = ""
-  for at, line in lines.lines() { text += "{line},{cells[at]}\n" }
+  for at, line in read("people.csv").lines() {
+    text += "{line},{if at == 0 { heading } else { cell(line.cut(',').0) }}\n"
+  }
+
   write("people.csv", text)
 }
 
 test "nobody is listed for a day that would take them over their max_days" {
   copy_example()
-  set_max_days(ben: 0, femi: 5)
+  add_column("max_days", name => match name {
+    "Ben" => "0"
+    "Femi" => "5"
+    else => ""
+  })
+
   var program = start()
   expect choices(program.press("anc")) == ["12 Jul nobody"] + for_dev[1..]
   expect choices(program.press("yc")) == ["12 Jul nobody", "14 Jul nobody", "15 Jul Grace"]
@@ -244,9 +251,9 @@ test "nobody is listed for a day that would take them over their max_days" {
   expect program.app.queue.team.cover.size == 1
 
   // Lowering it cancels nothing.
-  set_max_days(ben: 0, femi: 0)
+  change("people.csv", "Mon Thu-Sat,6,5", "Mon Thu-Sat,6,0")
   expect start().app.queue.team.cover.size == 1
-  set_max_days(ben: 0, femi: 8)
+  change("people.csv", "Mon Thu-Sat,6,0", "Mon Thu-Sat,6,8")
   expect refusal_to_start() == "people.csv: line 7: max_days has to be from 0 to 7, or blank"
 }
 
@@ -415,11 +422,11 @@ test "s gives each day of spare cover with its person, and y cancels them all" {
   expect screen.contains("Cancelled 4 days of cover. Let them know.")
 
   expect program.press(escape).contains("5–16 Jul      approved ")
-  for (name, left) in [("Ben", 12), ("Femi", 6), ("Grace", 15)] {
-    expect program.days_left(name) == left
-  }
-
   expect addressees() == ["Amara", "Dev", "Ben"] and days_marked() == 0
+  _ = program.go_to("Ben")
+  _ = program.press("u")
+  for (name, left) in [("Ben", 12), ("Femi", 6), ("Grace", 15)] { program.expect_left(name, left) }
+
   program = start()
   expect all_cover(program.press("v")) == ["No cover is booked."]
 }
@@ -542,20 +549,10 @@ test "nor does it reload without cover.csv while replies.txt has a note" {
   expect Fs.files == files and all_cover(program.press("v")) == ["Mon 12 Jul 2027 Ben spare"]
 }
 
-// Gives everyone 5 under each of these headings.
-fn add_limits(headings: [Str]) {
-  var text = ""
-  for at, line in read("people.csv").lines() {
-    text += "{line},{headings.map(heading => if at == 0 { heading } else { "5" }).join(",")}\n"
-  }
-
-  write("people.csv", text)
-}
-
 test "a limit counts however max_days is spelled, but not under another heading" {
   copy_example()
   heading = each("Max days", "max-days", "MaxDays", "Most days")
-  add_limits([heading])
+  add_column(heading, _ => "5")
   var program = start()
   expect choices(program.press("anc"))
     == if heading == "Most days" {
@@ -567,15 +564,8 @@ test "a limit counts however max_days is spelled, but not under another heading"
 
 test "two spellings of max_days are refused" {
   copy_example()
-  add_limits(["max_days", "Max days"])
+  for heading in ["max_days", "Max days"] { add_column(heading, _ => "5") }
   expect refusal_to_start() == "people.csv: two columns have the same name, on line 1"
-}
-
-// The days that someone has left, even if no waiting request of theirs shows them.
-fn Program.days_left(self, name: Str) -> Int {
-  team = @app.queue.team
-  at = team.people.find_where(person => person.name == name) else panic("they work here")
-  leave.allowance_left(team, @app.queue.booked(), at)
 }
 
 test "if two people are each spare, but one of them is needed, s keeps the second" {
@@ -591,7 +581,7 @@ test "if two people are each spare, but one of them is needed, s keeps the secon
 
   screen = program.press(escape)
   expect screen.contains("5–16 Jul      approved ") and screen.contains("5–10 Jul      offered ")
-  expect program.days_left("Ben") == 12 and program.days_left("Hugo") == 10
+  for (name, left) in [("Ben", 12), ("Hugo", 10)] { program.expect_left(name, left) }
 }
 
 test "s keeps a spare day that its person's booked leave has used" {
@@ -610,7 +600,7 @@ test "s keeps a spare day that its person's booked leave has used" {
   expect screen.contains("The spare cover is still needed.")
   expect program.press("y") == screen and Fs.files == files
   expect selected_row(program.press(escape)).contains("Femi   29 Jul–14 Aug approved ")
-  expect program.days_left("Femi") == 0
+  expect program.press("u").contains("Uses 10 days of allowance (10 days left).")
 }
 
 // The lines of replies.txt that give what leave uses.

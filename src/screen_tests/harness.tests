@@ -111,7 +111,7 @@ pub fn change(file: Str, from: Str, to: Str) {
   write(file, text.replace(from, to))
 }
 
-pub const example: [(Str, [u8])] = embed "../../example/"
+const example: [(Str, [u8])] = embed "../../example/"
 
 pub fn copy_example() {
   for (file, contents) in example { write(file, contents) }
