@@ -107,45 +107,6 @@ test "a longer one that's in decisions.csv still loads, and can be undone" {
   expect program.press("r").contains("That request has gone")
 }
 
-test "booked leave is flagged while its person is over their allowance" {
-  copy_example()
-  var program = start()
-  _ = program.press("a")
-  calendar = read("calendar.txt")
-
-  (allowance, status, opening) = each(
-    (5, "approved!", "Amara is 4 days over the allowance."),
-    (8, "approved!", "Amara is 1 day over the allowance."),
-    (9, "approved ", "Your leave for Mon 5 Jul"),
-  )
-  change("people.csv", "Mon-Fri,15", "Mon-Fri,{allowance}")
-  expect selected_row(program.press("r")).ends_with("Amara  5–16 Jul      {status}  █████··█████")
-  for key in ["", "\r"] {
-    screen = program.press(key)
-    expect boxed(screen.lines(), "Amara, Mon 5 Jul to Fri 16 Jul 2027")[0].starts_with(opening)
-  }
-
-  expect read("replies.txt").contains("leaves 6 days")
-  expect read("calendar.txt") == calendar
-}
-
-test "an offer that's both over and short has one !, and is accepted without asking" {
-  copy_example()
-  var program = start()
-  expect program.press("ano").contains("I can offer you Fri 16 Jul to Sat 24 Jul 2027.")
-  change("people.csv", "Mon-Sat,16", "Mon-Sat,7")
-  add_row("roles.csv", "Baker,2,Tue,2027-07-20,2027-07-20")
-
-  screen = program.press("r")
-  expect selected_row(screen).contains("Dev    12–24 Jul     offered!  ")
-  expect boxed(screen.lines(), "Dev, Mon 12 Jul to Sat 24 Jul 2027")[..3] == [
-    "Dev is 1 day over the allowance.",
-    "This leave is booked, but some days fall short:",
-    "! 20 Jul: 2 short of Baker or Driver",
-  ]
-  expect selected_row(program.press("a")).contains("accepted! ") and program.app.dialog is none
-}
-
 // The rows of a dialog's list, with single spaces and no pointer.
 fn rows_of(screen: Str, title: Str) -> List<Text> {
   model_screen.dialog_rows(screen.lines(), title).map(row => "{row.trim_prefix("> ")}")

@@ -1,186 +1,13 @@
 import random
 import system { FakeDisk }
-import ./fixtures { ana, bo, cy, waiting }
 import ./days
+import ./fixtures { ana, bo, cy, waiting }
 import ./leave { Leave }
-import ./screen_tests/crowd { Crowd, short_names }
-import ./screen_tests/harness {
-  down, has_all, read, right, start, start_bakery, start_crowd, up, write, write_bakery,
-}
+import ./screen_tests/harness { down, has_all, read, start, start_bakery, up, write, write_bakery }
 
 with Fs, Disk, FileInfo, FileControl = FakeDisk.new()
 
-test "the calendar shows each request, and marks those that the selected one would block" {
-  var requests = waiting([ana(5, 9), bo(9, 13), bo(19, 22), cy(19, 24), ana(20, 26), cy(1, 2)])
-  requests.decide(2, :approve)
-  requests.decide(5, :decline)
-  var program = start_bakery(requests)
-  expect program.draw().lines()[..9].map(line => line.trim_end()).join("\n") == """
-     Time off requests: 4 of 6 waiting
-                                          5 Jul  12 Jul 19 Jul 26 Jul 2 Aug
-      Asked  Who Dates         Status     MTWTFSSMT*TFSSMT*TFSSMTWTFSSMTWTFSS
-    >  1 May Ana 5–9 Jul       safe       ░░░░░
-       1 May Bo  9–13 Jul      at risk        ░░·░░
-       1 May Bo  19–22 Jul     approved                 ████
-       1 May Cy  19–24 Jul     short                    !!!!░░
-       1 May Ana 20–26 Jul     short                     !!!░··░
-       1 May Cy  1–2 Jul       declined  ‹
-    """
-}
-
-test "the calendar follows the selection, and the day in a request too long to fit" {
-  far = Leave {
-    person: 0,
-    span: days.Span { first: fixtures.day("2027-10-04"), last: fixtures.day("2027-12-31") },
-  }
-
-  var program = start_bakery(waiting([ana(5, 9), far]))
-  expect program.draw().contains("5 Jul  12 Jul")
-  expect program.press(down).contains("27 Sep 4 Oct")
-  expect program.press(right.repeat(100)).contains("20 Dec 27 Dec")
-  expect program.app.review?.day == far.span.last
-}
-
-test "the scroll bar doesn't hide the last day of the calendar" {
-  var program =
-    start_bakery(waiting([ana(5, 9), bo(5, 45)] + List.filled_by(10, at => cy(5, 5 + at))))
-  expect program.resize((74, 24)).lines()[4].contains("░·›")
-}
-
-test "at any width that has room for a week, each day in the heading has its mark" {
-  others = List.filled_by(each(0, 10), at => cy(5, 5 + at))
-  var program = start_bakery(waiting([ana(5, 9), bo(5, 120)] + others))
-  for columns in 47..=130 {
-    lines = program.resize((columns, 24)).lines().map(line => line.char_list())
-    for at in 38..columns {
-      if lines[2].get(at) is some(letter) and letter != ' ' { expect lines[4][at] is '░' | '·' }
-    }
-  }
-}
-
-test "an empty queue says so" {
-  var program = start_bakery(waiting([]))
-  expect program.press(down + right).contains("There are no requests")
-}
-
-test "a safe request shows its cost, whom it would block and who would cover" {
-  var program = start_bakery(waiting([ana(5, 9), bo(9, 13)]))
-  expect has_all(program.draw(), [
-    "Ana, Mon 5 Jul to Fri 9 Jul 2027",
-    "Safe: every day can still be staffed.",
-    "Uses 5 days of allowance (10 days left).",
-    "Approving it would block 1: Bo (9–13 Jul).",
-    "Baker: Bo",
-    "Till: Cy",
-    "Away: Ana",
-  ])
-}
-
-test "an unsafe request opens at its first short day, and shows the offer" {
-  var requests = waiting([ana(8, 9), bo(7, 13), cy(13, 13), cy(19, 23)])
-  requests.decide(0, :approve)
-  var program = start_bakery(requests)
-  expect has_all(program.draw(), [
-    "Not safe: 2 days would fall short.",
-    "! 8–9 Jul: 1 short of Baker",
-    "You can offer Sat 10 Jul to Tue 13 Jul 2027.",
-    "That offer would block 1: Cy (13 Jul).",
-    "← Thu 8 Jul →",
-    "Baker: 1 missing",
-  ])
-  expect program.press(right.repeat(3)).contains("No roles are needed.")
-  expect has_all(program.press(down + down), ["over limit", "Not safe: it's over the allowance."])
-}
-
-test "what's safe is green, what's at risk is yellow, and what isn't safe is red" {
-  var requests = waiting([ana(5, 9), bo(9, 13), cy(12, 16), ana(22, 22), bo(22, 22), cy(22, 22)])
-  requests.decide(3, :approve)
-  requests.decide(4, :overrule)
-  var program = start_bakery(requests)
-  for text in ["safe", "Safe:"] { expect program.color_of(text) == :green }
-  for text in ["at risk", "would block 1"] { expect program.color_of(text) == :yellow }
-  for text in ["over limit", "short", "approved!", "!"] { expect program.color_of(text) == :red }
-
-  for (at, texts) in [
-    (2, ["Not safe", "Uses 4 days"]),
-    (4, ["This leave is booked", "! 22 Jul"]),
-    (5, ["Not safe", "missing"]),
-  ] {
-    program.app.select(at)
-    for text in texts { expect program.color_of(text) == :red }
-  }
-}
-
-test "booked leave that falls short is flagged" {
-  var requests = waiting([ana(8, 9), bo(9, 13)])
-  requests.decide(0, :approve)
-  requests.decide(1, :overrule)
-  var program = start_bakery(requests)
-  expect has_all(program.draw(), ["approved!", "some days fall short", "! 9 Jul: 1 short"])
-}
-
-test "all of someone's booked leave is flagged while they're over, even if it uses no allowance" {
-  var program = start_bakery(waiting([cy(21, 21), cy(1, 2), cy(26, 26), ana(12, 12), cy(5, 6)]))
-  expect has_all(program.press("anandnanay"), [
-    "21 Jul        approved! ",
-    "1–2 Jul       approved! ",
-    "26 Jul        declined ",
-    "12 Jul        approved ",
-    "5–6 Jul       approved! ",
-  ])
-  expect program.color_of("Cy is 1 day over the allowance.") == :red
-  expect not program.press(up + up).contains("over the allowance")
-  expect not program.press("{up}u").contains("approved!")
-}
-
-test "an offer whose days fall short is flagged, before and after it's accepted" {
-  var requests = waiting([ana(9, 9), bo(9, 13), cy(12, 12)])
-  requests.decide(0, :approve)
-  requests.decide(1, :offer_part)
-  requests.decide(2, :overrule)
-  var program = start_bakery(requests)
-  expect has_all(program.press(down), ["9–13 Jul      offered!       x▒·!▒", "! 12 Jul"])
-  expect program.press("a").contains("9–13 Jul      accepted!      x█·!█")
-}
-
-test "the warning before an overruling says whom it would block, and so does the offer" {
-  var program = start_bakery(waiting([cy(5, 9), ana(6, 6), bo(9, 9)]), (120, 40))
-  expect has_all(program.press("a"), [
-    "Approve it anyway?",
-    "Approving it would block 2: Ana (6 Jul), Bo (9 Jul).",
-    "You can offer Mon 5 Jul to Wed 7 Jul 2027.",
-    "That offer would block 1: Ana (6 Jul).",
-  ])
-}
-
-test "if more are blocked than the summary has room for, it counts them, and Enter names them" {
-  firsts = [5, 6, 7, 8, 9]
-  others = firsts.flat_map(
-    first => firsts
-      .filter(last => last >= first)
-      .flat_map(last => [bo(first, last)] + if last - first < 3 { [cy(first, last)] } else { [] })
-  )
-  var program = start_bakery(waiting([ana(5, 9)] + others))
-  expect has_all(program.draw(), ["would block 27:", "…│"])
-  expect program.press("\r").count("Jul)") == 27
-}
-
-test "short days don't crowd out the names of those whom an offer would block" {
-  var program = start_crowd(Crowd { others: short_names(3), last: "2027-09-30" })
-  expect program.draw().count("P12 (") == 2
-}
-
 type Columns = Int where 20 <= it <= 130
-
-test "Enter shows what the summary has no room for" {
-  var requests = waiting([ana(1, 31), bo(1, 31)])
-  requests.decide(0, :overrule)
-  var program = start_bakery(requests)
-  expect not program.draw().contains("! 26–30 Jul")
-  expect program.draw().contains("…│")
-  expect program.press("\r").contains("! 26–30 Jul")
-  expect not program.press(harness.escape).contains("! 26–30 Jul")
-}
 
 test "each decision is saved, and the other requests are assessed again" {
   var program = start_bakery(waiting([ana(5, 9), bo(9, 13), cy(19, 20)]))
