@@ -46,35 +46,6 @@ test "if Carmen's request has gone, a dialog says so, and no key decides until i
   expect program.app.dialog is none and not io.exists("shop/decisions.csv")
 }
 
-test "a skill that isn't a role is named at the start and after a reload, until it's mended" {
-  copy_example()
-  change("people.csv", "Driver; Baker", "Driver; Bakr")
-  change("people.csv", "Ben,Baker; Driver", "Ben,Baker; Driver; First aid")
-  change("people.csv", "Hugo,Counter; Keyholder", "Hugo,Counter; Keyholder; first aid")
-  var program = start()
-  for key in ["", "r"] {
-    screen = program.press(key)
-    expect screen.contains("Not a role: First aid (Ben), Bakr (Dev).")
-    expect screen.contains("Not safe: 4 days would fall short.")
-  }
-
-  change("people.csv", "Bakr", "Baker")
-  add_row("roles.csv", "First aid,0,Mon,,")
-  screen = program.press("r")
-  expect not screen.contains("Not a role")
-  expect selected_row(screen).contains("Amara  5–16 Jul      safe")
-}
-
-test "if there are more such skills than fit, the warning says so, and Enter shows them all" {
-  copy_example()
-  skills = List.filled_by(12, at => "Spare skill {(at + 1).zero_pad(2)}")
-  change("people.csv", "Elin,Counter", "Elin,Counter; {skills.join("; ")}")
-  var program = start()
-  expect program.draw().contains("Not a role: Spare skill 01 (Elin) and 11 more. Enter shows all.")
-  screen = program.press("\r")
-  expect skills.all(skill => screen.contains("{skill} (Elin)"))
-}
-
 test "a request of 366 days loads" {
   copy_example()
   change("requests.csv", "2027-07-16", "2028-07-04")

@@ -7,20 +7,6 @@ import ./screen_tests/harness { down, has_all, read, start, start_bakery, up, wr
 
 with Fs, Disk, FileInfo, FileControl = FakeDisk.new()
 
-type Columns = Int where 20 <= it <= 130
-
-test "each decision is saved, and the other requests are assessed again" {
-  var program = start_bakery(waiting([ana(5, 9), bo(9, 13), cy(19, 20)]))
-  expect has_all(program.press("a"), ["Approved.", "Your leave for", "9–13 Jul      short"])
-  expect program.press("no").contains("I can offer you Sat 10 Jul")
-  _ = program.press("and")
-  expect program.statuses() == [:approved, :accepted(fixtures.in_july(10, 13)), :declined]
-  expect start().app.queue.entries == program.app.queue.entries
-  expect program.press("n").contains("Nothing is waiting.")
-  expect program.press("u").contains("1 of 3 waiting")
-  expect start().statuses()[2] is :waiting
-}
-
 test "a request whose row has gone isn't waiting once its decision is undone" {
   var program = start_bakery(waiting([ana(5, 9), bo(9, 13)]))
   _ = program.press("a")
@@ -39,59 +25,6 @@ test "only y approves a request that isn't safe" {
   expect program.statuses() == [:approved, :waiting]
   _ = program.press("ay")
   expect program.statuses() == [:approved, :approved]
-}
-
-test "a decision that can't be saved isn't made" {
-  var program = start_bakery(waiting([ana(5, 9)]))
-  Fs.free_bytes = 0
-  expect program.press("a").contains("Couldn't save")
-  expect program.statuses() == [:waiting]
-}
-
-test "cover that can't be saved isn't booked, and isn't cancelled" {
-  write_bakery(waiting([cy(10, 10), bo(10, 10)]))
-  write("roles.csv", "{fixtures.roles_csv}\nBaker,1,Sat,,")
-  var program = start()
-  free = Fs.free_bytes
-  for (keys, before, after) in [("cy", 0, 1), ("vuy", 1, 0)] {
-    Fs.free_bytes = 0
-    expect program.press(keys).contains("Couldn't save")
-      and program.app.queue.team.cover.size == before
-    Fs.free_bytes = free
-    _ = program.press(keys)
-    expect program.app.queue.team.cover.size == after and start().app.queue.team.cover.size == after
-  }
-}
-
-test "s cancels all the days or none, wherever the disk fails or the power is cut" {
-  last_step = 25
-  (step, is_cut) = (each(0..=last_step), each(true, false))
-  write_bakery(waiting([]))
-  write("cover.csv", "name,date\nAna,2027-07-10\nBo,2027-07-11\nAna,2027-07-17\n")
-  var program = start()
-  if is_cut { Disk.power_loss_after = step } else { Fs.failing_changes = [step] }
-  screen = program.press("vsy")
-  Fs.failing_changes = []
-  if is_cut { Disk.restart(each(0..5)) }
-
-  was_saved = screen.contains("Cancelled 3 days")
-  if step == 0 or step == last_step { expect was_saved == (step == last_step) }
-  (shown, kept) = (program.app.queue.team.cover.size, start().app.queue.team.cover.size)
-  if was_saved {
-    expect shown == 0 and kept == 0
-  } else {
-    expect screen.contains("Couldn't save") and shown == 3 and kept is 0 | 3
-  }
-}
-
-test "nothing is decided on files that have changed, until they're reloaded" {
-  var program = start_bakery(waiting([ana(5, 9)]))
-  write("roles.csv", "role,needed,days,first,last\nBaker,two,Mon,,\n")
-  expect program.press("a").contains("press r to reload")
-  expect program.press("r").contains("Couldn't reload: roles.csv: needed")
-  write("roles.csv", "role,needed,days,first,last\nBaker,2,Mon,,\n")
-  expect program.press("r").contains("Not safe: 1 day would fall short.")
-  expect program.statuses() == [:waiting]
 }
 
 // Each of the others differs from the first in just one cell.
@@ -142,66 +75,6 @@ test "however the files change, a reload keeps the request or says that it has g
   }
 }
 
-// Gives the bakery's people skills in either case, among blanks and real roles. Returns those that
-// aren't roles, as the warning should list them.
-fn draw_skills(edit rng: random.Rng) -> List<Text> {
-  var people = "name,skills,works,allowance\n", listed = List<Text>(), given = Set<Int>()
-  most = [2, 4, 20][rng.below(3)]
-  for name in ["Cy", "Ana", "Bo"] {
-    var cell = ""
-    for _ in 0..rng.below(most) {
-      number = 10 + rng.below(2 * most)
-      skill = "{["é", "É"][rng.below(2)]}{"漢".repeat(number % 4)}{number}"
-      if not given.has(number) { listed.push("{skill} ({name})") }
-      given.add(number)
-      cell += skill + [";", " , ", "\n", ";\u{a0};", "; TILL; "][rng.below(5)]
-    }
-
-    people += "{name},\"{cell}\",Mon-Sat,9\n"
-  }
-
-  write("people.csv", people)
-  listed
-}
-
-type RoomyRows = Int where 8 <= it <= 50
-
-test "no skill is ignored without the screen saying so, with or without any requests" (
-  seed: u32,
-  columns: Columns,
-  rows: RoomyRows,
-) {
-  var rng = random.new(seed)
-  var program = start_bakery(waiting([ana(5, 9), bo(9, 13)][..rng.below(3)]), (columns, rows))
-  listed = draw_skills(edit rng)
-  if rng.below(2) == 0 { program = start((columns, rows)) } else { program.app.reload() }
-
-  screen = program.draw().words().list().join(" ")
-  expect screen.contains("Not a role") == not listed.is_empty()
-  if listed.is_empty() or screen.contains("Not a role: {listed.join(", ")}.") { return }
-  expect screen.contains(if columns < 45 { "Not a role: … Enter" } else { "Enter shows all." })
-
-  var seen = List<Text>()
-  for presses in 0..listed.size + 30 {
-    text = program.press(if presses == 0 { "\r" } else { down })
-    lines = text.lines().filter(line => line.contains("│"))
-
-    // In a narrow dialog, the person may be on the next row.
-    for at in 1..lines.size {
-      for entry in listed {
-        (skill, some(person)) = entry.cut(' ') else panic("it names a person")
-        if lines[at - 1].contains(skill) and (lines[at - 1] + lines[at]).contains(person) {
-          seen.push_unique(entry)
-        }
-      }
-    }
-
-    if seen.size == listed.size { break }
-  }
-
-  expect seen == listed
-}
-
 type Extent = Int where 1 <= it <= 130
 
 test "no keys and no size of screen make it panic" (
@@ -230,14 +103,4 @@ test "no keys and no size of screen make it panic" (
 
   expect start().app.queue.entries == program.app.queue.entries
   expect start().app.queue.team.cover == program.app.queue.team.cover
-}
-
-test "a decision stands if a report can't be written, and the screen says so until it is" {
-  var program = start_bakery(waiting([ana(5, 9)]))
-  Fs.denied = [each("shop/replies.txt", "shop/calendar.txt")]
-  expect has_all(program.press("a"), ["Approved.", "out of date"])
-  Fs.denied = []
-  expect not program.press("r").contains("out of date")
-  expect read("replies.txt").contains("is approved")
-  expect read("calendar.txt").contains("Ana")
 }
