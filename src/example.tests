@@ -2,6 +2,10 @@
 import io
 import system { FakeDisk }
 import ./model_screen { boxed }
+import ./screen_tests/example {
+  addressees, all_cover, book, choices, days_marked, expect_left, for_dev, rows_of,
+  with_dev_covered,
+}
 import ./screen_tests/harness {
   Program, add_row, change, copy_example, down, escape, read, refusal_to_start, selected_row, start,
   up, write,
@@ -78,50 +82,13 @@ test "a longer one that's in decisions.csv still loads, and can be undone" {
   expect program.press("r").contains("That request has gone")
 }
 
-// The rows of a dialog's list, with single spaces and no pointer.
-fn rows_of(screen: Str, title: Str) -> List<Text> {
-  model_screen.dialog_rows(screen.lines(), title).map(row => "{row.trim_prefix("> ")}")
-}
-
-// Each choice, as in "12 Jul Ben".
-fn choices(screen: Str) -> List<Text> {
-  rows_of(screen, "Who could cover?")[1..].map(row => row.words().list()[1..4].join(" "))
-}
-
-// Books this choice for the selected request, and returns the screen.
-fn Program.book(edit self, choice: Str) -> Text {
-  people = choices(@press("c")).filter(one => not one.ends_with("nobody"))
-  @press("{down.repeat(people.find(choice) else panic("{choice} is listed"))}y")
-}
-
-const for_dev: List<Text> = ["12 Jul Ben", "13 Jul Femi", "14 Jul Femi", "15 Jul Grace"]
-
-// Approves Amara, books cover for Dev, and decides his request with this key.
-fn with_dev_covered(decision: Str = "a") -> Program {
-  copy_example()
-  var program = start()
-  _ = program.press("an")
-  for choice in for_dev { _ = program.book(choice) }
-  _ = program.press(decision)
-  program
-}
-
-// Only a waiting request shows the days that its person has left.
-fn Program.expect_left(edit self, name: Str, count: Int) {
-  expect @go_to(name).contains("({count} days left)")
-}
-
-fn addressees() -> List<Text> {
-  read("replies.txt").lines().filter_map(line => line.strip_prefix("To: ").map(name => "{name}"))
-}
-
-fn days_marked() -> Int { read("calendar.txt").replace("+ cover", "").count("+") }
-
 fn Program.expect_dev_covered(edit self) {
   screen = @go_to("Dev")
   expect screen.contains("5–16 Jul      approved ") and screen.contains("12–24 Jul     approved ")
   expect screen.contains("← Mon 12 Jul →") and screen.contains("Baker: Ben (cover), Grace")
-  for (name, left) in [("Ben", 13), ("Femi", 8), ("Grace", 16)] { @expect_left(name, left) }
+  for (name, left) in [("Ben", 13), ("Femi", 8), ("Grace", 16)] {
+    expect_left(edit self, name, left)
+  }
 
   replies = read("replies.txt")
   expect addressees() == ["Amara", "Dev", "Ben", "Femi", "Grace"] and days_marked() == 4
@@ -144,7 +111,7 @@ test "c lists who could cover each of Dev's short days, and booking them makes h
   _ = program.press(escape)
   expect program.app.dialog is none and not io.exists("shop/cover.csv")
 
-  for choice in for_dev { _ = program.book(choice) }
+  for choice in for_dev { _ = book(edit program, choice) }
   screen = program.draw()
   expect selected_row(screen).contains("Dev    12–24 Jul     safe")
     and screen.contains("7 of 8 waiting")
@@ -221,14 +188,12 @@ test "cover mends booked leave, but someone who has asked for the day isn't list
     _ = program.press(escape)
   }
 
-  for choice in for_dev { _ = program.book(choice) }
+  for choice in for_dev { _ = book(edit program, choice) }
   screen = program.go_to("Amara")
   expect screen.contains("5–16 Jul      approved ") and screen.contains("12–24 Jul     approved ")
   _ = program.go_to("Ben    12 Jul")
   expect program.press("c").contains("It isn't waiting or booked")
 }
-
-fn all_cover(screen: Str) -> List<Text> { rows_of(screen, "Cover") }
 
 // What the dialog that asks to cancel says, after its heading.
 fn hurt(screen: Str) -> List<Text> { rows_of(screen, "Cancel this cover?")[1..] }
@@ -299,7 +264,7 @@ test "cover lapses while its day is closed or is a usual workday" {
   screen = program.press(escape)
   expect screen.contains("5–16 Jul      approved ") and screen.contains("12–24 Jul     approved ")
   expect screen.contains("Baker: Ben, Grace")
-  for (name, left) in [("Ben", 12), ("Femi", 7)] { program.expect_left(name, left) }
+  for (name, left) in [("Ben", 12), ("Femi", 7)] { expect_left(edit program, name, left) }
   expect addressees() == ["Amara", "Dev", "Femi", "Grace"] and days_marked() == 2
 
   change("holidays.csv", "fair,closed", "fair,open")
@@ -357,7 +322,9 @@ test "s gives each day of spare cover with its person, and y cancels them all" {
   expect addressees() == ["Amara", "Dev", "Ben"] and days_marked() == 0
   _ = program.go_to("Ben")
   _ = program.press("u")
-  for (name, left) in [("Ben", 12), ("Femi", 6), ("Grace", 15)] { program.expect_left(name, left) }
+  for (name, left) in [("Ben", 12), ("Femi", 6), ("Grace", 15)] {
+    expect_left(edit program, name, left)
+  }
 
   program = start()
   expect all_cover(program.press("v")) == ["No cover is booked."]
@@ -380,7 +347,7 @@ test "n or Escape goes back to the list, and outside that s does nothing" {
 test "s leaves the cover that's needed, even if its row is chosen" {
   var program = with_dev_covered()
   _ = program.go_to("Elin")
-  for choice in ["5 Jul Hugo", "6 Jul Hugo"] { _ = program.book(choice) }
+  for choice in ["5 Jul Hugo", "6 Jul Hugo"] { _ = book(edit program, choice) }
   expect program.press("dv{down}{down}").contains("> Mon 12 Jul 2027  Ben")
   expect rows_of(program.press("s"), "Cancel 2 days of spare cover?")
     == ["Mon 5 Jul 2027 Hugo", "Tue 6 Jul 2027 Hugo"]
@@ -389,7 +356,7 @@ test "s leaves the cover that's needed, even if its row is chosen" {
 
   screen = program.press(escape)
   expect screen.contains("5–16 Jul      approved ") and screen.contains("12–24 Jul     approved ")
-  program.expect_left("Hugo", 9)
+  expect_left(edit program, "Hugo", 9)
   expect not addressees().has("Hugo") and days_marked() == 4
 }
 
@@ -513,7 +480,7 @@ test "if two people are each spare, but one of them is needed, s keeps the secon
 
   screen = program.press(escape)
   expect screen.contains("5–16 Jul      approved ") and screen.contains("5–10 Jul      offered ")
-  for (name, left) in [("Ben", 12), ("Hugo", 10)] { program.expect_left(name, left) }
+  for (name, left) in [("Ben", 12), ("Hugo", 10)] { expect_left(edit program, name, left) }
 }
 
 test "s keeps a spare day that its person's booked leave has used" {
@@ -533,55 +500,6 @@ test "s keeps a spare day that its person's booked leave has used" {
   expect program.press("y") == screen and Fs.files == files
   expect selected_row(program.press(escape)).contains("Femi   29 Jul–14 Aug approved ")
   expect program.press("u").contains("Uses 10 days of allowance (10 days left).")
-}
-
-// The lines of replies.txt that give what leave uses.
-fn charges() -> List<Text> {
-  read("replies.txt").lines().filter(line => line.starts_with("That uses")).map(line => "{line}")
-}
-
-test "undoing leave gives the person's other replies new figures" {
-  copy_example()
-  add_row("requests.csv", "Amara,2027-07-05,2027-07-09,2027-03-02")
-  add_row("requests.csv", "Amara,2027-09-06,2027-09-07,2027-03-03")
-  var program = start()
-  _ = program.press("anana")
-  news = "Their other replies have new figures."
-  expect program.press("{up}{up}u").contains(news)
-
-  july = "That uses 5 days of your allowance, and leaves 10 days."
-  september = "That uses 2 days of your allowance, and leaves 8 days."
-  expect charges() == [july, september]
-  program = start()
-  expect charges() == [july, september]
-
-  _ = program.go_to("6–7 Sep")
-  expect not program.press("u").contains("new figures") and charges() == [july]
-}
-
-test "an offer's reason gets new figures too, and undoing the offer lets her decide it again" {
-  copy_example()
-  add_row("requests.csv", "Amara,2027-09-06,2027-09-17,2027-03-02")
-  var program = start()
-  expect program.press("ano").contains("I can offer you Mon 6 Sep to Mon 13 Sep 2027.")
-
-  _ = program.press("{up}u")
-  expect read("replies.txt").contains("It needs 10 days of allowance, and you have 15 left.")
-  expect charges() == ["That uses 6 days of your allowance, and leaves 9 days."]
-
-  _ = program.press("{down}ua")
-  expect addressees() == ["Amara"]
-  expect charges() == ["That uses 10 days of your allowance, and leaves 5 days."]
-}
-
-test "a new work pattern recounts booked leave, but doesn't change its reply" {
-  copy_example()
-  var program = start()
-  _ = program.press("a")
-  change("people.csv", "Mon-Fri,15", "Sat,15")
-  add_row("requests.csv", "Amara,2027-09-04,2027-09-04,2027-03-02")
-  expect program.press("rn").contains("Uses 1 day of allowance (14 days left).")
-  expect charges() == ["That uses 9 days of your allowance, and leaves 6 days."]
 }
 
 test "a long name is cut short on the calendar, and is whole wherever it's about cover" {

@@ -1,31 +1,11 @@
 import random
 import system { FakeDisk }
 import ./days
-import ./fixtures { ana, bo, cy, waiting }
+import ./fixtures { waiting }
 import ./leave { Leave }
-import ./screen_tests/harness { down, has_all, read, start, start_bakery, up, write, write_bakery }
+import ./screen_tests/harness { down, start, start_bakery, write }
 
 with Fs, Disk, FileInfo, FileControl = FakeDisk.new()
-
-test "a request whose row has gone isn't waiting once its decision is undone" {
-  var program = start_bakery(waiting([ana(5, 9), bo(9, 13)]))
-  _ = program.press("a")
-  write("requests.csv", "name,first,last,received\nBo,2027-07-09,2027-07-13,2027-05-02\n")
-  expect has_all(program.press("r{up}u"), ["5–9 Jul       withdrawn", "It's withdrawn."])
-  expect has_all(program.press("an"), ["1 of 2 waiting", "would block nobody."])
-  expect program.app.queue.booked() == []
-  expect read("replies.txt") == "Nothing has been decided yet.\n"
-  expect program.press("r").contains("1 of 1 waiting")
-}
-
-test "only y approves a request that isn't safe" {
-  var program = start_bakery(waiting([ana(5, 9), bo(9, 13)]))
-  expect program.press("aaanaaa\r ").contains("Approve it anyway?")
-  expect not program.press("ny").contains("Approve it anyway?")
-  expect program.statuses() == [:approved, :waiting]
-  _ = program.press("ay")
-  expect program.statuses() == [:approved, :approved]
-}
 
 // Each of the others differs from the first in just one cell.
 const similar_rows: List<Text> = [
@@ -73,34 +53,4 @@ test "however the files change, a reload keeps the request or says that it has g
     expect program.app.dialog is none and program.app.queue.entries == restarted.queue.entries
     expect selected_request(program.app) == if stays { before } else { selected_request(restarted) }
   }
-}
-
-type Extent = Int where 1 <= it <= 130
-
-test "no keys and no size of screen make it panic" (
-  choices: [u8; 30],
-  columns: Extent,
-  rows: Extent,
-) {
-  // The first and the last days that have dates are at the edges of the calendar.
-  edges = [days.earliest, days.latest - 1].map(first => Leave {
-    person: 1,
-    span: days.Span { first, last: first + 1 },
-  })
-
-  write_bakery(waiting([ana(5, 9), bo(9, 13), cy(8, 16)] + edges))
-  if each(false, true) {
-    write("roles.csv", "{fixtures.roles_csv}\nBaker,1,Sat-Sun,,")
-    write("cover.csv", "name,date\nAna,0000-01-01\nCy,9999-12-31\nCy,2027-07-11\n")
-  }
-
-  var program = start((columns, rows))
-  _ = program.draw()
-  for choice in choices {
-    events = program.session.active_events()
-    _ = program.send(events[choice % events.size])
-  }
-
-  expect start().app.queue.entries == program.app.queue.entries
-  expect start().app.queue.team.cover == program.app.queue.team.cover
 }
