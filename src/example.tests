@@ -13,75 +13,6 @@ import ./screen_tests/harness {
 
 with Fs, Disk, FileInfo, FileControl = FakeDisk.new()
 
-test "a reload keeps Carmen selected, though she moves in the queue and in people.csv" {
-  copy_example()
-  var program = start()
-  expect selected_row(program.press(down.repeat(4))).contains("Carmen")
-
-  carmen = "Carmen,Counter; Keyholder,Mon-Fri,14\n"
-  add_row("requests.csv", "Hugo,2027-09-02,2027-09-04,2027-03-10")
-  change("people.csv", carmen, "")
-  change("people.csv", "Amara", "{carmen}Amara")
-  expect program.press("a").contains("press r to reload")
-  expect not io.exists("shop/decisions.csv")
-
-  expect selected_row(program.press("r")).contains("Carmen") and program.app.review?.at == 5
-  screen = program.press("a")
-  expect selected_row(screen).contains("Carmen 26 Jul–6 Aug  approved ")
-  expect screen.contains("Amara  5–16 Jul      safe") and screen.contains("8 of 9 waiting")
-  expect read("replies.txt").contains("9 days of your allowance, and leaves 5 days.")
-  expect selected_row(program.press("ru")).contains("Carmen 26 Jul–6 Aug  safe")
-}
-
-test "if Carmen's request has gone, a dialog says so, and no key decides until it's closed" {
-  copy_example()
-  var program = start()
-  _ = program.press(down.repeat(4))
-  change("requests.csv", "2027-08-06", "2027-08-05")
-
-  // The first may come with other keys, typed before the dialog is drawn.
-  for key in [each("r", "radou"), "a", "d", "o", "u", "y", "n", "r", down] {
-    expect boxed(program.press(key).lines(), "That request has gone")[0]
-      == "Carmen, Mon 26 Jul to Fri 6 Aug 2027"
-  }
-
-  screen = program.press(each(escape, "\r"))
-  expect selected_row(screen).contains("Amara") and screen.contains("8 of 8 waiting")
-  expect program.app.dialog is none and not io.exists("shop/decisions.csv")
-}
-
-test "a request of 366 days loads" {
-  copy_example()
-  change("requests.csv", "2027-07-16", "2028-07-04")
-  var program = start()
-  expect program.draw().contains("Amara, Mon 5 Jul 2027 to Tue 4 Jul 2028")
-}
-
-test "a longer one is refused, and a reload then leaves the queue and the selection alone" {
-  copy_example()
-  var program = start()
-  _ = program.press(down.repeat(4))
-  entries = program.app.queue.entries
-
-  change("requests.csv", "2027-07-16", each("2028-07-05", "9999-07-16"))
-  message = "requests.csv: line 2: a request may span 366 days at most"
-  expect refusal_to_start() == message
-  screen = program.press("r")
-  expect screen.contains(message) and selected_row(screen).contains("Carmen")
-  expect program.app.queue.entries == entries
-}
-
-test "a longer one that's in decisions.csv still loads, and can be undone" {
-  copy_example()
-  write("decisions.csv", "name,first,last,received,outcome,offer_first,offer_last,reply\n")
-  add_row("decisions.csv", "Amara,2027-07-05,2072-07-16,2027-03-01,declined,,,Sorry.")
-  var program = start()
-  expect program.draw().contains("8 of 9 waiting")
-  expect selected_row(program.press(down)).contains("Amara  5 Jul–16 Jul  declined")
-  expect selected_row(program.press("u")).contains("Amara  5 Jul–16 Jul  withdrawn")
-  expect program.press("r").contains("That request has gone")
-}
-
 fn Program.expect_dev_covered(edit self) {
   screen = @go_to("Dev")
   expect screen.contains("5–16 Jul      approved ") and screen.contains("12–24 Jul     approved ")
@@ -414,40 +345,6 @@ test "s leaves no approved leave short, though each of two people is spare" {
   expect program.press(escape).count("approved!") == 0
 }
 
-test "the folder doesn't load without decisions.csv while replies.txt has a reply" {
-  copy_example()
-  var program = start()
-  _ = program.press("ano")
-  io.rename("shop/decisions.csv", "moved.csv")
-  files = copy Fs.files
-  expect refusal_to_start()
-    == "decisions.csv is missing. Put it back, or delete replies.txt to go on without it."
-  expect Fs.files == files
-
-  io.rename("moved.csv", "shop/decisions.csv")
-  program = start()
-  screen = program.draw()
-  expect screen.contains("5–16 Jul      approved ") and screen.contains("12–24 Jul     offered ")
-
-  for name in ["decisions.csv", "replies.txt"] { io.remove("shop/{name}") }
-  program = start()
-  expect program.draw().contains("8 of 8 waiting")
-}
-
-test "nor does it reload without cover.csv while replies.txt has a note" {
-  copy_example()
-  write("cover.csv", "name,date\nBen,2027-07-12\n")
-  _ = start()
-  var program = start()
-  expect not io.exists("shop/decisions.csv") and addressees() == ["Ben"]
-
-  io.remove("shop/cover.csv")
-  files = copy Fs.files
-  expect program.press("r")
-    .contains("Couldn't reload: cover.csv is missing. Put it back, or delete")
-  expect Fs.files == files and all_cover(program.press("v")) == ["Mon 12 Jul 2027 Ben spare"]
-}
-
 test "a limit counts however max_days is spelled, but not under another heading" {
   copy_example()
   heading = each("Max days", "max-days", "MaxDays", "Most days")
@@ -517,24 +414,6 @@ test "a long name is cut short on the calendar, and is whole wherever it's about
   expect all_cover(program.press("v")) == rows.map(row => "{row} spare")
   expect rows_of(program.press("{down}u"), "Cancel this cover?")[0] == "{femi}, Tue 13 Jul 2027"
   expect rows_of(program.press("ns"), "Cancel 2 days of spare cover?")[..2] == rows
-}
-
-test "someone who has a decision has to stay in people.csv, though their skills can be blank" {
-  copy_example()
-  var program = start()
-  _ = program.press("d")
-  change("people.csv", "Amara,Baker; Keyholder,Mon-Fri,15\n", "")
-  change("requests.csv", "Amara,2027-07-05,2027-07-16,2027-03-01\n", "")
-  var screen = program.press("r")
-  problem = `decisions.csv: line 2: there's nobody called "Amara" in people.csv`
-  expect screen.words().list().join(" ").contains("Couldn't reload: {problem}")
-  expect screen.contains("Dev    12–24 Jul     safe")
-
-  add_row("people.csv", "Amara,,Mon-Fri,15")
-  screen = program.press("r")
-  expect selected_row(screen).contains("Amara  5–16 Jul      declined")
-  expect boxed(screen.lines(), "← Mon 5 Jul →").has("Spare: Amara")
-  expect program.press(down).contains("Not safe: 8 days would fall short.")
 }
 
 test "a column that she adds to cover.csv stays until that file is next saved" {

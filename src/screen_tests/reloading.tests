@@ -1,11 +1,54 @@
+// What a reload keeps selected.
+import io
 import random
 import system { FakeDisk }
-import ./days
-import ./fixtures { waiting }
-import ./leave { Leave }
-import ./screen_tests/harness { down, start, start_bakery, write }
+import ../app { App }
+import ../days
+import ../fixtures { waiting }
+import ../leave { Leave }
+import ../model_screen { boxed }
+import ./harness {
+  add_row, change, copy_example, down, escape, read, selected_row, start, start_bakery, write,
+}
 
 with Fs, Disk, FileInfo, FileControl = FakeDisk.new()
+
+test "a reload keeps Carmen selected, though she moves in the queue and in people.csv" {
+  copy_example()
+  var program = start()
+  expect selected_row(program.press(down.repeat(4))).contains("Carmen")
+
+  carmen = "Carmen,Counter; Keyholder,Mon-Fri,14\n"
+  add_row("requests.csv", "Hugo,2027-09-02,2027-09-04,2027-03-10")
+  change("people.csv", carmen, "")
+  change("people.csv", "Amara", "{carmen}Amara")
+  expect program.press("a").contains("press r to reload")
+  expect not io.exists("shop/decisions.csv")
+
+  expect selected_row(program.press("r")).contains("Carmen") and program.app.review?.at == 5
+  screen = program.press("a")
+  expect selected_row(screen).contains("Carmen 26 Jul–6 Aug  approved ")
+  expect screen.contains("Amara  5–16 Jul      safe") and screen.contains("8 of 9 waiting")
+  expect read("replies.txt").contains("9 days of your allowance, and leaves 5 days.")
+  expect selected_row(program.press("ru")).contains("Carmen 26 Jul–6 Aug  safe")
+}
+
+test "if Carmen's request has gone, a dialog says so, and no key decides until it's closed" {
+  copy_example()
+  var program = start()
+  _ = program.press(down.repeat(4))
+  change("requests.csv", "2027-08-06", "2027-08-05")
+
+  // The first may come with other keys, typed before the dialog is drawn.
+  for key in [each("r", "radou"), "a", "d", "o", "u", "y", "n", "r", down] {
+    expect boxed(program.press(key).lines(), "That request has gone")[0]
+      == "Carmen, Mon 26 Jul to Fri 6 Aug 2027"
+  }
+
+  screen = program.press(each(escape, "\r"))
+  expect selected_row(screen).contains("Amara") and screen.contains("8 of 8 waiting")
+  expect program.app.dialog is none and not io.exists("shop/decisions.csv")
+}
 
 // Each of the others differs from the first in just one cell.
 const similar_rows: List<Text> = [
