@@ -122,7 +122,7 @@ test "cancelling hurts booked leave that needs the day, but not a request that's
   expect requests.team.cover == [] and requests.booked() == [cy(10, 10)]
 }
 
-test "it hurts all the coverer's booked leave, or a waiting request, that needs the day earned" {
+test "cancelling hurts all the coverer's booked leave, or a request, that needs the day earned" {
   var requests = waiting([cy(5, 7), cy(8, 8), cy(21, 21), ana(12, 12)], [cy_covers(11)])
   for at in [0, 2, 3] { requests.decide(at, :approve) }
   expect hurt(requests, [cy_covers(11)]) == [(1, :not_safe)]

@@ -41,7 +41,7 @@ test "a power cut at any point loses no decision that was shown" {
   expect_recovery(was_saved, step)
 }
 
-test "nor does a failure of any one change to the disk" {
+test "a failure of any one change to the disk loses no decision that was shown" {
   step = each(0..=last_step)
   was_saved = approves_oldest(() => Fs.failing_changes = [step])
   Fs.failing_changes = []
@@ -189,7 +189,7 @@ test "nothing is read or saved while another copy has the folder's lock" {
   expect load("shop").1.booked() == []
 }
 
-test "it works on a disk that can't sync a folder" {
+test "loading and saving work on a disk that can't sync a folder" {
   Fs.can_sync_folders = false
   expect approves_oldest(() => {})
   expect load("shop").1.booked() == [ana(5, 9)]

@@ -331,7 +331,7 @@ test "after every key, the screen, the replies and the calendar are the model's"
   expect_agreement(edit rng, shop, wishes, steps)
 }
 
-test "and when two people have all the requests, and their leave is booked and then undone" (
+test "the replies are the model's when two people have all the requests, booked and then undone" (
   seed: u32,
 ) {
   set_time_limit(120s)

@@ -77,7 +77,7 @@ fn expect_agreement(shop: Shop, wishes: [Wish], steps: [(u8, Choice)]) {
   }
 }
 
-test "it agrees with the model in any shop" (
+test "the queue agrees with the model in any shop" (
   shop: Shop,
   wishes: [Wish; 4],
   steps: [(u8, Choice); 6],
@@ -87,7 +87,10 @@ test "it agrees with the model in any shop" (
   expect_agreement(Shop { ..shop, extras }, wishes, steps)
 }
 
-test "and in one where requests compete" (seed: u32, steps: [(u8, Choice); 6]) {
+test "the queue agrees with the model in a shop where requests compete" (
+  seed: u32,
+  steps: [(u8, Choice); 6],
+) {
   var rng = random.new(seed)
   var shop = model.draw_shop(edit rng)
   if each(false, true) { shop.extras = model.draw_extras(edit rng, shop) }

@@ -16,7 +16,7 @@ test "a request of 366 days loads" {
   expect program.draw().contains("Amara, Mon 5 Jul 2027 to Tue 4 Jul 2028")
 }
 
-test "a longer one is refused, and a reload then leaves the queue and the selection alone" {
+test "a request of over 366 days is refused, and a reload leaves the queue and selection alone" {
   copy_example()
   var program = start()
   _ = program.press(down.repeat(4))
@@ -30,7 +30,7 @@ test "a longer one is refused, and a reload then leaves the queue and the select
   expect program.app.queue.entries == entries
 }
 
-test "a longer one that's in decisions.csv still loads, and can be undone" {
+test "a request of over 366 days that's in decisions.csv still loads, and can be undone" {
   copy_example()
   write("decisions.csv", "name,first,last,received,outcome,offer_first,offer_last,reply\n")
   add_row("decisions.csv", "Amara,2027-07-05,2072-07-16,2027-03-01,declined,,,Sorry.")
@@ -79,7 +79,7 @@ test "the folder doesn't load without decisions.csv while replies.txt has a repl
   expect program.draw().contains("8 of 8 waiting")
 }
 
-test "nor does it reload without cover.csv while replies.txt has a note" {
+test "the folder doesn't reload without cover.csv while replies.txt has a note" {
   copy_example()
   write("cover.csv", "name,date\nBen,2027-07-12\n")
   _ = start()

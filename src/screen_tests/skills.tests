@@ -25,7 +25,7 @@ test "a skill that isn't a role is named at the start and after a reload, until 
   expect selected_row(screen).contains("Amara  5–16 Jul      safe")
 }
 
-test "if there are more such skills than fit, the warning says so, and Enter shows them all" {
+test "if more skills aren't roles than the warning can name, it says so, and Enter shows them all" {
   copy_example()
   skills = List.filled_by(12, at => "Spare skill {(at + 1).zero_pad(2)}")
   change("people.csv", "Elin,Counter", "Elin,Counter; {skills.join("; ")}")

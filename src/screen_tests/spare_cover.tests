@@ -43,14 +43,14 @@ test "s gives each day of spare cover with its person, and y cancels them all" {
   expect all_cover(program.press("v")) == ["No cover is booked."]
 }
 
-test "for one day, both messages say 1 day" {
+test "if s cancels one day, its question and its message both say 1 day" {
   copy_example()
   var program = start()
   expect rows_of(program.press("ancydvs"), "Cancel 1 day of spare cover?") == dev_rows[..1]
   expect program.press("y").contains("Cancelled 1 day of cover. Let them know.")
 }
 
-test "n or Escape goes back to the list, and outside that s does nothing" {
+test "n or Escape goes back from s to the list, and outside that s does nothing" {
   var program = with_dev_and_ben_declined()
   files = copy Fs.files
   list = program.press("v")
