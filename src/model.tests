@@ -249,10 +249,20 @@ pub fn Desk.is_spare(self, extra: Extra) -> Bool {
   @without([extra]).shop.missing(@away(), extra.day) == 0
 }
 
-// What s cancels, of the spare cover in the list's order.
-pub fn Desk.taken_by_s(self, spare: [Extra]) -> List<Extra> {
+// The cover in the list's order.
+pub fn Desk.extras_in_order(self) -> List<Extra> {
+  @shop.extras.sorted_by(extra => extra.day * 6 + extra.who)
+}
+
+// Lapsed cover isn't marked spare.
+pub fn Desk.marked_spare(self) -> List<Extra> {
+  @extras_in_order().filter(extra => @shop.covers(extra.who, extra.day) and @is_spare(extra))
+}
+
+// The cover that s cancels.
+pub fn Desk.going(self) -> List<Extra> {
   var taken = List<Extra>()
-  for extra in spare {
+  for extra in @marked_spare() {
     shop = @without(taken + [extra]).shop
     if shop.missing(@away(), extra.day) == 0 and shop.left(@away(), extra.who) >= 0 {
       taken.push(extra)

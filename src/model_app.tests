@@ -3,7 +3,7 @@
 import random
 import system { FakeDisk }
 import ./model { Choice, Desk, Shop, Wish, numbers }
-import ./model_screen { boxed, dialog_rows, extras_in_order, going, marked_spare, options }
+import ./model_screen { boxed, dialog_rows, options }
 import ./model_text
 import ./screen_tests/harness { read, write }
 
@@ -138,7 +138,7 @@ fn Sitting.book_cover(edit self) {
 }
 
 fn Sitting.cancel_cover(edit self) {
-  extra = extras_in_order(@desk)[@chosen]
+  extra = @desk.extras_in_order()[@chosen]
   @desk = @desk.without([extra])
   @notice = "{model.names[extra.who]}'s cover on {model_text.named_day(extra.day)} is cancelled."
   @dialog = :all_cover
@@ -147,9 +147,9 @@ fn Sitting.cancel_cover(edit self) {
 }
 
 fn Sitting.ask_about_spare(edit self) {
-  if marked_spare(@desk).is_empty() {
+  if @desk.marked_spare().is_empty() {
     @notice = "No cover is spare."
-  } else if going(@desk).is_empty() {
+  } else if @desk.going().is_empty() {
     @notice = "The spare cover is still needed."
   } else {
     @dialog = :spare
@@ -157,10 +157,10 @@ fn Sitting.ask_about_spare(edit self) {
 }
 
 fn Sitting.cancel_spare(edit self) {
-  gone = going(@desk)
-  next = copy extras_in_order(@desk)[@chosen..].first_where(extra => not gone.has(extra))
+  gone = @desk.going()
+  next = copy @desk.extras_in_order()[@chosen..].first_where(extra => not gone.has(extra))
   @desk = @desk.without(gone)
-  @chosen = extras_in_order(@desk).find_where(extra => next == extra) else @desk.shop.extras.size
+  @chosen = @desk.extras_in_order().find_where(extra => next == extra) else @desk.shop.extras.size
   @notice = "Cancelled {model_text.days(gone.size)} of cover. Let them know."
   @dialog = :all_cover
   @move_in_cover(0)
@@ -248,9 +248,9 @@ fn Sitting.expect_screen(self, screen: Str) {
     some(:all_cover) =>
       expect dialog_rows(lines, "Cover") == model_screen.cover_rows(@desk, @chosen)
     some(:cancel) => expect dialog_rows(lines, "Cancel this cover?")
-      == model_screen.hurt_rows(@desk, extras_in_order(@desk)[@chosen])
+      == model_screen.hurt_rows(@desk, @desk.extras_in_order()[@chosen])
     some(:spare) => {
-      question = "Cancel {model_text.days(going(@desk).size)} of spare cover?"
+      question = "Cancel {model_text.days(@desk.going().size)} of spare cover?"
       expect dialog_rows(lines, question) == model_screen.spare_rows(@desk)
     }
   }

@@ -4,7 +4,6 @@ import ./cover
 import ./fixtures
 import ./leave { Leave }
 import ./model { Away, Choice, Desk, Shop, Wish }
-import ./model_screen
 import ./queue { Action }
 import ./queue_files
 import ./team_files
@@ -39,7 +38,7 @@ fn expect_agreement(shop: Shop, wishes: [Wish], steps: [(u8, Choice)]) {
     }
 
     expect cover.split_spare(requests).going.map(one => (model_day(one.day), Int(one.person)))
-      == model_screen.going(desk).map(extra => (Int(extra.day), Int(extra.who)))
+      == desk.going().map(extra => (Int(extra.day), Int(extra.who)))
 
     several = position % (shop.extras.size + 1)
     expect cover.hurt_by_cancelling(requests, requests.team.cover[..several])

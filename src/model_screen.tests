@@ -229,17 +229,14 @@ pub fn option_rows(desk: Desk, at: Int, chosen: Int) -> List<Text> {
   rows
 }
 
-pub fn extras_in_order(desk: Desk) -> List<Extra> {
-  desk.shop.extras.sorted_by(extra => extra.day * 6 + extra.who)
-}
-
 pub fn cover_rows(desk: Desk, chosen: Int) -> List<Text> {
+  spare = desk.marked_spare()
   var rows = List<Text>()
-  for place, extra in extras_in_order(desk) {
+  for place, extra in desk.extras_in_order() {
     Extra { day, who } = extra
     note = if not desk.shop.covers(who, day) {
       " lapsed"
-    } else if desk.is_spare(extra) {
+    } else if spare.has(extra) {
       " spare"
     } else {
       ""
@@ -283,18 +280,10 @@ pub fn hurt_rows(desk: Desk, extra: Extra) -> List<Text> {
   ["{names[extra.who]}, {model_text.long_dates(extra.day, extra.day)}"] + rows
 }
 
-// The cover whose row in the list ends in "spare".
-pub fn marked_spare(desk: Desk) -> List<Extra> {
-  (extras, rows) = (extras_in_order(desk), cover_rows(desk, 0))
-  numbers(extras.size).filter(at => rows[at].ends_with(" spare")).map(at => extras[at])
-}
-
-pub fn going(desk: Desk) -> List<Extra> { desk.taken_by_s(marked_spare(desk)) }
-
 pub fn spare_rows(desk: Desk) -> List<Text> {
-  gone = going(desk)
+  gone = desk.going()
   var rows = gone.map(extra => "{model_text.long_dates(extra.day, extra.day)} {names[extra.who]}")
-  for extra in marked_spare(desk).filter(one => not gone.has(one)) {
+  for extra in desk.marked_spare().filter(one => not gone.has(one)) {
     rows.push("Kept: {names[extra.who]}, {model_text.long_dates(extra.day, extra.day)}")
   }
 
