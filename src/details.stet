@@ -1,4 +1,4 @@
-// What the selected request would mean, and who would cover each role on one of its days.
+// What the selected request would mean, and who would fill each role on one of its days.
 import unicode
 import extra/term_ui as ui
 import extra/tui { Run, Style }
@@ -132,14 +132,14 @@ pub fn roster(app: App, review: Review) {
   extra = team.cover
     .filter(cover => cover.day == review.day and not team.is_lapsed(cover))
     .map(cover => cover.person)
-  var covering = List.filled(team.roles.size, List<Text>())
+  var in_role = List.filled(team.roles.size, List<Text>())
   var spare = List<Text>()
   var on_leave = List<Text>()
   for at, person in team.people {
     is_cover = extra.has(at)
     name = if is_cover { "{person.name} (cover)" } else { person.name }
     if staffing.roster[at] is some(role) {
-      covering[role].push(name)
+      in_role[role].push(name)
     } else if is_cover {
       spare.push(name)
     } else if team.is_due_in(person, review.day) {
@@ -147,11 +147,11 @@ pub fn roster(app: App, review: Review) {
     }
   }
 
-  if staffing.missing == 0 and covering.all(names => names.is_empty()) {
+  if staffing.missing == 0 and in_role.all(names => names.is_empty()) {
     ui.text("No roles are needed.")
   }
 
-  for role, names in covering {
+  for role, names in in_role {
     missing = team.needed(role, review.day) - names.size
     if missing > 0 {
       ui.text("{team.roles[role]}: {(names + ["{missing} missing"]).join(", ")}", style: bad)

@@ -4,12 +4,12 @@ fn short_days(booked: [Leave], leave: Leave) -> List<Int> {
   assess(bakery(), booked, leave).gaps.map(gap => gap.day - july(1) + 1)
 }
 
-test "leave is safe if the others can be moved around to cover" {
+test "leave is safe if the others can be moved around to fill the roles" {
   expect assess(bakery(), [], ana(5, 9)) == Assessment { gaps: [], cost: 5, left: 10 }
   expect staffing_on(bakery(), [ana(5, 9)], july(5)).roster == [none, 0, 1]
 }
 
-test "it names the days on which one person would have to cover two roles" {
+test "a day is short if one person would have to fill two roles" {
   expect assess(bakery(), [ana(5, 9)], cy(9, 10)).gaps
     == [Gap { day: july(9), missing: 1, scarce: [0, 1], was_short: false }]
 }

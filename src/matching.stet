@@ -6,7 +6,7 @@ import ./team { Person, Role }
 // How many people each role needs, and whether each person is at work.
 pub data Shift { needs: List<Size>, is_in: List<Bool> }
 
-// Each person's role. There's room for only one, so nobody can cover two.
+// Each person's role. There's room for only one, so nobody can fill two.
 pub type Roster = List<Role?>
 
 // `roster` fills as many places as any could, and leaves `missing` empty. By moving people around,
@@ -26,21 +26,21 @@ pub spec fn head_count(roster: [Role?], role: Int) -> Int {
   roster.count(held => held is some(other) and other == role)
 }
 
-pub spec fn covers(people: [Person], shift: Shift, roster: [Role?]) -> Bool {
+pub spec fn fills_every_role(people: [Person], shift: Shift, roster: [Role?]) -> Bool {
   is_allowed(people, shift, roster)
     and every role in 0..shift.needs.size { head_count(roster, role) >= shift.needs[role] }
 }
 
-pub spec fn can_be_covered(people: [Person], shift: Shift) -> Bool {
-  any roster: Roster { covers(people, shift, roster) }
+pub spec fn can_fill_every_role(people: [Person], shift: Shift) -> Bool {
+  any roster: Roster { fills_every_role(people, shift, roster) }
 }
 
 pub fn staff(people: [Person], shift: Shift) -> Staffing {
   require shift.is_in.size == people.size
   claim is_allowed(people, shift, result.roster)
   claim result.missing >= 0
-  claim if result.missing == 0 { covers(people, shift, result.roster) }
-  claim (result.missing == 0) == can_be_covered(people, shift)
+  claim if result.missing == 0 { fills_every_role(people, shift, result.roster) }
+  claim (result.missing == 0) == can_fill_every_role(people, shift)
 
   var roster: Roster = List.filled(people.size, none), missing = 0, scarce = List<Role>()
   for role, need in shift.needs {
@@ -50,7 +50,7 @@ pub fn staff(people: [Person], shift: Shift) -> Staffing {
     invariant if missing == 0 {
       every other in 0..role { head_count(roster, other) == shift.needs[other] }
     } else {
-      not can_be_covered(people, shift)
+      not can_fill_every_role(people, shift)
     }
 
     spec before = roster

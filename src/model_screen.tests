@@ -182,7 +182,7 @@ pub fn expect_roster(panel: [Text], desk: Desk, at: Int, day: Int) {
     all_missing += missing
   }
 
-  // Everyone who is in is named just once, so nobody covers two roles, or any while they're off.
+  // Everyone who is in is named just once, so nobody fills two roles, or any while they're off.
   expect at_work.sorted() == shop.present(away, day)
   expect numbers(6).filter(who => panel.any(line => line.contains("{names[who]} (cover)")))
     == numbers(6).filter(who => shop.covers(who, day))

@@ -160,8 +160,8 @@ fn symbol(shop: Shop, listed: [Listed], who: Int, day: Int) -> Text {
   if shop.covers(who, day) { return "+" }
   if day == shop.closed { return "*" }
   if not shop.works(who, day) { return "." }
-  covering = listed.filter(one => one.away.who == who and one.away.has(day))
-  if covering.is_empty() { "" } else if covering.all(one => one.is_offer) { "?" } else { "#" }
+  spanning = listed.filter(one => one.away.who == who and one.away.has(day))
+  if spanning.is_empty() { "" } else if spanning.all(one => one.is_offer) { "?" } else { "#" }
 }
 
 // Both months have 31 days, from `start`.

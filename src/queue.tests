@@ -8,7 +8,7 @@ test "the oldest request is first, and a tie keeps its order" {
   expect Queue(bakery(), entries).entries.map(entry => entry.request.leave.person) == [2, 1, 0]
 }
 
-test "an approval blocks requests that need the same cover or the same allowance" {
+test "an approval blocks requests that need the same staff or the same allowance" {
   requests = waiting([ana(5, 9), bo(9, 12), cy(10, 10), ana(19, 27), ana(26, 27), cy(5, 10)])
 
   // The last is over its allowance already, so this approval isn't what blocks it.

@@ -27,7 +27,8 @@ pub data Holiday { name: Text, is_open: Bool }
 // A skill that matches no role, and the name of the first person who has it.
 pub data IgnoredSkill { skill: Text, person: Text }
 
-// Someone has agreed to come in on this day. `person` is a position in `Team.people`.
+// Someone has agreed to come in on their day off. That's all that "cover" means in this program:
+// a role is "filled". `person` is a position in `Team.people`.
 pub data Cover { day: Day, person: Size }
 
 pub data Team {

@@ -99,7 +99,7 @@ fn summary(app: App, review: Review) -> List<Line> {
 }
 
 fn short_verdict(app: App, review: Review, columns: Size, room: Size) -> List<Line> {
-  // One row more than fits makes the panel end in an ellipsis, which may cover a letter.
+  // One row more than fits makes the panel end in an ellipsis, which may hide a letter.
   rows = details.wrap(details.verdict(app, review, max_lines: room + 1), columns)
   for row in rows.first_items(room + 1) { ui.label(row.text, style: row.style) }
   if rows.size <= room { [] } else { copy rows[max(room - 1, 0)..] }

@@ -1,4 +1,4 @@
-// Why a search that fails shows that no roster at all could cover the shift. The roles that it
+// Why a search that fails shows that no roster at all could fill every role. The roles that it
 // tried need more people between them than have any of those skills (Hall's condition).
 part of matching
 
@@ -32,7 +32,7 @@ proof fn count_one_more_role(roster: [Role?], group: [Bool], role: Int) {
     == group_count(roster, group, role) + if group[role] { head_count(roster, role) } else { 0 }
 }
 
-// Counted role by role, a roster that covers the shift has more people in the group.
+// Counted role by role, a roster that fills every role has more people in the group.
 proof fn more_by_role(ours: [Role?], theirs: [Role?], group: [Bool], short: Int, end: Int) {
   require 0 <= end <= group.size and 0 <= short < group.size and group[short]
   require every role in 0..group.size { head_count(ours, role) <= head_count(theirs, role) }
@@ -78,10 +78,10 @@ proof fn a_dead_end_is_final(
     if group[role] { is_exhausted(people, shift, roster, group, role) }
   }
 
-  claim not can_be_covered(people, shift)
+  claim not can_fill_every_role(people, shift)
 
-  prove every other: Roster { not covers(people, shift, other) } by {
-    if covers(people, shift, other) {
+  prove every other: Roster { not fills_every_role(people, shift, other) } by {
+    if fills_every_role(people, shift, other) {
       more_by_role(roster, other, group, short, group.size)
 
       // The two ways of counting contradict each other, so there's no such roster.

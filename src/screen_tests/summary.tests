@@ -10,7 +10,7 @@ import ./harness {
 
 with Fs, Disk, FileInfo, FileControl = FakeDisk.new()
 
-test "a safe request shows its cost, whom it would block and who would cover" {
+test "a safe request shows its cost, whom it would block and who would fill each role" {
   var program = start_bakery(waiting([ana(5, 9), bo(9, 13)]))
   expect has_all(program.draw(), [
     "Ana, Mon 5 Jul to Fri 9 Jul 2027",
