@@ -327,7 +327,7 @@ pub spec fn Queue.is_free_for(self, cover: Cover) -> Bool {
   person = @team.people.get(cover.person) else return false
   not person.pattern[weekday(cover.day)]
     and not @team.cover.has(cover)
-    and @team.week_length(cover.person, days.monday(cover.day)) + 1 <= person.max_days
+    and @team.days_in_week(cover.person, days.monday(cover.day)) + 1 <= person.max_days
     and every entry in @entries {
       if entry.request.leave.person == cover.person {
         (if entry.status is :waiting { not entry.request.leave.span.has(cover.day) })
@@ -343,7 +343,7 @@ pub fn Queue.can_book(self, cover: Cover) -> Bool {
   person = @team.people[cover.person]
   not person.pattern[weekday(cover.day)]
     and not @team.cover.has(cover)
-    and @team.days_in_week(cover.person, cover.day) < person.max_days
+    and @team.count_days_in_week(cover.person, cover.day) < person.max_days
     and not @entries.any(
       entry => entry.request.leave.person == cover.person
         and entry.asked_or_booked() is some(own)
@@ -359,8 +359,8 @@ pub fn Queue.book_cover(edit self, cover: Cover) {
   // The harm: nobody's week grows past their limit, and no request stops being safe.
   claim every at, person in @team.people {
     every day: Day {
-      @team.week_length(at, days.monday(day))
-        <= max(person.max_days, (old @team).week_length(at, days.monday(day)))
+      @team.days_in_week(at, days.monday(day))
+        <= max(person.max_days, (old @team).days_in_week(at, days.monday(day)))
     }
   }
 

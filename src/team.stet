@@ -117,16 +117,17 @@ pub spec fn Team.full_allowance(self, person: Int) -> Int {
 
 // Someone's usual workdays and days of cover in the week that starts on `monday`. Leave and
 // holidays don't lower it.
-pub spec fn Team.week_length(self, person: Size, monday: Int) -> Int {
+pub spec fn Team.days_in_week(self, person: Size, monday: Int) -> Int {
   pattern = @people.get(person)?.pattern else return 0
   range_list(0, 7).count(
     at => pattern[at] or any cover in @cover { cover.person == person and cover.day == monday + at }
   )
 }
 
-pub fn Team.days_in_week(self, person: Size, day: Day) -> Int {
+// Works that out for the week that has this day.
+pub fn Team.count_days_in_week(self, person: Size, day: Day) -> Int {
   require person < @people.size
-  claim result == @week_length(person, days.monday(day))
+  claim result == @days_in_week(person, days.monday(day))
 
   monday = days.monday(day)
   var total = 0
