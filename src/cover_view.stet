@@ -5,7 +5,8 @@ import extra/tui { Style }
 import ./app { App, Review, SpareCover }
 import ./cover { Choice, Harm, Hurt }
 import ./days { Day }
-import ./details { Line }
+import ./details
+import ./layout { Line }
 import ./pager
 import ./queue { Queue }
 import ./strip

@@ -1,27 +1,18 @@
 // What the selected request would mean, and who would fill each role on one of its days.
-import unicode
 import extra/term_ui as ui
-import extra/tui { Run, Style }
+import extra/tui { Style }
 import ./app { App, Review }
 import ./days
+import ./layout { Line, bad, caution, good }
 import ./leave { Assessment, Gap, Leave }
 import ./queue { Action, Queue }
 import ./team { Team }
 import ./wording
 
-const good = Style { color: :green, bold: true }
-const bad = Style { color: :red, bold: true }
-const caution = Style { color: :yellow }
-
-pub const scroll_bar_width = 1
-
 pub fn title(app: App, review: Review) -> Text {
   asked = app.queue.entries[review.at].request.leave
   "{app.queue.team.people[asked.person].name}, {asked.span.long_text()}"
 }
-
-// A paragraph of a verdict. If it names blocked requests, `warns_of` is what would block them.
-pub data Line { text: Text, style: Style = Style {}, warns_of: Action? = none }
 
 // A request in decisions.csv can have thousands of short days, so no list has more than
 // `max_lines`.
@@ -104,16 +95,6 @@ fn short_days(team: Team, gaps: [Gap], max_lines: Size, shows_cause: Bool) -> Li
     cause = if shows_cause and run.gap.was_short { " (already short)" } else { "" }
     Line { text: "! {run.span.short_text()}: {shortage}{cause}", style: Style { color: :red } }
   })
-}
-
-// Breaks the lines into rows, so that the caller knows which of them are on the screen.
-pub fn wrap(lines: [Line], columns: Size) -> List<Line> {
-  lines.flat_map(line => tui.wrap([Run { text: line.text }], columns).map(runs => {
-    row = runs.map(run => run.text).join("")
-
-    // A space of any kind may pass the edge, and would bring an ellipsis over the last letter.
-    Line { ..line, text: unicode.split_suffix_where(row, char => char.is_space()).0 }
-  }))
 }
 
 // Shows the day as it would be if the request were approved, or as it is once that's decided.

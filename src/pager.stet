@@ -1,6 +1,8 @@
 // Asks a question that y can't answer until certain lines of it have been on the screen.
 import extra/term_ui as ui
-import ./details { Line }
+import ./layout { Line }
+
+const scroll_bar_width = 1
 
 // In fewer columns than this, a name may be drawn as just an ellipsis.
 const widest_letter = 2
@@ -43,8 +45,8 @@ data Page { list: Text = "", first_unseen: Size? = none, has_more: Bool }
 fn draw(edit seen: List<Bool>, lines: [Line], must_be_seen: fn(Line) -> Bool) -> Page {
   var page = Page { has_more: lines.any(must_be_seen) }
   ui.with_size((columns, _) => {
-    width = columns - details.scroll_bar_width
-    rows = details.wrap(lines, max(width, 1))
+    width = columns - scroll_bar_width
+    rows = layout.wrap(lines, max(width, 1))
 
     // Each width has its own list, so what was in view at one is never taken for rows of another.
     page = Page { list: "lines {columns}", has_more: false }

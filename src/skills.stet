@@ -2,9 +2,9 @@
 import unicode
 import extra/term_ui as ui
 import extra/tui { Style }
+import ./layout { caution }
 import ./team { IgnoredSkill }
 
-const caution = Style { color: :yellow }
 const heading = "Not a role:"
 
 // A height that depended on the text could be squeezed on a small screen, and lose the end of it.

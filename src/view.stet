@@ -4,7 +4,8 @@ import extra/tui { Style }
 import ./app { App, Review }
 import ./cover_view
 import ./days { Span }
-import ./details { Line }
+import ./details
+import ./layout { Line }
 import ./pager
 import ./queue { Action, Status }
 import ./skills
@@ -100,7 +101,7 @@ fn summary(app: App, review: Review) -> List<Line> {
 
 fn short_verdict(app: App, review: Review, columns: Size, room: Size) -> List<Line> {
   // One row more than fits makes the panel end in an ellipsis, which may hide a letter.
-  rows = details.wrap(details.verdict(app, review, max_lines: room + 1), columns)
+  rows = layout.wrap(details.verdict(app, review, max_lines: room + 1), columns)
   for row in rows.first_items(room + 1) { ui.label(row.text, style: row.style) }
   if rows.size <= room { [] } else { copy rows[max(room - 1, 0)..] }
 }

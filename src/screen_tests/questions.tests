@@ -3,6 +3,7 @@ import random
 import system { FakeDisk }
 import extra/tui
 import ../details
+import ../layout
 import ./crowd { Crowd, long_names, short_names }
 import ./harness { Program, down, start_crowd, up }
 
@@ -220,6 +221,6 @@ test "a wide space at the end of a row doesn't put an ellipsis over a name" {
   app = start_crowd(Crowd { others: short_names(9).map(name => "Jo\u{3000}{name}") }).app
   lines = details.verdict(app, app.review else panic("there are requests"))
   for columns in 40..60 {
-    expect details.wrap(lines, columns).all(row => tui.display_width(row.text) <= columns)
+    expect layout.wrap(lines, columns).all(row => tui.display_width(row.text) <= columns)
   }
 }
