@@ -1,10 +1,9 @@
-// What the selected request would mean, and who would fill each role on one of its days.
-import extra/term_ui as ui
+// The words for the selected request: its title, and the verdict on it.
 import extra/tui { Style }
 import ./app { App, Review }
 import ./days
 import ./layout { Line, bad, caution, good }
-import ./leave { Assessment, Gap, Leave }
+import ./leave { Assessment, Gap }
 import ./queue { Action, Queue }
 import ./team { Team }
 import ./wording
@@ -95,57 +94,4 @@ fn short_days(team: Team, gaps: [Gap], max_lines: Size, shows_cause: Bool) -> Li
     cause = if shows_cause and run.gap.was_short { " (already short)" } else { "" }
     Line { text: "! {run.span.short_text()}: {shortage}{cause}", style: Style { color: :red } }
   })
-}
-
-// Shows the day as it would be if the request were approved, or as it is once that's decided.
-pub fn roster(app: App, review: Review) {
-  team = app.queue.team
-  entry = app.queue.entries[review.at]
-  if team.holidays.get(review.day) is some(holiday) {
-    ui.text(wording.holiday(holiday))
-    if not holiday.is_open { return }
-  }
-
-  var away: List<Leave> = app.queue.booked()
-  if entry.status is :waiting { away.push(entry.request.leave) }
-  staffing = leave.staffing_on(team, away, review.day)
-
-  extra = team.cover
-    .filter(cover => cover.day == review.day and not team.is_lapsed(cover))
-    .map(cover => cover.person)
-  var in_role = List.filled(team.roles.size, List<Text>())
-  var spare = List<Text>()
-  var on_leave = List<Text>()
-  for at, person in team.people {
-    is_cover = extra.has(at)
-    name = if is_cover { "{person.name} (cover)" } else { person.name }
-    if staffing.roster[at] is some(role) {
-      in_role[role].push(name)
-    } else if is_cover {
-      spare.push(name)
-    } else if team.is_due_in(person, review.day) {
-      if leave.is_on_leave(away, at, review.day) { on_leave.push(name) } else { spare.push(name) }
-    }
-  }
-
-  if staffing.missing == 0 and in_role.all(names => names.is_empty()) {
-    ui.text("No roles are needed.")
-  }
-
-  for role, names in in_role {
-    missing = team.needed(role, review.day) - names.size
-    if missing > 0 {
-      ui.text("{team.roles[role]}: {(names + ["{missing} missing"]).join(", ")}", style: bad)
-    } else if not names.is_empty() {
-      ui.text("{team.roles[role]}: {names.join(", ")}")
-    }
-  }
-
-  if not spare.is_empty() {
-    ui.text("Spare: {spare.join(", ")}", style: Style { dim: true })
-  }
-
-  if not on_leave.is_empty() {
-    ui.text("Away: {on_leave.join(", ")}", style: Style { dim: true })
-  }
 }

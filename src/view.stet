@@ -8,6 +8,7 @@ import ./details
 import ./layout { Line }
 import ./pager
 import ./queue { Action, Status }
+import ./roster
 import ./skills
 import ./strip
 
@@ -93,7 +94,7 @@ fn summary(app: App, review: Review) -> List<Line> {
       ui.with_size((columns, room) => cut_off = short_verdict(app, review, columns, room))
     })
 
-    ui.panel("← {days.text(review.day)} →", width: :fill, () => details.roster(app, review))
+    ui.panel("← {days.text(review.day)} →", width: :fill, () => roster.show(app, review))
   })
 
   cut_off
@@ -192,7 +193,7 @@ fn full_details(app: App) {
 
   ui.separator()
   ui.label("← {days.long_text(review.day)} →", style: Style { bold: true })
-  details.roster(app, review)
+  roster.show(app, review)
 }
 
 // While it's open, a key that was meant for that request can't reach the one that's selected now.
