@@ -4,7 +4,7 @@ import ./app { App, Review }
 import ./days
 import ./layout { Line, bad, caution, good }
 import ./leave { Assessment, Gap }
-import ./queue { Action, Queue }
+import ./queue { Action, Entry, Queue }
 import ./team { Team }
 import ./wording
 
@@ -18,47 +18,71 @@ pub fn title(app: App, review: Review) -> Text {
 pub fn verdict(app: App, review: Review, max_lines: Size = Size.largest()) -> List<Line> {
   entry = app.queue.entries[review.at]
   assessment = app.assessments[review.at]
-  if entry.status is :withdrawn {
-    return [Line { text: "It's no longer in requests.csv, and leaves the queue when you reload." }]
+  match entry.status {
+    :waiting => waiting_verdict(app.queue, review, assessment, max_lines)
+    :withdrawn => [
+      Line { text: "It's no longer in requests.csv, and leaves the queue when you reload." },
+    ]
+    :declined => reply_lines(entry, max_lines)
+    :approved | :offered(_) | :accepted(_) =>
+      booked_warnings(app.queue.team, entry, assessment, max_lines) + reply_lines(entry, max_lines)
   }
+}
 
-  name = app.queue.team.people[entry.request.leave.person].name
+fn reply_lines(entry: Entry, max_lines: Size) -> List<Line> {
   var lines = List<Line>()
-  if entry.status is not :waiting {
-    if entry.booking() is not none and assessment.days_over() > 0 {
-      over = wording.day_count(assessment.days_over())
-      lines.push(Line { text: "{name} is {over} over the allowance.", style: bad })
-    }
-
-    if entry.booking() is not none and not assessment.gaps.is_empty() {
-      lines.push(Line { text: "This leave is booked, but some days fall short:", style: bad })
-      lines += short_days(app.queue.team, assessment.gaps, max_lines, shows_cause: false)
-    }
-
-    for at, text in entry.reply.split('\n') {
-      if at == max_lines { break }
-      lines.push(Line { text })
-    }
-
-    return lines
+  for text in entry.reply.split('\n') {
+    if lines.size == max_lines { break }
+    lines.push(Line { text })
   }
 
-  lines.push(headline(name, assessment))
-  lines.push(Line {
-    text: "Uses {wording.day_count(assessment.cost)} of allowance ({wording.balance(assessment.left)}).",
-    style: if assessment.is_affordable() { Style {} } else { bad },
-  })
+  lines
+}
 
-  // The short days come last, because the calendar shows them too if the list is cut off.
-  lines.push(blocking(app.queue, :approve, review.blocked))
+// What has gone wrong for leave that's booked, if anything has.
+fn booked_warnings(
+  team: Team,
+  entry: Entry,
+  assessment: Assessment,
+  max_lines: Size,
+) -> List<Line> {
+  var lines = List<Line>()
+  if assessment.days_over() > 0 {
+    name = team.people[entry.request.leave.person].name
+    over = wording.day_count(assessment.days_over())
+    lines.push(Line { text: "{name} is {over} over the allowance.", style: bad })
+  }
+
+  if not assessment.gaps.is_empty() {
+    lines.push(Line { text: "This leave is booked, but some days fall short:", style: bad })
+    lines += short_days(team, assessment.gaps, max_lines, shows_cause: false)
+  }
+
+  lines
+}
+
+// What approving the request, or offering a part of it, would do.
+fn waiting_verdict(
+  requests: Queue,
+  review: Review,
+  assessment: Assessment,
+  max_lines: Size,
+) -> List<Line> {
+  name = requests.team.people[requests.entries[review.at].request.leave.person].name
+  var lines: List<Line> = [
+    headline(name, assessment),
+    allowance_line(assessment),
+    blocking(requests, :approve, review.blocked),
+  ]
   if review.part is some(part) {
     lines.push(Line { text: "You can offer {part.long_text()}.", style: Style { color: :cyan } })
-    lines.push(blocking(app.queue, :offer_part, review.blocked_by_part))
+    lines.push(blocking(requests, :offer_part, review.blocked_by_part))
   } else if not assessment.is_safe() {
     lines.push(Line { text: "No part of it is workable." })
   }
 
-  lines + short_days(app.queue.team, assessment.gaps, max_lines, shows_cause: true)
+  // The short days come last, because the calendar shows them too if the list is cut off.
+  lines + short_days(requests.team, assessment.gaps, max_lines, shows_cause: true)
 }
 
 fn headline(name: Str, assessment: Assessment) -> Line {
@@ -73,6 +97,14 @@ fn headline(name: Str, assessment: Assessment) -> Line {
       text: "Not safe: {wording.day_count(assessment.gaps.size)} would fall short.",
       style: bad,
     }
+  }
+}
+
+fn allowance_line(assessment: Assessment) -> Line {
+  cost = wording.day_count(assessment.cost)
+  Line {
+    text: "Uses {cost} of allowance ({wording.balance(assessment.left)}).",
+    style: if assessment.is_affordable() { Style {} } else { bad },
   }
 }
 
