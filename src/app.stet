@@ -136,7 +136,7 @@ pub fn App.reload(edit self) {
   var dialog: Dialog? = none
   if kept is none and @review is some(review) {
     asked = @queue.entries[review.at].request.leave
-    dialog = :gone(@queue.team.people[asked.person].name, asked.span)
+    dialog = :gone(@queue.team.name_of(asked.person), asked.span)
   }
 
   self = App.new(opened, requests, selected: kept)
@@ -263,7 +263,7 @@ pub fn App.book_cover(edit self, booked: Cover) {
   next.book_cover(booked)
   @folder.save(next, :cover) catch e { return @warn("Couldn't save: {e.message}") }
   @show_saved(next)
-  name = @queue.team.people[booked.person].name
+  name = @queue.team.name_of(booked.person)
   @notice = Notice { text: "{name} is booked to cover on {days.text(booked.day)}." }
 }
 

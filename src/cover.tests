@@ -13,7 +13,7 @@ fn at_weekends(asked: [Leave], cover: [Cover] = []) -> Queue {
 // Who could cover for the first request.
 fn listed(requests: Queue) -> List<Text> {
   choices(requests, requests.assess_all()[0].gaps).map(choice => {
-    name = choice.person.map(at => requests.team.people[at].name) else "nobody"
+    name = choice.person.map(at => requests.team.name_of(at)) else "nobody"
     "{choice.gap.day - july(1) + 1} {name}"
   })
 }

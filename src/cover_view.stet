@@ -25,7 +25,7 @@ pub fn finder(edit app: App, review: Review, choices: [Choice]) {
     width = name_width(app.queue.team)
     moved = ui.list("choices", choices.size, app.chosen, at => {
       choice = choices[at]
-      name = choice.person.map(person => app.queue.team.people[person].name) else nobody
+      name = choice.person.map(person => app.queue.team.name_of(person)) else nobody
       is_new_day = at == 0 or choices[at - 1].gap.day != choice.gap.day
       shortage = if is_new_day {
         wording.shortage(app.queue.team, choice.gap.missing, choice.gap.scarce)
@@ -77,7 +77,7 @@ pub fn all_cover(edit app: App) {
     chosen = min(app.chosen, max(listed.size - 1, 0))
     moved = ui.list("booked", listed.size, chosen, at => {
       one = listed[at]
-      name = unicode.pad_end(app.queue.team.people[one.person].name, width)
+      name = unicode.pad_end(app.queue.team.name_of(one.person), width)
       row(days.long_text(one.day).pad_end(15), name, cover.mark(app.queue, one).word, at == chosen)
     })
 
@@ -100,7 +100,7 @@ pub fn cancel_dialog(edit app: App, chosen: Cover, hurt: [Hurt]) {
   }
 
   ui.dialog("cancel", "Cancel this cover?", width: :percent(95), height: :percent(75), () => {
-    name = app.queue.team.people[chosen.person].name
+    name: Text = app.queue.team.name_of(chosen.person)
     ui.label("{name}, {days.long_text(chosen.day)}", style: Style { bold: true })
     var lines = hurt.map(one => hurt_line(app.queue, one))
     if lines.is_empty() { lines.push(Line { text: "That would hurt no request." }) }
@@ -135,11 +135,11 @@ pub fn spare_dialog(edit app: App, spare: SpareCover) {
 // Any harm comes last, so that y turns to it just before it cancels.
 fn spare_lines(requests: Queue, spare: SpareCover) -> List<Line> {
   var lines = spare.going.map(one => Line {
-    text: "{days.long_text(one.day).pad_end(15)}  {requests.team.people[one.person].name}",
+    text: "{days.long_text(one.day).pad_end(15)}  {requests.team.name_of(one.person)}",
   })
 
   for one in spare.kept {
-    name = requests.team.people[one.person].name
+    name = requests.team.name_of(one.person)
     lines.push(Line { text: "Kept: {name}, {days.long_text(one.day)}" })
   }
 
@@ -155,7 +155,7 @@ fn is_confirmed(edit app: App, lines: [Line], help: Str, must_be_seen: Bool) -> 
 
 fn hurt_line(requests: Queue, hurt: Hurt) -> Line {
   asked = requests.entries[hurt.at].request.leave
-  request = "{requests.team.people[asked.person].name} ({asked.span.short_text()})"
+  request = "{requests.team.name_of(asked.person)} ({asked.span.short_text()})"
   Line {
     text: "{request} {effect(hurt.harm)}.",
     style: Style { color: if hurt.harm is :not_safe { :yellow } else { :red } },

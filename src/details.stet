@@ -10,7 +10,7 @@ import ./wording
 
 pub fn title(app: App, review: Review) -> Text {
   asked = app.queue.entries[review.at].request.leave
-  "{app.queue.team.people[asked.person].name}, {asked.span.long_text()}"
+  "{app.queue.team.name_of(asked.person)}, {asked.span.long_text()}"
 }
 
 // A request in decisions.csv can have thousands of short days, so no list has more than
@@ -48,7 +48,7 @@ fn booked_warnings(
 ) -> List<Line> {
   var lines = List<Line>()
   if assessment.days_over() > 0 {
-    name = team.people[entry.request.leave.person].name
+    name = team.name_of(entry.request.leave.person)
     over = wording.day_count(assessment.days_over())
     lines.push(Line { text: "{name} is {over} over the allowance.", style: bad })
   }
@@ -68,7 +68,7 @@ fn waiting_verdict(
   assessment: Assessment,
   max_lines: Size,
 ) -> List<Line> {
-  name = requests.team.people[requests.entries[review.at].request.leave.person].name
+  name = requests.team.name_of(requests.entries[review.at].request.leave.person)
   var lines: List<Line> = [
     headline(name, assessment),
     allowance_line(assessment),
@@ -113,7 +113,7 @@ fn blocking(requests: Queue, action: Action, blocked: [Size]) -> Line {
   if blocked.is_empty() { return Line { text: "{choice} would block nobody." } }
   names = blocked.map(at => {
     other = requests.entries[at].request.leave
-    "{requests.team.people[other.person].name} ({other.span.short_text()})"
+    "{requests.team.name_of(other.person)} ({other.span.short_text()})"
   })
 
   text = "{choice} would block {blocked.size}: {names.join(", ")}."

@@ -68,7 +68,7 @@ pub data RequestKey { name: Text, span: Span, received: Day }
 pub fn Entry.key(self, team: Team) -> RequestKey {
   require @request.leave.person < team.people.size
 
-  name = unicode.name_key(team.people[@request.leave.person].name)
+  name = unicode.name_key(team.name_of(@request.leave.person))
   RequestKey { name, span: @request.leave.span, received: @request.received }
 }
 
@@ -275,7 +275,7 @@ pub fn Queue.decide(edit self, at: Size, action: Action) fails Refusal {
   status: Status = match (@entries[at].status, action) {
     (:withdrawn, _) => fail Refusal.withdrawn
     (:waiting, :approve | :overrule) if assessment.covering is some(day) => {
-      fail Refusal.covering(@team.people[asked.person].name, day)
+      fail Refusal.covering(@team.name_of(asked.person), day)
     }
     (:waiting, :approve) => if is_safe { :approved } else { fail Refusal.not_safe }
     (:waiting, :overrule) => :approved

@@ -130,7 +130,7 @@ pub fn decisions_text(requests: Queue) -> Text {
 
     asked = entry.request.leave
     row = DecisionRow {
-      name: requests.team.people[asked.person].name,
+      name: requests.team.name_of(asked.person),
       first: days.date(asked.span.first),
       last: days.date(asked.span.last),
       received: days.date(entry.request.received),
@@ -150,7 +150,7 @@ pub fn cover_text(team: Team) -> Text {
   var writer = csv.Writer.for_people(',')
   writer.write_header<CoverRow>()
   for cover in team.cover {
-    row = CoverRow { name: team.people[cover.person].name, date: days.date(cover.day) }
+    row = CoverRow { name: team.name_of(cover.person), date: days.date(cover.day) }
     writer.write_record(row) catch _ { panic("every field of a CoverRow fits in a cell") }
   }
 

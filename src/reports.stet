@@ -17,7 +17,7 @@ pub fn replies(requests: Queue) -> Text {
     .filter(entry => entry.status is not :waiting | :withdrawn)
     .map(entry => {
       asked = entry.request.leave
-      name = requests.team.people[asked.person].name
+      name = requests.team.name_of(asked.person)
       letter(name, "{reply_subject} {asked.span.long_text()}", entry.reply)
     })
 
@@ -112,7 +112,7 @@ fn chart(team: Team, month: time.YearMonth, bookings: [Booking]) -> Text {
 
   text += "\n"
   for booking in bookings {
-    text += "  {team.people[booking.person].name}: {booking.span.long_text()}{booking.kind.note}\n"
+    text += "  {team.name_of(booking.person)}: {booking.span.long_text()}{booking.kind.note}\n"
   }
 
   for day in dates {

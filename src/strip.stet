@@ -78,7 +78,7 @@ fn heading(app: App, window: [Day?], name_width: Int, cursor: Day) {
 fn row(app: App, review: Review, at: Size, window: [Day?], name_width: Int) -> List<Run> {
   entry = app.queue.entries[at]
   span = entry.request.leave.span
-  name = unicode.fit(app.queue.team.people[entry.request.leave.person].name, name_width)
+  name = unicode.fit(app.queue.team.name_of(entry.request.leave.person), name_width)
   pointer = if at == review.at { ">" } else { " " }
   received = days.short_text(entry.request.received).pad_start(6)
   (status, style) = if review.blocked.has(at) {

@@ -40,6 +40,12 @@ pub data Team {
   cover: List<Cover> = [],  // in the order that it was booked, including any that has lapsed
 }
 
+pub fn Team.name_of(self, person: Size) -> Str {
+  require person < @people.size
+
+  @people[person].name
+}
+
 pub fn Team.is_closed(self, day: Day) -> Bool {
   claim result == any date, holiday in @holidays { date == day and not holiday.is_open }
 

@@ -123,7 +123,7 @@ pub fn write_bakery(requests: Queue) {
   var text = "name,first,last,received\n"
   for entry in requests.entries {
     Leave { person, span } = entry.request.leave
-    text += "{requests.team.people[person].name},{days.date(span.first)},{days.date(span.last)},2027-05-01\n"
+    text += "{requests.team.name_of(person)},{days.date(span.first)},{days.date(span.last)},2027-05-01\n"
   }
 
   write("requests.csv", text)

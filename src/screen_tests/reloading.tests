@@ -76,7 +76,7 @@ fn selected_request(app: App) -> Text? {
   request = app.queue.entries[(try app.review).at].request
   Leave { person, span } = request.leave
   dates = [span.first, span.last, request.received].map(day => "{days.date(day)}")
-  "{app.queue.team.people[person].name.lower_ascii()},{dates.join(",")}"
+  "{app.queue.team.name_of(person).lower_ascii()},{dates.join(",")}"
 }
 
 test "however the files change, a reload keeps the request or says that it has gone" (seed: u32) {
