@@ -9,7 +9,6 @@ import ./details
 import ./layout { Line }
 import ./pager
 import ./queue { Queue }
-import ./strip
 import ./team { Cover, Team }
 import ./wording
 
@@ -154,8 +153,7 @@ fn is_confirmed(edit app: App, lines: [Line], help: Str, must_be_seen: Bool) -> 
 }
 
 fn hurt_line(requests: Queue, hurt: Hurt) -> Line {
-  asked = requests.entries[hurt.at].request.leave
-  request = "{requests.team.name_of(asked.person)} ({asked.span.short_text()})"
+  request = wording.request(requests.team, requests.entries[hurt.at].request.leave)
   Line {
     text: "{request} {effect(hurt.harm)}.",
     style: Style { color: if hurt.harm is :not_safe { :yellow } else { :red } },
@@ -175,10 +173,7 @@ fn effect(harm: Harm) -> Text {
 fn date_list(dates: [Day]) -> Text { dates.map(day => days.short_text(day)).join(", ") }
 
 // A longer name is shown whole, but doesn't push the other rows over.
-fn name_width(team: Team) -> Int {
-  longest = team.people.map(person => unicode.display_width(person.name)).max() else 0
-  longest.clamp(nobody.size, strip.widest_name)
-}
+fn name_width(team: Team) -> Int { layout.name_width(team, at_least: nobody.size) }
 
 fn row(date: Str, name: Str, note: Str, is_chosen: Bool) {
   ui.row(gap: 2, style: if is_chosen { chosen_style } else { Style {} }, () => {

@@ -111,11 +111,7 @@ fn allowance_line(assessment: Assessment) -> Line {
 fn blocking(requests: Queue, action: Action, blocked: [Size]) -> Line {
   choice = if action is :offer_part { "That offer" } else { "Approving it" }
   if blocked.is_empty() { return Line { text: "{choice} would block nobody." } }
-  names = blocked.map(at => {
-    other = requests.entries[at].request.leave
-    "{requests.team.name_of(other.person)} ({other.span.short_text()})"
-  })
-
+  names = blocked.map(at => wording.request(requests.team, requests.entries[at].request.leave))
   text = "{choice} would block {blocked.size}: {names.join(", ")}."
   Line { text, style: caution, warns_of: action }
 }

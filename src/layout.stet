@@ -3,10 +3,21 @@
 import unicode
 import extra/tui { Run, Style }
 import ./queue { Action }
+import ./team { Team }
 
 pub const good = Style { color: :green, bold: true }
 pub const bad = Style { color: :red, bold: true }
 pub const caution = Style { color: :yellow }
+
+const widest_name = 14
+
+// The width of a column of names. A very long name may not fit in it.
+pub fn name_width(team: Team, at_least: Size) -> Int {
+  require at_least <= widest_name
+
+  longest = team.people.map(person => unicode.display_width(person.name)).max() else 0
+  longest.clamp(at_least, widest_name)
+}
 
 // A paragraph, or one row of it once it's wrapped. If it names blocked requests, `warns_of` is what
 // would block them.

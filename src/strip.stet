@@ -4,11 +4,11 @@ import extra/term_ui as ui
 import extra/tui { Run, Style }
 import ./app { App, Review }
 import ./days { Day, Span }
+import ./layout
 import ./leave { Assessment }
 import ./queue { Entry }
 
 const dim = Style { dim: true }
-pub const widest_name = 14
 
 // The columns beside the name: the pointer, two dates, the status, and the spaces between them.
 const other_columns = 35
@@ -26,9 +26,7 @@ table Mark | symbol: Str | meaning: Str | style: Style {
 }
 
 pub fn show(edit app: App, review: Review, columns: Int) {
-  people = app.queue.team.people
-  name_width =
-    (people.map(person => unicode.display_width(person.name)).max() else 0).clamp(3, widest_name)
+  name_width = layout.name_width(app.queue.team, at_least: "Who".size)
   weeks = max((columns - name_width - other_columns - end_columns) / 7, 1)
   asked = app.queue.entries[review.at].request.leave
   app.window_start = scrolled(app.window_start, weeks, asked.span, review.day)

@@ -41,6 +41,11 @@ pub fn shortage(team: Team, missing: Int, scarce: [Role]) -> Text {
   text
 }
 
+// As in "Ben (15–27 Jul)".
+pub fn request(team: Team, asked: Leave) -> Text {
+  "{team.name_of(asked.person)} ({asked.span.short_text()})"
+}
+
 pub fn holiday(day: Holiday) -> Text {
   "{day.name} ({if day.is_open { "open" } else { "closed" }})"
 }
