@@ -94,6 +94,21 @@ pub fn cover_note(dates: [Day]) -> Text {
   "{text}\nThat's {day_count(dates.size)} earned, and added to your allowance."
 }
 
+// The sentences of a reply that give two figures, each after its own words.
+//
+// Saved replies depend on these words, since `with_new_figures` finds the sentences by them. If you
+// change one, the replies that are already in decisions.csv will stop getting new figures.
+table Sentence | opening: Str | middle: Str {
+  need         | "It needs "  | " of allowance, and you have "
+  charge       | "That uses " | " of your allowance, and "
+}
+
+fn Sentence.fill(self, first: Str, second: Str) -> Text { "{@opening}{first}{@middle}{second}." }
+
+fn Sentence.matches(self, text: Str) -> Bool {
+  text.starts_with(@opening) and text.contains(@middle)
+}
+
 // Works out afresh what a reply says of the allowance, counting only the `booked` leave. The other
 // words stay, since the reasons for a decision can't be found again later.
 pub fn with_new_figures(
@@ -105,10 +120,9 @@ pub fn with_new_figures(
 ) -> Text {
   lines = reply.split('\n').map(line => {
     (sentence, some(rest)) = line.cut('.') else return "{line}"
-    if sentence.starts_with("That uses ") and sentence.contains(" of your allowance, and ") {
+    if Sentence.charge.matches(sentence) {
       charge(team, booked, granted) + rest
-    } else if sentence.starts_with("It needs ")
-        and sentence.contains(" of allowance, and you have ") {
+    } else if Sentence.need.matches(sentence) {
       need(leave.cost(team, booked, asked), leave.allowance_left(team, booked, asked.person)) + rest
     } else {
       "{line}"
@@ -118,15 +132,13 @@ pub fn with_new_figures(
   lines.join("\n")
 }
 
-fn need(cost: Int, left: Int) -> Text {
-  "It needs {day_count(cost)} of allowance, and you have {max(left, 0)} left."
-}
+fn need(cost: Int, left: Int) -> Text { Sentence.need.fill(day_count(cost), "{max(left, 0)} left") }
 
 fn charge(team: Team, booked: [Leave], granted: Leave) -> Text {
   cost = leave.cost(team, booked, granted)
   left = leave.allowance_left(team, booked, granted.person) - cost
   rest = if left < 0 { "puts you {day_count(-left)} over" } else { "leaves {day_count(left)}" }
-  "That uses {day_count(cost)} of your allowance, and {rest}."
+  Sentence.charge.fill(day_count(cost), rest)
 }
 
 // Each reason starts a new line. They name no colleague, whose leave is their own business.
