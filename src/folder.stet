@@ -14,8 +14,7 @@ data Contents {
   roles: Text,
   holidays: Text,
   requests: Text,
-  decisions: Text?,
-  cover: Text?,
+  records: Map<Record, Text>,  // has no entry for a file that's missing
 }
 
 // The files that the program keeps. A key changes only one of them, so it's never half saved.
@@ -79,7 +78,12 @@ fn read_queue(path: Path) -> (Folder, Queue) {
 
 fn parse(contents: Contents) -> Queue {
   team = team_files.parse(contents.people, contents.roles, contents.holidays)
-  queue_files.parse(team, contents.requests, contents.decisions, contents.cover)
+  queue_files.parse(
+    team,
+    contents.requests,
+    contents.records.get(:decisions),
+    contents.records.get(:cover),
+  )
 }
 
 fn read_contents(path: Path) -> Contents {
@@ -88,22 +92,23 @@ fn read_contents(path: Path) -> Contents {
     roles: io.read_text("{path}/roles.csv"),
     holidays: io.read_text("{path}/holidays.csv"),
     requests: io.read_text("{path}/requests.csv"),
-    decisions: read_record(path, :decisions),
-    cover: read_record(path, :cover),
+    records: read_records(path),
   }
 }
 
-fn read_record(path: Path, record: Record) -> Text? {
-  io.read_text("{path}/{record.file}") catch io.Error { reason: :missing, .. } { return none }
+fn read_records(path: Path) -> Map<Record, Text> {
+  var records = Map<Record, Text>()
+  for record in Record.all {
+    text = io.read_text("{path}/{record.file}") catch io.Error { reason: :missing, .. } { continue }
+    records[record] = text
+  }
+
+  records
 }
 
 // A new folder has no records. But if one has gone, its letters are all that's left of it.
 fn check_missing_records(path: Path, contents: Contents) {
-  missing = Record.all.filter(record => match record {
-    :decisions => contents.decisions is none
-    :cover => contents.cover is none
-  })
-
+  missing = Record.all.filter(record => not contents.records.has(record))
   if missing.is_empty() { return }
   replies = io.read("{path}/replies.txt") catch io.Error { reason: :missing | :is_folder, .. } {
     return
@@ -142,10 +147,11 @@ fn Folder.write(edit self, requests: Queue, record: Record) {
     @known == old @known
   } else {
     any save_record(_, _, _) returned saved {
-      @known.value == match record {
-        :decisions => Contents { ..(old @known).value, decisions: saved }
-        :cover => Contents { ..(old @known).value, cover: saved }
-      }
+      @known.value == Contents { ..(old @known).value, records: @known.records }
+        and @known.records.get(record) == saved
+        and every other: Record {
+          other == record or @known.records.get(other) == (old @known).records.get(other)
+        }
     }
   }
 
@@ -157,12 +163,7 @@ fn Folder.write(edit self, requests: Queue, record: Record) {
     fail Problem { message: "the files have changed, so press r to reload them" }
   }
 
-  text = save_record(@path, requests, record)
-  match record {
-    :decisions => contents.decisions = text
-    :cover => contents.cover = text
-  }
-
+  contents.records[record] = save_record(@path, requests, record)
   @known = Frozen.of(contents)
   @report_problem = write_reports(@path, requests)
 }
