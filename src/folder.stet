@@ -30,12 +30,13 @@ pub type Folder {
   pub readonly report_problem: Text?,  // why the replies and the calendar may be out of date
 }
 
+// Loading writes too, since it brings the replies and the calendar up to date.
 pub fn load(path: Path) -> (Folder, Queue) fails Problem {
   claim if succeeds {
-    any read_queue(_) returned loaded { identical(loaded, result) }
+    any load_and_report(_) returned loaded { identical(loaded, result) }
   }
 
-  read_queue(path) catch io.Error(e) { fail Problem { message: e.unquoted() } }
+  load_and_report(path) catch io.Error(e) { fail Problem { message: e.unquoted() } }
 }
 
 pub fn Folder.reload(self) -> (Folder, Queue) fails Problem {
@@ -46,7 +47,9 @@ pub fn Folder.reload(self) -> (Folder, Queue) fails Problem {
   load(@path)
 }
 
-fn read_queue(path: Path) -> (Folder, Queue) {
+// Holds the folder's lock while it reads the files, syncs them and writes the reports afresh. It
+// and `save_and_report` are the only ways to the disk.
+fn load_and_report(path: Path) -> (Folder, Queue) {
   claim before write_reports(_, reported) {
     io.sync returned _ and any parse(_) returned parsed { identical(parsed, reported) }
   }
@@ -128,10 +131,12 @@ fn check_missing_records(path: Path, contents: Contents) {
 pub fn Folder.save(edit self, requests: Queue, record: Record) fails Problem {
   claim if succeeds { save_record(_, requests, record) returned _ }
 
-  @write(requests, record) catch io.Error(e) { fail Problem { message: e.unquoted() } }
+  @save_and_report(requests, record) catch io.Error(e) { fail Problem { message: e.unquoted() } }
 }
 
-fn Folder.write(edit self, requests: Queue, record: Record) {
+// Holds the folder's lock while it checks the files, saves one record and writes the reports
+// afresh.
+fn Folder.save_and_report(edit self, requests: Queue, record: Record) {
   claim before write_reports(_, reported) { save_record(_, reported, record) returned _ }
   claim if succeeds {
     save_record(_, requests, record) returned _ and write_reports(_, requests) called
@@ -186,7 +191,8 @@ fn save_record(path: Path, requests: Queue, record: Record) -> Text {
   text
 }
 
-// These files can always be made again from the records, so a failure is only reported.
+// The reports are replies.txt and calendar.txt. They can always be made again from the records, so
+// this returns the reason for a failure and doesn't fail.
 fn write_reports(path: Path, requests: Queue) -> Text? {
   {
     io.save("{path}/replies.txt", reports.replies(requests))

@@ -20,7 +20,7 @@ claim never uses App.book_cover except [cover_view.finder]
 claim never uses queue.Queue.book_cover except [App.book_cover]
 claim never uses App.cancel_cover except [cover_view.cancel_dialog, cover_view.spare_dialog]
 claim never uses queue.Queue.cancel_cover except [App.cancel_cover]
-claim never uses files except [folder.read_queue, folder.Folder.write]
+claim never uses files except [folder.load_and_report, folder.Folder.save_and_report]
 
 // Shows the leave requests in FOLDER, for you to decide.
 data Options { folder: cli.File }

@@ -1,4 +1,5 @@
-// Reads the rows of a CSV file that a person keeps, and says where a mistake is.
+// Reads the rows of a CSV file, and says where a mistake is. The program's own records are read in
+// the same forgiving way as the supervisor's files, since she may have edited them.
 import csv
 import time
 import unicode
