@@ -1,7 +1,7 @@
 // The state of the interface, and what the supervisor can do to it.
 import ./cover { Choice, Hurt }
 import ./days { Day, Span }
-import ./folder { Folder }
+import ./folder { Folder, Record }
 import ./leave { Assessment, Leave }
 import ./offer
 import ./queue { Action, Queue, Refusal, RequestKey }
@@ -169,18 +169,41 @@ pub fn App.select_next_waiting(edit self) {
   @notice = Notice { text: "Nothing is waiting." }
 }
 
+// The screen never shows a change that wasn't saved in its record, and it shows whatever was.
+spec fn App.shows_what_was_saved(self, before: App, record: Record) -> Bool {
+  (identical(@queue.value, before.queue.value)
+      or any Folder.save(_, saved, written) returned _ {
+        identical(saved, @queue.value) and written == record
+      })
+    and every Folder.save(_, saved, _) returned _ { identical(saved, @queue.value) }
+}
+
+// Every change to the queue goes through here, and keeps the selection. `record` is the part that
+// has changed, and `done` is what the screen then says. Returns whether it was saved.
+fn App.save_and_show(edit self, take next: Queue, record: Record, take done: Text) -> Bool {
+  proved require next.entries.size == @queue.entries.size
+  claim identical(@queue.value, if result { old next } else { (old @queue).value })
+
+  @folder.save(next, record) catch e {
+    @warn("Couldn't save: {e.message}")
+    return false
+  }
+
+  assessments = next.assess_all()
+  if @review is some(review) { @review = Review(next, assessments, review.at) }
+  @assessments = Frozen.of(assessments)
+  @queue = Frozen.of(next)
+  @notice = Notice { text: done }
+  true
+}
+
 // The selection stays where it is, so that a key pressed twice can't decide a request unseen.
 pub fn App.decide(edit self, action: Action) {
-  // The screen never shows a decision that wasn't saved.
-  claim identical(@queue.value, (old @queue).value)
-    or any Folder.save(_, saved, record) returned _ {
-      identical(saved, @queue.value) and record is :decisions
-    }
+  claim @shows_what_was_saved(old self, :decisions)
 
-  // Whatever the rules allow is saved, and whatever is saved is shown.
+  // Whatever the rules allow is saved.
   claim if old @review is some(review) { Queue.decide(_, review.at, action) called }
   claim after Queue.decide(_, _, _) returned _ { Folder.save called }
-  claim every Folder.save(_, saved, _) returned _ { identical(saved, @queue.value) }
 
   // It overrules only if it's asked to.
   claim before Queue.decide(_, _, taken) { taken == action }
@@ -214,15 +237,12 @@ pub fn App.decide(edit self, action: Action) {
     )
   }
 
-  @folder.save(next, :decisions) catch e { return @warn("Couldn't save: {e.message}") }
-
-  var text: Text = confirmation(next.entries[at].status)
+  var done: Text = confirmation(next.entries[at].status)
   if other_replies(next, at) != other_replies(@queue, at) {
-    text += "\nTheir other replies have new figures."
+    done += "\nTheir other replies have new figures."
   }
 
-  @show_saved(next)
-  @notice = Notice { text }
+  _ = @save_and_show(next, :decisions, done)
 }
 
 // Lists who could cover the selected request's short days, starting at the first person.
@@ -245,13 +265,7 @@ pub fn App.find_cover(edit self) {
 }
 
 pub fn App.book_cover(edit self, booked: Cover) {
-  // The screen never shows cover that wasn't saved, and shows all that was.
-  claim identical(@queue.value, (old @queue).value)
-    or any Folder.save(_, saved, record) returned _ {
-      identical(saved, @queue.value) and record is :cover
-    }
-
-  claim every Folder.save(_, saved, _) returned _ { identical(saved, @queue.value) }
+  claim @shows_what_was_saved(old self, :cover)
   claim Queue.book_cover(_, booked) called and Folder.save called
 
   // It decides no request.
@@ -261,10 +275,8 @@ pub fn App.book_cover(edit self, booked: Cover) {
 
   // allow(slow-guard): that's once for each key, and far quicker than assessing the queue.
   next.book_cover(booked)
-  @folder.save(next, :cover) catch e { return @warn("Couldn't save: {e.message}") }
-  @show_saved(next)
-  name = @queue.team.name_of(booked.person)
-  @notice = Notice { text: "{name} is booked to cover on {days.text(booked.day)}." }
+  done = "{@queue.team.name_of(booked.person)} is booked to cover on {days.text(booked.day)}."
+  _ = @save_and_show(next, :cover, done)
 }
 
 pub fn App.list_cover(edit self) {
@@ -309,13 +321,7 @@ pub fn App.ask_to_cancel_spare(edit self) {
 
 // `done` is what the screen says if that succeeds.
 pub fn App.cancel_cover(edit self, cancelled: [Cover], take done: Text) {
-  // The screen drops cover exactly if that was saved.
-  claim identical(@queue.value, (old @queue).value)
-    or any Folder.save(_, saved, record) returned _ {
-      identical(saved, @queue.value) and record is :cover
-    }
-
-  claim every Folder.save(_, saved, _) returned _ { identical(saved, @queue.value) }
+  claim @shows_what_was_saved(old self, :cover)
   claim Queue.cancel_cover(_, cancelled) called and Folder.save called
 
   // It all goes together, in one save, and no other cover does.
@@ -329,26 +335,12 @@ pub fn App.cancel_cover(edit self, cancelled: [Cover], take done: Text) {
   @dialog = none
   var next: Queue = copy @queue
   next.cancel_cover(cancelled)
-  @folder.save(next, :cover) catch e { return @warn("Couldn't save: {e.message}") }
 
   // The chosen row moves up, past those above it that have gone.
-  @chosen = @queue.team.sorted_cover().first_items(@chosen).count(one => not cancelled.has(one))
-  @show_saved(next)
+  chosen = @queue.team.sorted_cover().first_items(@chosen).count(one => not cancelled.has(one))
 
   // The list stays open, so that another u can't undo a decision by mistake.
-  @dialog = :all_cover
-  @notice = Notice { text: done }
-}
-
-// Assesses everything again, and keeps the selection.
-fn App.show_saved(edit self, take next: Queue) {
-  proved require next.entries.size == @queue.entries.size
-  claim identical(@queue.value, old next)
-
-  assessments = next.assess_all()
-  if @review is some(review) { @review = Review(next, assessments, review.at) }
-  @assessments = Frozen.of(assessments)
-  @queue = Frozen.of(next)
+  if @save_and_show(next, :cover, done) { (@dialog, @chosen) = (:all_cover, chosen) }
 }
 
 fn App.refuse(edit self, refusal: Refusal) {
