@@ -1,11 +1,12 @@
 // The state of the interface, and what the supervisor can do to it.
-import ./cover { Choice, Hurt }
+import ./cover { Choice, Hurt, Split }
 import ./days { Day, Span }
 import ./folder { Folder, Record }
 import ./leave { Assessment, Leave }
 import ./offer
 import ./queue { Action, Queue, Refusal, RequestKey }
-import ./team { Cover }
+import ./team { Cover, Team }
+import ./wording
 
 // The selected request, and what its choices would lead to.
 pub data Review {
@@ -65,11 +66,22 @@ pub type Dialog =
   | gone(name: Text, span: Span)
   | find_cover(Frozen<List<Choice>>)
   | all_cover
-  | cancel_cover(Cover, Frozen<List<Hurt>>)
-  | cancel_spare(Frozen<SpareCover>)
+  | cancel_cover(CancelQuestion)
 
-// The spare cover that s would cancel, what it would keep, and the requests that would be hurt.
-pub data SpareCover { going: List<Cover>, kept: List<Cover>, hurt: List<Hurt> }
+// What u or s would cancel.
+pub type Cancellation = one(Cover) | spare(Split)
+
+pub fn Cancellation.going(self) -> List<Cover> {
+  claim if self is :one(cover) { result == [cover] }
+  claim if self is :spare(split) { result == split.going }
+
+  match self {
+    :one(cover) => [cover]
+    :spare(split) => split.going
+  }
+}
+
+pub data CancelQuestion { cancellation: Frozen<Cancellation>, hurt: Frozen<List<Hurt>> }
 
 // What came of the last action.
 pub data Notice { text: Text, is_problem: Bool = false }
@@ -285,8 +297,10 @@ pub fn App.list_cover(edit self) {
   @notice = none
 }
 
-pub fn App.ask_to_cancel(edit self, chosen: Cover) {
-  @dialog = :cancel_cover(chosen, Frozen.of(cover.hurt_by_cancelling(@queue, [chosen])))
+pub fn App.ask_to_cancel(edit self, take cancellation: Cancellation) {
+  hurt = cover.hurt_by_cancelling(@queue, cancellation.going())
+  @dialog =
+    :cancel_cover(CancelQuestion { cancellation: Frozen.of(cancellation), hurt: Frozen.of(hurt) })
   @notice = none
 }
 
@@ -296,43 +310,47 @@ pub fn App.ask_to_cancel_spare(edit self) {
   claim if cover.split_spare(@queue).going.is_empty() {
     @dialog == old @dialog
   } else {
-    @dialog is some(:cancel_spare(spare))
-      and spare.going == cover.split_spare(@queue).going
-      and spare.kept == cover.split_spare(@queue).kept
-      and spare.hurt == cover.hurt_by_cancelling(@queue, spare.going)
+    @dialog is some(:cancel_cover(question))
+      and question.cancellation.value == :spare(cover.split_spare(@queue))
+      and question.hurt.value == cover.hurt_by_cancelling(@queue, question.cancellation.going())
   }
 
   // The harm: what it asks to cancel makes no day short, and takes nobody over their allowance.
-  claim if @dialog != old @dialog and @dialog is some(:cancel_spare(spare)) {
-    cover.is_harmless(@queue.team, @queue.team.without(spare.going), @queue.booked())
+  claim if @dialog != old @dialog and @dialog is some(:cancel_cover(question)) {
+    cover.is_harmless(
+      @queue.team,
+      @queue.team.without(question.cancellation.going()),
+      @queue.booked(),
+    )
   }
 
-  cover.Split { going, kept } = cover.split_spare(@queue)
-  if going.is_empty() {
-    text = if kept.is_empty() { "No cover is spare." } else { "The spare cover is still needed." }
-    @notice = Notice { text }
-    return
+  split = cover.split_spare(@queue)
+  if not split.going.is_empty() { return @ask_to_cancel(:spare(split)) }
+  text = if split.kept.is_empty() {
+    "No cover is spare."
+  } else {
+    "The spare cover is still needed."
   }
 
-  hurt = cover.hurt_by_cancelling(@queue, going)
-  @dialog = :cancel_spare(Frozen.of(SpareCover { going, kept, hurt }))
-  @notice = none
+  @notice = Notice { text }
 }
 
-// `done` is what the screen says if that succeeds.
-pub fn App.cancel_cover(edit self, cancelled: [Cover], take done: Text) {
+pub fn App.cancel_cover(edit self, cancellation: Cancellation) {
   claim @shows_what_was_saved(old self, :cover)
-  claim Queue.cancel_cover(_, cancelled) called and Folder.save called
+  claim Queue.cancel_cover(_, cancellation.going()) called and Folder.save called
 
   // It all goes together, in one save, and no other cover does.
   claim Folder.save.calls.size == 1
-  claim before Folder.save(_, saved, _) { (old @queue).team.is_without(cancelled, saved.team) }
+  claim before Folder.save(_, saved, _) {
+    (old @queue).team.is_without(cancellation.going(), saved.team)
+  }
 
   // Leave stays booked.
   claim @queue.entries == (old @queue).entries
 
   // If it can't be saved, the dialogs close, so that r can reload.
   @dialog = none
+  cancelled = cancellation.going()
   var next: Queue = copy @queue
   next.cancel_cover(cancelled)
 
@@ -340,7 +358,9 @@ pub fn App.cancel_cover(edit self, cancelled: [Cover], take done: Text) {
   chosen = @queue.team.sorted_cover().first_items(@chosen).count(one => not cancelled.has(one))
 
   // The list stays open, so that another u can't undo a decision by mistake.
-  if @save_and_show(next, :cover, done) { (@dialog, @chosen) = (:all_cover, chosen) }
+  if @save_and_show(next, :cover, cancelled_text(@queue.team, cancellation)) {
+    (@dialog, @chosen) = (:all_cover, chosen)
+  }
 }
 
 fn App.refuse(edit self, refusal: Refusal) {
@@ -372,4 +392,12 @@ table confirmation(status: queue.Status) -> Str {
   :declined    => "Declined. Press n for the next request."
   :offered(_)  => "Offered. When they answer, press a if they accept, or d if they don't."
   :accepted(_) => "The offer is accepted. Press n for the next request."
+}
+
+fn cancelled_text(team: Team, cancellation: Cancellation) -> Text {
+  match cancellation {
+    :one(Cover { day, person }) =>
+      "{team.name_of(person)}'s cover on {days.text(day)} is cancelled. Let them know."
+    :spare(split) => "Cancelled {wording.day_count(split.going.size)} of cover. Let them know."
+  }
 }

@@ -2,8 +2,8 @@
 import unicode
 import extra/term_ui as ui
 import extra/tui { Style }
-import ./app { App, Review, SpareCover }
-import ./cover { Choice, Harm, Hurt }
+import ./app { App, CancelQuestion, Review }
+import ./cover { Choice, Harm, Hurt, Split }
 import ./days { Day }
 import ./details
 import ./layout { Line }
@@ -83,7 +83,7 @@ pub fn all_cover(edit app: App) {
     if moved != chosen { app.chosen = moved }
     ui.separator()
     if listed.get(moved) is some(one) and ui.is_pressed(:char('u'), help: "cancel it") {
-      app.ask_to_cancel(one)
+      app.ask_to_cancel(:one(one))
     }
 
     if ui.is_pressed(:char('s'), help: "cancel all spare") { app.ask_to_cancel_spare() }
@@ -92,64 +92,62 @@ pub fn all_cover(edit app: App) {
   })
 }
 
-pub fn cancel_dialog(edit app: App, chosen: Cover, hurt: [Hurt]) {
-  // Only y cancels, and only once the requests that it hurts are drawn.
-  claim before App.cancel_cover(_, cancelled, _) {
-    cancelled == [chosen] and pager.ask returned some(:yes)
+// Asks before u or s cancels any cover.
+pub fn cancel_dialog(edit app: App, question: CancelQuestion) {
+  // Only y cancels, only what was asked about, and only once that and its harm are drawn.
+  claim before App.cancel_cover(_, cancellation) {
+    cancellation == question.cancellation.value and pager.ask returned some(:yes)
   }
 
-  ui.dialog("cancel", "Cancel this cover?", width: :percent(95), height: :percent(75), () => {
-    name: Text = app.queue.team.name_of(chosen.person)
-    ui.label("{name}, {days.long_text(chosen.day)}", style: Style { bold: true })
-    var lines = hurt.map(one => hurt_line(app.queue, one))
-    if lines.is_empty() { lines.push(Line { text: "That would hurt no request." }) }
-    if is_confirmed(edit app, lines, help: "cancel it", must_be_seen: not hurt.is_empty()) {
-      done = "{name}'s cover on {days.text(chosen.day)} is cancelled. Let them know."
-      app.cancel_cover([chosen], done)
+  prompt = match question.cancellation.value {
+    :one(chosen) => prompt_for_one(app.queue, chosen, question.hurt.value)
+    :spare(split) => prompt_for_spare(app.queue, split, question.hurt.value)
+  }
+
+  ui.dialog("cancel", prompt.title, width: :percent(95), height: :percent(75), () => {
+    if prompt.heading is some(heading) { ui.label(heading, style: Style { bold: true }) }
+    match pager.ask(edit app.seen, prompt.lines, prompt.help, _ => prompt.must_be_seen) {
+      none => {}
+      some(:no) => app.dialog = :all_cover
+      some(:yes) => app.cancel_cover(question.cancellation.value)
     }
   })
 }
 
-pub fn spare_dialog(edit app: App, spare: SpareCover) {
-  // Only y cancels, only what's listed as going, and only once that's drawn.
-  claim before App.cancel_cover(_, cancelled, _) {
-    cancelled == spare.going and pager.ask returned some(:yes)
-  }
+// The words of that question. `help` says what y does.
+data Prompt { title: Text, heading: Text?, lines: List<Line>, must_be_seen: Bool, help: Text }
 
-  count = wording.day_count(spare.going.size)
-  ui.dialog(
-    "spare",
-    "Cancel {count} of spare cover?",
-    width: :percent(95),
-    height: :percent(75),
-    () => {
-      lines = spare_lines(app.queue, spare)
-      if is_confirmed(edit app, lines, help: "cancel {count}", must_be_seen: true) {
-        app.cancel_cover(spare.going, "Cancelled {count} of cover. Let them know.")
-      }
-    },
-  )
+fn prompt_for_one(requests: Queue, chosen: Cover, hurt: [Hurt]) -> Prompt {
+  var lines = hurt.map(one => hurt_line(requests, one))
+  if lines.is_empty() { lines.push(Line { text: "That would hurt no request." }) }
+  Prompt {
+    title: "Cancel this cover?",
+    heading: "{requests.team.name_of(chosen.person)}, {days.long_text(chosen.day)}",
+    lines,
+    must_be_seen: not hurt.is_empty(),
+    help: "cancel it",
+  }
 }
 
-// Any harm comes last, so that y turns to it just before it cancels.
-fn spare_lines(requests: Queue, spare: SpareCover) -> List<Line> {
-  var lines = spare.going.map(one => Line {
+fn prompt_for_spare(requests: Queue, split: Split, hurt: [Hurt]) -> Prompt {
+  going = split.going.map(one => Line {
     text: "{days.long_text(one.day).pad_end(15)}  {requests.team.name_of(one.person)}",
   })
 
-  for one in spare.kept {
-    name = requests.team.name_of(one.person)
-    lines.push(Line { text: "Kept: {name}, {days.long_text(one.day)}" })
+  kept = split.kept.map(one => Line {
+    text: "Kept: {requests.team.name_of(one.person)}, {days.long_text(one.day)}",
+  })
+
+  // Any harm comes last, so that y turns to it just before it cancels.
+  lines = going + kept + hurt.map(one => hurt_line(requests, one))
+  count = wording.day_count(split.going.size)
+  Prompt {
+    title: "Cancel {count} of spare cover?",
+    heading: none,
+    lines,
+    must_be_seen: true,
+    help: "cancel {count}",
   }
-
-  lines + spare.hurt.map(one => hurt_line(requests, one))
-}
-
-// Any other answer goes back to the list.
-fn is_confirmed(edit app: App, lines: [Line], help: Str, must_be_seen: Bool) -> Bool {
-  answer = pager.ask(edit app.seen, lines, help, must_be_seen: _ => must_be_seen)
-  if answer is some(:no) { app.dialog = :all_cover }
-  answer is some(:yes)
 }
 
 fn hurt_line(requests: Queue, hurt: Hurt) -> Line {

@@ -18,7 +18,7 @@ claim never uses App.decide except [view.review_keys, view.confirm_dialog]
 claim never uses queue.Queue.decide except [App.decide]
 claim never uses App.book_cover except [cover_view.finder]
 claim never uses queue.Queue.book_cover except [App.book_cover]
-claim never uses App.cancel_cover except [cover_view.cancel_dialog, cover_view.spare_dialog]
+claim never uses App.cancel_cover except [cover_view.cancel_dialog]
 claim never uses queue.Queue.cancel_cover except [App.cancel_cover]
 claim never uses files except [folder.load_and_report, folder.Folder.save_and_report]
 

@@ -43,12 +43,8 @@ pub fn show(edit app: App) {
 
   if ui.is_pressed(:char('v'), help: "view or cancel cover") { app.list_cover() }
   if app.dialog is some(:all_cover) { cover_view.all_cover(edit app) }
-  if copy app.dialog is some(:cancel_cover(cover, hurt)) {
-    cover_view.cancel_dialog(edit app, cover, hurt.value)
-  }
-
-  if copy app.dialog is some(:cancel_spare(spare)) {
-    cover_view.spare_dialog(edit app, spare.value)
+  if copy app.dialog is some(:cancel_cover(question)) {
+    cover_view.cancel_dialog(edit app, question)
   }
 
   // These two dialogs may have something to say even if the queue is empty.
