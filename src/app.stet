@@ -4,6 +4,7 @@ import ./days { Day, Span }
 import ./folder { Folder, Record }
 import ./leave { Assessment, Leave }
 import ./offer
+import ./pager { Seen }
 import ./queue { Action, Queue, Refusal, RequestKey }
 import ./team { Cover, Team }
 import ./wording
@@ -59,13 +60,14 @@ fn Review.new(requests: Queue, assessments: [Assessment], at: Size) -> Review {
   review
 }
 
-// `gone` names the request that was selected, if a reload has taken it out of the queue.
+// Each dialog holds its own state, so it starts afresh whenever it's opened. `chosen` is a row of
+// its list. `gone` names the request that was selected, if a reload has taken it out of the queue.
 pub type Dialog =
   | details
-  | confirm(Action)
+  | confirm(action: Action, seen: Seen)
   | gone(name: Text, span: Span)
-  | find_cover(Frozen<List<Choice>>)
-  | all_cover
+  | find_cover(choices: Frozen<List<Choice>>, chosen: Size)
+  | all_cover(chosen: Size)
   | cancel_cover(CancelQuestion)
 
 // What u or s would cancel.
@@ -81,7 +83,12 @@ pub fn Cancellation.going(self) -> List<Cover> {
   }
 }
 
-pub data CancelQuestion { cancellation: Frozen<Cancellation>, hurt: Frozen<List<Hurt>> }
+pub data CancelQuestion {
+  cancellation: Frozen<Cancellation>,
+  hurt: Frozen<List<Hurt>>,
+  chosen: Size,  // the row to go back to in the list of all cover
+  seen: Seen = [],
+}
 
 // What came of the last action.
 pub data Notice { text: Text, is_problem: Bool = false }
@@ -94,8 +101,6 @@ pub type App {
   pub readonly review: Review?,  // none if the queue is empty
   pub readonly notice: Notice? = none,
   pub dialog: Dialog? = none,
-  pub chosen: Size = 0,  // the row that's chosen in a dialog about cover
-  pub seen: List<Bool> = [],  // how much of the open question has been on the screen
   pub window_start: Int = days.monday(days.latest),  // the Monday at the left of the calendar
 }
   // What the screen is drawn from is never wrong, or left over from before a decision.
@@ -271,8 +276,8 @@ pub fn App.find_cover(edit self) {
   }
 
   choices = cover.choices(@queue, gaps)
-  @chosen = choices.find_where(choice => choice.person is not none) else 0
-  @dialog = :find_cover(Frozen.of(choices))
+  chosen = choices.find_where(choice => choice.person is not none) else 0
+  @dialog = :find_cover(Frozen.of(choices), chosen)
   @notice = none
 }
 
@@ -292,19 +297,22 @@ pub fn App.book_cover(edit self, booked: Cover) {
 }
 
 pub fn App.list_cover(edit self) {
-  @chosen = 0
-  @dialog = :all_cover
+  @dialog = :all_cover(0)
   @notice = none
 }
 
-pub fn App.ask_to_cancel(edit self, take cancellation: Cancellation) {
+pub fn App.ask_to_cancel(edit self, take cancellation: Cancellation, chosen: Size) {
   hurt = cover.hurt_by_cancelling(@queue, cancellation.going())
-  @dialog =
-    :cancel_cover(CancelQuestion { cancellation: Frozen.of(cancellation), hurt: Frozen.of(hurt) })
+  @dialog = :cancel_cover(CancelQuestion {
+    cancellation: Frozen.of(cancellation),
+    hurt: Frozen.of(hurt),
+    chosen,
+  })
+
   @notice = none
 }
 
-pub fn App.ask_to_cancel_spare(edit self) {
+pub fn App.ask_to_cancel_spare(edit self, chosen: Size) {
   // It asks about just the spare cover that can go, and all that cancelling it together would do.
   claim identical(@queue.value, (old @queue).value)
   claim if cover.split_spare(@queue).going.is_empty() {
@@ -325,7 +333,7 @@ pub fn App.ask_to_cancel_spare(edit self) {
   }
 
   split = cover.split_spare(@queue)
-  if not split.going.is_empty() { return @ask_to_cancel(:spare(split)) }
+  if not split.going.is_empty() { return @ask_to_cancel(:spare(split), chosen) }
   text = if split.kept.is_empty() {
     "No cover is spare."
   } else {
@@ -335,7 +343,8 @@ pub fn App.ask_to_cancel_spare(edit self) {
   @notice = Notice { text }
 }
 
-pub fn App.cancel_cover(edit self, cancellation: Cancellation) {
+// `chosen` is the row that was chosen in the list of all cover.
+pub fn App.cancel_cover(edit self, cancellation: Cancellation, chosen: Size) {
   claim @shows_what_was_saved(old self, :cover)
   claim Queue.cancel_cover(_, cancellation.going()) called and Folder.save called
 
@@ -354,18 +363,23 @@ pub fn App.cancel_cover(edit self, cancellation: Cancellation) {
   var next: Queue = copy @queue
   next.cancel_cover(cancelled)
 
-  // The chosen row moves up, past those above it that have gone.
-  chosen = @queue.team.sorted_cover().first_items(@chosen).count(one => not cancelled.has(one))
-
   // The list stays open, so that another u can't undo a decision by mistake.
-  if @save_and_show(next, :cover, cancelled_text(@queue.team, cancellation)) {
-    (@dialog, @chosen) = (:all_cover, chosen)
-  }
+  list = Dialog.all_cover(row_after_cancelling(@queue.team, cancelled, chosen))
+  if @save_and_show(next, :cover, cancelled_text(@queue.team, cancellation)) { @dialog = list }
+}
+
+// The chosen row moves up, past those above it that go. If it goes with all below it, the last is
+// chosen.
+fn row_after_cancelling(team: Team, cancelled: [Cover], chosen: Size) -> Size {
+  listed = team.sorted_cover()
+  above = listed[..chosen].count(one => not cancelled.has(one))
+  is_any_left = listed[chosen..].any(one => not cancelled.has(one))
+  if is_any_left { above } else { max(above - 1, 0) }
 }
 
 fn App.refuse(edit self, refusal: Refusal) {
   match refusal {
-    :not_safe => @dialog = :confirm(:overrule)
+    :not_safe => @dialog = :confirm(:overrule, seen: [])
     :covering(name, day) => {
       @warn("{name} is covering on {days.short_text(day)}. Press v, and cancel the cover first.")
     }

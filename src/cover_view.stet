@@ -16,13 +16,13 @@ const nobody = "nobody"
 const chosen_style = Style { reverse: true }
 
 // Has a row for each person who could cover each short day.
-pub fn finder(edit app: App, review: Review, choices: [Choice]) {
+pub fn finder(edit app: App, review: Review, choices: Frozen<List<Choice>>, chosen: Size) {
   claim before App.book_cover(_, _) { ui.is_pressed(:char('y')) returned true }
 
   ui.dialog("finder", "Who could cover?", width: :percent(95), height: :percent(75), () => {
     ui.label(details.title(app, review), style: Style { bold: true })
     width = name_width(app.queue.team)
-    moved = ui.list("choices", choices.size, app.chosen, at => {
+    moved = ui.list("choices", choices.size, chosen, at => {
       choice = choices[at]
       name = choice.person.map(person => app.queue.team.name_of(person)) else nobody
       is_new_day = at == 0 or choices[at - 1].gap.day != choice.gap.day
@@ -36,13 +36,14 @@ pub fn finder(edit app: App, review: Review, choices: [Choice]) {
         days.text(choice.gap.day).pad_end(10),
         unicode.pad_end(name, width),
         shortage,
-        at == app.chosen,
+        at == chosen,
       )
     })
 
-    if moved != app.chosen { app.chosen = past_nobody(choices, app.chosen, moved) }
+    landed = past_nobody(choices.value, chosen, moved)
+    if landed != chosen { app.dialog = :find_cover(choices, landed) }
     ui.separator()
-    choice = choices[app.chosen]
+    choice = choices[landed]
     if choice.person is some(person) and ui.is_pressed(:char('y'), help: "book") {
       app.dialog = none
       app.book_cover(Cover { day: choice.gap.day, person })
@@ -66,27 +67,24 @@ fn past_nobody(choices: [Choice], from: Size, to: Size) -> Size {
   to
 }
 
-pub fn all_cover(edit app: App) {
+pub fn all_cover(edit app: App, chosen: Size) {
   ui.dialog("cover", "Cover", width: :percent(95), height: :percent(75), () => {
     listed = app.queue.team.sorted_cover()
     if listed.is_empty() { ui.text("No cover is booked.") }
     width = name_width(app.queue.team)
-
-    // The list is shorter once its last row has been cancelled.
-    chosen = min(app.chosen, max(listed.size - 1, 0))
     moved = ui.list("booked", listed.size, chosen, at => {
       one = listed[at]
       name = unicode.pad_end(app.queue.team.name_of(one.person), width)
       row(days.long_text(one.day).pad_end(15), name, cover.mark(app.queue, one).word, at == chosen)
     })
 
-    if moved != chosen { app.chosen = moved }
+    if moved != chosen { app.dialog = :all_cover(moved) }
     ui.separator()
     if listed.get(moved) is some(one) and ui.is_pressed(:char('u'), help: "cancel it") {
-      app.ask_to_cancel(:one(one))
+      app.ask_to_cancel(:one(one), moved)
     }
 
-    if ui.is_pressed(:char('s'), help: "cancel all spare") { app.ask_to_cancel_spare() }
+    if ui.is_pressed(:char('s'), help: "cancel all spare") { app.ask_to_cancel_spare(moved) }
     if ui.is_pressed(:escape, help: "close") { app.dialog = none }
     ui.key_help()
   })
@@ -95,21 +93,22 @@ pub fn all_cover(edit app: App) {
 // Asks before u or s cancels any cover.
 pub fn cancel_dialog(edit app: App, question: CancelQuestion) {
   // Only y cancels, only what was asked about, and only once that and its harm are drawn.
-  claim before App.cancel_cover(_, cancellation) {
+  claim before App.cancel_cover(_, cancellation, _) {
     cancellation == question.cancellation.value and pager.ask returned some(:yes)
   }
 
   prompt = match question.cancellation.value {
-    :one(chosen) => prompt_for_one(app.queue, chosen, question.hurt.value)
+    :one(one) => prompt_for_one(app.queue, one, question.hurt.value)
     :spare(split) => prompt_for_spare(app.queue, split, question.hurt.value)
   }
 
   ui.dialog("cancel", prompt.title, width: :percent(95), height: :percent(75), () => {
     if prompt.heading is some(heading) { ui.label(heading, style: Style { bold: true }) }
-    match pager.ask(edit app.seen, prompt.lines, prompt.help, _ => prompt.must_be_seen) {
-      none => {}
-      some(:no) => app.dialog = :all_cover
-      some(:yes) => app.cancel_cover(question.cancellation.value)
+    var seen = copy question.seen
+    match pager.ask(edit seen, prompt.lines, prompt.help, _ => prompt.must_be_seen) {
+      none => app.dialog = :cancel_cover(CancelQuestion { ..question, seen })
+      some(:no) => app.dialog = :all_cover(question.chosen)
+      some(:yes) => app.cancel_cover(question.cancellation.value, question.chosen)
     }
   })
 }

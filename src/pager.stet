@@ -9,17 +9,13 @@ const widest_letter = 2
 
 pub type Answer = yes | no
 
+// How much of a question has been on the screen. It starts empty, and gets a flag for each letter
+// of the lines, since their rows change with the window's width.
+pub type Seen = List<Bool>
+
 // Draws the lines, and the keys that answer them. Until each that `must_be_seen` has been in view,
 // y only turns to the first row that hasn't.
-//
-// `seen` has a flag for each letter of the lines, since their rows change with the window's width.
-// It's emptied once there's an answer, ready for the next question.
-pub fn ask(
-  edit seen: List<Bool>,
-  lines: [Line],
-  help: Str,
-  must_be_seen: fn(Line) -> Bool,
-) -> Answer? {
+pub fn ask(edit seen: Seen, lines: [Line], help: Str, must_be_seen: fn(Line) -> Bool) -> Answer? {
   claim if result is some(:yes) { ui.is_pressed(:char('y')) returned true and draw called }
 
   page = draw(edit seen, lines, must_be_seen)
@@ -34,7 +30,6 @@ pub fn ask(
 
   // If the help could wrap, rewording it would hide a row that was just found to be in view.
   ui.column(height: :fixed(1), () => ui.key_help())
-  if answer is not none { seen.clear() }
   answer
 }
 
@@ -42,7 +37,7 @@ data Page { list: Text = "", first_unseen: Size? = none, has_more: Bool }
 
 // Draws the lines in a list that scrolls, and flags what's in view. That's done in every pass, and
 // not in a handler, because the wheel and a resize reach none.
-fn draw(edit seen: List<Bool>, lines: [Line], must_be_seen: fn(Line) -> Bool) -> Page {
+fn draw(edit seen: Seen, lines: [Line], must_be_seen: fn(Line) -> Bool) -> Page {
   var page = Page { has_more: lines.any(must_be_seen) }
   ui.with_size((columns, _) => {
     width = columns - scroll_bar_width

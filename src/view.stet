@@ -6,7 +6,7 @@ import ./cover_view
 import ./days { Span }
 import ./details
 import ./layout { Line }
-import ./pager
+import ./pager { Seen }
 import ./queue { Action, Status }
 import ./roster
 import ./skills
@@ -21,7 +21,8 @@ pub const theme = ui.Theme {
 // On a screen this wide, the longest help fits in two rows.
 const help_width = 60
 
-// This runs several times for each key, so the state may change only inside a handler.
+// This runs several times for each key, so the state may change only inside a handler. The
+// exception is what a question has shown, which the pager notes in every pass.
 pub fn show(edit app: App) {
   waiting = app.queue.entries.count(entry => entry.status is :waiting)
   ui.label(" Time off requests: {waiting} of {app.queue.entries.size} waiting", style: Style {
@@ -32,9 +33,12 @@ pub fn show(edit app: App) {
     ui.with_size((columns, _) => strip.show(edit app, review, columns))
     cut_off = summary(app, review)
     review_keys(edit app, review, cut_off)
-    if app.dialog is some(:confirm(action)) { confirm_dialog(edit app, review, action) }
-    if copy app.dialog is some(:find_cover(choices)) {
-      cover_view.finder(edit app, review, choices.value)
+    if copy app.dialog is some(:confirm(action, seen)) {
+      confirm_dialog(edit app, review, action, seen)
+    }
+
+    if copy app.dialog is some(:find_cover(choices, chosen)) {
+      cover_view.finder(edit app, review, choices, chosen)
     }
   } else {
     ui.text("There are no requests in requests.csv.")
@@ -42,7 +46,7 @@ pub fn show(edit app: App) {
   }
 
   if ui.is_pressed(:char('v'), help: "view or cancel cover") { app.list_cover() }
-  if app.dialog is some(:all_cover) { cover_view.all_cover(edit app) }
+  if app.dialog is some(:all_cover(chosen)) { cover_view.all_cover(edit app, chosen) }
   if copy app.dialog is some(:cancel_cover(question)) {
     cover_view.cancel_dialog(edit app, question)
   }
@@ -116,7 +120,7 @@ fn review_keys(edit app: App, review: Review, cut_off: [Line]) {
   if ui.is_pressed(:char('a'), help: approve) {
     // One that isn't safe has a dialog of its own.
     if cut_off.any(row => warns_of(row, :approve)) and app.assessments[review.at].is_safe() {
-      app.dialog = :confirm(:approve)
+      app.dialog = :confirm(:approve, seen: [])
     } else {
       app.decide(:approve)
     }
@@ -125,7 +129,7 @@ fn review_keys(edit app: App, review: Review, cut_off: [Line]) {
   if ui.is_pressed(:char('d'), help: decline) { app.decide(:decline) }
   if ui.is_pressed(:char('o'), help: offer) {
     if cut_off.any(row => warns_of(row, :offer_part)) {
-      app.dialog = :confirm(:offer_part)
+      app.dialog = :confirm(:offer_part, seen: [])
     } else {
       app.decide(:offer_part)
     }
@@ -146,7 +150,7 @@ table key_names(status: Status) -> (Str, Str, Str, Str) {
 }
 
 // Asks before leave is booked that isn't safe, or that blocks more than the summary could name.
-fn confirm_dialog(edit app: App, review: Review, action: Action) {
+fn confirm_dialog(edit app: App, review: Review, action: Action, take seen: Seen) {
   // Only y overrules, and only once the warning is drawn.
   claim before App.decide(_, taken) { taken == action and pager.ask returned some(:yes) }
 
@@ -154,8 +158,8 @@ fn confirm_dialog(edit app: App, review: Review, action: Action) {
   ui.dialog("confirm", title, width: :percent(80), height: :percent(75), () => {
     ui.label(details.title(app, review), style: Style { bold: true })
     lines = details.verdict(app, review)
-    answer = pager.ask(edit app.seen, lines, help, must_be_seen: row => warns_of(row, action))
-    if answer is not none { app.dialog = none }
+    answer = pager.ask(edit seen, lines, help, must_be_seen: row => warns_of(row, action))
+    app.dialog = if answer is none { :confirm(action, seen) } else { none }
     if answer is some(:yes) { app.decide(action) }
   })
 }
