@@ -32,7 +32,15 @@ assert [line for line in replies.splitlines() if line.startswith("To: ")] == [
     "To: Dev",
     "To: Elin",
 ], replies
-assert "That uses 9 days of your allowance, and leaves 6 days." in replies, replies
+assert replies.startswith("""\
+To: Amara
+Subject: Your leave request for Mon 5 Jul to Fri 16 Jul 2027
+
+Hi Amara,
+
+Your leave for Mon 5 Jul to Fri 16 Jul 2027 is approved.
+That uses 9 days of your allowance, and leaves 6 days.
+"""), replies
 
 calendar = pathlib.Path("bakery/calendar.txt").read_text()
 assert "Amara: Mon 5 Jul to Fri 16 Jul 2027\n" in calendar, calendar
