@@ -195,8 +195,8 @@ spec fn App.shows_what_was_saved(self, before: App, record: Record) -> Bool {
     and every Folder.save(_, saved, _) returned _ { identical(saved, @queue.value) }
 }
 
-// Every change to the queue goes through here, and keeps the selection. `record` is the part that
-// has changed, and `done` is what the screen then says. Returns whether it was saved.
+// Every decision and change to cover goes through here, and keeps the selection. `record` is the
+// part that has changed, and `done` is what the screen then says. Returns whether it was saved.
 fn App.save_and_show(edit self, take next: Queue, record: Record, take done: Text) -> Bool {
   proved require next.entries.size == @queue.entries.size
   claim identical(@queue.value, if result { old next } else { (old @queue).value })
