@@ -49,7 +49,7 @@ When you undo booked leave, or an offer is turned down, the replies to that pers
 To cover is to come in on a day off, and each day of it adds a day to that person's allowance. In the list that `c` opens, choose with ↑ and ↓, and press `y` to book that cover or Escape to book nothing.
 
 In the list that `v` opens, cover is `spare` if its day can be staffed without it. It's `lapsed`, and earns nothing, while its day is closed or is one of that person's usual workdays. There are two ways to cancel cover from this list, and each waits for `y`:
-- `u` cancels the chosen day. It first names the requests that this would hurt, but it doesn't warn of a short day that no request spans.
+- `u` cancels the chosen day. It first names the requests that this would hurt. It warns only of requests, so a day can go short without a word.
 - `s` cancels the spare cover together, but keeps any that a day or an allowance would still need. It first lists what goes, what's kept, and any waiting request that would stop being safe.
 
 ## Your own folder
